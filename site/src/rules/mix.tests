@@ -1,4 +1,4 @@
-fn watered(ink: Drops, added: Drops) -> Mix { Mix { ink, added, additive: :water } }
+import ./helpers { stocked, watered }
 
 test "a pour adds its drops to what's there" {
   expect Pour.more_additive(3).applied_to(watered(10, 2)) == watered(10, 5)
@@ -24,5 +24,5 @@ test "nothing can be added to a sample that wasn't counted" {
 test "mixes write alike when their proportions and their additives match" {
   expect watered(10, 5).writes_like(watered(20, 10))
   expect not watered(10, 5).writes_like(watered(11, 5))
-  expect not watered(10, 5).writes_like(Mix { ink: 10, added: 5, additive: :stock })
+  expect not watered(10, 5).writes_like(stocked(10, 5))
 }

@@ -1,0 +1,93 @@
+// The record of the trials. Its claims are the studio's rules, so no code can write down a trial
+// that breaks them, and a saved notebook that breaks them isn't loaded.
+import ./look { Look }
+import ./mix { Mix, Pour }
+import ./setup { Setup, own_setup }
+
+// What to do for one trial. `from` is the place in the notebook of the trial that it's compared
+// with, which only the first one lacks.
+pub data Step { from: Size?, setup: Setup, pour: Pour }
+
+pub data Trial { step: Step, look: Look }
+
+pub const first_step = Step { from: none, setup: own_setup, pour: :nothing }
+
+// The dish is in doubt when it may not hold what the last trial left in it.
+pub type Notebook { pub readonly trials: List<Trial>, pub readonly is_dish_in_doubt: Bool }
+  // After the first, each trial differs from an earlier one in exactly one respect.
+  claim every at in 0..@trials.size { changes_one_thing(@trials[at].step, @trials, at) }
+  // Each sample is the one before it plus the drops that were poured, or else a fresh one.
+  claim every at in 0..@trials.size { adds_up(@trials[at].step, sample_before(@trials, at)) }
+
+pub fn Notebook.new() -> Notebook { Notebook { trials: [], is_dish_in_doubt: false } }
+
+fn changes_one_thing(step: Step, trials: [Trial], at: Size) -> Bool {
+  require at <= trials.size
+
+  from = step.from else return at == 0 and step == first_step
+  from < at and step.setup.sole_difference(trials[from].step.setup) is not none
+}
+
+fn adds_up(step: Step, dish: Mix?) -> Bool {
+  sample = step.setup.sample else return step.pour == :nothing
+  step.pour.applied_to(dish) == sample
+}
+
+fn sample_before(trials: [Trial], at: Size) -> Mix? {
+  require at <= trials.size
+
+  if at == 0 { none } else { trials[at - 1].step.setup.sample }
+}
+
+// The sample that the next trial may use or add to.
+pub fn Notebook.dish(self) -> Mix? {
+  if @is_dish_in_doubt { none } else { sample_before(@trials, @trials.size) }
+}
+
+pub fn Notebook.allows(self, step: Step) -> Bool {
+  // A sample whose count was lost is never written with again.
+  claim if result and @is_dish_in_doubt and step.setup.sample is not none { step.pour is :fresh(_) }
+
+  changes_one_thing(step, @trials, @trials.size) and adds_up(step, @dish())
+}
+
+pub fn Notebook.record(edit self, step: Step, look: Look) {
+  proved require @allows(step)
+  claim @trials == old @trials + [Trial { step, look }]
+
+  @trials.push(Trial { step, look })
+  @is_dish_in_doubt = false
+}
+
+// For a sample that was spilled, miscounted or left to dry.
+pub fn Notebook.doubt_dish(edit self) {
+  claim @dish() is none and @trials == old @trials
+
+  @is_dish_in_doubt = true
+}
+
+// Changes the answer for a trial, and drops the later ones, which were planned from the wrong
+// answer. Drops that were poured since can't be taken back, so the dish can no longer be trusted.
+pub fn Notebook.correct(edit self, at: Size, look: Look) {
+  require at < @trials.size
+  claim if look == old @trials[at].look {
+    self == old self
+  } else {
+    @trials == (old @trials)[..at] + [Trial { step: old @trials[at].step, look }]
+      and @dish() is none
+  }
+
+  if look == @trials[at].look { return }
+  @trials.truncate(at + 1)
+  @trials[at].look = look
+  @is_dish_in_doubt = true
+}
+
+// The drops that the recorded samples have taken from the inkwell.
+pub fn Notebook.ink_used(self) -> Int {
+  @trials.sum(trial => match trial.step.pour {
+    :fresh(mix) => mix.ink
+    :more_ink(drops) => drops
+    :nothing | :more_additive(_) => 0
+  })
+}
