@@ -47,3 +47,7 @@ pub fn Setup.with_own(self, respect: Respect) -> Setup {
     :paper => Setup { ..self, paper: :own }
   }
 }
+
+pub fn Setup.has_tools_of(self, other: Setup) -> Bool {
+  @pen == other.pen and @paper == other.paper
+}

@@ -1,0 +1,108 @@
+// Closes in on the right mix, by keeping the range of mixes that no stroke has ruled out.
+import ./look { Lean }
+import ./mix { Additive, Mix, Pour, dish_size }
+import ./notebook { Trial }
+import ./setup { Setup }
+
+// A share is how much of a mix is the additive, in ten-thousandths. Any two different proportions
+// that fit in the dish have different shares.
+pub const whole_share = 10_000
+
+pub fn share(mix: Mix) -> Int { mix.added * whole_share / mix.total() }
+
+// Until a sample goes too far, the search climbs through 2, 5, 10 and 20 drops to ten of ink.
+const rungs = [1666, 3333, 5000, 6666]
+
+pub const largest_share = 6666
+
+// Mixes that are closer than this are too alike for a stroke to tell apart.
+const finest_gap = 330
+
+// With less ink than this, one drop would be too large a step.
+const least_fresh_ink = 10
+
+pub table cure_for(lean: Lean) -> Additive {
+  :too_thick => :water
+  :too_thin  => :stock
+}
+
+// The right share is above `low`, and below `high` once some sample has gone too far.
+pub data Bracket { additive: Additive, low: Int, high: Int? }
+
+pub fn Bracket.has(self, mix: Mix) -> Bool {
+  mix.additive == @additive and @low < share(mix) < (@high else whole_share)
+}
+
+// Works out what's left from the samples that were written with the same pen and paper as `bench`.
+pub fn bracket(trials: [Trial], bench: Setup, additive: Additive) -> Bracket {
+  claim result.additive == additive
+  claim every trial in trials { respects(result, trial, bench) }
+
+  var left = Bracket { additive, low: 0, high: none }
+  for at, trial in trials {
+    invariant left.additive == additive
+    invariant every earlier in trials[..at] { respects(left, earlier, bench) }
+
+    tried = trial.step.setup.sample else continue
+    lean = trial.look.lean else continue
+    if not trial.step.setup.has_tools_of(bench) or tried.additive != additive { continue }
+    if cure_for(lean) == additive {
+      left.low = max(left.low, share(tried))
+    } else {
+      left.high = min(left.high else whole_share, share(tried))
+    }
+  }
+
+  left
+}
+
+// A sample that failed on this pen and paper rules out itself and everything beyond it.
+spec fn respects(left: Bracket, trial: Trial, bench: Setup) -> Bool {
+  tried = trial.step.setup.sample else return true
+  lean = trial.look.lean else return true
+  if not trial.step.setup.has_tools_of(bench) or tried.additive != left.additive { return true }
+  if cure_for(lean) == left.additive {
+    share(tried) <= left.low
+  } else {
+    (left.high else whole_share) <= share(tried)
+  }
+}
+
+// Returns the least and greatest share that are worth trying next, or none if the search is over.
+fn Bracket.target(self) -> (Int, Int)? {
+  high = @high else {
+    rung = try rungs.first_where(rung => rung - @low >= finest_gap)
+    return (rung, rung)
+  }
+
+  gap = high - @low
+  if gap < finest_gap { return none }
+  (@low + gap / 3, high - gap / 3)
+}
+
+// Returns what to pour next and the mix that it makes. It adds to the dish if it can, and otherwise
+// starts the smallest fresh sample that will do.
+pub fn Bracket.next_pour(self, dish: Mix?) -> (Pour, Mix)? {
+  claim if result is some((pour, mix)) { pour.applied_to(dish) == mix and @has(mix) }
+
+  (least, greatest) = try @target()
+  for pour in possible_pours(@additive) {
+    mix = pour.applied_to(dish) else continue
+    if @has(mix) and least <= share(mix) <= greatest { return (pour, mix) }
+  }
+
+  none
+}
+
+// The cheapest come first.
+fn possible_pours(additive: Additive) -> List<Pour> {
+  var pours = List<Pour>()
+  for drops in 1..dish_size { pours.extend([:more_additive(drops), :more_ink(drops)]) }
+  for total in least_fresh_ink + 1..=dish_size {
+    for ink in least_fresh_ink..total {
+      pours.push(:fresh(Mix { ink, added: total - ink, additive }))
+    }
+  }
+
+  pours
+}
