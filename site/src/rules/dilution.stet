@@ -10,6 +10,23 @@ pub const whole_share = 10_000
 
 pub fn share(mix: Mix) -> Int { mix.added * whole_share / mix.total() }
 
+pub proof fn alike_mixes_have_one_share(mix: Mix, other: Mix) {
+  claim if mix.writes_like(other) { share(mix) == share(other) }
+
+  if mix.writes_like(other) {
+    prove mix.added * other.total() == other.added * mix.total()
+    equal_fractions(mix.added * whole_share, mix.total(), other.added * whole_share, other.total())
+  }
+}
+
+proof fn equal_fractions(a: Int, b: Int, c: Int, d: Int) {
+  require a >= 0 and b > 0 and c >= 0 and d > 0 and a * d == c * b
+  claim a / b == c / d
+
+  prove (a / b) * b * d <= a * d < (a / b + 1) * b * d
+  prove (a / b) * d <= c < (a / b + 1) * d
+}
+
 // Until a sample goes too far, the search climbs through 2, 5, 10 and 20 drops to ten of ink.
 const rungs = [1666, 3333, 5000, 6666]
 

@@ -51,3 +51,13 @@ pub fn Setup.with_own(self, respect: Respect) -> Setup {
 pub fn Setup.has_tools_of(self, other: Setup) -> Bool {
   @pen == other.pen and @paper == other.paper
 }
+
+pub fn Setup.writes_like(self, other: Setup) -> Bool {
+  @has_tools_of(other) and not @differs_in(other, :ink)
+}
+
+pub fn Setup.with_borrowed(self, tool: Respect) -> Setup {
+  require tool != :ink
+
+  if tool == :pen { Setup { ..self, pen: :borrowed } } else { Setup { ..self, paper: :borrowed } }
+}

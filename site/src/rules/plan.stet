@@ -1,0 +1,127 @@
+// Decides what the apprentice should try next.
+//
+// She borrows a good pen and good paper, one after the other. If the stroke is still bad, the ink
+// is at fault, and she tunes a sample of it, on her own paper if that made no difference. Once a
+// stroke is clean, her own things go back one at a time, to see which of the changes were needed.
+import ./dilution { cure_for }
+import ./finding { Finding, is_fair }
+import ./look { Look }
+import ./notebook { Notebook, Step, Trial, first_step }
+import ./setup { Respect, Setup }
+
+// `beyond_mixing` means that no mix that's worth trying is left, even with a good pen and paper.
+pub type Next = write(Step) | found(Finding) | beyond_mixing
+
+pub fn next(notebook: Notebook) -> Next {
+  claim match result {
+    :write(step) => notebook.allows(step)
+    :found(found) => is_fair(found, notebook.trials)
+    :beyond_mixing => is_ink_alone_to_blame(notebook.trials)
+  }
+
+  trials = notebook.trials
+  if trials.is_empty() { return :write(first_step) }
+  if trials.find_last_where(trial => trial.look == :clean) is some(clean_at) {
+    return put_back(notebook, clean_at)
+  }
+
+  last_at = trials.size - 1
+  tool = tool_to_borrow(trials[last_at])
+  if tool is none or not calls_for_borrowing(trials) {
+    if tune(notebook, trial_to_tune(trials)) is some(step) { return :write(step) }
+  }
+
+  if tool is some(borrowed) {
+    return :write(step_to(notebook, last_at, trials[last_at].step.setup.with_borrowed(borrowed)))
+  }
+
+  // Her own pen or paper may be what stopped the search, so it goes on with the borrowed ones.
+  if tune(notebook, last_at) is some(step) { :write(step) } else { :beyond_mixing }
+}
+
+// She's never told to give up on her ink after a clean stroke, or while her pen or paper is in
+// play.
+spec fn is_ink_alone_to_blame(trials: [Trial]) -> Bool {
+  last = trials.last() else return false
+  last.step.setup.pen == :borrowed
+    and last.step.setup.paper == :borrowed
+    and every trial in trials { trial.look != :clean }
+}
+
+fn put_back(notebook: Notebook, clean_at: Size) -> Next {
+  match finding.weigh(notebook.trials, clean_at) {
+    :complete(found) => :found(found)
+    :untested(respect) => {
+      good = notebook.trials[clean_at].step.setup
+      :write(step_to(notebook, clean_at, good.with_own(respect)))
+    }
+  }
+}
+
+// A step that leaves the sample as it is, unless that has to be mixed again.
+fn step_to(notebook: Notebook, from: Size, setup: Setup) -> Step {
+  if setup.sample is some(mix) and notebook.dish() != mix {
+    Step { from, setup, pour: :fresh(mix) }
+  } else {
+    Step { from, setup, pour: :nothing }
+  }
+}
+
+// The likelier culprit goes first.
+fn tool_to_borrow(trial: Trial) -> Respect? {
+  match (trial.step.setup.pen, trial.step.setup.paper) {
+    (:own, :own) => if trial.look.suspect == :paper { :paper } else { :pen }
+    (:own, :borrowed) => :pen
+    (:borrowed, :own) => :paper
+    (:borrowed, :borrowed) => none
+  }
+}
+
+fn calls_for_borrowing(trials: [Trial]) -> Bool {
+  last = trials[trials.size - 1]
+  if trials.size == 1 {
+    return not (last.look.is_telltale and last.look.suspect == :ink)
+  }
+
+  if has_changed_tool(trials, last) { return true }
+
+  // Bad ink can hide a fault of the pen or the paper, which then shows as the mix gets better.
+  last.look.is_telltale and last.look.suspect != :ink and not comes_from_ink(trials, last.look)
+}
+
+fn has_changed_tool(trials: [Trial], trial: Trial) -> Bool {
+  from = trial.step.from else return false
+  not trial.step.setup.has_tools_of(trials[from].step.setup)
+}
+
+// Whether this look has shown even with a good pen on good paper.
+fn comes_from_ink(trials: [Trial], look: Look) -> Bool {
+  trials.any(trial => trial.look == look and tool_to_borrow(trial) is none)
+}
+
+// After borrowing, the ink is tuned from the first trial that had the same ink and the same look,
+// since whatever was borrowed after that one made no difference.
+fn trial_to_tune(trials: [Trial]) -> Size {
+  claim result < trials.size
+
+  last_at = trials.size - 1
+  last = trials[last_at]
+  if not has_changed_tool(trials, last) { return last_at }
+  trials.find_where(trial => {
+    trial.look == last.look and not trial.step.setup.differs_in(last.step.setup, :ink)
+  }) else last_at
+}
+
+// Changes the ink of a trial that came out badly, if there's a mix left to try on its pen and
+// paper.
+fn tune(notebook: Notebook, from: Size) -> Step? {
+  claim if result is some(step) { notebook.allows(step) }
+
+  trial = notebook.trials[from]
+  bench = trial.step.setup
+  lean = try trial.look.lean
+  additive = bench.sample?.additive else cure_for(lean)
+  (pour, mix) = try dilution.bracket(notebook.trials, bench, additive).next_pour(notebook.dish())
+  proof if bench.sample is some(before) { dilution.alike_mixes_have_one_share(mix, before) }
+  Step { from, setup: Setup { ..bench, sample: mix }, pour }
+}

@@ -1,0 +1,93 @@
+import ./finding { Fault }
+import ./helpers { stocked, watered }
+import ./setup { own_setup }
+
+fn answer(edit notebook: Notebook, look: Look) -> Bool {
+  :write(step) = next(notebook) else return false
+  notebook.record(step, look)
+  true
+}
+
+fn after(looks: [Look]) -> Notebook {
+  var notebook = Notebook()
+  for look in looks {
+    if not answer(edit notebook, look) { panic("the trials were over before the answers") }
+  }
+
+  notebook
+}
+
+fn step_after(looks: [Look]) -> Step {
+  :write(step) = next(after(looks)) else panic("there's no next step")
+  step
+}
+
+fn found(clean_at: Size, faults: [(Respect, Size)]) -> Next {
+  :found(Finding { clean_at, faults: faults.map(((respect, at)) => Fault { respect, at }) })
+}
+
+test "a clean first stroke blames nothing" { expect next(after([:clean])) == found(0, []) }
+
+test "the likelier culprit is borrowed first" {
+  expect step_after([:ragged]).setup == Setup { ..own_setup, pen: :borrowed }
+  expect step_after([:feathered]).setup == Setup { ..own_setup, paper: :borrowed }
+}
+
+test "a stroke that only ink can cause goes straight to a sample" {
+  expect step_after([:clotted]).pour == :fresh(watered(10, 2))
+  expect step_after([:pale]).pour == :fresh(stocked(10, 2))
+}
+
+test "a pen is blamed when another writes cleanly" {
+  expect next(after([:ragged, :clean])) == found(1, [(:pen, 0)])
+}
+
+test "a pen that was borrowed along the way isn't blamed until hers has been tried again" {
+  expect step_after([:ragged, :ragged, :clean])
+    == Step { from: 2, setup: Setup { ..own_setup, paper: :borrowed }, pour: :nothing }
+  expect next(after([:ragged, :ragged, :clean, :clean])) == found(3, [(:paper, 0)])
+  expect next(after([:ragged, :ragged, :clean, :split])) == found(2, [(:pen, 3), (:paper, 1)])
+}
+
+test "the ink is tuned on her own pen and paper, if borrowing made no difference" {
+  step = step_after([:ragged, :ragged, :ragged])
+  expect step.from == 0 and step.setup == Setup { ..own_setup, sample: watered(10, 2) }
+  expect next(after([:ragged, :ragged, :ragged, :clean])) == found(3, [(:ink, 0)])
+}
+
+test "a borrowed pen that helped is kept while the ink is tuned" {
+  expect step_after([:split, :dry, :dry]).setup
+    == Setup { pen: :borrowed, paper: :own, sample: watered(10, 2) }
+}
+
+test "a split that shows once the ink flows sends her back to the pen, with the same sample" {
+  setup = Setup { pen: :borrowed, paper: :own, sample: watered(10, 2) }
+  expect step_after([:clotted, :split]) == Step { from: 1, setup, pour: :nothing }
+}
+
+test "a lost sample is mixed again before the pen is changed" {
+  var notebook = after([:clotted, :split])
+  notebook.doubt_dish()
+  expect next(notebook) is :write(step) and step.pour == :fresh(watered(10, 2))
+}
+
+test "ink that no water helps is tried with a good pen and paper before it's given up" {
+  looks = List.filled(5, Look.clotted)
+  expect step_after(looks).setup.pen == :borrowed
+  expect next(after(looks + [:clotted, :clotted])) == :beyond_mixing
+}
+
+test "whatever she answers, the trials come to an end" (
+  first: Look,
+  more: List<Look>,
+  spills: u64,
+) {
+  looks = [first] + more
+  var notebook = Notebook()
+  for count in 0..40 {
+    if (spills >> count) & 1 == 1 { notebook.doubt_dish() }
+    if not answer(edit notebook, looks[count % looks.size]) { return }
+  }
+
+  panic("forty trials weren't enough")
+}
