@@ -1,0 +1,49 @@
+import ./notebook { Notebook }
+import ./plan { Next }
+
+// Follows the plan to its end, reading every stroke correctly.
+fn work_through(trouble: Trouble) -> (Notebook, Next) {
+  var notebook = Notebook()
+  loop {
+    next = plan.next(notebook)
+    :write(step) = next else return (notebook, next)
+    notebook.record(step, trouble.look_of(step.setup))
+  }
+}
+
+// Returns how many trials it took.
+fn expect_found(trouble: Trouble) -> Int {
+  (notebook, next) = work_through(trouble)
+  :found(finding) = next else panic("nothing was found for {trouble}")
+  expect Set.of(finding.faults.map(fault => fault.respect)) == Set.of(trouble.culprits())
+  notebook.trials.size
+}
+
+fn or_sound(faults: [Look]) -> List<Look?> { faults.map(look => some(look)) + [none] }
+
+// The longest cases have all three faults, with a pen and a paper that both mimic bad ink.
+test "every mixture of faults is told apart" {
+  set_time_limit(120s)
+
+  for pen in or_sound(pen_faults) {
+    for paper in or_sound(paper_faults) {
+      for best_thinness in -6600..=6600 by 300 {
+        expect expect_found(Trouble { pen, paper, best_thinness }) <= 23
+      }
+    }
+  }
+}
+
+test "a fault of the ink alone takes nine trials at most, wherever its best mix lies" {
+  for best_thinness in -6660..=6660 by 20 {
+    expect expect_found(Trouble { pen: none, paper: none, best_thinness }) <= 9
+  }
+}
+
+test "ink that's past saving is given up" {
+  expect work_through(Trouble { pen: none, paper: none, best_thinness: 8000 }).1 == :beyond_mixing
+}
+
+test "every practice desk has something to find, and doesn't take long" (seed: Int) {
+  expect 1 < expect_found(Trouble.from_seed(seed)) <= 14
+}
