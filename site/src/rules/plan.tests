@@ -1,21 +1,6 @@
 import ./finding { Fault }
-import ./helpers { stocked, watered }
+import ./helpers { after, answer, stocked, watered }
 import ./setup { own_setup }
-
-fn answer(edit notebook: Notebook, look: Look) -> Bool {
-  :write(step) = next(notebook) else return false
-  notebook.record(step, look)
-  true
-}
-
-fn after(looks: [Look]) -> Notebook {
-  var notebook = Notebook()
-  for look in looks {
-    if not answer(edit notebook, look) { panic("the trials were over before the answers") }
-  }
-
-  notebook
-}
 
 fn step_after(looks: [Look]) -> Step {
   :write(step) = next(after(looks)) else panic("there's no next step")

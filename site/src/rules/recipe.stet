@@ -1,0 +1,52 @@
+// Scales a sample up to the inkwell. This is the only place that says to put anything in it.
+import ./mix { Additive, Mix }
+import ./notebook { Notebook }
+
+// That's for a standard dropper.
+pub const drops_per_ml = 20
+
+// A volume in such drops, from one milliliter to one liter.
+pub type Volume = Int where drops_per_ml <= it <= 1000 * drops_per_ml
+
+// A sample that wrote a clean stroke. Only `proven_mix` makes one, and only one makes a Recipe.
+pub type ProvenMix { pub readonly mix: Mix }
+
+pub fn proven_mix(notebook: Notebook, at: Size) -> ProvenMix? {
+  claim result?.mix
+    == if notebook.trials.get(at) is some(trial) and trial.look == :clean {
+      trial.step.setup.sample
+    } else {
+      none
+    }
+
+  trial = try notebook.trials.get(at)
+  if trial.look != :clean { return none }
+  ProvenMix { mix: try trial.step.setup.sample }
+}
+
+// All in drops. `set_aside` is the ink to pour off first, to make room.
+pub type Recipe {
+  pub readonly set_aside: Int,
+  pub readonly kept: Int,
+  pub readonly added: Int,
+  pub readonly additive: Additive,
+}
+
+// `ink` is what's in the inkwell now, and `capacity` is the most that it holds.
+pub fn ProvenMix.scaled(self, ink: Volume, capacity: Volume?) -> Recipe {
+  claim result.additive == @mix.additive
+  claim result.set_aside >= 0 and result.kept >= 0 and result.set_aside + result.kept == ink
+
+  // It's rounded down, by less than a drop, since a drop can be added later but not taken out.
+  claim result.added * @mix.ink <= result.kept * @mix.added < (result.added + 1) * @mix.ink
+
+  // The inkwell never overflows, and no ink is poured off that there would have been room for.
+  claim if capacity is some(brim) { result.kept + result.added <= brim }
+  claim if result.set_aside > 0 {
+    capacity is some(brim) and (result.kept + 1) * @mix.total() > brim * @mix.ink
+  }
+
+  kept = if capacity is some(brim) { min(ink, brim * @mix.ink / @mix.total()) } else { ink }
+  added = kept * @mix.added / @mix.ink
+  Recipe { set_aside: ink - kept, kept, added, additive: @mix.additive }
+}

@@ -1,0 +1,24 @@
+import ./helpers { after, watered }
+
+fn amounts(mix: Mix, ink: Volume, capacity: Volume?) -> (Int, Int, Int) {
+  recipe = ProvenMix { mix }.scaled(ink, capacity)
+  (recipe.set_aside, recipe.kept, recipe.added)
+}
+
+test "only a sample that wrote cleanly can be scaled up" {
+  notebook = after([:clotted, :dry, :clean])
+  expect proven_mix(notebook, 2)?.mix == watered(10, 5)
+  expect proven_mix(notebook, 1) is none
+  expect proven_mix(notebook, 3) is none
+  expect proven_mix(after([:ragged, :clean]), 1) is none
+}
+
+test "the proportions are the sample's, rounded down to a drop" {
+  expect amounts(watered(10, 5), 200, none) == (0, 200, 100)
+  expect amounts(watered(13, 5), 200, none) == (0, 200, 76)
+}
+
+test "ink is set aside only when the mix wouldn't fit" {
+  expect amounts(watered(10, 5), 200, 300) == (0, 200, 100)
+  expect amounts(watered(10, 5), 200, 240) == (40, 160, 80)
+}
