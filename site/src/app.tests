@@ -1,5 +1,111 @@
 import test_tabs { css, open_tab }
+import ./driving { answer, open_after, text_of }
 
 with test_tabs
 
-test "the page draws all nine strokes" { expect open_tab("/").count(css("svg.stroke")) == 9 }
+test "the page asks which of nine strokes is hers, and waits for a choice" {
+  tab = open_tab("/")
+  expect tab.count(css(".picker svg.stroke")) == 9
+  expect tab.is_disabled("That's my stroke")
+  tab.click("Split")
+  expect text_of(tab, ".decision p") == "Split. A bare line down the middle."
+  expect tab.attribute(css("label:has(:checked) svg"), "data-look") == "split"
+}
+
+test "each step says what changes, why, and what to do" {
+  tab = open_after(["Ragged"])
+  expect text_of(tab, ".eyebrow") == "Trial 2 · like trial 1, but for the pen"
+  expect text_of(tab, "#heading") == "Borrow a good pen"
+  expect tab.is_focused(css("#heading"))
+
+  answer(tab, ["Ragged"])
+  expect text_of(tab, ".eyebrow") == "Trial 3 · like trial 2, but for the paper"
+  expect tab.texts(css(".tasks li")) == [
+    "Borrow a scrap of coated paper that's known to take ink well.",
+    "Wipe the borrowed pen clean, and dip it in the inkwell.",
+    "Write the stroke on the borrowed paper.",
+  ]
+
+  answer(tab, ["Ragged"])
+  expect text_of(tab, ".eyebrow") == "Trial 4 · like trial 1, but for the ink"
+  expect text_of(tab, "#heading") == "Thin a small sample"
+  expect tab.texts(css(".tasks li")) == [
+    "With a clean dropper, put 10 drops of ink from the inkwell in a clean, dry dish.",
+    "Add 2 drops of water to the dish, and stir.",
+    "Wipe your own pen clean, and dip it in the dish.",
+    "Write the stroke on your own paper.",
+  ]
+}
+
+test "a sample is thinned with water, and thickened again with ink" {
+  tab = open_after(["Clotted", "Dry"])
+  expect text_of(tab, "#heading") == "Try a thinner mix"
+  expect text_of(tab, ".reason") == "Trial 2 came out dry. The sample needs more water."
+  expect text_of(tab, ".tasks li:first-child") == "Add 3 drops of water to the dish, and stir."
+
+  answer(tab, ["Pale"])
+  expect text_of(tab, "#heading") == "Try a thicker mix"
+  expect text_of(tab, ".reason").contains("too much water")
+  expect text_of(tab, ".tasks li:first-child")
+    == "With a clean dropper, add 3 drops of ink from the inkwell to the dish, and stir."
+}
+
+test "thin ink is thickened with stock" {
+  tab = open_after(["Pale", "Pale"])
+  expect text_of(tab, "#heading") == "Try a thicker mix"
+  expect text_of(tab, ".tasks li:first-child") == "Add 3 drops of stock to the dish, and stir."
+  answer(tab, ["Dry"])
+  expect text_of(tab, "#heading") == "Try a thinner mix"
+  expect text_of(tab, ".reason") == "Trial 3 came out dry. That was too much stock."
+}
+
+test "what was borrowed goes back once a stroke is clean" {
+  tab = open_after(["Ragged", "Ragged", "Clean"])
+  expect text_of(tab, "#heading") == "Go back to your own pen"
+  expect text_of(tab, ".tasks li:first-child")
+    == "Wipe your own pen clean, and dip it in the inkwell."
+}
+
+test "a sample whose count is lost is mixed afresh, even after a reload" {
+  tab = open_after(["Clotted", "Dry"])
+  tab.click("Spilled, dried or lost count? Mix it afresh")
+  tab.reload()
+  expect tab.texts(css(".tasks li"))[..2] == [
+    "With a clean dropper, put 10 drops of ink from the inkwell in a clean, dry dish.",
+    "Add 5 drops of water to the dish, and stir.",
+  ]
+}
+
+test "a double click answers only one trial" {
+  tab = open_tab("/")
+  tab.click("Ragged")
+  tab.double_click("That's my stroke")
+  expect text_of(tab, ".eyebrow").starts_with("Trial 2 ")
+  expect tab.is_disabled("That's my stroke")
+}
+
+test "a choice made in one tab isn't carried over to a trial that another tab has moved on to" {
+  first = open_tab("/")
+  first.click("Pale")
+  _ = open_after(["Ragged"])
+  expect text_of(first, "#heading") == "Borrow a good pen"
+  expect first.is_disabled("That's my stroke")
+}
+
+test "starting over asks first" {
+  tab = open_after(["Ragged"])
+  tab.click("Start over")
+  tab.click("Cancel")
+  expect text_of(tab, "#heading") == "Borrow a good pen"
+  tab.click("Start over")
+  tab.click("Clear my trials")
+  expect text_of(tab, "#heading") == "Write one test stroke"
+}
+
+test "a saved notebook whose drops don't add up isn't loaded" {
+  tab = open_after(["Clotted", "Dry", "Dry"])
+  saved = tab.stored(:local, "notebook") else panic("nothing was saved")
+  tab.store(:local, "notebook", saved.replace(`"added":5`, `"added":4`))
+  tab.reload()
+  expect text_of(tab, "#heading") == "Write one test stroke"
+}

@@ -1,5 +1,6 @@
 // The record of the trials. Its claims are the studio's rules, so no code can write down a trial
 // that breaks them, and a saved notebook that breaks them isn't loaded.
+import json { Json }
 import ./look { Look }
 import ./mix { Mix, Pour }
 import ./setup { Setup, own_setup }
@@ -18,6 +19,8 @@ pub type Notebook { pub readonly trials: List<Trial>, pub readonly is_dish_in_do
   claim every at in 0..@trials.size { changes_one_thing(@trials[at].step, @trials, at) }
   // Each sample is the one before it plus the drops that were poured, or else a fresh one.
   claim every at in 0..@trials.size { adds_up(@trials[at].step, sample_before(@trials, at)) }
+
+pub Notebook is Json
 
 pub fn Notebook.new() -> Notebook { Notebook { trials: [], is_dish_in_doubt: false } }
 

@@ -39,6 +39,13 @@ pub fn next(notebook: Notebook) -> Next {
   if tune(notebook, last_at) is some(step) { :write(step) } else { :beyond_mixing }
 }
 
+// Writes down how the planned stroke came out. Returns false if the trials were already over.
+pub fn answer(edit notebook: Notebook, look: Look) -> ignorable Bool {
+  :write(step) = next(notebook) else return false
+  notebook.record(step, look)
+  true
+}
+
 // She's never told to give up on her ink after a clean stroke, or while her pen or paper is in
 // play.
 spec fn is_ink_alone_to_blame(trials: [Trial]) -> Bool {

@@ -1,5 +1,5 @@
 import ./finding { Fault }
-import ./helpers { after, answer, stocked, watered }
+import ./helpers { after, stocked, watered }
 import ./setup { own_setup }
 
 fn step_after(looks: [Look]) -> Step {

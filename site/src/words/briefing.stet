@@ -1,0 +1,114 @@
+// Puts a planned step into words.
+import ../rules/dilution { share }
+import ../rules/mix { Mix, Pour }
+import ../rules/notebook { Step, Trial }
+import ../rules/setup { Respect, Setup }
+import ./names { drops_of }
+
+pub data Briefing { title: Text, reason: Text, tasks: List<Text> }
+
+// The one respect in which a step differs from the trial that it's compared with.
+pub fn change_in(step: Step, trials: [Trial]) -> Respect? {
+  step.setup.sole_difference(trials[try step.from].step.setup)
+}
+
+pub fn brief(step: Step, trials: [Trial]) -> Briefing {
+  (title, reason) = purpose(step, trials)
+  Briefing { title, reason, tasks: tasks(step, trials) }
+}
+
+fn purpose(step: Step, trials: [Trial]) -> (Text, Text) {
+  from = step.from
+    else return (
+      "Write one test stroke",
+      "Is it the ink, the reed or the paper? Change one thing at a time, and the strokes will tell you.",
+    )
+
+  earlier = trials[from]
+  changed = change_in(step, trials) else panic("a step has to change one thing")
+  outcome = "Trial {from + 1} came out {earlier.look.name}."
+  if step.setup.is_own(changed) {
+    return (
+      "Go back to your own {changed.name}",
+      "{outcome} If this one is clean too, there's nothing wrong with your {changed.name}.",
+    )
+  }
+
+  if changed == :ink and step.setup.sample is some(mix) {
+    return (mixing_title(mix, earlier.step.setup.sample), "{outcome} {mixing_reason(mix, earlier)}")
+  }
+
+  (
+    "Borrow a good {if changed == :pen { "pen" } else { "sheet" }}",
+    "{outcome} If the stroke changes now, the {changed.name} had a hand in it.",
+  )
+}
+
+fn mixing_title(mix: Mix, earlier: Mix?) -> Text {
+  before = earlier else {
+    return if mix.additive == :water { "Thin a small sample" } else { "Thicken a small sample" }
+  }
+
+  is_thinner = (share(mix) > share(before)) == (mix.additive == :water)
+  if is_thinner { "Try a thinner mix" } else { "Try a thicker mix" }
+}
+
+fn mixing_reason(mix: Mix, earlier: Trial) -> Text {
+  is_too_thick = earlier.look.lean == :too_thick
+  if earlier.step.setup.sample is none {
+    if is_too_thick {
+      "That points to ink that's too thick. Try water on a few drops of it, and not in the inkwell."
+    } else {
+      "That points to ink that's too thin. Try a few drops of it with stock: thick ink from the bottle."
+    }
+  } else if is_too_thick {
+    if mix.additive == :water { "The sample needs more water." } else { "That was too much stock." }
+  } else if mix.additive == :water {
+    "That was too much water, and water can't be taken back out."
+  } else {
+    "The sample needs more stock."
+  }
+}
+
+fn tasks(step: Step, trials: [Trial]) -> List<Text> {
+  last = trials.last() else return [
+    "Take the ink, pen and paper that gave you trouble.",
+    "Write a nun like the ones shown, or any long curve and a dot, and let it dry.",
+  ]
+
+  var tasks = pouring_tasks(step)
+  if step.setup.pen == :borrowed and last.step.setup.pen == :own {
+    tasks.push("Borrow a reed of about the same width that's known to write well.")
+  }
+
+  if step.setup.paper == :borrowed and last.step.setup.paper == :own {
+    tasks.push("Borrow a scrap of coated paper that's known to take ink well.")
+  }
+
+  tasks + [dipping_task(step.setup), writing_task(step.setup)]
+}
+
+fn pouring_tasks(step: Step) -> List<Text> {
+  sample = step.setup.sample else return []
+  match step.pour {
+    :nothing => []
+    :more_ink(drops) => [
+      "With a clean dropper, add {drops_of(drops, "ink")} from the inkwell to the dish, and stir.",
+    ]
+    :more_additive(drops) => ["Add {drops_of(drops, sample.additive.name)} to the dish, and stir."]
+    :fresh(mix) => [
+      "With a clean dropper, put {drops_of(mix.ink, "ink")} from the inkwell in a clean, dry dish.",
+      "Add {drops_of(mix.added, mix.additive.name)} to the dish, and stir.",
+    ]
+  }
+}
+
+// A pen that's still wet from the dish would carry some of the sample into the inkwell.
+fn dipping_task(setup: Setup) -> Text {
+  pen = if setup.pen == :own { "your own pen" } else { "the borrowed pen" }
+  "Wipe {pen} clean, and dip it in the {if setup.sample is none { "inkwell" } else { "dish" }}."
+}
+
+fn writing_task(setup: Setup) -> Text {
+  "Write the stroke on {if setup.paper == :own { "your own paper" } else { "the borrowed paper" }}."
+}
