@@ -37,6 +37,7 @@ h3 { font-size: 1.3rem }
 
 .eyebrow { margin: 0 0 0.3rem; font-size: 0.78rem; font-weight: 600; letter-spacing: 0.07em; text-transform: uppercase; color: var(--primary-text) }
 .reason { margin-top: 0.5rem; font-size: 1rem }
+.aside { margin: 0; padding-inline-start: 0.9rem; border-inline-start: 2px solid var(--gold); font-size: 0.9rem; color: var(--muted-foreground) }
 
 /* Each task is numbered on a nokta, the rhombic dot that letters are measured in. */
 .tasks { display: grid; gap: 0.6rem; margin: 0; padding: 0; list-style: none; counter-reset: task }

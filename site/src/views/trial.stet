@@ -2,27 +2,37 @@
 import ../desk
 import ../rules/notebook { Step }
 import ../words/briefing
+import ./bench { Bench }
 import ./picker { Picker }
+import ./tally { Tally }
 
 pub view NextTrial(step: Step) {
   live trials = desk.notebook.trials
   live words = briefing.brief(step, @trials)
+  live changed = briefing.change_in(step, @trials)
 
   <section class="spread">
     <div class="stack">
       <hgroup>
         <p class="eyebrow">
           "Trial {@trials.size + 1}"
-          if step.from is some(from) and briefing.change_in(step, @trials) is some(changed) {
+          if step.from is some(from) and @changed is some(changed) {
             " · like trial {from + 1}, but for the {changed.name}"
           }
         </p>
         <h2 id="heading" tabindex="-1">{@words.title}</h2>
         <p class="reason">{@words.reason}</p>
       </hgroup>
+      <Bench setup={step.setup} changed={@changed}/>
       <ol class="tasks">
         for i, task in @words.tasks key i { <li>{task}</li> }
       </ol>
+      if step.setup.sample is some(mix) { <Tally mix={mix} pour={step.pour}/> }
+      if @trials.is_empty() {
+        <p class="aside">
+          "You may need a dropper, a small dish and some water, and the loan of a good pen and a scrap of good paper. Nothing goes into your inkwell until a sample has written cleanly."
+        </p>
+      }
       if step.setup.sample is not none and step.pour is not :fresh(_) {
         <button class="link lost" on.click={desk.doubt_dish()}>
           "Spilled, dried or lost count? Mix it afresh"

@@ -1,0 +1,33 @@
+import ../rules/mix { Mix, Pour }
+
+// Every drop in the dish after a pour, with the new ones marked.
+pub view Tally(mix: Mix, pour: Pour) {
+  live poured = match pour {
+    :nothing => (0, 0)
+    :more_ink(drops) => (drops, 0)
+    :more_additive(drops) => (0, drops)
+    :fresh(_) => (mix.ink, mix.added)
+  }
+
+  <dl class="tally" aria-label="Drops in the dish" key={(mix, pour)}>
+    <Drops liquid="ink" count={mix.ink} poured={@poured.0}/>
+    <Drops liquid={mix.additive.name} count={mix.added} poured={@poured.1}/>
+  </dl>
+}
+
+view Drops(liquid: Str, count: Int, poured: Int) {
+  live before = count - poured
+
+  <div data-liquid={liquid}>
+    <dt>{liquid}</dt>
+    <dd class="drops" aria-hidden="true">
+      for drop in 0..count {
+        <i class.new={drop >= @before} style.animation-delay="{max(0, drop - @before) * 90}ms"></i>
+      }
+    </dd>
+    <dd class="sum">
+      if @before > 0 and poured > 0 { "{@before} + {poured} = " }
+      <b>{count}</b>
+    </dd>
+  </div>
+}
