@@ -3,6 +3,7 @@ import site
 import widgets/dialog
 import ./desk
 import ./views/trial { NextTrial }
+import ./views/verdict { BeyondMixing, Verdict }
 
 const config = site.Config { base: "./" }
 
@@ -41,7 +42,8 @@ view Page() {
     </header>
     match desk.next {
       :write(step) => <NextTrial step={step}/>
-      :found(_) | :beyond_mixing => <h2 id="heading" tabindex="-1">"The trials are over"</h2>
+      :found(finding) => <Verdict finding={finding}/>
+      :beyond_mixing => <BeyondMixing/>
     }
     <dialog.ConfirmDialog/>
   </main>

@@ -5,6 +5,7 @@ import ../words/briefing
 import ./bench { Bench }
 import ./picker { Picker }
 import ./tally { Tally }
+import ./tasks { Tasks }
 
 pub view NextTrial(step: Step) {
   live trials = desk.notebook.trials
@@ -24,9 +25,7 @@ pub view NextTrial(step: Step) {
         <p class="reason">{@words.reason}</p>
       </hgroup>
       <Bench setup={step.setup} changed={@changed}/>
-      <ol class="tasks">
-        for i, task in @words.tasks key i { <li>{task}</li> }
-      </ol>
+      <Tasks tasks={@words.tasks}/>
       if step.setup.sample is some(mix) { <Tally mix={mix} pour={step.pour}/> }
       if @trials.is_empty() {
         <p class="aside">

@@ -1,0 +1,82 @@
+// How the trials end: what's at fault, the strokes that show it, and what to do.
+import ../desk
+import ../rules/finding { Fault, Finding }
+import ../rules/setup { Respect }
+import ../words/names { choice_of, look_title }
+import ../words/remedies { Remedy }
+import ../words/verdict
+import ./stroke { Stroke }
+import ./tasks { Tasks }
+
+pub view Verdict(finding: Finding) {
+  <Heading title={verdict.headline(finding)}>{verdict.acquittal(finding)}</Heading>
+  if finding.faults.is_empty() {
+    <Ending at={finding.clean_at}>
+      <p>
+        "If the trouble comes back, as it may when the ink has stood open or the weather turns, start over with the stroke that went wrong."
+      </p>
+    </Ending>
+  }
+  for fault in finding.faults key fault.respect {
+    <section class="spread">
+      <Evidence fault={fault} clean_at={finding.clean_at}/>
+      if desk.notebook.trials.get(fault.at) is some(trial) {
+        match fault.respect {
+          :pen => <Advice remedy={remedies.for_pen(trial.look)}/>
+          :paper => <Advice remedy={remedies.for_paper(trial.look)}/>
+          :ink => {}
+        }
+      }
+    </section>
+  }
+}
+
+pub view BeyondMixing() {
+  <Heading title="Mixing didn't cure this ink">
+    "No sample wrote cleanly, even with a good pen on good paper. Its gum may have spoiled, or its soot clumped. If a stroke was hard to judge, look at it again."
+  </Heading>
+  <Ending at={desk.notebook.trials.size - 1}><Advice remedy={remedies.for_hopeless_ink}/></Ending>
+}
+
+view Heading(title: Str, children: view()) {
+  <hgroup>
+    <p class="eyebrow">"After {desk.notebook.trials.size.with_noun("trial", "trials")}"</p>
+    <h2 id="heading" tabindex="-1">{title}</h2>
+    <p class="reason">children()</p>
+  </hgroup>
+}
+
+view Ending(at: Int, children: view()) {
+  <section class="spread">
+    <div class="mount"><Exhibit at={at} respect={:ink}/></div>
+    children()
+  </section>
+}
+
+view Evidence(fault: Fault, clean_at: Size) {
+  <div class="mount">
+    <Exhibit at={fault.at} respect={fault.respect}/>
+    <Exhibit at={clean_at} respect={fault.respect}/>
+    <p>"Only the {fault.respect.name} differs between these two."</p>
+  </div>
+}
+
+view Exhibit(at: Int, respect: Respect) {
+  trial = desk.notebook.trials.get(at) else return
+
+  <figure>
+    <Stroke look={trial.look}/>
+    <figcaption>
+      <b>"Trial {at + 1}: {look_title(trial.look)}"</b>
+      " "
+      <span>{choice_of(trial.step.setup, respect)}</span>
+    </figcaption>
+  </figure>
+}
+
+view Advice(remedy: Remedy) {
+  <div class="stack">
+    <h3>{remedy.title}</h3>
+    <Tasks tasks={remedy.tasks}/>
+  </div>
+}

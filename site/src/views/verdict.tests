@@ -1,0 +1,37 @@
+import test_tabs { css }
+import ../driving { open_after, text_of }
+
+with test_tabs
+
+test "a faulty pen is shown by its pair of strokes, with the remedy for its mark" {
+  tab = open_after(["Split", "Clean"])
+  expect text_of(tab, "#heading") == "It's your pen"
+  expect text_of(tab, ".reason") == "Your own ink and paper wrote a clean stroke in trial 2."
+  expect text_of(tab, "figcaption") == "Trial 1: Split Your own | Trial 2: Clean Borrowed"
+  expect tab.attribute(css("figure:first-child svg"), "data-look") == "split"
+  expect tab.is_visible("Close the slit")
+}
+
+test "two faults each get the remedy for the mark that they left alone" {
+  tab = open_after(["Ragged", "Beaded", "Clean", "Dry"])
+  expect text_of(tab, "#heading") == "It's your pen and paper"
+  expect text_of(tab, "figcaption b")
+    == "Trial 4: Dry | Trial 3: Clean | Trial 2: Beaded | Trial 3: Clean"
+  expect text_of(tab, ".spread h3") == "Clear the slit | Chalk the sheet"
+}
+
+test "all three can be at fault" {
+  tab = open_after(["Split", "Beaded", "Dry", "Clean", "Split", "Beaded"])
+  expect text_of(tab, "#heading") == "It's your ink, pen and paper"
+}
+
+test "a clean first stroke needs no remedy" {
+  tab = open_after(["Clean"])
+  expect text_of(tab, ".eyebrow, #heading") == "After 1 trial | Nothing needs mending"
+}
+
+test "ink that no mix cures is left as it is" {
+  tab = open_after(List.filled(7, "Clotted"[..]))
+  expect text_of(tab, "#heading") == "Mixing didn't cure this ink"
+  expect text_of(tab, ".tasks li:first-child").starts_with("Leave the inkwell as it is")
+}
