@@ -1,10 +1,12 @@
 // How the trials end: what's at fault, the strokes that show it, and what to do.
 import ../desk
 import ../rules/finding { Fault, Finding }
+import ../rules/recipe
 import ../rules/setup { Respect }
 import ../words/names { choice_of, look_title }
 import ../words/remedies { Remedy }
 import ../words/verdict
+import ./inkwell { InkRecipe }
 import ./stroke { Stroke }
 import ./tasks { Tasks }
 
@@ -24,7 +26,15 @@ pub view Verdict(finding: Finding) {
         match fault.respect {
           :pen => <Advice remedy={remedies.for_pen(trial.look)}/>
           :paper => <Advice remedy={remedies.for_paper(trial.look)}/>
-          :ink => {}
+          :ink => if recipe.proven_mix(desk.notebook, finding.clean_at) is some(proven) {
+            <InkRecipe key={proven} proven={proven}>
+              if finding.faults.size > 1 {
+                <p class="aside">
+                  "It was tuned with something borrowed. Mend your own first, and try this sample with it before you change the inkwell."
+                </p>
+              }
+            </InkRecipe>
+          }
         }
       }
     </section>

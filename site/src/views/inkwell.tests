@@ -1,0 +1,57 @@
+import test_tabs { css }
+import ../driving { answer, open_after, text_of }
+
+with test_tabs
+
+const ink_field = "Ink in your inkwell, in ml"
+const capacity_field = "The most it holds, if you know"
+
+test "the recipe is the clean sample, scaled to the inkwell" {
+  tab = open_after(["Clotted", "Dry", "Pale", "Clean"])
+  expect text_of(tab, "#heading") == "It's your ink"
+  expect text_of(tab, ".proportions")
+    == "The sample that wrote cleanly had 5 drops of water to 13 of ink."
+  expect text_of(tab, ".recipe").starts_with("Say how much ink you have")
+
+  // 200 drops times 5/13 is 76.9.
+  tab.type(ink_field, "10")
+  expect text_of(tab, ".dose") == "3.8 ml of water to 10 ml of ink"
+  expect text_of(tab, ".recipe li:first-child")
+    == "Add 76 drops of water to the inkwell, which makes 13.8 ml in all."
+}
+
+test "an inkwell that would overflow has some ink poured off first" {
+  tab = open_after(["Pale", "Pale", "Clean"])
+  tab.type(ink_field, "10,5")
+  tab.type(capacity_field, "12")
+  expect tab.is_visible("Thicken your ink")
+  expect text_of(tab, ".dose") == "4 ml of stock to 8 ml of ink"
+  expect tab.texts(css(".recipe li"))[..2] == [
+    "To make room, pour 2.5 ml of ink into a jar, which leaves 8 ml.",
+    "Add 80 drops of stock to the inkwell, which makes 12 ml in all.",
+  ]
+}
+
+test "amounts that make no sense get a sentence, and no recipe" {
+  tab = open_after(["Clotted", "Clean"])
+  for (ink, capacity) in [("a lot", ""), ("0", ""), ("10", "big")] {
+    tab.type(ink_field, ink)
+    tab.type(capacity_field, capacity)
+    expect text_of(tab, ".recipe").starts_with("Give each amount as a number")
+  }
+
+  tab.type(capacity_field, "9")
+  expect text_of(tab, ".recipe") == "That's more ink than the inkwell holds."
+}
+
+test "there's no recipe until the ink has been shown to need one" {
+  tab = open_after(["Split", "Dry", "Dry"])
+  for look in ["Dry", "Clean"] {
+    answer(tab, [look])
+    expect tab.count(css(".recipe")) == 0
+  }
+
+  answer(tab, ["Split"])
+  expect tab.count(css(".recipe")) == 1
+  expect text_of(tab, ".aside").starts_with("It was tuned with something borrowed")
+}
