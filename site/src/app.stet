@@ -2,6 +2,7 @@
 import site
 import widgets/dialog
 import ./desk
+import ./views/history { History }
 import ./views/trial { NextTrial }
 import ./views/verdict { BeyondMixing, Verdict }
 
@@ -45,6 +46,7 @@ view Page() {
       :found(finding) => <Verdict finding={finding}/>
       :beyond_mixing => <BeyondMixing/>
     }
+    if not desk.notebook.trials.is_empty() { <History/> }
     <dialog.ConfirmDialog/>
   </main>
 }

@@ -19,4 +19,6 @@ pub fn answer(look: Look) { change(it => plan.answer(edit it, look)) }
 
 pub fn doubt_dish() { change(it => it.doubt_dish()) }
 
+pub fn correct(at: Size, look: Look) { change(it => it.correct(at, look)) }
+
 pub fn start_over() { @saved.set(Notebook()) }

@@ -1,0 +1,12 @@
+.history { --background: var(--ground); padding-top: 1.4rem; border-top: 1px solid var(--rule) }
+header { margin: 0; display: flex; flex-wrap: wrap; align-items: baseline; justify-content: space-between; gap: 0.2rem 1rem }
+header p { margin: 0; font-size: 0.9rem }
+
+.outcome { display: inline-flex; align-items: center; gap: 0.7rem; vertical-align: middle }
+.thumbnail { width: 3.6rem; overflow: hidden; border-radius: 3px }
+mark { padding: 0.1rem 0.4rem; margin-inline: -0.4rem; border-radius: 4px; background: var(--selected); color: var(--primary-text); font-weight: 600 }
+
+.correction { width: min(40rem, 100% - 1rem); max-width: none }
+.correction .aside { margin-block: 0.5rem 1rem }
+
+@media print { button { display: none } }
