@@ -35,6 +35,11 @@ h3 { font-size: 1.3rem }
 .spread { display: grid; grid-template-columns: minmax(0, 5fr) minmax(0, 6fr); gap: 1.8rem 3.2rem; align-items: start }
 @media (max-width: 56rem) { .spread { grid-template-columns: minmax(0, 1fr) } }
 
+/* The parts below the trial, each under its own rule. */
+.part { padding-top: 1.4rem; border-top: 1px solid var(--rule) }
+.part header { display: flex; flex-wrap: wrap; align-items: baseline; justify-content: space-between; gap: 0.2rem 1rem; margin: 0 }
+.part header p { margin: 0; font-size: 0.9rem }
+
 .eyebrow { margin: 0 0 0.3rem; font-size: 0.78rem; font-weight: 600; letter-spacing: 0.07em; text-transform: uppercase; color: var(--primary-text) }
 .reason { margin-top: 0.5rem; font-size: 1rem }
 .aside { margin: 0; padding-inline-start: 0.9rem; border-inline-start: 2px solid var(--gold); font-size: 0.9rem; color: var(--muted-foreground) }

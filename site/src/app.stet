@@ -2,6 +2,7 @@
 import site
 import widgets/dialog
 import ./desk
+import ./views/closing_in { ClosingIn }
 import ./views/history { History }
 import ./views/trial { NextTrial }
 import ./views/verdict { BeyondMixing, Verdict }
@@ -46,6 +47,7 @@ view Page() {
       :found(finding) => <Verdict finding={finding}/>
       :beyond_mixing => <BeyondMixing/>
     }
+    <ClosingIn/>
     if not desk.notebook.trials.is_empty() { <History/> }
     <dialog.ConfirmDialog/>
   </main>

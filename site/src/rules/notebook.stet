@@ -3,13 +3,18 @@
 import json { Json }
 import ./look { Look }
 import ./mix { Mix, Pour }
-import ./setup { Setup, own_setup }
+import ./setup { Respect, Setup, own_setup }
 
 // What to do for one trial. `from` is the place in the notebook of the trial that it's compared
 // with, which only the first one lacks.
 pub data Step { from: Size?, setup: Setup, pour: Pour }
 
 pub data Trial { step: Step, look: Look }
+
+// The one respect in which a step differs from the trial that it's compared with.
+pub fn Step.change_in(self, trials: [Trial]) -> Respect? {
+  @setup.sole_difference(trials[try @from].step.setup)
+}
 
 pub const first_step = Step { from: none, setup: own_setup, pour: :nothing }
 

@@ -97,8 +97,7 @@ fn calls_for_borrowing(trials: [Trial]) -> Bool {
 }
 
 fn has_changed_tool(trials: [Trial], trial: Trial) -> Bool {
-  from = trial.step.from else return false
-  not trial.step.setup.has_tools_of(trials[from].step.setup)
+  trial.step.change_in(trials) is some(:pen | :paper)
 }
 
 // Whether this look has shown even with a good pen on good paper.

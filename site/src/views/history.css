@@ -1,6 +1,4 @@
-.history { --background: var(--ground); padding-top: 1.4rem; border-top: 1px solid var(--rule) }
-header { margin: 0; display: flex; flex-wrap: wrap; align-items: baseline; justify-content: space-between; gap: 0.2rem 1rem }
-header p { margin: 0; font-size: 0.9rem }
+.history { --background: var(--ground) }
 
 .outcome { display: inline-flex; align-items: center; gap: 0.7rem; vertical-align: middle }
 .thumbnail { width: 3.6rem; overflow: hidden; border-radius: 3px }

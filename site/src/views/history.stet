@@ -37,7 +37,7 @@ pub view History() {
     @correcting = none
   }
 
-  <section class="history stack">
+  <section class="history part stack">
     <header>
       <h3>"Your notebook"</h3>
       if desk.notebook.ink_used() > 0 {

@@ -2,15 +2,10 @@
 import ../rules/dilution { share }
 import ../rules/mix { Mix, Pour }
 import ../rules/notebook { Step, Trial }
-import ../rules/setup { Respect, Setup }
+import ../rules/setup { Setup }
 import ./names { drops_of }
 
 pub data Briefing { title: Text, reason: Text, tasks: List<Text> }
-
-// The one respect in which a step differs from the trial that it's compared with.
-pub fn change_in(step: Step, trials: [Trial]) -> Respect? {
-  step.setup.sole_difference(trials[try step.from].step.setup)
-}
 
 pub fn brief(step: Step, trials: [Trial]) -> Briefing {
   (title, reason) = purpose(step, trials)
@@ -25,7 +20,7 @@ fn purpose(step: Step, trials: [Trial]) -> (Text, Text) {
     )
 
   earlier = trials[from]
-  changed = change_in(step, trials) else panic("a step has to change one thing")
+  changed = step.change_in(trials) else panic("a step has to change one thing")
   outcome = "Trial {from + 1} came out {earlier.look.name}."
   if step.setup.is_own(changed) {
     return (

@@ -2,7 +2,6 @@
 import fields
 import ../rules/look { Look }
 import ../rules/notebook { Step, Trial }
-import ./briefing { change_in }
 import ./names { choice_of }
 
 // `changed` names the column that differs from the trial in `compared_with`.
@@ -28,7 +27,7 @@ pub fn entries(trials: [Trial]) -> List<Entry> {
       ink: choice_of(step.setup, :ink),
       pen: choice_of(step.setup, :pen),
       paper: choice_of(step.setup, :paper),
-      changed: change_in(step, trials)?.name else "",
+      changed: step.change_in(trials)?.name else "",
       compared_with: if step.from is some(from) { "Trial {from + 1}" } else { "—" },
       poured: poured(step),
     }

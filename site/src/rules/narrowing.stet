@@ -1,0 +1,27 @@
+// The history of the search for a mix, for the page to draw.
+import ./dilution { Bracket }
+import ./look { Look }
+import ./mix { Mix }
+import ./notebook { Step, Trial }
+
+// `left` is the range that was still open when this mix was chosen. It has no look until it's
+// written.
+pub data Attempt { number: Int, mix: Mix, left: Bracket, look: Look? }
+
+// The trials that tried a new mix, along with the planned step if that does too.
+pub fn attempts(trials: [Trial], planned: Step?) -> List<Attempt> {
+  var found = List<Attempt>()
+  for at, trial in trials {
+    if attempt(trials[..at], trial.step, trial.look) is some(made) { found.push(made) }
+  }
+
+  if planned is some(step) and attempt(trials, step, none) is some(made) { found.push(made) }
+  found
+}
+
+fn attempt(earlier: [Trial], step: Step, look: Look?) -> Attempt? {
+  mix = try step.setup.sample
+  if step.change_in(earlier) != :ink { return none }
+  left = dilution.bracket(earlier, step.setup, mix.additive)
+  Attempt { number: earlier.size + 1, mix, left, look }
+}

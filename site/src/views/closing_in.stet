@@ -1,0 +1,49 @@
+// Draws the range of mixes as it narrows, with a row for each sample.
+import ../desk
+import ../rules/dilution { largest_share, share }
+import ../rules/narrowing { Attempt }
+import ../words/names { look_title, proportions }
+
+fn percent(amount: Int) -> F64 { (100.0 * F64(amount) / F64(largest_share)).round_to(1) }
+
+pub view ClosingIn() {
+  live planned = if desk.next is :write(step) { some(step) } else { none }
+  live attempts = narrowing.attempts(desk.notebook.trials, @planned)
+
+  first = @attempts.first() else return
+  additive = first.mix.additive
+
+  <section class="closing-in part stack" data-additive={additive}>
+    <header>
+      <h3>"Closing in"</h3>
+      <p class="muted">
+        "Each bar spans the mixes that hadn't been ruled out on that pen and paper."
+      </p>
+    </header>
+    <ol>
+      for attempt in @attempts key attempt.number { <Row attempt={attempt}/> }
+    </ol>
+    <div class="scale" aria-hidden="true">
+      <span>"No {additive.name}"</span>
+      <span>"Two parts {additive.name}"</span>
+    </div>
+  </section>
+}
+
+view Row(attempt: Attempt) {
+  live low = attempt.left.low
+  live high = attempt.left.high else largest_share
+
+  <li class.planned={attempt.look is none} class.clean={attempt.look == :clean}>
+    <b>"{attempt.number}. {if attempt.look is some(look) { look_title(look) } else { "Next" }}"</b>
+    <div class="track" aria-hidden="true">
+      <span
+        class="open"
+        style.left="{percent(@low)}%"
+        style.width="{percent(@high - @low)}%"
+      ></span>
+      <span class="nokta" style.left="{percent(share(attempt.mix))}%"></span>
+    </div>
+    <span class="mix">{proportions(attempt.mix)}</span>
+  </li>
+}
