@@ -19,7 +19,8 @@
 }
 
 html, body { background: var(--ground) }
-main { display: grid; grid-template-columns: minmax(0, 1fr); gap: 1.6rem; max-width: 74rem; margin: 0 auto; padding: 1.1rem clamp(1rem, 4vw, 2.5rem) 4rem }
+main, .desk { display: grid; grid-template-columns: minmax(0, 1fr); gap: 1.6rem }
+main { max-width: 74rem; margin: 0 auto; padding: 1.1rem clamp(1rem, 4vw, 2.5rem) 4rem }
 h1, h2, h3 { font-family: var(--font-heading); letter-spacing: 0; font-weight: 600 }
 h1 { font-size: 1.7rem }
 h2 { font-size: clamp(1.7rem, 3.4vw, 2.2rem); line-height: 1.12; scroll-margin-top: 8rem }
@@ -29,6 +30,8 @@ h3 { font-size: 1.3rem }
 .ebru { height: 1.6rem; background: #1a3350 url(./ebru.svg); border-bottom: 2px solid var(--gold) }
 .masthead { display: flex; flex-wrap: wrap; align-items: center; gap: 0.6rem 1rem; padding-bottom: 0.9rem; border-bottom: 3px double var(--gold) }
 .masthead hgroup { margin-inline-end: auto }
+.masthead [role="tablist"] { margin: 0; border: 0; box-shadow: none }
+[role="tabpanel"] { margin: 0; padding: 0 }
 .masthead p { margin: 0; font-size: 0.9rem }
 
 /* Two facing pages, which follow one another on a narrow screen. */

@@ -1,9 +1,11 @@
 // A troubleshooter for a calligrapher's ink, reed pen and paper.
 import site
 import widgets/dialog
-import ./desk
+import widgets/tabs
+import ./desk { Mode }
 import ./views/closing_in { ClosingIn }
 import ./views/history { History }
+import ./views/practice { Disclosure }
 import ./views/trial { NextTrial }
 import ./views/verdict { BeyondMixing, Verdict }
 
@@ -22,14 +24,6 @@ action ask_to_start_over() {
   if is_sure { desk.start_over() }
 }
 
-// Each new step is read from its heading, which on a phone is well above the button just pressed.
-task show_heading {
-  restart on desk.next
-
-  if desk.notebook.trials.is_empty() { return }
-  Window.focus("heading")
-}
-
 view Page() {
   <div class="ebru"></div>
   <main>
@@ -38,17 +32,37 @@ view Page() {
         <h1>"Tuning Ink to Paper"</h1>
         <p>"A troubleshooter for " <i lang="tr">"mürekkep, kalem ve kâğıt"</i></p>
       </hgroup>
-      if not desk.notebook.trials.is_empty() {
+      if desk.mode == :practice {
+        <button class="ghost" on.click={desk.start_over()}>"New desk"</button>
+      } else if not desk.notebook.trials.is_empty() {
         <button class="ghost" on.click={ask_to_start_over()}>"Start over"</button>
       }
+      <tabs.Tabs
+        id="desks"
+        aria-label="Desk"
+        items={Mode.all}
+        selected={desk.mode}
+        on.select={desk.switch_to(value)}
+      >
+        view label(mode) { {mode.title} }
+      </tabs.Tabs>
     </header>
+    <tabs.Panel id="desks"><Desk key={(desk.mode, desk.practice_seed)}/></tabs.Panel>
+    <dialog.ConfirmDialog/>
+  </main>
+}
+
+view Desk() {
+  <div class="desk">
     match desk.next {
       :write(step) => <NextTrial step={step}/>
       :found(finding) => <Verdict finding={finding}/>
       :beyond_mixing => <BeyondMixing/>
     }
+    if desk.next is not :write(_) and desk.secret is some(trouble) {
+      <Disclosure trouble={trouble}/>
+    }
     <ClosingIn/>
     if not desk.notebook.trials.is_empty() { <History/> }
-    <dialog.ConfirmDialog/>
-  </main>
+  </div>
 }

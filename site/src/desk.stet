@@ -1,19 +1,43 @@
-// The page's state. The notebook is saved in the browser, and every tab shows the same one.
+// The page's state. Her own notebook is saved in the browser, and is the same in every tab. The
+// practice desk has another, which lasts until the page is reloaded.
 import storage
 import ./rules/look { Look }
 import ./rules/notebook { Notebook }
 import ./rules/plan
+import ./rules/trouble { Trouble }
+
+pub table Mode | title: Str {
+  own          | "My desk"
+  practice     | "Practice"
+}
 
 live saved = storage.slot("notebook", Notebook())
+var practice_notebook = Notebook()
 
-pub live notebook = @saved.value
+pub var mode = Mode.own
+pub var practice_seed = new_seed()
+
+pub live notebook = if @mode == :own { @saved.value } else { @practice_notebook }
 pub live next = plan.next(@notebook)
 
-// A change is dropped if another tab has got there first, since it was meant for what's on screen.
+// What's secretly wrong, if this is the practice desk.
+pub live secret = if @mode == :practice { some(Trouble.from_seed(@practice_seed)) } else { none }
+
+fn new_seed() -> Int { Random.below(1_000_000) }
+
 fn change(make_change: pure fn(edit Notebook)) {
+  // The change was meant for what's on screen, so it's dropped if another tab has got there first.
   seen = @notebook
-  @saved.change(latest => if latest == seen { make_change(edit latest) })
+  match @mode {
+    :own => @saved.change(latest => if latest == seen { make_change(edit latest) })
+    :practice => make_change(edit @practice_notebook)
+  }
+
+  // Each step is read from its heading, which on a phone is well above the button just pressed.
+  Window.focus("heading")
 }
+
+pub fn switch_to(chosen: Mode) { @mode = chosen }
 
 pub fn answer(look: Look) { change(it => plan.answer(edit it, look)) }
 
@@ -21,4 +45,7 @@ pub fn doubt_dish() { change(it => it.doubt_dish()) }
 
 pub fn correct(at: Size, look: Look) { change(it => it.correct(at, look)) }
 
-pub fn start_over() { @saved.set(Notebook()) }
+pub fn start_over() {
+  if @mode == :practice { @practice_seed = new_seed() }
+  change(it => it = Notebook())
+}

@@ -6,6 +6,7 @@ import ../rules/look { Look }
 import ../words/entries { Entry }
 import ../words/names { drops_of, look_title }
 import ./picker { Picker }
+import ./practice { WrittenStroke }
 import ./stroke { Stroke }
 
 // The order of the trials is the story, so no column sorts.
@@ -87,9 +88,13 @@ view Correction(at: Size, on.pick: Look, on.close) {
       <h3>"You called trial {at + 1} {trial.look.name}"</h3>
       <button class="ghost" on.click={on.close()}>"Keep that"</button>
     </header>
-    <p class="aside">
-      "A new answer drops any later trials, and the next sample is mixed afresh. If you've already mended something or changed your inkwell, start over instead."
-    </p>
+    if desk.secret is some(trouble) {
+      <WrittenStroke trouble={trouble} setup={trial.step.setup} at={at}/>
+    } else {
+      <p class="aside">
+        "A new answer drops any later trials, and the next sample is mixed afresh. If you've already mended something or changed your inkwell, start over instead."
+      </p>
+    }
     <Picker question="Which is it most like?" confirm="Change my answer" on.pick={on.pick(value)}/>
   </dialog.Dialog>
 }

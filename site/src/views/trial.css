@@ -1,1 +1,1 @@
-.lost { align-self: start; font-size: 0.9rem; white-space: normal; text-align: start }
+.link { align-self: start; font-size: 0.9rem; white-space: normal; text-align: start }

@@ -4,6 +4,7 @@ import ../rules/notebook { Step }
 import ../words/briefing
 import ./bench { Bench }
 import ./picker { Picker }
+import ./practice { WrittenStroke }
 import ./tally { Tally }
 import ./tasks { Tasks }
 
@@ -25,17 +26,11 @@ pub view NextTrial(step: Step) {
         <p class="reason">{@words.reason}</p>
       </hgroup>
       <Bench setup={step.setup} changed={@changed}/>
-      <Tasks tasks={@words.tasks}/>
-      if step.setup.sample is some(mix) { <Tally mix={mix} pour={step.pour}/> }
-      if @trials.is_empty() {
-        <p class="aside">
-          "You may need a dropper, a small dish and some water, and the loan of a good pen and a scrap of good paper. Nothing goes into your inkwell until a sample has written cleanly."
-        </p>
-      }
-      if step.setup.sample is not none and step.pour is not :fresh(_) {
-        <button class="link lost" on.click={desk.doubt_dish()}>
-          "Spilled, dried or lost count? Mix it afresh"
-        </button>
+      if desk.secret is some(trouble) {
+        if step.setup.sample is some(mix) { <Tally mix={mix} pour={step.pour}/> }
+        <WrittenStroke trouble={trouble} setup={step.setup} at={@trials.size}/>
+      } else {
+        <Instructions step={step} tasks={@words.tasks}/>
       }
     </div>
     <Picker
@@ -45,4 +40,23 @@ pub view NextTrial(step: Step) {
       on.pick={desk.answer(value)}
     />
   </section>
+}
+
+view Instructions(step: Step, tasks: [Text]) {
+  <Tasks tasks={tasks}/>
+  if step.setup.sample is some(mix) {
+    <Tally mix={mix} pour={step.pour}/>
+    if step.pour is not :fresh(_) {
+      <button class="link" on.click={desk.doubt_dish()}>
+        "Spilled, dried or lost count? Mix it afresh"
+      </button>
+    }
+  } else if step.from is none {
+    <p class="aside">
+      "You may need a dropper, a small dish and some water, and the loan of a good pen and a scrap of good paper. Nothing goes into your inkwell until a sample has written cleanly."
+    </p>
+    <button class="link" on.click={desk.switch_to(:practice)}>
+      "No ink at hand? Find the hidden fault at a practice desk"
+    </button>
+  }
 }

@@ -1,0 +1,62 @@
+import test_tabs { BrowserTab, css }
+import ../driving { answer, open_after, text_of }
+import ../rules/look { Look }
+import ../words/names { look_title }
+
+with test_tabs
+
+fn written(tab: BrowserTab) -> Look? {
+  if tab.count(css(".written svg")) == 0 { return none }
+  Look.from_name(try tab.attribute(css(".written svg"), "data-look"))
+}
+
+fn read_every_stroke(tab: BrowserTab) {
+  while written(tab) is some(look) { answer(tab, [look_title(look)]) }
+}
+
+test "reading each practice stroke correctly finds what was hidden" {
+  set_time_limit(120s)
+
+  tab = open_after([])
+  tab.click("No ink at hand? Find the hidden fault at a practice desk")
+  var headings = Set<Text>()
+  for _ in 0..8 {
+    read_every_stroke(tab)
+    heading = text_of(tab, "#heading")
+    disclosure = text_of(tab, ".disclosure p")
+    expect disclosure.ends_with("You read every stroke correctly.")
+    for thing in ["ink", "pen", "paper"] {
+      expect heading.contains(thing) == disclosure.contains(thing)
+    }
+
+    expect tab.is_visible("Thin your ink") == disclosure.contains("too thick")
+    headings.add(heading)
+    tab.click("Try another desk")
+  }
+
+  expect headings.size > 1
+}
+
+test "a misread stroke is pointed out, and can be looked at again" {
+  tab = open_after([])
+  tab.click("Practice")
+  actual = written(tab) else panic("no stroke was written")
+  answer(tab, ["Clean"])
+  expect text_of(tab, ".disclosure p")
+    .ends_with("Trial 1 was {actual.name}, and you called it clean.")
+  tab.click("Look again at trial 1")
+  expect written(tab) == actual
+}
+
+test "practice leaves her own notebook alone, and waits while she goes back to it" {
+  tab = open_after(["Clotted", "Dry"])
+  tab.click("Practice")
+  tab.click("New desk")
+  answer(tab, ["Split"])
+  tab.click("Pale")
+  tab.click("My desk")
+  expect text_of(tab, ".outcome") == "1. Clotted | 2. Dry"
+  expect tab.is_disabled("That's my stroke")
+  tab.click("Practice")
+  expect text_of(tab, ".outcome") == "1. Split"
+}
