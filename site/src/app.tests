@@ -29,6 +29,8 @@ test "each step says what changes, why, and what to do" {
   answer(tab, ["Ragged"])
   expect text_of(tab, ".eyebrow") == "Trial 4 · like trial 1, but for the ink"
   expect text_of(tab, "#heading") == "Thin a small sample"
+  expect text_of(tab, ".reason")
+    .starts_with("A good pen and paper didn't cure it. The ink seems too thick.")
   expect tab.texts(css(".tasks li")) == [
     "With a clean dropper, put 10 drops of ink from the inkwell in a clean, dry dish.",
     "Add 2 drops of water to the dish, and stir.",
@@ -70,7 +72,8 @@ test "a sample whose count is lost is mixed afresh, even after a reload" {
   tab = open_after(["Clotted", "Dry"])
   tab.click("Spilled, dried or lost count? Mix it afresh")
   tab.reload()
-  expect tab.texts(css(".tasks li"))[..2] == [
+  expect tab.texts(css(".tasks li"))[..3] == [
+    "Throw the old sample away, and rinse the dish. Don't pour it back.",
     "With a clean dropper, put 10 drops of ink from the inkwell in a clean, dry dish.",
     "Add 5 drops of water to the dish, and stir.",
   ]

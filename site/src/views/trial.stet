@@ -53,7 +53,7 @@ view Instructions(step: Step, tasks: [Text]) {
     }
   } else if step.from is none {
     <p class="aside">
-      "You may need a dropper, a small dish and some water, and the loan of a good pen and a scrap of good paper. Nothing goes into your inkwell until a sample has written cleanly."
+      "You may need a dropper, a small dish, water or your bottle of ink, and the loan of a good pen and a scrap of good paper. Nothing goes into your inkwell until a sample has written cleanly."
     </p>
     <button class="link" on.click={desk.switch_to(:practice)}>
       "No ink at hand? Find the hidden fault at a practice desk"

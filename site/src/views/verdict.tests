@@ -6,7 +6,7 @@ with test_tabs
 test "a faulty pen is shown by its pair of strokes, with the remedy for its mark" {
   tab = open_after(["Split", "Clean"])
   expect text_of(tab, "#heading") == "It's your pen"
-  expect text_of(tab, ".reason") == "Your own ink and paper wrote a clean stroke in trial 2."
+  expect text_of(tab, ".reason") == "Trial 2 came out clean with your own ink and paper."
   expect text_of(tab, "figcaption") == "Trial 1: Split Your own | Trial 2: Clean Borrowed"
   expect tab.attribute(css("figure:first-child svg"), "data-look") == "split"
   expect tab.is_visible("Close the slit")

@@ -1,6 +1,6 @@
 // Puts a planned step into words.
 import ../rules/dilution { share }
-import ../rules/mix { Mix, Pour }
+import ../rules/mix { Mix }
 import ../rules/notebook { Step, Trial }
 import ../rules/setup { Setup }
 import ./names { drops_of }
@@ -30,7 +30,14 @@ fn purpose(step: Step, trials: [Trial]) -> (Text, Text) {
   }
 
   if changed == :ink and step.setup.sample is some(mix) {
-    return (mixing_title(mix, earlier.step.setup.sample), "{outcome} {mixing_reason(mix, earlier)}")
+    before = earlier.step.setup.sample
+    lead = if before is none and trials.size > 1 {
+      "A good pen and paper didn't cure it."
+    } else {
+      outcome
+    }
+
+    return (mixing_title(mix, before), "{lead} {mixing_reason(mix, earlier)}")
   }
 
   (
@@ -52,9 +59,9 @@ fn mixing_reason(mix: Mix, earlier: Trial) -> Text {
   is_too_thick = earlier.look.lean == :too_thick
   if earlier.step.setup.sample is none {
     if is_too_thick {
-      "That points to ink that's too thick. Try water on a few drops of it, and not in the inkwell."
+      "The ink seems too thick. Try water on a few drops of it, and leave the inkwell alone."
     } else {
-      "That points to ink that's too thin. Try a few drops of it with stock: thick ink from the bottle."
+      "The ink seems too thin. Try a few drops of it with stock, which is thick ink from the bottle."
     }
   } else if is_too_thick {
     if mix.additive == :water { "The sample needs more water." } else { "That was too much stock." }
@@ -68,10 +75,15 @@ fn mixing_reason(mix: Mix, earlier: Trial) -> Text {
 fn tasks(step: Step, trials: [Trial]) -> List<Text> {
   last = trials.last() else return [
     "Take the ink, pen and paper that gave you trouble.",
-    "Write a nun like the ones shown, or any long curve and a dot, and let it dry.",
+    "Write the letter nun as on the cards, or any long curve and a dot, and let it dry.",
   ]
 
-  var tasks = pouring_tasks(step)
+  var tasks = List<Text>()
+  if step.pour is :fresh(_) and trials.any(trial => trial.step.setup.sample is not none) {
+    tasks.push("Throw the old sample away, and rinse the dish. Don't pour it back.")
+  }
+
+  tasks.append(pouring_tasks(step))
   if step.setup.pen == :borrowed and last.step.setup.pen == :own {
     tasks.push("Borrow a reed of about the same width that's known to write well.")
   }

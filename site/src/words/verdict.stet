@@ -22,5 +22,5 @@ pub fn headline(finding: Finding) -> Text {
 pub fn acquittal(finding: Finding) -> Text {
   cleared = blamed(finding, false)
   if cleared.is_empty() { return "Each of the three spoiled a stroke by itself." }
-  "Your own {listed(cleared)} wrote a clean stroke in trial {finding.clean_at + 1}."
+  "Trial {finding.clean_at + 1} came out clean with your own {listed(cleared)}."
 }
