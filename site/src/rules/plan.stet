@@ -19,6 +19,8 @@ pub fn next(notebook: Notebook) -> Next {
     :beyond_mixing => is_ink_alone_to_blame(notebook.trials)
   }
 
+  claim never panics
+
   trials = notebook.trials
   if trials.is_empty() { return :write(first_step) }
   if trials.find_last_where(trial => trial.look == :clean) is some(clean_at) {

@@ -1,12 +1,12 @@
 // Scales a sample up to the inkwell. This is the only place that says to put anything in it.
-import ./mix { Additive, Mix }
+import ./mix { Additive, Mix, dish_size }
 import ./notebook { Notebook }
 
 // That's for a standard dropper.
 pub const drops_per_ml = 20
 
-// A volume in such drops, from one milliliter to one liter.
-pub type Volume = Int where drops_per_ml <= it <= 1000 * drops_per_ml
+// A volume in such drops, up to a liter. Less than a dishful might need only part of a drop added.
+pub type Volume = Int where dish_size <= it <= 1000 * drops_per_ml
 
 // A sample that wrote a clean stroke. Only `proven_mix` makes one, and only one makes a Recipe.
 pub type ProvenMix { pub readonly mix: Mix }
@@ -34,7 +34,7 @@ pub type Recipe {
 
 // `ink` is what's in the inkwell now, and `capacity` is the most that it holds.
 pub fn ProvenMix.scaled(self, ink: Volume, capacity: Volume?) -> Recipe {
-  claim result.additive == @mix.additive
+  claim result.additive == @mix.additive and result.added >= 1
   claim result.set_aside >= 0 and result.kept >= 0 and result.set_aside + result.kept == ink
 
   // It's rounded down, by less than a drop, since a drop can be added later but not taken out.

@@ -15,7 +15,7 @@ pub view InkRecipe(proven: ProvenMix, children: view()) {
   live problem = if @typed_ink.is_blank() {
     "Say how much ink you have, and the recipe will be scaled to it."
   } else if @ink is none or (@capacity is none and not @typed_capacity.is_blank()) {
-    "Give each amount as a number from 1 to 1000, such as 12 or 7.5."
+    "Give each amount as a number from 2 to 1000, such as 12 or 7.5."
   } else if @ink is some(ink) and @capacity is some(capacity) and ink > capacity {
     "That's more ink than the inkwell holds."
   } else {

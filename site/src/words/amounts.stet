@@ -33,5 +33,5 @@ pub fn recipe_tasks(recipe: Recipe) -> List<Text> {
 }
 
 expect ["10", " 7,5 ", "7.25", "1000"].map(text => read_volume(text)) == [200, 150, 145, 20_000]
-expect ["", "ten", "-3", "0.9", "1001", "1,000"].all(text => read_volume(text) is none)
+expect ["", "ten", "-3", "1.9", "1001", "1,000"].all(text => read_volume(text) is none)
 expect [200, 150, 145, 1].map(milliliters) == ["10 ml", "7.5 ml", "7.25 ml", "0.05 ml"]
