@@ -8,8 +8,9 @@
   --font-size: 16px;
   --radius: 6px;
   --gold: light-dark(#a9822f, #b99748);
+  --secondary: light-dark(#f4ecd9, #2f2921);
   --rule: light-dark(#dfd2b6, #453c30);
-  --ground: light-dark(#faf5e9, #191613);
+  --background: light-dark(#faf5e9, #191613);
 
   /* Ink and paper keep their colors in the dark, so that a stroke still looks like the real one. */
   --sheet: #f3e6c8;
@@ -18,7 +19,6 @@
   --stock: #7a3d14;
 }
 
-html, body { background: var(--ground) }
 main, .desk { display: grid; grid-template-columns: minmax(0, 1fr); gap: 1.6rem }
 main { max-width: 74rem; margin: 0 auto; padding: 1.1rem clamp(1rem, 4vw, 2.5rem) 4rem }
 h1, h2, h3 { font-family: var(--font-heading); letter-spacing: 0; font-weight: 600 }
@@ -28,11 +28,12 @@ h2:focus { outline: none }
 h3 { font-size: 1.3rem }
 
 .ebru { height: 1.6rem; background: #1a3350 url(./ebru.svg); border-bottom: 2px solid var(--gold) }
-.masthead { display: flex; flex-wrap: wrap; align-items: center; gap: 0.6rem 1rem; padding-bottom: 0.9rem; border-bottom: 3px double var(--gold) }
+.masthead { display: flex; flex-wrap: wrap; align-items: center; gap: 0.4rem 1.6rem; padding-bottom: 0.9rem; border-bottom: 3px double var(--gold) }
 .masthead hgroup { margin-inline-end: auto }
 .masthead [role="tablist"] { margin: 0; border: 0; box-shadow: none }
 [role="tabpanel"] { margin: 0; padding: 0 }
 .masthead p { margin: 0; font-size: 0.9rem }
+@media (max-width: 40rem) { .masthead hgroup { width: 100% } .masthead > button { order: 1; margin-inline-start: auto } }
 
 /* Two facing pages, which follow one another on a narrow screen. */
 .spread { display: grid; grid-template-columns: minmax(0, 5fr) minmax(0, 6fr); gap: 1.8rem 3.2rem; align-items: start }
@@ -57,9 +58,10 @@ h3 { font-size: 1.3rem }
   width: 1.7rem;
   font: 600 0.8rem/1.7rem var(--font-sans);
   text-align: center;
-  color: var(--ground);
+  color: var(--background);
   background: var(--foreground);
   clip-path: polygon(54% 0, 100% 46%, 46% 100%, 0 54%);
 }
 
+@media print { button, .picker { display: none !important } }
 @media (prefers-reduced-motion: reduce) { * { animation: none !important; transition: none !important } }

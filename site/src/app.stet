@@ -1,4 +1,5 @@
 // A troubleshooter for a calligrapher's ink, reed pen and paper.
+import icons { Icon }
 import site
 import widgets/dialog
 import widgets/tabs
@@ -27,29 +28,43 @@ action ask_to_start_over() {
 view Page() {
   <div class="ebru"></div>
   <main>
-    <header class="masthead">
-      <hgroup>
-        <h1>"Tuning Ink to Paper"</h1>
-        <p>"A troubleshooter for " <i lang="tr">"mürekkep, kalem ve kâğıt"</i></p>
-      </hgroup>
-      if desk.mode == :practice {
-        <button class="ghost" on.click={desk.start_over()}>"New desk"</button>
-      } else if not desk.notebook.trials.is_empty() {
-        <button class="ghost" on.click={ask_to_start_over()}>"Start over"</button>
-      }
-      <tabs.Tabs
-        id="desks"
-        aria-label="Desk"
-        items={Mode.all}
-        selected={desk.mode}
-        on.select={desk.switch_to(value)}
-      >
-        view label(mode) { {mode.title} }
-      </tabs.Tabs>
-    </header>
+    <Masthead/>
+    if desk.is_unreadable {
+      <p class="alert warning" role="alert">
+        "Your saved trials couldn't be read, so the notebook starts again."
+      </p>
+    }
     <tabs.Panel id="desks"><Desk key={(desk.mode, desk.practice_seed)}/></tabs.Panel>
     <dialog.ConfirmDialog/>
   </main>
+}
+
+view Masthead() {
+  <header class="masthead">
+    <hgroup>
+      <h1>"Tuning Ink to Paper"</h1>
+      <p>"A troubleshooter for " <i lang="tr">"mürekkep, kalem ve kâğıt"</i></p>
+    </hgroup>
+    if desk.mode == :practice {
+      <button class="small" on.click={desk.start_over()}>
+        <Icon name={icons.shuffle}/>"New desk"
+      </button>
+    } else if not desk.notebook.trials.is_empty() {
+      <button class="small" on.click={ask_to_start_over()}>
+        <Icon name={icons.rotate_ccw}/>
+        "Start over"
+      </button>
+    }
+    <tabs.Tabs
+      id="desks"
+      aria-label="Desk"
+      items={Mode.all}
+      selected={desk.mode}
+      on.select={desk.switch_to(value)}
+    >
+      view label(mode) { {mode.title} }
+    </tabs.Tabs>
+  </header>
 }
 
 view Desk() {

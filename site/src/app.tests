@@ -42,7 +42,7 @@ test "each step says what changes, why, and what to do" {
 test "a sample is thinned with water, and thickened again with ink" {
   tab = open_after(["Clotted", "Dry"])
   expect text_of(tab, "#heading") == "Try a thinner mix"
-  expect text_of(tab, ".reason") == "Trial 2 came out dry. The sample needs more water."
+  expect text_of(tab, ".reason") == "Trial 2 came out dry. The mix needs more water."
   expect text_of(tab, ".tasks li:first-child") == "Add 3 drops of water to the dish, and stir."
 
   answer(tab, ["Pale"])
@@ -111,4 +111,27 @@ test "a saved notebook whose drops don't add up isn't loaded" {
   tab.store(:local, "notebook", saved.replace(`"added":5`, `"added":4`))
   tab.reload()
   expect text_of(tab, "#heading") == "Write one test stroke"
+  expect text_of(tab, ".alert").starts_with("Your saved trials couldn't be read")
+  answer(tab, ["Dry"])
+  expect tab.count(css(".alert")) == 0
+}
+
+test "every screen fits a narrow phone, and each step starts in view" {
+  set_time_limit(120s)
+
+  tab = open_tab("/")
+  tab.resize(340, 640)
+  for look in ["Split", "Feathered", "Clotted", "Dry", "Pale", "Clean", "Split", "Beaded"] {
+    answer(tab, [look])
+    expect not tab.overflows_horizontally(css("html"))
+    expect 0.0 <= tab.bounding_box(css("#heading")).y < 400.0
+  }
+
+  expect tab.count(css(".recipe")) == 1
+}
+
+test "nothing breaks under random use" {
+  set_time_limit(120s)
+
+  open_after(["Clotted", "Dry"]).run_random_steps(150)
 }

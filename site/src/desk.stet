@@ -18,6 +18,7 @@ pub var mode = Mode.own
 pub var practice_seed = new_seed()
 
 pub live notebook = if @mode == :own { @saved.value } else { @practice_notebook }
+pub live is_unreadable = @saved.is_unreadable
 pub live next = plan.next(@notebook)
 
 // What's secretly wrong, if this is the practice desk.

@@ -8,7 +8,7 @@ li { display: grid; grid-template-columns: var(--label) minmax(0, 1fr) var(--fig
 .track { position: relative; height: 1.1rem; background: linear-gradient(var(--rule), var(--rule)) center / 100% 2px no-repeat }
 .track span { position: absolute; top: 0; height: 100% }
 .open { border-radius: 3px; background: linear-gradient(90deg, var(--from), var(--to)); animation: settle 0.6s ease-out }
-.nokta { width: 1.1rem; translate: -50%; rotate: 42deg; scale: 0.85; background: var(--foreground); outline: 2px solid var(--ground) }
+.nokta { width: 1.1rem; translate: -50%; rotate: 42deg; scale: 0.85; background: var(--foreground); outline: 2px solid var(--background) }
 
 .planned { color: var(--primary-text) }
 .planned .nokta { background: var(--primary-text) }

@@ -28,6 +28,7 @@ test "a corrected answer drops the later trials, and never adds to the old sampl
   tab = open_after(["Clotted", "Pale", "Pale"])
   correct(tab, 2, "Dry")
   expect text_of(tab, ".outcome") == "1. Clotted | 2. Dry"
+  expect tab.is_focused(css("#heading"))
   expect tab.texts(css(".tasks li"))[..3] == [
     "Throw the old sample away, and rinse the dish. Don't pour it back.",
     "With a clean dropper, put 10 drops of ink from the inkwell in a clean, dry dish.",

@@ -1,3 +1,4 @@
+import ../desk
 import ../rules/recipe { ProvenMix, Recipe, Volume, drops_per_ml }
 import ../words/amounts { milliliters, read_volume }
 import ../words/names { drops_of }
@@ -6,7 +7,7 @@ import ./tasks { Tasks }
 
 // The sample that wrote cleanly, scaled to whatever is in the inkwell.
 pub view InkRecipe(proven: ProvenMix, children: view()) {
-  var typed_ink = ""
+  var typed_ink = if desk.mode == :practice { "10" } else { "" }
   var typed_capacity = ""
 
   live mix = proven.mix
@@ -37,13 +38,8 @@ pub view InkRecipe(proven: ProvenMix, children: view()) {
         <input inputmode="decimal" autocomplete="off" value={edit @typed_ink}/>
       </label>
       <label>
-        "The most it holds, if you know"
-        <input
-          inputmode="decimal"
-          autocomplete="off"
-          placeholder="ml"
-          value={edit @typed_capacity}
-        />
+        "The most it holds, in ml (optional)"
+        <input inputmode="decimal" autocomplete="off" value={edit @typed_capacity}/>
       </label>
     </div>
     <div class="recipe stack" role="status">

@@ -4,7 +4,7 @@ import ../driving { answer, open_after, text_of }
 with test_tabs
 
 const ink_field = "Ink in your inkwell, in ml"
-const capacity_field = "The most it holds, if you know"
+const capacity_field = "The most it holds, in ml (optional)"
 
 test "the recipe is the clean sample, scaled to the inkwell" {
   tab = open_after(["Clotted", "Dry", "Pale", "Clean"])

@@ -7,6 +7,6 @@
 .halo { fill: none; stroke: var(--soot); stroke-width: 6; opacity: 0.4; filter: blur(2.4px) }
 .fiber { fill: none; stroke: var(--soot); stroke-width: 0.5; opacity: 0.75 }
 .bare { fill: var(--sheet) }
-.crust { fill: #453d36 }
+.crust { fill: #322b25 }
 .gloss { fill: #fff; opacity: 0.6 }
 [data-look="beaded"] .halo { stroke-width: 12; opacity: 0.1 }

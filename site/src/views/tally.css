@@ -7,10 +7,9 @@ dt { font-size: 0.85rem; color: inherit; text-transform: capitalize }
 dd { margin: 0 }
 .sum { font-size: 0.9rem; text-align: end; font-variant-numeric: tabular-nums }
 
-/* Drops come in fives, to be counted at a glance. */
-.drops { display: flex; flex-wrap: wrap; gap: 0.55rem 0.28rem }
+.drops { display: flex; flex-wrap: wrap; gap: 0.6rem 1.15rem }
+.drops span { display: flex; gap: 0.4rem }
 i { width: 0.66rem; height: 0.66rem; border-radius: 0 50% 50%; rotate: 45deg; background: var(--drop); print-color-adjust: exact }
-i:nth-child(5n) { margin-inline-end: 0.4rem }
 .new { box-shadow: 0 0 0 1px var(--sheet), 0 0 0 2px #b23a1e; animation: fall 0.35s ease-in backwards }
 
 @keyframes fall { from { translate: 0 -1rem; opacity: 0 } }

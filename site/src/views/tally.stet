@@ -21,8 +21,16 @@ view Drops(liquid: Str, count: Int, poured: Int) {
   <div data-liquid={liquid}>
     <dt>{liquid}</dt>
     <dd class="drops" aria-hidden="true">
-      for drop in 0..count {
-        <i class.new={drop >= @before} style.animation-delay="{max(0, drop - @before) * 90}ms"></i>
+      // Drops come in fives, to be counted at a glance.
+      for first in 0..count by 5 {
+        <span>
+          for drop in first..min(first + 5, count) {
+            <i
+              class.new={drop >= @before}
+              style.animation-delay="{max(0, drop - @before) * 90}ms"
+            ></i>
+          }
+        </span>
       }
     </dd>
     <dd class="sum">

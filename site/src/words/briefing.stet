@@ -64,11 +64,11 @@ fn mixing_reason(mix: Mix, earlier: Trial) -> Text {
       "The ink seems too thin. Try a few drops of it with stock, which is thick ink from the bottle."
     }
   } else if is_too_thick {
-    if mix.additive == :water { "The sample needs more water." } else { "That was too much stock." }
+    if mix.additive == :water { "The mix needs more water." } else { "That was too much stock." }
   } else if mix.additive == :water {
     "That was too much water, and water can't be taken back out."
   } else {
-    "The sample needs more stock."
+    "The mix needs more stock."
   }
 }
 
