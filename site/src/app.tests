@@ -16,6 +16,7 @@ test "each step says what changes, why, and what to do" {
   tab = open_after(["Ragged"])
   expect text_of(tab, ".eyebrow") == "Trial 2 · like trial 1, but for the pen"
   expect text_of(tab, "#heading") == "Borrow a good pen"
+  expect text_of(tab, ".tasks li:first-child").starts_with("Borrow a reed")
   expect tab.is_focused(css("#heading"))
 
   answer(tab, ["Ragged"])

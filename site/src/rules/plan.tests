@@ -50,6 +50,18 @@ test "a split that shows once the ink flows sends her back to the pen, with the 
   expect step_after([:clotted, :split]) == Step { from: 1, setup, pour: :nothing }
 }
 
+test "a mark that outlasts a good pen and paper is mixed for, without borrowing again" {
+  for look in [Look.ragged, :split, :dry] {
+    expect step_after([look, look, look, look]).setup
+      == Setup { ..own_setup, sample: watered(10, 5) }
+  }
+
+  for look in [Look.feathered, :beaded, :flooded] {
+    expect step_after([look, look, look, look]).setup
+      == Setup { ..own_setup, sample: stocked(10, 5) }
+  }
+}
+
 test "a lost sample is mixed again before the pen is changed" {
   var notebook = after([:clotted, :split])
   notebook.doubt_dish()

@@ -42,6 +42,8 @@ test "amounts that make no sense get a sentence, and no recipe" {
 
   tab.type(capacity_field, "9")
   expect text_of(tab, ".recipe") == "That's more ink than the inkwell holds."
+  tab.type(capacity_field, "10")
+  expect text_of(tab, ".dose") == "1.65 ml of water to 8.3 ml of ink"
 }
 
 test "there's no recipe until the ink has been shown to need one" {

@@ -16,6 +16,7 @@ test "the bench shows what to write with, and marks the one thing that changes" 
   answer(tab, ["Beaded"])
   expect text_of(tab, ".bench b") == "From the inkwell | Your own | Borrowed"
   expect text_of(tab, ".changed small") == "paper · changes"
+  expect text_of(tab, ".bench li:has(.borrowed) b") == "Borrowed"
 
   answer(tab, ["Dry", "Dry"])
   expect text_of(tab, ".bench b") == "10 ink : 2 water | Your own | Borrowed"
