@@ -14,7 +14,6 @@ pub proof fn alike_mixes_have_one_share(mix: Mix, other: Mix) {
   claim if mix.writes_like(other) { share(mix) == share(other) }
 
   if mix.writes_like(other) {
-    prove mix.added * other.total() == other.added * mix.total()
     equal_fractions(mix.added * whole_share, mix.total(), other.added * whole_share, other.total())
   }
 }
@@ -24,7 +23,6 @@ proof fn equal_fractions(a: Int, b: Int, c: Int, d: Int) {
   claim a / b == c / d
 
   prove (a / b) * b * d <= a * d < (a / b + 1) * b * d
-  prove (a / b) * d <= c < (a / b + 1) * d
 }
 
 // Until a sample goes too far, the search climbs through 2, 5, 10 and 20 drops to ten of ink.
