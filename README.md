@@ -30,7 +30,7 @@ These are proved too:
 
 ## What's only tested
 
-- **That the trials end, and find the fault.** They end for generated sequences of answers. On the make-believe desk they find exactly what was hidden, for every combination of its pen and paper faults with 45 strengths of ink. Bad ink alone takes nine trials at most, and the worst case of three faults takes 23.
+- **That the trials end, and find the fault.** They end for generated sequences of answers. On the make-believe desk they find exactly what was hidden, for every combination of its pen and paper faults with 45 strengths of ink. Ink that only needs mixing takes nine trials at most, and the worst case of three faults takes 23.
 - **All that's shown:** the instructions, the drawn drops, the chart, the notebook, the choice of remedy, and the reading and printing of milliliters. So are reloads, two tabs at once, and a narrow phone.
 
 ## What's neither
