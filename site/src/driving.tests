@@ -1,5 +1,7 @@
 // Steps that the page tests share.
 import test_tabs { BrowserTab, css, open_tab }
+import ./rules/mix { Additive, Mix }
+import ./rules/setup { Setup, Source }
 
 pub fn answer(tab: BrowserTab, looks: [Str]) {
   for look in looks {
@@ -15,3 +17,27 @@ pub fn open_after(looks: [Str]) -> BrowserTab {
 }
 
 pub fn text_of(tab: BrowserTab, selector: Str) -> Text { tab.texts(css(selector)).join(" | ") }
+
+// What the page says to write with, or none if the trials are over.
+pub fn bench(tab: BrowserTab) -> Setup? {
+  [ink, pen, paper] = tab.texts(css(".bench b")) else return none
+  Setup { pen: source(pen), paper: source(paper), sample: sample(ink) }
+}
+
+fn source(text: Str) -> Source { if text == "Borrowed" { :borrowed } else { :own } }
+
+fn sample(text: Str) -> Mix? {
+  [ink, _, _, added, additive] = text.words().list() else return none
+  Mix { ink: try ink.to_int(), added: try added.to_int(), additive: try Additive.from_name(additive) }
+}
+
+// Answers each trial as `desk` would write it, and returns what they were written with.
+pub fn work_through(tab: BrowserTab, desk: fn(Setup) -> Str) -> ignorable List<Setup> {
+  var written = List<Setup>()
+  while bench(tab) is some(setup) {
+    answer(tab, [desk(setup)])
+    written.push(setup)
+  }
+
+  written
+}

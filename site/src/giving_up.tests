@@ -1,0 +1,86 @@
+// Desks whose strokes mislead the search, worked through on the page.
+import test_tabs { css, open_tab }
+import ./driving { open_after, text_of, work_through }
+import ./rules/mix { Mix }
+import ./rules/setup { Setup }
+
+with test_tabs
+
+// As the page saved it when it gave up after five Pale and nine Dry.
+const given_up_too_soon: Str = embed "given_up_too_soon.json"
+
+fn sound_ink(setup: Setup) -> Str {
+  mix = setup.sample else return "Clean"
+  if mix.additive == :stock { "Dry" } else { "Feathered" }
+}
+
+// A mix that's clean from a share of an eighth to a fifth.
+fn by_share(mix: Mix, below: Str, above: Str) -> Str {
+  if mix.added * 8 < mix.total() {
+    below
+  } else if mix.added * 5 > mix.total() {
+    above
+  } else {
+    "Clean"
+  }
+}
+
+fn thick_ink(setup: Setup, unmixed: Str) -> Str {
+  mix = setup.sample else return unmixed
+  if mix.additive == :stock { "Dry" } else { by_share(mix, "Dry", "Feathered") }
+}
+
+fn sodden_reed(setup: Setup) -> Str {
+  if setup.pen == :own { "Pale" } else { sound_ink(setup) }
+}
+
+test "a sodden reed isn't taken for bad ink" {
+  tab = open_tab("/")
+  written = work_through(tab, sodden_reed)
+  expect text_of(tab, "#heading, .spread h3") == "It's your pen | Dry the reed"
+  expect tab.count(css(".recipe")) == 0
+  expect written.size <= 10
+}
+
+test "a sticky sheet isn't taken for bad ink" {
+  tab = open_tab("/")
+  written =
+    work_through(tab, setup => if setup.paper == :own { "Clotted" } else { sound_ink(setup) })
+  expect text_of(tab, "#heading, .spread h3") == "It's your paper | Burnish the sheet"
+  expect tab.count(css(".recipe")) == 0
+  expect written.size <= 10
+}
+
+test "thick ink is found behind a sodden reed" {
+  tab = open_tab("/")
+  work_through(tab, setup => if setup.pen == :own { "Pale" } else { thick_ink(setup, "Dry") })
+  expect text_of(tab, "#heading, .spread h3")
+    == "It's your ink and pen | Dry the reed | Thin your ink"
+}
+
+test "spoiled ink is tried unmixed with a good pen and paper, and no stock is wasted on it" {
+  tab = open_tab("/")
+  written = work_through(tab, _ => "Clotted")
+  expect text_of(tab, "#heading") == "Mixing didn't cure this ink"
+  expect written.has(Setup { pen: :borrowed, paper: :borrowed, sample: none })
+  expect not written.any(setup => setup.sample?.additive == :stock)
+}
+
+test "ink that only needs water goes straight to its recipe" {
+  tab = open_after(["Ragged", "Ragged", "Ragged", "Ragged", "Feathered", "Clean"])
+  expect text_of(tab, ".eyebrow, #heading") == "After 6 trials | It's your ink"
+  expect text_of(tab, ".proportions")
+    == "The sample that wrote cleanly had 5 drops of water to 13 of ink."
+  tab.type("Ink in your inkwell, in ml", "13")
+  expect text_of(tab, ".dose") == "5 ml of water to 13 ml of ink"
+}
+
+test "a saved notebook that was given up too soon goes on" {
+  tab = open_tab("/")
+  tab.store(:local, "notebook", given_up_too_soon)
+  tab.reload()
+  expect tab.count(css(".outcome")) == 14
+  expect text_of(tab, ".eyebrow").starts_with("Trial 15 ")
+  work_through(tab, sodden_reed)
+  expect text_of(tab, "#heading") == "It's your pen"
+}
