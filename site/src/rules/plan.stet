@@ -16,7 +16,7 @@ pub fn next(notebook: Notebook) -> Next {
   claim match result {
     :write(step) => notebook.allows(step)
     :found(found) => is_fair(found, notebook.trials)
-    :beyond_mixing => is_ink_alone_to_blame(notebook.trials)
+    :beyond_mixing => is_ink_alone_to_blame(notebook.trials) and has_failed_unmixed(notebook.trials)
   }
 
   claim never panics
@@ -55,6 +55,14 @@ spec fn is_ink_alone_to_blame(trials: [Trial]) -> Bool {
   last.step.setup.pen == :borrowed
     and last.step.setup.paper == :borrowed
     and every trial in trials { trial.look != :clean }
+}
+
+// Nor before it has failed straight from the inkwell, with a good pen on good paper.
+spec fn has_failed_unmixed(trials: [Trial]) -> Bool {
+  any trial in trials {
+    trial.step.setup == Setup { pen: :borrowed, paper: :borrowed, sample: none }
+      and trial.look != :clean
+  }
 }
 
 fn put_back(notebook: Notebook, clean_at: Size) -> Next {

@@ -1,5 +1,6 @@
 import ./finding { Fault }
 import ./helpers { after, stocked, watered }
+import ./mix { Additive }
 import ./setup { own_setup }
 
 fn step_after(looks: [Look]) -> Step {
@@ -72,6 +73,29 @@ test "ink that no water helps is tried with a good pen and paper before it's giv
   looks = List.filled(5, Look.clotted)
   expect step_after(looks).setup.pen == :borrowed
   expect next(after(looks + [:clotted, :clotted])) == :beyond_mixing
+}
+
+// Whether the samples so far leave nothing to try on her own pen and paper.
+fn has_own_search_ended(trials: [Trial]) -> Bool {
+  Additive.all.any(
+    additive => dilution.bracket(trials, own_setup, additive).next_pour(none) is none
+  )
+}
+
+test "once her own search has ended, nothing new is mixed until the inkwell has had a fair trial" (
+  first: Look,
+  more: List<Look>,
+) {
+  looks = [first] + more
+  var notebook = Notebook()
+  while next(notebook) is :write(step) {
+    if step.setup == Setup { pen: :borrowed, paper: :borrowed, sample: none } { return }
+    if step.setup.sample is not none and has_own_search_ended(notebook.trials) {
+      expect step.change_in(notebook.trials) != :ink
+    }
+
+    answer(edit notebook, looks[notebook.trials.size % looks.size])
+  }
 }
 
 test "whatever she answers, the trials come to an end" (

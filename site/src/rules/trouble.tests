@@ -40,6 +40,14 @@ test "a fault of the ink alone takes nine trials at most, wherever its best mix 
   }
 }
 
+const bad_looks = Look.all.filter(look => look != :clean)
+
+test "sound ink is cleared, whatever marks her pen and paper leave" {
+  for pen in or_sound(bad_looks) {
+    for paper in or_sound(bad_looks) { _ = expect_found(Trouble { pen, paper, best_thinness: 0 }) }
+  }
+}
+
 test "ink that's past saving is given up" {
   expect work_through(Trouble { pen: none, paper: none, best_thinness: 8000 }).1 == :beyond_mixing
 }
