@@ -24,11 +24,17 @@ pub fn bench(tab: BrowserTab) -> Setup? {
   Setup { pen: source(pen), paper: source(paper), sample: sample(ink) }
 }
 
-fn source(text: Str) -> Source { if text == "Borrowed" { :borrowed } else { :own } }
+fn source(text: Str) -> Source {
+  if text == "Borrowed" { :borrowed } else { :own }
+}
 
 fn sample(text: Str) -> Mix? {
   [ink, _, _, added, additive] = text.words().list() else return none
-  Mix { ink: try ink.to_int(), added: try added.to_int(), additive: try Additive.from_name(additive) }
+  Mix {
+    ink: try ink.to_int(),
+    added: try added.to_int(),
+    additive: try Additive.from_name(additive),
+  }
 }
 
 // Answers each trial as `desk` would write it, and returns what they were written with.

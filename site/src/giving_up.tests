@@ -1,6 +1,6 @@
 // Desks whose strokes mislead the search, worked through on the page.
 import test_tabs { css, open_tab }
-import ./driving { open_after, text_of, work_through }
+import ./driving { answer, open_after, text_of, work_through }
 import ./rules/mix { Mix }
 import ./rules/setup { Setup }
 
@@ -40,6 +40,21 @@ test "a sodden reed isn't taken for bad ink" {
   expect text_of(tab, "#heading, .spread h3") == "It's your pen | Dry the reed"
   expect tab.count(css(".recipe")) == 0
   expect written.size <= 10
+}
+
+test "the stroke from the inkwell says what it's for, and doesn't call the last one clean" {
+  tab = open_after(["Pale", "Pale", "Pale", "Pale", "Pale", "Dry", "Dry"])
+  expect text_of(tab, ".eyebrow, #heading")
+    == "Trial 8 · like trial 7, but for the ink | Try the ink unmixed"
+  expect text_of(tab, ".reason")
+    == "Trial 7 came out dry. Your own pen or paper may have misled the mixing. If this one is clean, there's nothing wrong with your ink."
+  expect tab.texts(css(".tasks li")) == [
+    "Wipe the borrowed pen clean, and dip it in the inkwell.",
+    "Write the stroke on the borrowed paper.",
+  ]
+
+  answer(tab, ["Clean"])
+  expect text_of(tab, "#heading") == "Go back to your own pen"
 }
 
 test "a sticky sheet isn't taken for bad ink" {

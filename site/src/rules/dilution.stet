@@ -51,6 +51,7 @@ pub fn Bracket.has(self, mix: Mix) -> Bool {
 // Works out what's left from the samples that were written with the same pen and paper as `bench`.
 pub fn bracket(trials: [Trial], bench: Setup, additive: Additive) -> Bracket {
   claim result.additive == additive
+  claim 0 <= result.low <= whole_share and 0 <= (result.high else 0) <= whole_share
   claim every trial in trials { respects(result, trial, bench) }
 
   var left = Bracket { additive, low: 0, high: none }

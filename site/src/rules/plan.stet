@@ -3,14 +3,21 @@
 // She borrows a good pen and good paper, one after the other. If the stroke is still bad, the ink
 // is at fault, and she tunes a sample of it, on her own paper if that made no difference. Once a
 // stroke is clean, her own things go back one at a time, to see which of the changes were needed.
+//
+// If the mixes run out, her own pen or paper may have misled the search. So she writes straight
+// from the inkwell with the borrowed ones, and only if that fails does the search go on with them.
 import ./dilution { cure_for }
 import ./finding { Finding, is_fair }
 import ./look { Look }
+import ./mix { Mix }
 import ./notebook { Notebook, Step, Trial, first_step }
 import ./setup { Respect, Setup }
 
 // `beyond_mixing` means that no mix that's worth trying is left, even with a good pen and paper.
 pub type Next = write(Step) | found(Finding) | beyond_mixing
+
+// The ink as it is, with nothing else that could spoil the stroke.
+const ink_alone = Setup { pen: :borrowed, paper: :borrowed, sample: none }
 
 pub fn next(notebook: Notebook) -> Next {
   claim match result {
@@ -29,7 +36,9 @@ pub fn next(notebook: Notebook) -> Next {
 
   last_at = trials.size - 1
   tool = tool_to_borrow(trials[last_at])
-  if tool is none or not calls_for_borrowing(trials) {
+  alone_at = trials.find_where(trial => trial.step.setup == ink_alone)
+  may_mix = alone_at is not none or not have_mixes_run_out(trials)
+  if may_mix and (tool is none or not calls_for_borrowing(trials)) {
     if tune(notebook, trial_to_tune(trials)) is some(step) { return :write(step) }
   }
 
@@ -37,8 +46,8 @@ pub fn next(notebook: Notebook) -> Next {
     return :write(step_to(notebook, last_at, trials[last_at].step.setup.with_borrowed(borrowed)))
   }
 
-  // Her own pen or paper may be what stopped the search, so it goes on with the borrowed ones.
-  if tune(notebook, last_at) is some(step) { :write(step) } else { :beyond_mixing }
+  if may_mix and tune(notebook, last_at) is some(step) { return :write(step) }
+  if alone_at is none { :write(step_to(notebook, last_at, ink_alone)) } else { :beyond_mixing }
 }
 
 // Writes down how the planned stroke came out. Returns false if the trials were already over.
@@ -115,6 +124,14 @@ fn comes_from_ink(trials: [Trial], look: Look) -> Bool {
   trials.any(trial => trial.look == look and tool_to_borrow(trial) is none)
 }
 
+// Whether a search has come to its end, on any pen and paper.
+fn have_mixes_run_out(trials: [Trial]) -> Bool {
+  trials.any(trial => {
+    mix = trial.step.setup.sample else return false
+    dilution.bracket(trials, trial.step.setup, mix.additive).next_pour(none) is none
+  })
+}
+
 // After borrowing, the ink is tuned from the first trial that had the same ink and the same look,
 // since whatever was borrowed after that one made no difference.
 fn trial_to_tune(trials: [Trial]) -> Size {
@@ -137,7 +154,18 @@ fn tune(notebook: Notebook, from: Size) -> Step? {
   bench = trial.step.setup
   lean = try trial.look.lean
   additive = bench.sample?.additive else cure_for(lean)
-  (pour, mix) = try dilution.bracket(notebook.trials, bench, additive).next_pour(notebook.dish())
+  left = dilution.bracket(notebook.trials, bench, additive)
+  (pour, mix) = try left.next_pour(latest_sample(notebook))
   proof if bench.sample is some(before) { dilution.alike_mixes_have_one_share(mix, before) }
-  Step { from, setup: Setup { ..bench, sample: mix }, pour }
+  setup = Setup { ..bench, sample: mix }
+  Step { from, setup, pour: if notebook.dish() is none { :fresh(mix) } else { pour } }
+}
+
+// The sample after a stroke from the inkwell is always a fresh one. Its proportions still follow on
+// from the last sample's, so that the stroke doesn't change which mixes get tried.
+fn latest_sample(notebook: Notebook) -> Mix? {
+  claim if notebook.dish() is not none { result == notebook.dish() }
+
+  if notebook.is_dish_in_doubt { return none }
+  notebook.trials.last_where(trial => trial.step.setup.sample is not none)?.step.setup.sample
 }

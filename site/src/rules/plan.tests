@@ -72,7 +72,18 @@ test "a lost sample is mixed again before the pen is changed" {
 test "ink that no water helps is tried with a good pen and paper before it's given up" {
   looks = List.filled(5, Look.clotted)
   expect step_after(looks).setup.pen == :borrowed
-  expect next(after(looks + [:clotted, :clotted])) == :beyond_mixing
+  expect step_after(looks + [:clotted, :clotted])
+    == Step { from: 6, setup: ink_alone, pour: :nothing }
+  expect next(after(looks + [:clotted, :clotted, :clotted])) == :beyond_mixing
+}
+
+test "the stroke from the inkwell doesn't change the mixes that follow it" {
+  // Her own search closes on 16 : 5 and 14 : 5, and the last sample is tried on the borrowed
+  // things.
+  looks = [Look.clotted, :clotted, :pale, :pale, :clotted, :pale, :pale, :pale]
+  expect step_after(looks).setup == ink_alone
+  expect step_after(looks + [:clotted]).pour == :fresh(watered(24, 5))
+  expect step_after(looks + [:clotted, :clotted]).pour == :more_additive(2)
 }
 
 // Whether the samples so far leave nothing to try on her own pen and paper.

@@ -22,6 +22,13 @@ fn purpose(step: Step, trials: [Trial]) -> (Text, Text) {
   earlier = trials[from]
   changed = step.change_in(trials) else panic("a step has to change one thing")
   outcome = "Trial {from + 1} came out {earlier.look.name}."
+  if step.setup.is_own(changed) and earlier.look != :clean {
+    return (
+      "Try the ink unmixed",
+      "{outcome} Your own pen or paper may have misled the mixing. If this one is clean, there's nothing wrong with your ink.",
+    )
+  }
+
   if step.setup.is_own(changed) {
     return (
       "Go back to your own {changed.name}",
