@@ -1,15 +1,25 @@
 // The history of the search for a mix, for the page to draw.
 import ./dilution { Bracket }
 import ./look { Look }
-import ./mix { Mix }
+import ./mix { Additive, Mix }
 import ./notebook { Step, Trial }
 
 // `left` is the range that was still open when this mix was chosen. It has no look until it's
 // written.
 pub data Attempt { number: Int, mix: Mix, left: Bracket, look: Look? }
 
+// The attempts that were made with one additive.
+pub data Search { key additive: Additive, attempts: List<Attempt> }
+
+// Water and stock have a search each, in the order that they were first tried.
+pub fn searches(trials: [Trial], planned: Step?) -> List<Search> {
+  var by_additive = Map<Additive, List<Attempt>>()
+  for made in attempts(trials, planned) { by_additive.get_or_insert(made.mix.additive, []).push(made) }
+  by_additive.map((additive, made) => Search { additive, attempts: made })
+}
+
 // The trials that tried a new mix, along with the planned step if that does too.
-pub fn attempts(trials: [Trial], planned: Step?) -> List<Attempt> {
+fn attempts(trials: [Trial], planned: Step?) -> List<Attempt> {
   var found = List<Attempt>()
   for at, trial in trials {
     if attempt(trials[..at], trial.step, trial.look) is some(made) { found.push(made) }

@@ -1,5 +1,6 @@
-.closing-in { --label: 7.5rem; --figures: 8.5rem; --from: #8d7f66; --to: #a9d3e2 }
-.closing-in[data-additive="stock"] { --from: #cdbf9f; --to: var(--stock) }
+.chart { --label: 7.5rem; --figures: 8.5rem; --from: #8d7f66; --to: #a9d3e2 }
+.chart[data-additive="stock"] { --from: #cdbf9f; --to: var(--stock) }
+h4 { margin: 0; font: italic 1rem var(--font-heading) }
 
 ol { display: grid; gap: 0.55rem; margin: 0; padding: 0; list-style: none; print-color-adjust: exact }
 li { display: grid; grid-template-columns: var(--label) minmax(0, 1fr) var(--figures); align-items: center; margin: 0; font-size: 0.9rem }

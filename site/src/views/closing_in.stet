@@ -1,33 +1,39 @@
 // Draws the range of mixes as it narrows, with a row for each sample.
 import ../desk
 import ../rules/dilution { largest_share, share }
-import ../rules/narrowing { Attempt }
+import ../rules/narrowing { Attempt, Search }
 import ../words/names { look_title, proportions }
 
 fn percent(amount: Int) -> F64 { (100.0 * F64(amount) / F64(largest_share)).round_to(1) }
 
 pub view ClosingIn() {
   live planned = if desk.next is :write(step) { some(step) } else { none }
-  live attempts = narrowing.attempts(desk.notebook.trials, @planned)
+  live searches = narrowing.searches(desk.notebook.trials, @planned)
 
-  first = @attempts.first() else return
-  additive = first.mix.additive
+  if @searches.is_empty() { return }
 
-  <section class="closing-in part stack" data-additive={additive}>
+  <section class="closing-in part stack">
     <header>
       <h3>"Closing in"</h3>
       <p class="muted">
         "Each bar spans the mixes that hadn't been ruled out on that pen and paper."
       </p>
     </header>
+    for search in @searches { <Chart search={search}/> }
+  </section>
+}
+
+view Chart(search: Search) {
+  <div class="chart stack" data-additive={search.additive}>
+    <h4>"With {search.additive.name}"</h4>
     <ol>
-      for attempt in @attempts key attempt.number { <Row attempt={attempt}/> }
+      for attempt in search.attempts key attempt.number { <Row attempt={attempt}/> }
     </ol>
     <div class="scale" aria-hidden="true">
-      <span>"No {additive.name}"</span>
-      <span>"Two parts {additive.name}"</span>
+      <span>"No {search.additive.name}"</span>
+      <span>"Two parts {search.additive.name}"</span>
     </div>
-  </section>
+  </div>
 }
 
 view Row(attempt: Attempt) {

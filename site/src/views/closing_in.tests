@@ -27,6 +27,17 @@ test "each bar spans what was left, and marks the mix that was tried" {
     == ["left: 25%;", "left: 50%;", "left: 41.7%;"]
 }
 
+test "stock and water are charted apart, each on its own scale" {
+  tab = open_after(["Pale", "Pale", "Pale", "Pale", "Pale", "Dry", "Dry", "Dry", "Dry"])
+  expect text_of(tab, ".chart h4") == "With stock | With water"
+  expect text_of(tab, "[data-additive=stock] .mix")
+    == "10 ink : 2 stock | 10 ink : 5 stock | 10 ink : 10 stock | 10 ink : 20 stock"
+  expect text_of(tab, "[data-additive=stock] .scale span") == "No stock | Two parts stock"
+  expect text_of(tab, "[data-additive=water] b") == "9. Dry | 10. Next"
+  expect text_of(tab, "[data-additive=water] .mix") == "10 ink : 2 water | 10 ink : 5 water"
+  expect text_of(tab, "[data-additive=water] .scale span") == "No water | Two parts water"
+}
+
 test "a change of pen isn't drawn as a new mix" {
   expect text_of(open_after(["Clotted", "Split", "Clean"]), ".closing-in b") == "2. Split"
 }
