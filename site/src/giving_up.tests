@@ -30,6 +30,11 @@ fn thick_ink(setup: Setup, unmixed: Str) -> Str {
   if mix.additive == :stock { "Dry" } else { by_share(mix, "Dry", "Feathered") }
 }
 
+fn ragged_thin_ink(setup: Setup) -> Str {
+  mix = setup.sample else return "Ragged"
+  if mix.additive == :water { "Feathered" } else { by_share(mix, "Feathered", "Dry") }
+}
+
 fn sodden_reed(setup: Setup) -> Str {
   if setup.pen == :own { "Pale" } else { sound_ink(setup) }
 }
@@ -71,6 +76,26 @@ test "thick ink is found behind a sodden reed" {
   work_through(tab, setup => if setup.pen == :own { "Pale" } else { thick_ink(setup, "Dry") })
   expect text_of(tab, "#heading, .spread h3")
     == "It's your ink and pen | Dry the reed | Thin your ink"
+}
+
+test "thin ink that writes ragged is thickened" {
+  tab = open_tab("/")
+  work_through(tab, ragged_thin_ink)
+  expect text_of(tab, "#heading, .spread h3") == "It's your ink | Thicken your ink"
+  expect text_of(tab, ".proportions")
+    == "The sample that wrote cleanly had 2 drops of stock to 10 of ink."
+  expect text_of(tab, ".chart h4") == "With water | With stock"
+  expect text_of(tab, "[data-additive=water] .mix")
+    == "10 ink : 2 water | 16 ink : 2 water | 25 ink : 2 water | 20 ink : 1 water | 31 ink : 1 water"
+  expect text_of(tab, ".chart[data-additive=stock] .mix") == "10 ink : 2 stock"
+}
+
+test "thick ink that writes flooded is thinned" {
+  tab = open_tab("/")
+  work_through(tab, setup => thick_ink(setup, "Flooded"))
+  expect text_of(tab, "#heading, .spread h3") == "It's your ink | Thin your ink"
+  expect text_of(tab, ".proportions")
+    == "The sample that wrote cleanly had 2 drops of water to 10 of ink."
 }
 
 test "spoiled ink is tried unmixed with a good pen and paper, and no stock is wasted on it" {
