@@ -9,7 +9,7 @@
 import ./dilution { cure_for }
 import ./finding { Finding, is_fair }
 import ./look { Look }
-import ./mix { Mix }
+import ./mix { Additive, Mix }
 import ./notebook { Notebook, Step, Trial, first_step }
 import ./setup { Respect, Setup }
 
@@ -24,6 +24,10 @@ pub fn next(notebook: Notebook) -> Next {
     :write(step) => notebook.allows(step)
     :found(found) => is_fair(found, notebook.trials)
     :beyond_mixing => is_ink_alone_to_blame(notebook.trials) and has_failed_unmixed(notebook.trials)
+  }
+
+  claim if result == :beyond_mixing {
+    every additive: Additive { is_tried_or_doubted(additive, notebook.trials) }
   }
 
   claim never panics
@@ -71,6 +75,18 @@ spec fn has_failed_unmixed(trials: [Trial]) -> Bool {
   any trial in trials {
     trial.step.setup == Setup { pen: :borrowed, paper: :borrowed, sample: none }
       and trial.look != :clean
+  }
+}
+
+// Nor while the samples on that pen and paper all point to a kind of mix that she hasn't tried
+// there.
+spec fn is_tried_or_doubted(additive: Additive, trials: [Trial]) -> Bool {
+  any trial in trials {
+    trial.step.setup.pen == :borrowed
+      and trial.step.setup.paper == :borrowed
+      and trial.step.setup.sample is some(mix)
+      and (mix.additive == additive
+        or trial.look.lean == if additive == :water { :too_thin } else { :too_thick })
   }
 }
 

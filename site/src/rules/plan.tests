@@ -1,6 +1,6 @@
 import ./finding { Fault }
 import ./helpers { after, stocked, watered }
-import ./mix { Additive }
+import ./look { Lean }
 import ./setup { own_setup }
 
 fn step_after(looks: [Look]) -> Step {
@@ -106,6 +106,40 @@ test "once her own search has ended, nothing new is mixed until the inkwell has 
     }
 
     answer(edit notebook, looks[notebook.trials.size % looks.size])
+  }
+}
+
+// The shares of an additive that were tried with a good pen and paper, and that came out one way.
+fn shares_that(lean: Lean, additive: Additive, trials: [Trial]) -> List<Int> {
+  trials.filter_map(trial => {
+    mix = try trial.step.setup.sample
+    if not trial.step.setup.has_tools_of(ink_alone) or mix.additive != additive { return none }
+    if trial.look.lean == lean { some(10_000 * mix.added / mix.total()) } else { none }
+  })
+}
+
+// How wide a range of mixes lies between the strongest that fell short and the weakest that
+// overshot.
+fn width_left(fell_short: [Int], overshot: [Int]) -> Int {
+  (overshot.min() else 6666) - (fell_short.max() else 0)
+}
+
+test "ink is given up only when each search that the samples point to is down to its finest step" (
+  first: Look,
+  more: List<Look>,
+) {
+  looks = ([first] + more).map(look => if look == :clean { Look.ragged } else { look })
+  var notebook = Notebook()
+  while answer(edit notebook, looks[notebook.trials.size % looks.size]) {}
+
+  needs_water = shares_that(:too_thick, :water, notebook.trials)
+  needs_stock = shares_that(:too_thin, :stock, notebook.trials)
+  if needs_stock.is_empty() or not needs_water.is_empty() {
+    expect width_left(needs_water, shares_that(:too_thin, :water, notebook.trials)) <= 370
+  }
+
+  if needs_water.is_empty() or not needs_stock.is_empty() {
+    expect width_left(needs_stock, shares_that(:too_thick, :stock, notebook.trials)) <= 370
   }
 }
 

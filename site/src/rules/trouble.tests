@@ -1,19 +1,21 @@
 import ./notebook { Notebook }
 import ./plan { Next }
 
-// Follows the plan to its end, reading every stroke correctly.
-fn work_through(trouble: Trouble) -> (Notebook, Next) {
+// Follows the plan to its end, reading every stroke correctly. `unmixed` is the mark that bad ink
+// leaves straight from the inkwell, if that isn't the usual one.
+fn work_through(trouble: Trouble, unmixed: Look? = none) -> (Notebook, Next) {
   var notebook = Notebook()
   loop {
     next = plan.next(notebook)
     :write(step) = next else return (notebook, next)
-    notebook.record(step, trouble.look_of(step.setup))
+    usual = trouble.look_of(step.setup)
+    notebook.record(step, if step.setup.sample is none { unmixed else usual } else { usual })
   }
 }
 
 // Returns how many trials it took.
-fn expect_found(trouble: Trouble) -> Int {
-  (notebook, next) = work_through(trouble)
+fn expect_found(trouble: Trouble, unmixed: Look? = none) -> Int {
+  (notebook, next) = work_through(trouble, unmixed: unmixed)
   :found(finding) = next else panic("nothing was found for {trouble}")
   expect Set.of(finding.faults.map(fault => fault.respect)) == Set.of(trouble.culprits())
   notebook.trials.size
@@ -45,6 +47,16 @@ const bad_looks = Look.all.filter(look => look != :clean)
 test "sound ink is cleared, whatever marks her pen and paper leave" {
   for pen in or_sound(bad_looks) {
     for paper in or_sound(bad_looks) { _ = expect_found(Trouble { pen, paper, best_thinness: 0 }) }
+  }
+}
+
+test "ink that mixing would cure is cured, whatever mark it leaves unmixed" {
+  for unmixed in bad_looks {
+    for strength in 300..=6600 by 300 {
+      for best_thinness in [strength, -strength] {
+        _ = expect_found(Trouble { pen: none, paper: none, best_thinness }, unmixed: unmixed)
+      }
+    }
   }
 }
 
