@@ -98,6 +98,46 @@ test "thick ink that writes flooded is thinned" {
     == "The sample that wrote cleanly had 2 drops of water to 10 of ink."
 }
 
+test "a search that turns round says why, and starts in a clean dish" {
+  for (unmixed, mixed, heading, reason, added) in [
+    (
+      "Ragged",
+      "Feathered",
+      "Thicken a small sample",
+      "every sample with water came out too thin. The ink may be too thin after all. Try a few drops of it with stock, which is thick ink from the bottle.",
+      "stock",
+    ),
+    (
+      "Flooded",
+      "Dry",
+      "Thin a small sample",
+      "every sample with stock came out too thick. The ink may be too thick after all. Try a few drops of it with water.",
+      "water",
+    ),
+  ] {
+    tab = open_tab("/", browser: added)
+    answer(tab, List.filled(3, unmixed) + List.filled(7, mixed))
+    expect text_of(tab, ".eyebrow") == "Trial 11 · like trial 3, but for the ink"
+    expect text_of(tab, "#heading") == heading
+    expect text_of(tab, ".reason") == "With a good pen and paper, {reason}"
+    expect tab.texts(css(".tasks li"))[..3] == [
+      "Throw the old sample away, and rinse the dish. Don't pour it back.",
+      "With a clean dropper, put 10 drops of ink from the inkwell in a clean, dry dish.",
+      "Add 2 drops of {added} to the dish, and stir.",
+    ]
+  }
+}
+
+test "a search that the inkwell interrupted is finished, if its sample asked for more" {
+  // Her own search ends at 31 : 1 stock, which is pale with a good pen and paper. No water helps.
+  tab = open_after(["Pale", "Dry", "Dry", "Dry", "Dry", "Dry", "Pale", "Pale"])
+  answer(tab, List.filled(5, "Dry"[..]))
+  expect text_of(tab, "#heading") == "Thicken a small sample"
+  expect text_of(tab, ".reason").starts_with(
+    "With a good pen and paper, water didn't cure it, and a sample with stock still came out too thin."
+  )
+}
+
 test "spoiled ink is tried unmixed with a good pen and paper, and no stock is wasted on it" {
   tab = open_tab("/")
   written = work_through(tab, _ => "Clotted")

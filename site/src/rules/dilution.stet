@@ -48,16 +48,21 @@ pub fn Bracket.has(self, mix: Mix) -> Bool {
   mix.additive == @additive and @low < share(mix) < (@high else whole_share)
 }
 
+// Whether some sample has asked for more of the additive.
+pub fn Bracket.has_fallen_short(self) -> Bool { @low > 0 }
+
 // Works out what's left from the samples that were written with the same pen and paper as `bench`.
 pub fn bracket(trials: [Trial], bench: Setup, additive: Additive) -> Bracket {
   claim result.additive == additive
   claim 0 <= result.low <= whole_share and 0 <= (result.high else 0) <= whole_share
   claim every trial in trials { respects(result, trial, bench) }
+  claim is_earned(result, trials, bench)
 
   var left = Bracket { additive, low: 0, high: none }
   for at, trial in trials {
     invariant left.additive == additive
     invariant every earlier in trials[..at] { respects(left, earlier, bench) }
+    invariant is_earned(left, trials, bench)
 
     tried = trial.step.setup.sample else continue
     lean = trial.look.lean else continue
@@ -84,6 +89,25 @@ spec fn respects(left: Bracket, trial: Trial, bench: Setup) -> Bool {
   }
 }
 
+// Nothing is ruled out without a sample on this pen and paper.
+spec fn is_earned(left: Bracket, trials: [Trial], bench: Setup) -> Bool {
+  is_low_earned = left.low == 0 or any trial in trials {
+    has_sample_of(left.additive, bench, trial)
+      and trial.look.lean is some(lean)
+      and cure_for(lean) == left.additive
+  }
+
+  is_low_earned and (left.high is none or is_tried(left.additive, bench, trials))
+}
+
+pub spec fn is_tried(additive: Additive, bench: Setup, trials: [Trial]) -> Bool {
+  any trial in trials { has_sample_of(additive, bench, trial) }
+}
+
+spec fn has_sample_of(additive: Additive, bench: Setup, trial: Trial) -> Bool {
+  trial.step.setup.has_tools_of(bench) and trial.step.setup.sample?.additive == additive
+}
+
 // Returns the least and greatest share that are worth trying next, or none if the search is over.
 fn Bracket.target(self) -> (Int, Int)? {
   high = @high else {
@@ -100,6 +124,7 @@ fn Bracket.target(self) -> (Int, Int)? {
 // starts the smallest fresh sample that will do.
 pub fn Bracket.next_pour(self, dish: Mix?) -> (Pour, Mix)? {
   claim if result is some((pour, mix)) { pour.applied_to(dish) == mix and @has(mix) }
+  claim if @low == 0 and @high is none { result is not none }
 
   (least, greatest) = try @target()
   for pour in possible_pours(@additive) {
@@ -112,10 +137,18 @@ pub fn Bracket.next_pour(self, dish: Mix?) -> (Pour, Mix)? {
 
 // The cheapest come first.
 fn possible_pours(additive: Additive) -> List<Pour> {
+  // This one reaches the first rung, so a search can always begin.
+  spec opening = Pour.fresh(Mix { ink: 10, added: 2, additive })
+  claim result.has(opening)
+
   var pours = List<Pour>()
   for drops in 1..dish_size { pours.extend([:more_additive(drops), :more_ink(drops)]) }
   for total in least_fresh_ink + 1..=dish_size {
+    invariant total <= 12 or pours.has(opening)
+
     for ink in least_fresh_ink..total {
+      invariant (total, ink) <= (12, 10) or pours.has(opening)
+
       pours.push(:fresh(Mix { ink, added: total - ink, additive }))
     }
   }

@@ -9,6 +9,10 @@ pub type Drops = Int where 1 <= it <= dish_size
 // bottle, thickens it.
 pub type Additive = water | stock
 
+pub fn Additive.opposite(self) -> Additive {
+  if self == :water { :stock } else { :water }
+}
+
 pub data Mix { ink: Drops, added: Drops, additive: Additive } where ink + added <= dish_size
 
 pub fn Mix.total(self) -> Int { @ink + @added }

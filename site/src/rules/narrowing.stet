@@ -14,7 +14,10 @@ pub data Search { key additive: Additive, attempts: List<Attempt> }
 // Water and stock have a search each, in the order that they were first tried.
 pub fn searches(trials: [Trial], planned: Step?) -> List<Search> {
   var by_additive = Map<Additive, List<Attempt>>()
-  for made in attempts(trials, planned) { by_additive.get_or_insert(made.mix.additive, []).push(made) }
+  for made in attempts(trials, planned) {
+    by_additive.get_or_insert(made.mix.additive, []).push(made)
+  }
+
   by_additive.map((additive, made) => Search { additive, attempts: made })
 }
 

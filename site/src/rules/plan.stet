@@ -6,7 +6,7 @@
 //
 // If the mixes run out, her own pen or paper may have misled the search. So she writes straight
 // from the inkwell with the borrowed ones, and only if that fails does the search go on with them.
-import ./dilution { cure_for }
+import ./dilution { cure_for, is_tried }
 import ./finding { Finding, is_fair }
 import ./look { Look }
 import ./mix { Additive, Mix }
@@ -51,7 +51,8 @@ pub fn next(notebook: Notebook) -> Next {
   }
 
   if may_mix and tune(notebook, last_at) is some(step) { return :write(step) }
-  if alone_at is none { :write(step_to(notebook, last_at, ink_alone)) } else { :beyond_mixing }
+  at = alone_at else return :write(step_to(notebook, last_at, ink_alone))
+  if last_resort(notebook, at) is some(step) { :write(step) } else { :beyond_mixing }
 }
 
 // Writes down how the planned stroke came out. Returns false if the trials were already over.
@@ -161,15 +162,43 @@ fn trial_to_tune(trials: [Trial]) -> Size {
   }) else last_at
 }
 
+// The stroke from the inkwell says which additive to search with. Its mark can mislead, so the
+// other is searched too, unless it's only the first that a sample has asked for more of.
+fn last_resort(notebook: Notebook, alone_at: Size) -> Step? {
+  require notebook.trials.get(alone_at) is some(alone)
+    and alone.step.setup == ink_alone
+    and alone.look != :clean
+  claim if result is some(step) { notebook.allows(step) }
+  claim if result is none {
+    every additive: Additive { is_tried_or_doubted(additive, notebook.trials) }
+  }
+
+  first = cure_for(try notebook.trials[alone_at].look.lean)
+  if tune_with(notebook, alone_at, first) is some(step) { return step }
+
+  second = first.opposite()
+  is_first_wanted = dilution.bracket(notebook.trials, ink_alone, first).has_fallen_short()
+  is_second_wanted = dilution.bracket(notebook.trials, ink_alone, second).has_fallen_short()
+  if is_first_wanted and not is_second_wanted { return none }
+  tune_with(notebook, alone_at, second)
+}
+
 // Changes the ink of a trial that came out badly, if there's a mix left to try on its pen and
 // paper.
 fn tune(notebook: Notebook, from: Size) -> Step? {
-  claim if result is some(step) { notebook.allows(step) }
-
   trial = notebook.trials[from]
-  bench = trial.step.setup
   lean = try trial.look.lean
-  additive = bench.sample?.additive else cure_for(lean)
+  tune_with(notebook, from, trial.step.setup.sample?.additive else cure_for(lean))
+}
+
+fn tune_with(notebook: Notebook, from: Size, additive: Additive) -> Step? {
+  require from < notebook.trials.size and notebook.trials[from].look != :clean
+  claim if result is some(step) { notebook.allows(step) }
+  claim if result is none {
+    is_tried(additive, notebook.trials[from].step.setup, notebook.trials)
+  }
+
+  bench = notebook.trials[from].step.setup
   left = dilution.bracket(notebook.trials, bench, additive)
   (pour, mix) = try left.next_pour(latest_sample(notebook))
   proof if bench.sample is some(before) { dilution.alike_mixes_have_one_share(mix, before) }

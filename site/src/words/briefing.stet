@@ -1,6 +1,6 @@
 // Puts a planned step into words.
-import ../rules/dilution { share }
-import ../rules/mix { Mix }
+import ../rules/dilution { cure_for, share }
+import ../rules/mix { Additive, Mix }
 import ../rules/notebook { Step, Trial }
 import ../rules/setup { Setup }
 import ./names { drops_of }
@@ -38,6 +38,10 @@ fn purpose(step: Step, trials: [Trial]) -> (Text, Text) {
 
   if changed == :ink and step.setup.sample is some(mix) {
     before = earlier.step.setup.sample
+    if before is none and earlier.look.lean is some(lean) and cure_for(lean) != mix.additive {
+      return (mixing_title(mix, before), turning_reason(mix.additive, step.setup, trials))
+    }
+
     lead = if before is none and trials.size > 1 {
       "A good pen and paper didn't cure it."
     } else {
@@ -77,6 +81,20 @@ fn mixing_reason(mix: Mix, earlier: Trial) -> Text {
   } else {
     "The mix needs more stock."
   }
+}
+
+// Why a search begins that goes against the mark that the ink leaves unmixed.
+fn turning_reason(additive: Additive, bench: Setup, trials: [Trial]) -> Text {
+  dropped = additive.opposite()
+  fault = if additive == :water { "too thick" } else { "too thin" }
+  evidence = if dilution.bracket(trials, bench, dropped).has_fallen_short() {
+    "{dropped.name} didn't cure it, and a sample with {additive.name} still came out {fault}"
+  } else {
+    "every sample with {dropped.name} came out {fault}"
+  }
+
+  liquid = if additive == :water { "water" } else { "stock, which is thick ink from the bottle" }
+  "With a good pen and paper, {evidence}. The ink may be {fault} after all. Try a few drops of it with {liquid}."
 }
 
 fn tasks(step: Step, trials: [Trial]) -> List<Text> {

@@ -17,14 +17,23 @@ test "following the words fills the dish as the notebook says, and never the ink
   more: List<Look>,
 ) {
   looks = [first] + more
-  var notebook = Notebook(), ink = 0, added = 0
+  var notebook = Notebook(), ink = 0, water = 0, stock = 0
   while plan.next(notebook) is :write(step) {
     tasks = brief(step, notebook.trials).tasks
     expect not tasks.any(task => task.contains("to the inkwell"))
-    if tasks.any(task => task.starts_with("Throw the old sample away")) { (ink, added) = (0, 0) }
+    if tasks.any(task => task.starts_with("Throw the old sample away")) {
+      (ink, water, stock) = (0, 0, 0)
+    }
+
     ink += drops_asked(tasks, "ink")
-    added += drops_asked(tasks, "water") + drops_asked(tasks, "stock")
-    if step.setup.sample is some(mix) { expect (ink, added) == (mix.ink, mix.added) }
+    water += drops_asked(tasks, "water")
+    stock += drops_asked(tasks, "stock")
+    if step.setup.sample is some(mix) {
+      expect ink == mix.ink
+      expect (water, stock)
+        == if mix.additive == :water { (Int(mix.added), 0) } else { (0, Int(mix.added)) }
+    }
+
     plan.answer(edit notebook, looks[notebook.trials.size % looks.size])
   }
 }
