@@ -51,6 +51,21 @@ test "the search ends when the answers leave no room, or contradict each other" 
   expect pour_after([tried(watered(10, 5), :dry), tried(watered(10, 2), :pale)], none) is none
 }
 
+test "a search goes on while its range is 3.3% of the dish wide, or 3.75% next to unmixed ink" {
+  var shares = Set.of([0])
+  for total in 11..=dish_size {
+    for ink in 10..total { shares.add(share(watered(ink, total - ink))) }
+  }
+
+  for low in shares {
+    for high in shares {
+      if low >= high or high > largest_share { continue }
+      is_over = Bracket { additive: :water, low, high }.next_pour(none) is none
+      expect is_over == (high - low < if low == 0 { 375 } else { 330 })
+    }
+  }
+}
+
 test "shares put mixes in the order of their exact proportions" (a: Mix, b: Mix) {
   expect (share(a) < share(b)) == (a.added * b.ink < b.added * a.ink)
 }

@@ -21,14 +21,16 @@ fn expect_found(trouble: Trouble, unmixed: Look? = none) -> Int {
   notebook.trials.size
 }
 
+const bad_looks = Look.all.filter(look => look != :clean)
+
 fn or_sound(faults: [Look]) -> List<Look?> { faults.map(look => some(look)) + [none] }
 
 // The longest cases have all three faults, with a pen and a paper that both mimic bad ink.
 test "every mixture of faults is told apart" {
   set_time_limit(120s)
 
-  for pen in or_sound(pen_faults) {
-    for paper in or_sound(paper_faults) {
+  for pen in or_sound(bad_looks) {
+    for paper in or_sound(bad_looks) {
       for best_thinness in -6600..=6600 by 300 {
         expect expect_found(Trouble { pen, paper, best_thinness }) <= 23
       }
@@ -42,19 +44,37 @@ test "a fault of the ink alone takes nine trials at most, wherever its best mix 
   }
 }
 
-const bad_looks = Look.all.filter(look => look != :clean)
+// The totals were recorded from the page, so a change to any of these searches will show here.
+test "ink that only needs mixing takes the same trials and drops as ever" {
+  var trials = 0, drops = 0
+  for best_thinness in -6660..=6660 by 20 {
+    (notebook, _) = work_through(Trouble { pen: none, paper: none, best_thinness })
+    trials += notebook.trials.size
+    drops += notebook.ink_used()
+  }
+
+  expect (trials, drops) == (3487, 9882)
+}
 
 test "sound ink is cleared, whatever marks her pen and paper leave" {
   for pen in or_sound(bad_looks) {
-    for paper in or_sound(bad_looks) { _ = expect_found(Trouble { pen, paper, best_thinness: 0 }) }
+    for paper in or_sound(bad_looks) {
+      expect expect_found(Trouble { pen, paper, best_thinness: 0 }) <= 11
+    }
   }
 }
 
 test "ink that mixing would cure is cured, whatever mark it leaves unmixed" {
-  for unmixed in bad_looks {
-    for strength in 300..=6600 by 300 {
-      for best_thinness in [strength, -strength] {
-        _ = expect_found(Trouble { pen: none, paper: none, best_thinness }, unmixed: unmixed)
+  set_time_limit(120s)
+
+  unmixed = each(bad_looks)
+  for pen in or_sound(bad_looks) {
+    for paper in or_sound(bad_looks) {
+      limit = if pen is none and paper is none { 18 } else { 24 }
+      for strength in 300..=6600 by 300 {
+        for best_thinness in [strength, -strength] {
+          expect expect_found(Trouble { pen, paper, best_thinness }, unmixed: unmixed) <= limit
+        }
       }
     }
   }
