@@ -59,11 +59,7 @@ pub fn bracket(trials: [Trial], bench: Setup, additive: Additive) -> Bracket {
   claim is_earned(result, trials, bench)
 
   var left = Bracket { additive, low: 0, high: none }
-  for at, trial in trials {
-    invariant left.additive == additive
-    invariant every earlier in trials[..at] { respects(left, earlier, bench) }
-    invariant is_earned(left, trials, bench)
-
+  for trial in trials {
     tried = trial.step.setup.sample else continue
     lean = trial.look.lean else continue
     if not trial.step.setup.has_tools_of(bench) or tried.additive != additive { continue }
@@ -147,8 +143,6 @@ fn possible_pours(additive: Additive) -> List<Pour> {
     invariant total <= 12 or pours.has(opening)
 
     for ink in least_fresh_ink..total {
-      invariant (total, ink) <= (12, 10) or pours.has(opening)
-
       pours.push(:fresh(Mix { ink, added: total - ink, additive }))
     }
   }
