@@ -164,3 +164,18 @@ test "a saved notebook that was given up too soon goes on" {
   work_through(tab, sodden_reed)
   expect text_of(tab, "#heading") == "It's your pen"
 }
+
+// These answers contradict each other, and were found by searching for a long run.
+test "the longest run that's known comes to an end, with every mix charted" {
+  set_time_limit(120s)
+
+  looks = """
+    Feathered Ragged Feathered Pale Flooded Pale Split Split Split Flooded Pale Dry Clotted
+    Clotted Pale Flooded Pale Flooded Feathered Pale Beaded Clotted Ragged Dry Clotted Split
+    Split Clotted Split Ragged Split Flooded Split Ragged Clean Feathered Clean Pale Feathered
+    """
+  tab = open_after(looks.words().list())
+  expect text_of(tab, ".eyebrow") == "After 39 trials"
+  expect tab.count(css("[data-additive=water] li")) == 7
+  expect tab.count(css("[data-additive=stock] li")) == 20
+}
