@@ -15,6 +15,18 @@ It's written in Stet, whose pages are experimental. It has been tried only in Ch
     stet prove          # proves the claims
     stet release        # writes the site to site/dist
 
+## When it gives up on an ink
+
+"Too thick" here means ragged, split, dry or clotted, and "too thin" means feathered, beaded, flooded or pale. The page says "Try other ink" only when no stroke has been clean, and all of these have happened **with a borrowed pen on borrowed paper**:
+
+1. The ink has failed straight from the inkwell. If you haven't written that stroke when the mixes first run out, you write it before anything new is mixed. If it's clean, your own things go back, and they get the blame.
+2. The search that this stroke calls for has run out: with water if it was too thick, and with stock if it was too thin.
+3. The search with the other has run out too, if the samples point to it. They point to stock if every one with water was too thin, or if one with stock was still too thin. They point to water if every one with stock was too thick, or if one with water was still too thick.
+
+A search runs out when the mixes that are left, up to two parts of water or stock to one of ink, span less than its finest step. That's 3.3% of the dish, or 3.75% next to unmixed ink. **A clean range that's narrower than this step can be missed.**
+
+Water and stock never share a dish. Going from one to the other starts a fresh sample, and so does going on after a stroke from the inkwell. A saved notebook that was given up sooner than this goes on with the missing trials.
+
 ## The rules, and what's proved
 
 1. **Each trial after the first differs from an earlier one in exactly one respect:** the ink's proportions, the pen or the paper. That's proved of every notebook, and of every step that the page plans. A saved notebook that breaks this rule or the next isn't loaded.
@@ -24,13 +36,15 @@ It's written in Stet, whose pages are experimental. It has been tried only in Ch
 These are proved too:
 
 - Nothing is blamed without a bad stroke and a clean one that differ in that thing alone, and nothing is cleared unless a clean stroke was written with it.
-- The page gives up on an ink only if no stroke was clean, and the last was with a borrowed pen and paper.
+- The page gives up on an ink only if no stroke was clean, the last was with a borrowed pen and paper, and the ink has failed unmixed with those.
+- It never gives up while the samples on that pen and paper all point to water, or all to stock, and no sample with it has been tried there. That the search then goes on to its finest step is only tested.
 - A recipe has the sample's proportions, rounded down by less than a drop. If you say what the inkwell holds, it never overflows that, and pours off no more ink than it must.
 - Planning the next step never panics.
 
 ## What's only tested
 
-- **That the trials end, and find the fault.** They end for generated sequences of answers. On the make-believe desk they find exactly what was hidden, for every combination of its pen and paper faults with 45 strengths of ink. Ink that only needs mixing takes nine trials at most, and the worst case of three faults takes 23.
+- **That the trials end, and find the fault.** On the make-believe desk they find exactly what was hidden, for every mark that a pen or a paper can leave, with 45 strengths of ink, and whatever mark bad ink leaves unmixed. **The worst case there takes 24 trials.** Ink that only needs mixing takes nine at most, or 18 if its mark is misleading, and sound ink is cleared in 11. They also end for generated sequences of answers. Answers that contradict each other can take longer, and the longest run that's known has 39.
+- **That the stroke from the inkwell comes before a second search,** and where each search runs out.
 - **All that's shown:** the instructions, the drawn drops, the chart, the notebook, the choice of remedy, and the reading and printing of milliliters. So are reloads, two tabs at once, and a narrow phone.
 
 ## What's neither
