@@ -106,6 +106,19 @@ test "starting over asks first" {
   expect text_of(tab, "#heading") == "Write one test stroke"
 }
 
+test "starting over empties the dish, and wipes the pen before it goes in the inkwell" {
+  tab = open_tab("/")
+  expect tab.count(css(".tasks li")) == 2
+  answer(tab, ["Clotted", "Dry"])
+  tab.click("Start over")
+  tab.click("Clear my trials")
+  expect tab.texts(css(".tasks li"))[..3] == [
+    "Throw the old sample away, if you mixed one, and rinse the dish. Don't pour it back.",
+    "Take the ink, pen and paper that gave you trouble.",
+    "Wipe your own pen clean, and dip it in the inkwell.",
+  ]
+}
+
 test "a saved notebook whose drops don't add up isn't loaded" {
   tab = open_after(["Clotted", "Dry", "Dry"])
   saved = tab.stored(:local, "notebook") else panic("nothing was saved")

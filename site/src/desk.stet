@@ -48,5 +48,5 @@ pub fn correct(at: Size, look: Look) { change(it => it.correct(at, look)) }
 
 pub fn start_over() {
   if @mode == :practice { @practice_seed = new_seed() }
-  change(it => it = Notebook())
+  change(it => it.start_over())
 }

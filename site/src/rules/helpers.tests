@@ -1,3 +1,4 @@
+import random { Rng }
 import ./look { Look }
 import ./mix { Drops, Mix }
 import ./notebook { Notebook }
@@ -14,4 +15,56 @@ pub fn after(looks: [Look]) -> Notebook {
   }
 
   notebook
+}
+
+// Everything that she can do to her notebook.
+pub type Move = answer(Look) | spill | correct(at: Size, look: Look) | start_over
+
+pub fn make_move(edit notebook: Notebook, move: Move) {
+  match move {
+    :answer(look) => plan.answer(edit notebook, look)
+    :spill => notebook.doubt_dish()
+    :correct(at, look) => notebook.correct(at, look)
+    :start_over => notebook.start_over()
+  }
+}
+
+pub const bad_looks = Look.all.filter(look => look != :clean)
+
+// A long sitting with spills and changed answers, as each move and the notebook that it's made on.
+pub fn sitting(seed: Int) -> List<(Notebook, Move)> {
+  var rng = random.new(seed), notebook = Notebook(), moves = List<(Notebook, Move)>()
+  for _ in 0..150 {
+    move = random_move(edit rng, notebook)
+    moves.push((notebook, move))
+    make_move(edit notebook, move)
+  }
+
+  moves
+}
+
+fn random_move(edit rng: Rng, notebook: Notebook) -> Move {
+  last = notebook.trials.last() else return :answer(random_look(edit rng))
+  is_over = plan.next(notebook) is not :write(_)
+  if rng.chance(if is_over { 0.4 } else { 0.01 }) { return :start_over }
+  if is_over or rng.chance(0.05) {
+    return :correct(rng.below(notebook.trials.size), random_look(edit rng))
+  }
+
+  if can_report_spill(notebook) and rng.chance(0.2) { return :spill }
+
+  // A search only runs to one of its ends if the same look keeps coming.
+  :answer(if last.look != :clean and rng.chance(0.4) { last.look } else { random_look(edit rng) })
+}
+
+// Clean strokes are rare, so that most runs get far.
+fn random_look(edit rng: Rng) -> Look {
+  if rng.chance(0.06) { :clean } else { bad_looks[rng.below(bad_looks.size)] }
+}
+
+// The page only offers "Mix it afresh" while the next trial relies on what's in the dish.
+fn can_report_spill(notebook: Notebook) -> Bool {
+  plan.next(notebook) is :write(step)
+    and step.setup.sample is not none
+    and step.pour is not :fresh(_)
 }

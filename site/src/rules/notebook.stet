@@ -91,6 +91,14 @@ pub fn Notebook.correct(edit self, at: Size, look: Look) {
   @is_dish_in_doubt = true
 }
 
+// Clearing the notebook doesn't empty the dish.
+pub fn Notebook.start_over(edit self) {
+  claim @trials.is_empty() and @is_dish_in_doubt
+
+  @trials.clear()
+  @is_dish_in_doubt = true
+}
+
 // The drops that the recorded samples have taken from the inkwell.
 pub fn Notebook.ink_used(self) -> Int {
   @trials.sum(trial => match trial.step.pour {

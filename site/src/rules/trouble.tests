@@ -1,3 +1,4 @@
+import ./helpers { bad_looks }
 import ./notebook { Notebook }
 import ./plan { Next }
 
@@ -20,8 +21,6 @@ fn expect_found(trouble: Trouble, unmixed: Look? = none) -> Int {
   expect Set.of(finding.faults.map(fault => fault.respect)) == Set.of(trouble.culprits())
   notebook.trials.size
 }
-
-const bad_looks = Look.all.filter(look => look != :clean)
 
 fn or_sound(faults: [Look]) -> List<Look?> { faults.map(look => some(look)) + [none] }
 

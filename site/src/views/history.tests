@@ -1,5 +1,5 @@
-import test_tabs { BrowserTab, css }
-import ../driving { open_after, text_of }
+import test_tabs { BrowserTab, css, open_tab }
+import ../driving { answer, open_after, text_of }
 
 with test_tabs
 
@@ -34,6 +34,22 @@ test "a corrected answer drops the later trials, and never adds to the old sampl
     "With a clean dropper, put 10 drops of ink from the inkwell in a clean, dry dish.",
     "Add 5 drops of water to the dish, and stir.",
   ]
+}
+
+test "a sample that's dropped from the notebook is still thrown away" {
+  for (look, then) in [
+    ("Clotted", "With a clean dropper, put 10 drops of ink from the inkwell in a clean, dry dish."),
+    ("Ragged", "Borrow a reed of about the same width that's known to write well."),
+  ] {
+    tab = open_tab("/", browser: look)
+    answer(tab, ["Pale", "Dry"])
+    correct(tab, 1, look)
+    tab.reload()
+    expect tab.texts(css(".tasks li"))[..2] == [
+      "Throw the old sample away, if you mixed one, and rinse the dish. Don't pour it back.",
+      then,
+    ]
+  }
 }
 
 test "taking back a clean stroke takes back the recipe" {

@@ -10,7 +10,7 @@ import ./tasks { Tasks }
 
 pub view NextTrial(step: Step) {
   live trials = desk.notebook.trials
-  live words = briefing.brief(step, @trials)
+  live words = briefing.brief(step, desk.notebook)
   live changed = step.change_in(@trials)
 
   <section class="spread">

@@ -1,15 +1,15 @@
 // Puts a planned step into words.
 import ../rules/dilution { cure_for, share }
 import ../rules/mix { Additive, Mix }
-import ../rules/notebook { Step, Trial }
+import ../rules/notebook { Notebook, Step, Trial }
 import ../rules/setup { Setup }
 import ./names { drops_of }
 
 pub data Briefing { title: Text, reason: Text, tasks: List<Text> }
 
-pub fn brief(step: Step, trials: [Trial]) -> Briefing {
-  (title, reason) = purpose(step, trials)
-  Briefing { title, reason, tasks: tasks(step, trials) }
+pub fn brief(step: Step, notebook: Notebook) -> Briefing {
+  (title, reason) = purpose(step, notebook.trials)
+  Briefing { title, reason, tasks: tasks(step, notebook) }
 }
 
 fn purpose(step: Step, trials: [Trial]) -> (Text, Text) {
@@ -97,15 +97,13 @@ fn turning_reason(additive: Additive, bench: Setup, trials: [Trial]) -> Text {
   "With a good pen and paper, {evidence}. The ink may be {fault} after all. Try a few drops of it with {liquid}."
 }
 
-fn tasks(step: Step, trials: [Trial]) -> List<Text> {
-  last = trials.last() else return [
-    "Take the ink, pen and paper that gave you trouble.",
-    "Write the letter nun as on the cards, or any long curve and a dot, and let it dry.",
-  ]
-
-  var tasks = List<Text>()
-  if step.pour is :fresh(_) and trials.any(trial => trial.step.setup.sample is not none) {
-    tasks.push("Throw the old sample away, and rinse the dish. Don't pour it back.")
+fn tasks(step: Step, notebook: Notebook) -> List<Text> {
+  var tasks = emptying_tasks(step, notebook)
+  last = notebook.trials.last() else {
+    tasks.push("Take the ink, pen and paper that gave you trouble.")
+    if notebook.is_dish_in_doubt { tasks.push(dipping_task(step.setup)) }
+    return tasks
+      + ["Write the letter nun as on the cards, or any long curve and a dot, and let it dry."]
   }
 
   tasks.append(pouring_tasks(step))
@@ -118,6 +116,19 @@ fn tasks(step: Step, trials: [Trial]) -> List<Text> {
   }
 
   tasks + [dipping_task(step.setup), writing_task(step.setup)]
+}
+
+// A changed answer or a new start can leave a sample in the dish that the notebook doesn't show. It
+// has to go at once, since the next answer clears the doubt.
+fn emptying_tasks(step: Step, notebook: Notebook) -> List<Text> {
+  has_mixed = notebook.trials.any(trial => trial.step.setup.sample is not none)
+  if has_mixed and step.pour is :fresh(_) {
+    ["Throw the old sample away, and rinse the dish. Don't pour it back."]
+  } else if not has_mixed and notebook.is_dish_in_doubt {
+    ["Throw the old sample away, if you mixed one, and rinse the dish. Don't pour it back."]
+  } else {
+    []
+  }
 }
 
 fn pouring_tasks(step: Step) -> List<Text> {
