@@ -1,15 +1,16 @@
 // Puts a planned step into words.
+import ../rules/chore { Chore, chores }
 import ../rules/dilution { cure_for, share }
 import ../rules/mix { Additive, Mix }
 import ../rules/notebook { Notebook, Step, Trial }
-import ../rules/setup { Setup }
+import ../rules/setup { Setup, Source }
 import ./names { drops_of }
 
 pub data Briefing { title: Text, reason: Text, tasks: List<Text> }
 
 pub fn brief(step: Step, notebook: Notebook) -> Briefing {
   (title, reason) = purpose(step, notebook.trials)
-  Briefing { title, reason, tasks: tasks(step, notebook) }
+  Briefing { title, reason, tasks: chores(step, notebook).map(sentence) }
 }
 
 fn purpose(step: Step, trials: [Trial]) -> (Text, Text) {
@@ -97,61 +98,27 @@ fn turning_reason(additive: Additive, bench: Setup, trials: [Trial]) -> Text {
   "With a good pen and paper, {evidence}. The ink may be {fault} after all. Try a few drops of it with {liquid}."
 }
 
-fn tasks(step: Step, notebook: Notebook) -> List<Text> {
-  var tasks = emptying_tasks(step, notebook)
-  last = notebook.trials.last() else {
-    tasks.push("Take the ink, pen and paper that gave you trouble.")
-    if notebook.is_dish_in_doubt { tasks.push(dipping_task(step.setup)) }
-    return tasks
-      + ["Write the letter nun as on the cards, or any long curve and a dot, and let it dry."]
-  }
-
-  tasks.append(pouring_tasks(step))
-  if step.setup.pen == :borrowed and last.step.setup.pen == :own {
-    tasks.push("Borrow a reed of about the same width that's known to write well.")
-  }
-
-  if step.setup.paper == :borrowed and last.step.setup.paper == :own {
-    tasks.push("Borrow a scrap of coated paper that's known to take ink well.")
-  }
-
-  tasks + [dipping_task(step.setup), writing_task(step.setup)]
-}
-
-// A changed answer or a new start can leave a sample in the dish that the notebook doesn't show. It
-// has to go at once, since the next answer clears the doubt.
-fn emptying_tasks(step: Step, notebook: Notebook) -> List<Text> {
-  has_mixed = notebook.trials.any(trial => trial.step.setup.sample is not none)
-  if has_mixed and step.pour is :fresh(_) {
-    ["Throw the old sample away, and rinse the dish. Don't pour it back."]
-  } else if not has_mixed and notebook.is_dish_in_doubt {
-    ["Throw the old sample away, if you mixed one, and rinse the dish. Don't pour it back."]
-  } else {
-    []
+fn sentence(chore: Chore) -> Text {
+  match chore {
+    :empty_dish => "Throw the old sample away, and rinse the dish. Don't pour it back."
+    :empty_dish_if_used =>
+      "Throw the old sample away, if you mixed one, and rinse the dish. Don't pour it back."
+    :start_sample(drops) =>
+      "With a clean dropper, put {drops_of(drops, "ink")} from the inkwell in a clean, dry dish."
+    :add_ink(drops) =>
+      "With a clean dropper, add {drops_of(drops, "ink")} from the inkwell to the dish, and stir."
+    :add(additive, drops) => "Add {drops_of(drops, additive.name)} to the dish, and stir."
+    :borrow_pen => "Borrow a reed of about the same width that's known to write well."
+    :borrow_paper => "Borrow a scrap of coated paper that's known to take ink well."
+    :take_own_things => "Take the ink, pen and paper that gave you trouble."
+    :wipe_and_dip(pen, vessel) => "Wipe {whose(pen)} pen clean, and dip it in the {vessel.name}."
+    :write_on(paper) => "Write the stroke on {whose(paper)} paper."
+    :write_first_stroke =>
+      "Write the letter nun as on the cards, or any long curve and a dot, and let it dry."
   }
 }
 
-fn pouring_tasks(step: Step) -> List<Text> {
-  sample = step.setup.sample else return []
-  match step.pour {
-    :nothing => []
-    :more_ink(drops) => [
-      "With a clean dropper, add {drops_of(drops, "ink")} from the inkwell to the dish, and stir.",
-    ]
-    :more_additive(drops) => ["Add {drops_of(drops, sample.additive.name)} to the dish, and stir."]
-    :fresh(mix) => [
-      "With a clean dropper, put {drops_of(mix.ink, "ink")} from the inkwell in a clean, dry dish.",
-      "Add {drops_of(mix.added, mix.additive.name)} to the dish, and stir.",
-    ]
-  }
-}
-
-// A pen that's still wet from the dish would carry some of the sample into the inkwell.
-fn dipping_task(setup: Setup) -> Text {
-  pen = if setup.pen == :own { "your own pen" } else { "the borrowed pen" }
-  "Wipe {pen} clean, and dip it in the {if setup.sample is none { "inkwell" } else { "dish" }}."
-}
-
-fn writing_task(setup: Setup) -> Text {
-  "Write the stroke on {if setup.paper == :own { "your own paper" } else { "the borrowed paper" }}."
+table whose(source: Source) -> Str {
+  :own      => "your own"
+  :borrowed => "the borrowed"
 }

@@ -1,6 +1,5 @@
 import ../rules/helpers { make_move, sitting }
 import ../rules/plan
-import ../rules/setup { Source }
 
 data Dish { ink: Int = 0, water: Int = 0, stock: Int = 0 }
 
