@@ -1,4 +1,5 @@
 import ../rules/helpers { make_move, sitting }
+import ../rules/look { Lean, Look }
 import ../rules/plan
 
 data Dish { ink: Int = 0, water: Int = 0, stock: Int = 0 }
@@ -83,8 +84,6 @@ fn Apprentice.prepare(edit self, notebook: Notebook) {
 }
 
 test "following the words sets up each trial as planned, and never alters the inkwell" (seed: Int) {
-  set_time_limit(120s)
-
   var apprentice = Apprentice {}
   apprentice.prepare(Notebook())
   for (before, move) in sitting(seed) {
@@ -95,4 +94,176 @@ test "following the words sets up each trial as planned, and never alters the in
     // She does the tasks as soon as she sees them, even if she then changes an earlier answer.
     if notebook != before { apprentice.prepare(notebook) }
   }
+}
+
+// The part of the ink that's water, or that's stock if it's negative.
+fn thinness(setup: Setup) -> F64 {
+  mix = setup.sample else return 0.0
+  F64(mix.added) / F64(mix.ink + mix.added) * if mix.additive == :water { 1.0 } else { -1.0 }
+}
+
+// This is README.md's list, and not the rules' table.
+fn lean_of(look: Look) -> Lean? {
+  match look {
+    :ragged | :split | :dry | :clotted => :too_thick
+    :feathered | :beaded | :flooded | :pale => :too_thin
+    :clean => none
+  }
+}
+
+fn has_good_tools(trial: Trial) -> Bool {
+  trial.step.setup.pen == :borrowed and trial.step.setup.paper == :borrowed
+}
+
+// How the samples with an additive came out, with a good pen and paper.
+fn leans_with(additive: Additive, trials: [Trial]) -> List<Lean?> {
+  trials
+    .filter(trial => has_good_tools(trial) and trial.step.setup.sample?.additive == additive)
+    .map(trial => lean_of(trial.look))
+}
+
+// Every heading and reason that the page has, and whether it would be true of this step.
+fn statements(step: Step, trials: [Trial]) -> List<(Text, Text, Bool)> {
+  from = step.from else panic("only the first step is compared with nothing")
+  (before, now, look) = (trials[from].step.setup, step.setup, trials[from].look)
+  outcome = "Trial {from + 1} came out {look.name}."
+  (was_thick, was_thin) = (lean_of(look) == :too_thick, lean_of(look) == :too_thin)
+  (has_water, has_stock) = (now.sample?.additive == :water, now.sample?.additive == :stock)
+  is_ink_changed = now.pen == before.pen and now.paper == before.paper
+  is_begun = is_ink_changed and before.sample is none and step.pour is :fresh(_)
+  is_going_on = is_ink_changed and before.sample?.additive == now.sample?.additive
+  is_thinned = is_going_on and was_thick and thinness(now) > thinness(before)
+  is_thickened = is_going_on and was_thin and thinness(now) < thinness(before)
+  has_ink_failed = trials.any(it => has_good_tools(it) and it.step.setup.sample is none)
+    and trials.all(it => it.look != :clean)
+  (watered, stocked) = (leans_with(:water, trials), leans_with(:stock, trials))
+
+  seems_thick =
+    "The ink seems too thick. Try water on a few drops of it, and leave the inkwell alone."
+  seems_thin =
+    "The ink seems too thin. Try a few drops of it with stock, which is thick ink from the bottle."
+  turn_to_water = "The ink may be too thick after all. Try a few drops of it with water."
+  turn_to_stock = "The ink may be too thin after all. Try a few drops of it with stock, which is thick ink from the bottle."
+  can_turn = is_begun and has_ink_failed and has_good_tools(trials[from])
+
+  [
+    (
+      "Borrow a good pen",
+      "{outcome} If the stroke changes now, the pen had a hand in it.",
+      look != :clean and before.pen == :own and now == Setup { ..before, pen: :borrowed },
+    ),
+    (
+      "Borrow a good sheet",
+      "{outcome} If the stroke changes now, the paper had a hand in it.",
+      look != :clean and before.paper == :own and now == Setup { ..before, paper: :borrowed },
+    ),
+    (
+      "Go back to your own pen",
+      "{outcome} If this one is clean too, there's nothing wrong with your pen.",
+      look == :clean and before.pen == :borrowed and now == Setup { ..before, pen: :own },
+    ),
+    (
+      "Go back to your own paper",
+      "{outcome} If this one is clean too, there's nothing wrong with your paper.",
+      look == :clean and before.paper == :borrowed and now == Setup { ..before, paper: :own },
+    ),
+    (
+      "Go back to your own ink",
+      "{outcome} If this one is clean too, there's nothing wrong with your ink.",
+      look == :clean and before.sample is not none and now == Setup { ..before, sample: none },
+    ),
+    (
+      "Try the ink unmixed",
+      "{outcome} Your own pen or paper may have misled the mixing. If this one is clean, there's nothing wrong with your ink.",
+      look != :clean
+        and is_ink_changed
+        and now.sample is none
+        and has_good_tools(trials[from])
+        and trials.any(it => it.step.setup.sample is not none and not has_good_tools(it)),
+    ),
+    ("Thin a small sample", "{outcome} {seems_thick}", is_begun and has_water and was_thick),
+    ("Thicken a small sample", "{outcome} {seems_thin}", is_begun and has_stock and was_thin),
+    (
+      "Thin a small sample",
+      "A good pen and paper didn't cure it. {seems_thick}",
+      is_begun and has_water and was_thick and has_ink_failed,
+    ),
+    (
+      "Thicken a small sample",
+      "A good pen and paper didn't cure it. {seems_thin}",
+      is_begun and has_stock and was_thin and has_ink_failed,
+    ),
+    (
+      "Thin a small sample",
+      "With a good pen and paper, every sample with stock came out too thick. {turn_to_water}",
+      can_turn
+        and has_water
+        and was_thin
+        and stocked.has(:too_thick)
+        and not stocked.has(:too_thin),
+    ),
+    (
+      "Thicken a small sample",
+      "With a good pen and paper, every sample with water came out too thin. {turn_to_stock}",
+      can_turn
+        and has_stock
+        and was_thick
+        and watered.has(:too_thin)
+        and not watered.has(:too_thick),
+    ),
+    (
+      "Thin a small sample",
+      "With a good pen and paper, stock didn't cure it, and a sample with water still came out too thick. {turn_to_water}",
+      can_turn and has_water and was_thin and not stocked.is_empty() and watered.has(:too_thick),
+    ),
+    (
+      "Thicken a small sample",
+      "With a good pen and paper, water didn't cure it, and a sample with stock still came out too thin. {turn_to_stock}",
+      can_turn and has_stock and was_thick and not watered.is_empty() and stocked.has(:too_thin),
+    ),
+    ("Try a thinner mix", "{outcome} The mix needs more water.", is_thinned and has_water),
+    ("Try a thinner mix", "{outcome} That was too much stock.", is_thinned and has_stock),
+    ("Try a thicker mix", "{outcome} The mix needs more stock.", is_thickened and has_stock),
+    (
+      "Try a thicker mix",
+      "{outcome} That was too much water, and water can't be taken back out.",
+      is_thickened and has_water,
+    ),
+  ]
+}
+
+// Returns which of the statements were made.
+fn check_statements(seed: Int) -> ignorable Set<Int> {
+  var made = Set<Int>()
+  for (notebook, _) in sitting(seed) {
+    :write(step) = plan.next(notebook) else continue
+    words = brief(step, notebook)
+    expect (words.title == "Write one test stroke") == notebook.trials.is_empty()
+    if notebook.trials.is_empty() { continue }
+
+    at = statements(step, notebook.trials).find((words.title, words.reason, true))
+      else panic("this isn't true after {notebook.trials}: {words}")
+    made.add(at)
+
+    // What's added to the dish has to move it the way that the heading says.
+    is_thinner = (step.pour is :more_additive(_)) == (step.setup.sample?.additive == :water)
+    if step.pour is :more_ink(_) | :more_additive(_) {
+      expect words.title == if is_thinner { "Try a thinner mix" } else { "Try a thicker mix" }
+    }
+  }
+
+  made
+}
+
+test "each heading and reason is true of the drops and the notebook" (seed: Int) {
+  check_statements(seed)
+}
+
+test "the sittings reach all 18 headings and reasons" {
+  var made = Set<Int>()
+  for seed in 0..200 {
+    for at in check_statements(seed) { made.add(at) }
+  }
+
+  expect made.size == 18
 }
