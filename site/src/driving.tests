@@ -10,6 +10,12 @@ pub fn answer(tab: BrowserTab, looks: [Str]) {
   }
 }
 
+pub fn correct(tab: BrowserTab, number: Int, look: Str) {
+  tab.click("Look again at trial {number}")
+  tab.click(css("dialog input[aria-label={look}]"))
+  tab.click("Change my answer")
+}
+
 pub fn open_after(looks: [Str]) -> BrowserTab {
   tab = open_tab("/")
   answer(tab, looks)

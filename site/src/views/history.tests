@@ -1,15 +1,9 @@
 import test_tabs { BrowserTab, css, open_tab }
-import ../driving { answer, open_after, text_of }
+import ../driving { answer, correct, open_after, text_of }
 
 with test_tabs
 
 fn column(tab: BrowserTab, number: Int) -> Text { text_of(tab, "tbody td:nth-child({number})") }
-
-fn correct(tab: BrowserTab, number: Int, look: Str) {
-  tab.click("Look again at trial {number}")
-  tab.click(css("dialog input[aria-label={look}]"))
-  tab.click("Change my answer")
-}
 
 test "the notebook lists each trial, what changed, and every pour" {
   tab = open_after(["Ragged", "Ragged", "Ragged", "Dry", "Pale", "Clean"])
