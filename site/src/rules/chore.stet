@@ -26,7 +26,9 @@ pub fn chores(step: Step, notebook: Notebook) -> List<Chore> {
     kept = if step.pour is :fresh(_) { none } else { notebook.dish() }
     (kept?.ink else 0) + result.sum(ink_poured) == mix.ink
       and (kept?.added else 0) + result.sum(additive_poured) == mix.added
-      and every chore in result { if chore is :add(additive, _) { additive == mix.additive } }
+      and every chore in result {
+        if chore is :add(additive, _) { additive == mix.additive }
+      }
   }
 
   claim if step.setup.sample is none { result.sum(ink_poured) + result.sum(additive_poured) == 0 }

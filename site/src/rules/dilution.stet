@@ -4,6 +4,8 @@ import ./mix { Additive, Mix, Pour, dish_size }
 import ./notebook { Trial }
 import ./setup { Setup }
 
+part proofs/dilution
+
 // A share is how much of a mix is the additive, in ten-thousandths. Any two different proportions
 // that fit in the dish have different shares.
 pub const whole_share = 10_000
@@ -57,6 +59,9 @@ pub fn bracket(trials: [Trial], bench: Setup, additive: Additive) -> Bracket {
   claim 0 <= result.low <= whole_share and 0 <= (result.high else 0) <= whole_share
   claim every trial in trials { respects(result, trial, bench) }
   claim is_earned(result, trials, bench)
+  claim result.low == 0 or any trial in trials { falls_short(trial, bench, additive) == result.low }
+  claim result.high is none
+    or any trial in trials { overshoots(trial, bench, additive) == result.high }
 
   var left = Bracket { additive, low: 0, high: none }
   for trial in trials {
@@ -104,6 +109,48 @@ spec fn has_sample_of(additive: Additive, bench: Setup, trial: Trial) -> Bool {
   trial.step.setup.has_tools_of(bench) and trial.step.setup.sample?.additive == additive
 }
 
+// The share of a sample on this pen and paper, if it needed more of the additive.
+pub spec fn falls_short(trial: Trial, bench: Setup, additive: Additive) -> Int? {
+  mix = try trial.step.setup.sample
+  needs_more = trial.look.lean == if additive == :water { :too_thick } else { :too_thin }
+  if has_sample_of(additive, bench, trial) and needs_more { some(share(mix)) } else { none }
+}
+
+// The same, if it had too much.
+pub spec fn overshoots(trial: Trial, bench: Setup, additive: Additive) -> Int? {
+  mix = try trial.step.setup.sample
+  needs_less = trial.look.lean == if additive == :water { :too_thin } else { :too_thick }
+  if has_sample_of(additive, bench, trial) and needs_less { some(share(mix)) } else { none }
+}
+
+// A range of 3.3% of the dish, or 3.75% next to unmixed ink, with up to two parts of the additive.
+// These are README.md's numbers, written out so that a change to the code's can't move them.
+pub spec fn is_wide(weakest: Int, strongest: Int) -> Bool {
+  weakest >= 0 and strongest - weakest >= 330 and 375 <= strongest <= 6666
+}
+
+// Whichever wide range of mixes might have been clean, a sample on this pen and paper says
+// otherwise.
+pub spec fn has_run_out(additive: Additive, bench: Setup, trials: [Trial]) -> Bool {
+  every weakest in 0..=6666 {
+    every strongest in 0..=6666 {
+      if is_wide(weakest, strongest) {
+        any trial in trials {
+          (falls_short(trial, bench, additive) else 0) > weakest
+            or (overshoots(trial, bench, additive) else 10_000) < strongest
+        }
+      }
+    }
+  }
+}
+
+// No sample has more than two parts of water or stock to one of ink.
+pub spec fn is_in_range(trials: [Trial]) -> Bool {
+  every trial in trials {
+    if trial.step.setup.sample is some(mix) { share(mix) <= 6666 }
+  }
+}
+
 // Returns the least and greatest share that are worth trying next, or none if the search is over.
 fn Bracket.target(self) -> (Int, Int)? {
   high = @high else {
@@ -121,6 +168,9 @@ fn Bracket.target(self) -> (Int, Int)? {
 pub fn Bracket.next_pour(self, dish: Mix?) -> (Pour, Mix)? {
   claim if result is some((pour, mix)) { pour.applied_to(dish) == mix and @has(mix) }
   claim if @low == 0 and @high is none { result is not none }
+  claim if result is none and is_off_half(@low) and is_off_half(@high else 6666) {
+    not is_wide(@low, @high else 6666)
+  }
 
   (least, greatest) = try @target()
   for pour in possible_pours(@additive) {
@@ -128,6 +178,7 @@ pub fn Bracket.next_pour(self, dish: Mix?) -> (Pour, Mix)? {
     if @has(mix) and least <= share(mix) <= greatest { return (pour, mix) }
   }
 
+  proof target_has_a_mix(self, least, greatest)
   none
 }
 
@@ -136,13 +187,27 @@ fn possible_pours(additive: Additive) -> List<Pour> {
   // This one reaches the first rung, so a search can always begin.
   spec opening = Pour.fresh(Mix { ink: 10, added: 2, additive })
   claim result.has(opening)
+  claim every mix: Mix {
+    if mix.additive == additive and mix.ink >= least_fresh_ink { result.has(:fresh(mix)) }
+  }
 
   var pours = List<Pour>()
   for drops in 1..dish_size { pours.extend([:more_additive(drops), :more_ink(drops)]) }
   for total in least_fresh_ink + 1..=dish_size {
-    invariant total <= 12 or pours.has(opening)
+    invariant every mix: Mix {
+      if mix.additive == additive and mix.ink >= least_fresh_ink and mix.total() < total {
+        pours.has(:fresh(mix))
+      }
+    }
 
     for ink in least_fresh_ink..total {
+      invariant every mix: Mix {
+        is_done = mix.total() < total or (mix.total() == total and mix.ink < ink)
+        if mix.additive == additive and mix.ink >= least_fresh_ink and is_done {
+          pours.has(:fresh(mix))
+        }
+      }
+
       pours.push(:fresh(Mix { ink, added: total - ink, additive }))
     }
   }

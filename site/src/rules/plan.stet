@@ -6,7 +6,7 @@
 //
 // If the mixes run out, her own pen or paper may have misled the search. So she writes straight
 // from the inkwell with the borrowed ones, and only if that fails does the search go on with them.
-import ./dilution { cure_for, is_tried }
+import ./dilution { cure_for, falls_short, has_run_out, is_in_range, is_tried }
 import ./finding { Finding, is_fair }
 import ./look { Look }
 import ./mix { Additive, Mix }
@@ -28,6 +28,10 @@ pub fn next(notebook: Notebook) -> Next {
 
   claim if result == :beyond_mixing {
     every additive: Additive { is_tried_or_doubted(additive, notebook.trials) }
+  }
+
+  claim if result == :beyond_mixing and is_in_range(notebook.trials) {
+    has_searched_to_the_end(notebook.trials)
   }
 
   claim never panics
@@ -89,6 +93,23 @@ spec fn is_tried_or_doubted(additive: Additive, trials: [Trial]) -> Bool {
       and (mix.additive == additive
         or trial.look.lean == if additive == :water { :too_thin } else { :too_thick })
   }
+}
+
+// Nor before each search that the strokes there call for is down to its finest step. The stroke
+// from the inkwell calls for one. The samples call for an additive if one of them needed more of
+// it, or if none needed more of the other.
+spec fn has_searched_to_the_end(trials: [Trial]) -> Bool {
+  is_inkwell_heeded = any trial in trials {
+    trial.step.setup == ink_alone
+      and trial.look.lean is some(lean)
+      and has_run_out(if lean == :too_thick { :water } else { :stock }, ink_alone, trials)
+  }
+
+  wants_water = any trial in trials { falls_short(trial, ink_alone, :water) is not none }
+  wants_stock = any trial in trials { falls_short(trial, ink_alone, :stock) is not none }
+  is_water_done = if wants_water or not wants_stock { has_run_out(:water, ink_alone, trials) }
+  is_stock_done = if wants_stock or not wants_water { has_run_out(:stock, ink_alone, trials) }
+  is_inkwell_heeded and is_water_done and is_stock_done
 }
 
 fn put_back(notebook: Notebook, clean_at: Size) -> Next {
@@ -173,6 +194,10 @@ fn last_resort(notebook: Notebook, alone_at: Size) -> Step? {
     every additive: Additive { is_tried_or_doubted(additive, notebook.trials) }
   }
 
+  claim if result is none and is_in_range(notebook.trials) {
+    has_searched_to_the_end(notebook.trials)
+  }
+
   first = cure_for(try notebook.trials[alone_at].look.lean)
   if tune_with(notebook, alone_at, first) is some(step) { return step }
 
@@ -198,7 +223,12 @@ fn tune_with(notebook: Notebook, from: Size, additive: Additive) -> Step? {
     is_tried(additive, notebook.trials[from].step.setup, notebook.trials)
   }
 
+  claim if result is none and is_in_range(notebook.trials) {
+    has_run_out(additive, notebook.trials[from].step.setup, notebook.trials)
+  }
+
   bench = notebook.trials[from].step.setup
+  proof dilution.ends_are_off_half(notebook.trials, bench, additive)
   left = dilution.bracket(notebook.trials, bench, additive)
   (pour, mix) = try left.next_pour(latest_sample(notebook))
   proof if bench.sample is some(before) { dilution.alike_mixes_have_one_share(mix, before) }
