@@ -5,14 +5,12 @@ import ./look { Look }
 import ./setup { Respect, Setup }
 
 // `pen` and `paper` are the marks that her own leave, if they're faulty. `best_thinness` is where
-// the ink writes best, as a share of water, or of stock if it's negative.
-pub data Trouble { pen: Look?, paper: Look?, best_thinness: Int }
+// the ink writes best, as a share of water, or of stock if it's negative. It writes cleanly as far
+// as `leeway` to either side of that.
+pub data Trouble { pen: Look?, paper: Look?, best_thinness: Int, leeway: Int = 250 }
 
 pub const pen_faults = [Look.ragged, :split, :flooded, :dry]
 pub const paper_faults = [Look.ragged, :feathered, :beaded, :dry]
-
-// Ink writes cleanly this far to either side of its best.
-const leeway = 250
 
 // Beyond this, the ink is so bad that it hides any fault of the pen or the paper.
 const far_off = 2500
@@ -29,12 +27,12 @@ pub fn Trouble.look_of(self, setup: Setup) -> Look {
   if excess_water < -far_off { return :clotted }
   if setup.pen == :own and @pen is some(look) { return look }
   if setup.paper == :own and @paper is some(look) { return look }
-  if excess_water > leeway { :feathered } else if excess_water < -leeway { :dry } else { :clean }
+  if excess_water > @leeway { :feathered } else if excess_water < -@leeway { :dry } else { :clean }
 }
 
 pub fn Trouble.culprits(self) -> List<Respect> {
   Respect.all.filter(respect => match respect {
-    :ink => @best_thinness.abs() > leeway
+    :ink => @best_thinness.abs() > @leeway
     :pen => @pen is not none
     :paper => @paper is not none
   })

@@ -79,6 +79,36 @@ test "ink that mixing would cure is cured, whatever mark it leaves unmixed" {
   }
 }
 
+// A clean range that's 3.3% of the dish wide. The weakest of these ends 3.75% from unmixed ink, and
+// the strongest at two parts to one.
+const narrowest = 165
+const weakest = 375 - narrowest
+const strongest = 6666 - narrowest
+
+test "the narrowest clean range is found, wherever it lies" {
+  for strength in weakest..=strongest {
+    for best_thinness in [strength, -strength] {
+      expect expect_found(Trouble { pen: none, paper: none, best_thinness, leeway: narrowest }) <= 9
+    }
+  }
+}
+
+test "the narrowest clean range is found behind any pen, paper and misleading mark" {
+  set_time_limit(120s)
+
+  unmixed = each(or_sound(bad_looks))
+  for pen in or_sound(bad_looks) {
+    for paper in or_sound(bad_looks) {
+      for strength in weakest..=strongest by 233 {
+        for best_thinness in [strength, -strength] {
+          trouble = Trouble { pen, paper, best_thinness, leeway: narrowest }
+          expect expect_found(trouble, unmixed: unmixed) <= 25
+        }
+      }
+    }
+  }
+}
+
 test "ink that's past saving is given up" {
   expect work_through(Trouble { pen: none, paper: none, best_thinness: 8000 }).1 == :beyond_mixing
 }
