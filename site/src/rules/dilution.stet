@@ -1,4 +1,5 @@
 // Closes in on the right mix, by keeping the range of mixes that no stroke has ruled out.
+import ./countdown { high_end, low_end, shortens }
 import ./look { Lean }
 import ./mix { Additive, Mix, Pour, dish_size }
 import ./notebook { Trial }
@@ -63,8 +64,16 @@ pub fn bracket(trials: [Trial], bench: Setup, additive: Additive) -> Bracket {
   claim result.high is none
     or any trial in trials { overshoots(trial, bench, additive) == result.high }
 
+  claim result.low == low_end(trials, bench.pen, bench.paper, additive)
+  claim (result.high else 10_000) == high_end(trials, bench.pen, bench.paper, additive)
+    and result.high != 10_000
+
   var left = Bracket { additive, low: 0, high: none }
-  for trial in trials {
+  for at, trial in trials {
+    invariant left.low == low_end(trials[..at], bench.pen, bench.paper, additive)
+    invariant (left.high else 10_000) == high_end(trials[..at], bench.pen, bench.paper, additive)
+      and left.high != 10_000
+
     tried = trial.step.setup.sample else continue
     lean = trial.look.lean else continue
     if not trial.step.setup.has_tools_of(bench) or tried.additive != additive { continue }
@@ -170,6 +179,10 @@ pub fn Bracket.next_pour(self, dish: Mix?) -> (Pour, Mix)? {
   claim if @low == 0 and @high is none { result is not none }
   claim if result is none and is_off_half(@low) and is_off_half(@high else 6666) {
     not is_wide(@low, @high else 6666)
+  }
+
+  claim if result is some((_, mix)) and @low >= 0 and (@high else 0) <= 6666 {
+    shortens(share(mix), @low, @high else 10_000)
   }
 
   (least, greatest) = try @target()

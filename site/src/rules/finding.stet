@@ -1,4 +1,5 @@
 // What the trials show once a stroke has come out clean.
+import ./countdown { is_untested }
 import ./notebook { Trial }
 import ./setup { Respect }
 
@@ -20,7 +21,7 @@ pub fn weigh(trials: [Trial], clean_at: Size) -> Evidence {
   require clean_at < trials.size and trials[clean_at].look == :clean
   claim match result {
     :complete(finding) => finding.clean_at == clean_at and is_fair(finding, trials)
-    :untested(respect) => not trials[clean_at].step.setup.is_own(respect)
+    :untested(respect) => is_untested(respect, trials[clean_at].step.setup, trials)
   }
 
   good = trials[clean_at].step.setup

@@ -6,6 +6,7 @@
 //
 // If the mixes run out, her own pen or paper may have misled the search. So she writes straight
 // from the inkwell with the borrowed ones, and only if that fails does the search go on with them.
+import ./countdown { is_next_mix, is_progress }
 import ./dilution { cure_for, falls_short, has_run_out, is_in_range, is_tried }
 import ./finding { Finding, is_fair }
 import ./look { Look }
@@ -34,9 +35,14 @@ pub fn next(notebook: Notebook) -> Next {
     has_searched_to_the_end(notebook.trials)
   }
 
+  claim if result is :write(step) and is_in_range(notebook.trials) {
+    is_progress(step, notebook.trials)
+  }
+
   claim never panics
 
   trials = notebook.trials
+  proof countdown.finds_latest_clean(trials)
   if trials.is_empty() { return :write(first_step) }
   if trials.find_last_where(trial => trial.look == :clean) is some(clean_at) {
     return put_back(notebook, clean_at)
@@ -174,6 +180,8 @@ fn have_mixes_run_out(trials: [Trial]) -> Bool {
 // since whatever was borrowed after that one made no difference.
 fn trial_to_tune(trials: [Trial]) -> Size {
   claim result < trials.size
+  claim not trials[result].step.setup.differs_in(trials[trials.size - 1].step.setup, :ink)
+  claim if countdown.has_settled(trials) { result == trials.size - 1 }
 
   last_at = trials.size - 1
   last = trials[last_at]
@@ -196,6 +204,10 @@ fn last_resort(notebook: Notebook, alone_at: Size) -> Step? {
 
   claim if result is none and is_in_range(notebook.trials) {
     has_searched_to_the_end(notebook.trials)
+  }
+
+  claim if result is some(step) and is_in_range(notebook.trials) {
+    is_next_mix(step, notebook.trials, ink_alone)
   }
 
   first = cure_for(try notebook.trials[alone_at].look.lean)
@@ -225,6 +237,11 @@ fn tune_with(notebook: Notebook, from: Size, additive: Additive) -> Step? {
 
   claim if result is none and is_in_range(notebook.trials) {
     has_run_out(additive, notebook.trials[from].step.setup, notebook.trials)
+  }
+
+  claim if result is some(step) and is_in_range(notebook.trials) {
+    is_next_mix(step, notebook.trials, notebook.trials[from].step.setup)
+      and step.setup.sample?.additive == additive
   }
 
   bench = notebook.trials[from].step.setup

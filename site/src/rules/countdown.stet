@@ -1,0 +1,230 @@
+// Why the trials end. `trials_left` is the most that can still follow, and it drops with each one.
+// None of this runs.
+import ./dilution { falls_short, is_in_range, overshoots, share }
+import ./mix { Additive }
+import ./notebook { Step, Trial }
+import ./setup { Respect, Setup, Source }
+
+part proofs/countdown
+
+// The kinds of step that bring the end nearer. It's proved that the plan takes no other.
+pub spec fn is_progress(step: Step, trials: [Trial]) -> Bool {
+  last = trials.last() else return step.setup == setup.own_setup
+  if latest_clean(trials) is some(good) {
+    return any respect: Respect {
+      is_untested(respect, good, trials) and step.setup == good.with_own(respect)
+    }
+  }
+
+  is_borrowing = step.setup.sample == last.step.setup.sample
+    and own_tools(step.setup) < own_tools(last.step.setup)
+  is_inkwell_tried = step.setup == ink_alone
+    and changes_ink(step, trials)
+    and not has_tried_alone(trials)
+    and own_tools(last.step.setup) == 0
+
+  // Her own pen or paper is only mixed for with the last sample's additive, and before she settles.
+  may_use_own = not has_settled(trials)
+    and (last.step.setup.sample is none
+      or last.step.setup.sample?.additive == step.setup.sample?.additive)
+  is_mixing = is_next_mix(step, trials, step.setup) and (own_tools(step.setup) == 0 or may_use_own)
+  is_borrowing or is_inkwell_tried or is_mixing
+}
+
+const ink_alone = Setup { pen: :borrowed, paper: :borrowed, sample: none }
+
+// A mix that shortens the search on this pen and paper, however it comes out.
+pub spec fn is_next_mix(step: Step, trials: [Trial], bench: Setup) -> Bool {
+  mix = step.setup.sample else return false
+  low = low_end(trials, bench.pen, bench.paper, mix.additive)
+  high = high_end(trials, bench.pen, bench.paper, mix.additive)
+  step.setup.has_tools_of(bench) and changes_ink(step, trials) and shortens(share(mix), low, high)
+}
+
+pub spec fn shortens(tried: Int, low: Int, high: Int) -> Bool {
+  low < tried < high
+    and tried <= 6666
+    and mixes_left(tried, high) < mixes_left(low, high)
+    and mixes_left(low, tried) < mixes_left(low, high)
+}
+
+// A search has four rungs to climb. After it overshoots, each mix takes a third off its range.
+pub spec fn mixes_left(low: Int, high: Int) -> Int {
+  claim 0 <= result <= 9
+
+  if high == 10_000 {
+    if low > 6336 {
+      0
+    } else if low > 4670 {
+      6
+    } else if low > 3003 {
+      7
+    } else if low > 1336 {
+      8
+    } else {
+      9
+    }
+  } else {
+    gap = high - low
+    if gap < 330 {
+      0
+    } else if gap < 494 {
+      1
+    } else if gap < 740 {
+      2
+    } else if gap < 1109 {
+      3
+    } else if gap < 1663 {
+      4
+    } else if gap < 2494 {
+      5
+    } else if gap < 3740 {
+      6
+    } else if gap < 5609 {
+      7
+    } else {
+      8
+    }
+  }
+}
+
+// The strongest sample that fell short.
+pub spec fn low_end(trials: [Trial], pen: Source, paper: Source, additive: Additive) -> Int {
+  claim result >= 0
+
+  last = trials.last() else return 0
+  max(
+    low_end(trials[..trials.size - 1], pen, paper, additive),
+    falls_short(last, Setup { pen, paper, sample: none }, additive) else 0,
+  )
+}
+
+// The weakest that overshot, or the whole dish if none has.
+pub spec fn high_end(trials: [Trial], pen: Source, paper: Source, additive: Additive) -> Int {
+  claim result <= 10_000
+  claim if is_in_range(trials) { result <= 6666 or result == 10_000 }
+
+  last = trials.last() else return 10_000
+  min(
+    high_end(trials[..trials.size - 1], pen, paper, additive),
+    overshoots(last, Setup { pen, paper, sample: none }, additive) else 10_000,
+  )
+}
+
+pub spec fn latest_clean(trials: [Trial]) -> Setup? {
+  last = trials.last() else return none
+  if last.look == :clean { some(last.step.setup) } else { latest_clean(trials[..trials.size - 1]) }
+}
+
+// Whether her own ink, pen or paper has yet to be tried in the place of a clean stroke's.
+pub spec fn is_untested(respect: Respect, good: Setup, trials: [Trial]) -> Bool {
+  not good.is_own(respect) and every trial in trials {
+    trial.look == :clean or not trial.step.setup.writes_like(good.with_own(respect))
+  }
+}
+
+pub spec fn changes_ink(step: Step, trials: [Trial]) -> Bool {
+  step.from is some(from)
+    and trials.get(from) is some(earlier)
+    and step.setup.sole_difference(earlier.step.setup) == :ink
+}
+
+spec fn one_if(condition: Bool) -> Int {
+  if condition { 1 } else { 0 }
+}
+
+spec fn own_tools(setup: Setup) -> Int { one_if(setup.pen == :own) + one_if(setup.paper == :own) }
+
+spec fn has_tried_alone(trials: [Trial]) -> Bool {
+  any trial in trials { trial.step.setup == ink_alone }
+}
+
+// Once the ink has been changed on the borrowed pen and paper, the mixing stays there.
+pub spec fn has_settled(trials: [Trial]) -> Bool {
+  last = trials.last() else return false
+  own_tools(last.step.setup) == 0 and changes_ink(last.step, trials[..trials.size - 1])
+}
+
+pub spec fn trials_left(trials: [Trial]) -> Int {
+  last = trials.last() else return 91
+  if latest_clean(trials) is some(good) { return left_after_clean(good, trials) }
+
+  // There's a search with each additive, the stroke from the inkwell, and putting her things back.
+  once_settled = search_left(trials, :borrowed, :borrowed, :water)
+    + search_left(trials, :borrowed, :borrowed, :stock)
+    + one_if(not has_tried_alone(trials))
+    + 6
+  if has_settled(trials) { return once_settled }
+  own_searches = if last.step.setup.sample is some(mix) {
+    own_searches_left(trials, mix.additive)
+  } else {
+    63
+  }
+
+  own_tools(last.step.setup) + own_searches + once_settled
+}
+
+spec fn search_left(trials: [Trial], pen: Source, paper: Source, additive: Additive) -> Int {
+  opaque
+
+  claim 0 <= result <= 9
+
+  mixes_left(low_end(trials, pen, paper, additive), high_end(trials, pen, paper, additive))
+}
+
+// Each of these mixes may be followed by borrowing whatever was her own.
+spec fn own_searches_left(trials: [Trial], additive: Additive) -> Int {
+  3 * search_left(trials, :own, :own, additive)
+    + 2 * search_left(trials, :borrowed, :own, additive)
+    + 2 * search_left(trials, :own, :borrowed, additive)
+}
+
+// Each change is put back once, and a clean stroke starts that again with one change fewer.
+spec fn left_after_clean(good: Setup, trials: [Trial]) -> Int {
+  claim 0 <= result <= 6
+
+  untested = one_if(is_untested(:ink, good, trials))
+    + one_if(is_untested(:pen, good, trials))
+    + one_if(is_untested(:paper, good, trials))
+  changes = 2 - own_tools(good) + one_if(good.sample is not none)
+  untested + if changes == 3 { 3 } else if changes == 2 { 1 } else { 0 }
+}
+
+// Every trial so far was progress. That doesn't depend on how the last one came out.
+pub spec fn is_on_course(trials: [Trial]) -> Bool {
+  every at in 0..trials.size { is_progress(trials[at].step, trials[..at]) }
+}
+
+pub proof fn counts_down(trials: [Trial], trial: Trial) {
+  require is_in_range(trials) and is_progress(trial.step, trials)
+  claim is_in_range(trials + [trial])
+  claim 0 <= trials_left(trials + [trial]) < trials_left(trials)
+
+  spec after = trials + [trial]
+  prove after[..after.size - 1] == trials
+  stays_in_range(trials, trial)
+  if trials.is_empty() {} else if latest_clean(trials) is some(good) {
+    prove every respect: Respect {
+      if is_untested(respect, good, trials) and trial.step.setup == good.with_own(respect) {
+        trials_left(after) < trials_left(trials)
+      }
+    } by {
+      putting_back_counts_down(trials, trial, good, respect)
+    }
+  } else {
+    searching_counts_down(trials, trial)
+  }
+}
+
+pub proof fn is_short(trials: [Trial]) {
+  require is_on_course(trials)
+  claim is_in_range(trials) and trials.size + trials_left(trials) <= 91 and trials.size <= 91
+
+  if trials.last() is some(last) {
+    spec before = trials[..trials.size - 1]
+    prove every at in 0..before.size { before[..at] == trials[..at] }
+    is_short(before)
+    counts_down(before, last)
+    prove before + [last] == trials
+  }
+}
