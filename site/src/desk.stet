@@ -2,6 +2,7 @@
 // practice desk has another, which lasts until the page is reloaded.
 import storage
 import ./rules/look { Look }
+import ./rules/move { Move, make_move }
 import ./rules/notebook { Notebook }
 import ./rules/plan
 import ./rules/trouble { Trouble }
@@ -26,12 +27,12 @@ pub live secret = if @mode == :practice { some(Trouble.from_seed(@practice_seed)
 
 fn new_seed() -> Int { Random.below(1_000_000) }
 
-fn change(make_change: pure fn(edit Notebook)) {
+fn change(move: Move) {
   // The change was meant for what's on screen, so it's dropped if another tab has got there first.
   seen = @notebook
   match @mode {
-    :own => @saved.change(latest => if latest == seen { make_change(edit latest) })
-    :practice => make_change(edit @practice_notebook)
+    :own => @saved.change(latest => if latest == seen { make_move(edit latest, move) })
+    :practice => make_move(edit @practice_notebook, move)
   }
 
   // Each step is read from its heading, which on a phone is well above the button just pressed.
@@ -40,13 +41,13 @@ fn change(make_change: pure fn(edit Notebook)) {
 
 pub fn switch_to(chosen: Mode) { @mode = chosen }
 
-pub fn answer(look: Look) { change(it => plan.answer(edit it, look)) }
+pub fn answer(look: Look) { change(:answer(look)) }
 
-pub fn doubt_dish() { change(it => it.doubt_dish()) }
+pub fn doubt_dish() { change(:spill) }
 
-pub fn correct(at: Size, look: Look) { change(it => it.correct(at, look)) }
+pub fn correct(at: Size, look: Look) { change(:correct(at, look)) }
 
 pub fn start_over() {
   if @mode == :practice { @practice_seed = new_seed() }
-  change(it => it.start_over())
+  change(:start_over)
 }

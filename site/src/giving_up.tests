@@ -166,7 +166,7 @@ test "a saved notebook that was given up too soon goes on" {
 }
 
 // These answers contradict each other, and were found by searching for a long run.
-test "the longest run that's known comes to an end, with every mix charted" {
+test "a long run comes to an end, with every mix charted" {
   set_time_limit(120s)
 
   looks = """
@@ -178,4 +178,27 @@ test "the longest run that's known comes to an end, with every mix charted" {
   expect text_of(tab, ".eyebrow") == "After 39 trials"
   expect tab.count(css("[data-additive=water] li")) == 7
   expect tab.count(css("[data-additive=stock] li")) == 20
+}
+
+// The same, with three spills, which lead it back to mixes that it tried on another pen or paper.
+test "the longest run that's known has 50 trials" {
+  set_time_limit(120s)
+
+  moves = """
+    Clotted Ragged Ragged Dry Beaded Feathered Feathered Dry Dry Split Dry Dry Split Feathered
+    Feathered (spill) Split Dry Dry Split Feathered Feathered (spill) Split Ragged Split Feathered
+    Feathered Beaded Dry Split Feathered Split Split Split Ragged Feathered Feathered Feathered
+    Feathered Ragged Ragged (spill) Feathered Ragged Ragged Ragged Ragged Clean Feathered Clean
+    Pale Feathered
+    """
+  tab = open_tab("/")
+  for move in moves.words() {
+    if move == "(spill)" {
+      tab.click("Spilled, dried or lost count? Mix it afresh")
+    } else {
+      answer(tab, [move])
+    }
+  }
+
+  expect text_of(tab, ".eyebrow") == "After 50 trials"
 }

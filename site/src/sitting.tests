@@ -1,8 +1,9 @@
 // Generated sittings, played on the page itself.
 import test_tabs { BrowserTab, css, open_tab }
 import ./driving { answer, bench, correct, text_of }
-import ./rules/helpers { Move, make_move, sitting }
+import ./rules/helpers { sitting }
 import ./rules/look { Look }
+import ./rules/move { Move, make_move }
 import ./rules/notebook { Notebook }
 import ./rules/plan
 import ./rules/setup { Respect }

@@ -1,6 +1,7 @@
 import random { Rng }
 import ./look { Look }
 import ./mix { Drops, Mix }
+import ./move { Move, make_move }
 import ./notebook { Notebook }
 import ./plan
 
@@ -15,18 +16,6 @@ pub fn after(looks: [Look]) -> Notebook {
   }
 
   notebook
-}
-
-// Everything that she can do to her notebook.
-pub type Move = answer(Look) | spill | correct(at: Size, look: Look) | start_over
-
-pub fn make_move(edit notebook: Notebook, move: Move) {
-  match move {
-    :answer(look) => plan.answer(edit notebook, look)
-    :spill => notebook.doubt_dish()
-    :correct(at, look) => notebook.correct(at, look)
-    :start_over => notebook.start_over()
-  }
 }
 
 pub const bad_looks = Look.all.filter(look => look != :clean)

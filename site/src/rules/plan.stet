@@ -67,6 +67,12 @@ pub fn next(notebook: Notebook) -> Next {
 
 // Writes down how the planned stroke came out. Returns false if the trials were already over.
 pub fn answer(edit notebook: Notebook, look: Look) -> ignorable Bool {
+  claim if next(old notebook) is :write(step) {
+    result and notebook.trials == old notebook.trials + [Trial { step, look }]
+  } else {
+    not result and notebook == old notebook
+  }
+
   :write(step) = next(notebook) else return false
   notebook.record(step, look)
   true

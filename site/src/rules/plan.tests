@@ -1,5 +1,5 @@
 import ./finding { Fault }
-import ./helpers { after, stocked, watered }
+import ./helpers { after, sitting, stocked, watered }
 import ./look { Lean }
 import ./setup { own_setup }
 
@@ -150,10 +150,14 @@ test "whatever she answers, the trials come to an end" (
 ) {
   looks = [first] + more
   var notebook = Notebook()
-  for count in 0..40 {
+  for count in 0..=50 {
     if (spills >> count) & 1 == 1 { notebook.doubt_dish() }
     if not answer(edit notebook, looks[count % looks.size]) { return }
   }
 
-  panic("forty trials weren't enough")
+  panic("fifty trials weren't enough")
+}
+
+test "spills and changed answers don't take it past the longest run that's known" (seed: Int) {
+  for (notebook, _) in sitting(seed) { expect notebook.trials.size <= 50 }
 }

@@ -1,5 +1,6 @@
-import ../rules/helpers { make_move, sitting }
+import ../rules/helpers { sitting }
 import ../rules/look { Lean, Look }
+import ../rules/move { make_move }
 import ../rules/plan
 
 data Dish { ink: Int = 0, water: Int = 0, stock: Int = 0 }

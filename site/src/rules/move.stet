@@ -1,0 +1,40 @@
+// Everything that she can do to her notebook. The page changes it in no other way.
+import ./countdown { is_on_course }
+import ./dilution { is_in_range }
+import ./look { Look }
+import ./notebook { Notebook }
+import ./plan
+
+pub type Move = answer(Look) | spill | correct(at: Size, look: Look) | start_over
+
+pub fn make_move(edit notebook: Notebook, move: Move) {
+  claim if is_on_course(old notebook.trials) { is_on_course(notebook.trials) }
+
+  spec before = notebook.trials
+  proof if is_on_course(before) { countdown.is_short(before) }
+  match move {
+    :answer(look) => plan.answer(edit notebook, look)
+    :spill => notebook.doubt_dish()
+    :correct(at, look) => notebook.correct(at, look)
+    :start_over => notebook.start_over()
+  }
+
+  prove every at in 0..notebook.trials.size { notebook.trials[..at] == before[..at] }
+}
+
+// The notebook that a sitting leaves. It's here for its claims, which cover any moves at all.
+pub fn after_moves(moves: [Move]) -> Notebook {
+  // An answer adds a trial unless they're over, so this says that they end.
+  claim result.trials.size <= 91
+  claim is_in_range(result.trials)
+
+  var notebook = Notebook()
+  for move in moves {
+    invariant is_on_course(notebook.trials)
+
+    make_move(edit notebook, move)
+  }
+
+  proof countdown.is_short(notebook.trials)
+  notebook
+}
