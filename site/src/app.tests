@@ -96,6 +96,18 @@ test "a choice made in one tab isn't carried over to a trial that another tab ha
   expect first.is_disabled("That's my stroke")
 }
 
+test "an answer isn't put down for a trial that another tab reached a moment before" {
+  ahead = open_after(["Clotted", "Dry"]).stored(:local, "notebook")
+  tab = open_tab("/", browser: "behind")
+  answer(tab, ["Clotted"])
+  tab.store(:local, "notebook", ahead else panic("nothing was saved"), is_heard: false)
+
+  // She means trial 2. Taken for trial 3, it would give a recipe for a mix that she never tried.
+  answer(tab, ["Clean"])
+  expect text_of(tab, ".outcome") == "1. Clotted | 2. Dry"
+  expect tab.count(css(".recipe")) == 0
+}
+
 test "starting over asks first" {
   tab = open_after(["Ragged"])
   tab.click("Start over")
@@ -128,6 +140,15 @@ test "a saved notebook whose drops don't add up isn't loaded" {
   expect text_of(tab, ".alert").starts_with("Your saved trials couldn't be read")
   answer(tab, ["Dry"])
   expect tab.count(css(".alert")) == 0
+}
+
+test "a saved notebook with a trial that changes two things isn't loaded" {
+  tab = open_after(["Ragged", "Ragged", "Ragged"])
+  saved = tab.stored(:local, "notebook") else panic("nothing was saved")
+  tab.store(:local, "notebook", saved.replace(`"from":1`, `"from":0`))
+  tab.reload()
+  expect text_of(tab, "#heading") == "Write one test stroke"
+  expect text_of(tab, ".alert").starts_with("Your saved trials couldn't be read")
 }
 
 test "every screen fits a narrow phone, and each step starts in view" {

@@ -1,14 +1,15 @@
 // Generated sittings, played on the page itself.
 import test_tabs { BrowserTab, css, open_tab }
 import ./driving { answer, bench, correct, text_of }
+import ./rules/finding { Finding }
 import ./rules/helpers { sitting }
 import ./rules/look { Look }
 import ./rules/move { Move, make_move }
-import ./rules/notebook { Notebook }
+import ./rules/notebook { Notebook, Trial }
 import ./rules/plan
 import ./rules/setup { Respect }
 import ./words/briefing
-import ./words/names { look_title }
+import ./words/names { look_title, proportions }
 import ./words/remedies
 
 // All that the page may say of the inkwell before a sample has written cleanly, apart from the
@@ -43,6 +44,7 @@ fn play(tab: BrowserTab, move: Move) {
 }
 
 fn expect_shown(tab: BrowserTab, notebook: Notebook) {
+  expect_rows(tab, notebook.trials)
   :write(step) = plan.next(notebook) else return expect_ending(tab, notebook)
   words = briefing.brief(step, notebook)
   expect text_of(tab, "#heading, .reason") == "{words.title} | {words.reason}"
@@ -52,8 +54,59 @@ fn expect_shown(tab: BrowserTab, notebook: Notebook) {
   expect_harmless(tab.screen(), words.tasks)
 }
 
+// Adding up the notebook's "Drops poured" column has to give its "Ink" column.
+fn expect_rows(tab: BrowserTab, trials: [Trial]) {
+  inks = tab.texts(css("tbody td:nth-child(2)"))
+  expect inks.size == trials.size
+
+  var dish = Map<Text, Int>()
+  for at, poured in tab.texts(css("tbody td:nth-child(6)")) {
+    if poured.starts_with("Fresh: ") { dish.clear() }
+    for amount in poured.replace("Fresh: ", "").split(',') {
+      [count, liquid] = amount.words().list() else continue
+      dish.get_or_insert(liquid, 0) += count.to_int() else panic("{count} isn't a count")
+    }
+
+    if trials[at].step.setup.sample is some(mix) {
+      expect inks[at] == "{mix.ink} ink : {mix.added} {mix.additive.name}"
+      expect inks[at] == dish.map((liquid, count) => "{count} {liquid}").join(" : ")
+    } else {
+      expect (inks[at], poured) == ("From the inkwell", "—")
+    }
+  }
+}
+
+// Each thing is either blamed, with its pair of strokes, or cleared by the clean one.
+fn expect_verdict(tab: BrowserTab, finding: Finding, trials: [Trial]) {
+  for respect in Respect.all {
+    is_blamed = finding.faults.any(fault => fault.respect == respect)
+    expect text_of(tab, "#heading").contains(respect.name) == is_blamed
+    expect text_of(tab, ".reason").contains(respect.name) != is_blamed
+  }
+
+  if finding.faults.size < 3 {
+    expect text_of(tab, ".reason").starts_with("Trial {finding.clean_at + 1} came out clean")
+  }
+
+  if finding.faults.is_empty() { return }
+  sample = trials[finding.clean_at].step.setup.sample
+  expect tab.texts(css("figcaption")) == finding.faults.flat_map(fault => {
+    (own, changed) = if fault.respect == :ink and sample is some(mix) {
+      ("From the inkwell", proportions(mix))
+    } else {
+      ("Your own", "Borrowed")
+    }
+
+    [
+      "Trial {fault.at + 1}: {look_title(trials[fault.at].look)} {own}",
+      "Trial {finding.clean_at + 1}: Clean {changed}",
+    ]
+  })
+}
+
 fn expect_ending(tab: BrowserTab, notebook: Notebook) {
   expect bench(tab) is none
+  if plan.next(notebook) is :found(finding) { expect_verdict(tab, finding, notebook.trials) }
 
   // A sample that was clean is no reason for a recipe, if the unmixed ink was clean after it.
   clean = notebook.trials.last_where(trial => trial.look == :clean)

@@ -35,3 +35,9 @@ pub fn recipe_tasks(recipe: Recipe) -> List<Text> {
 expect ["10", " 7,5 ", "7.25", "1000"].map(text => read_volume(text)) == [200, 150, 145, 20_000]
 expect ["", "ten", "-3", "1.9", "1001", "1,000"].all(text => read_volume(text) is none)
 expect [200, 150, 145, 1].map(milliliters) == ["10 ml", "7.5 ml", "7.25 ml", "0.05 ml"]
+
+test "every volume reads back as it's printed" {
+  for drops in 40..=20_000 {
+    expect read_volume(milliliters(drops).replace(" ml", "")) == drops
+  }
+}
