@@ -23,11 +23,17 @@ pub spec fn is_progress(step: Step, trials: [Trial]) -> Bool {
     and not has_tried_alone(trials)
     and own_tools(last.step.setup) == 0
 
-  // Her own pen or paper is only mixed for with the last sample's additive, and before she settles.
-  may_use_own = not has_settled(trials)
-    and (last.step.setup.sample is none
-      or last.step.setup.sample?.additive == step.setup.sample?.additive)
-  is_mixing = is_next_mix(step, trials, step.setup) and (own_tools(step.setup) == 0 or may_use_own)
+  // Water and stock only change places on the borrowed things, once the inkwell has been tried
+  // there. And once she has settled on those, she doesn't mix for her own again.
+  is_same_additive = last.step.setup.sample is none
+    or last.step.setup.sample?.additive == step.setup.sample?.additive
+  may_mix = if own_tools(step.setup) == 0 {
+    is_same_additive or has_tried_alone(trials)
+  } else {
+    is_same_additive and not has_settled(trials)
+  }
+
+  is_mixing = may_mix and is_next_mix(step, trials, step.setup)
   is_borrowing or is_inkwell_tried or is_mixing
 }
 
@@ -226,5 +232,23 @@ pub proof fn is_short(trials: [Trial]) {
     is_short(before)
     counts_down(before, last)
     prove before + [last] == trials
+  }
+}
+
+// Until the inkwell has been tried on the borrowed things, there's only one search.
+pub proof fn has_one_additive(trials: [Trial]) {
+  require is_on_course(trials)
+  claim if not has_tried_alone(trials) and latest_clean(trials) is none {
+    every trial in trials {
+      trial.step.setup.sample is none
+        or trial.step.setup.sample?.additive == trials[trials.size - 1].step.setup.sample?.additive
+    }
+  }
+
+  if not trials.is_empty() {
+    spec before = trials[..trials.size - 1]
+    prove every at in 0..before.size { before[..at] == trials[..at] }
+    has_one_additive(before)
+    prove is_progress(trials[before.size].step, before)
   }
 }

@@ -4,6 +4,7 @@ import ./dilution { is_in_range }
 import ./look { Look }
 import ./notebook { Notebook }
 import ./plan
+import ./setup { Setup }
 
 pub type Move = answer(Look) | spill | correct(at: Size, look: Look) | start_over
 
@@ -28,6 +29,15 @@ pub fn after_moves(moves: [Move]) -> Notebook {
   claim result.trials.size <= 91
   claim is_in_range(result.trials)
 
+  // No second search begins until the ink has been tried unmixed, with a good pen on good paper.
+  spec has_water = any trial in result.trials { trial.step.setup.sample?.additive == :water }
+  spec has_stock = any trial in result.trials { trial.step.setup.sample?.additive == :stock }
+  claim if has_water and has_stock and every trial in result.trials { trial.look != :clean } {
+    any trial in result.trials {
+      trial.step.setup == Setup { pen: :borrowed, paper: :borrowed, sample: none }
+    }
+  }
+
   var notebook = Notebook()
   for move in moves {
     invariant is_on_course(notebook.trials)
@@ -36,5 +46,7 @@ pub fn after_moves(moves: [Move]) -> Notebook {
   }
 
   proof countdown.is_short(notebook.trials)
+  proof countdown.has_one_additive(notebook.trials)
+  proof countdown.finds_latest_clean(notebook.trials)
   notebook
 }
