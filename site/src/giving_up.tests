@@ -181,7 +181,7 @@ test "a long run comes to an end, with every mix charted" {
 }
 
 // The same, with three spills, which lead it back to mixes that it tried on another pen or paper.
-test "the longest run that's known has 50 trials" {
+test "the longest run has 50 trials" {
   set_time_limit(120s)
 
   moves = """

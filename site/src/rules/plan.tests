@@ -158,6 +158,6 @@ test "whatever she answers, the trials come to an end" (
   panic("fifty trials weren't enough")
 }
 
-test "spills and changed answers don't take it past the longest run that's known" (seed: Int) {
+test "spills and changed answers don't take it past the longest run" (seed: Int) {
   for (notebook, _) in sitting(seed) { expect notebook.trials.size <= 50 }
 }
