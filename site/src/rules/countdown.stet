@@ -206,20 +206,7 @@ pub proof fn counts_down(trials: [Trial], trial: Trial) {
   claim is_in_range(trials + [trial])
   claim 0 <= trials_left(trials + [trial]) < trials_left(trials)
 
-  spec after = trials + [trial]
-  prove after[..after.size - 1] == trials
-  stays_in_range(trials, trial)
-  if trials.is_empty() {} else if latest_clean(trials) is some(good) {
-    prove every respect: Respect {
-      if is_untested(respect, good, trials) and trial.step.setup == good.with_own(respect) {
-        trials_left(after) < trials_left(trials)
-      }
-    } by {
-      putting_back_counts_down(trials, trial, good, respect)
-    }
-  } else {
-    searching_counts_down(trials, trial)
-  }
+  if not trials.is_empty() and latest_clean(trials) is none { searching_counts_down(trials, trial) }
 }
 
 pub proof fn is_short(trials: [Trial]) {
@@ -228,10 +215,8 @@ pub proof fn is_short(trials: [Trial]) {
 
   if trials.last() is some(last) {
     spec before = trials[..trials.size - 1]
-    prove every at in 0..before.size { before[..at] == trials[..at] }
     is_short(before)
     counts_down(before, last)
-    prove before + [last] == trials
   }
 }
 
@@ -247,8 +232,6 @@ pub proof fn has_one_additive(trials: [Trial]) {
 
   if not trials.is_empty() {
     spec before = trials[..trials.size - 1]
-    prove every at in 0..before.size { before[..at] == trials[..at] }
     has_one_additive(before)
-    prove is_progress(trials[before.size].step, before)
   }
 }

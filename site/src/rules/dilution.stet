@@ -69,11 +69,7 @@ pub fn bracket(trials: [Trial], bench: Setup, additive: Additive) -> Bracket {
     and result.high != 10_000
 
   var left = Bracket { additive, low: 0, high: none }
-  for at, trial in trials {
-    invariant left.low == low_end(trials[..at], bench.pen, bench.paper, additive)
-    invariant (left.high else 10_000) == high_end(trials[..at], bench.pen, bench.paper, additive)
-      and left.high != 10_000
-
+  for trial in trials {
     tried = trial.step.setup.sample else continue
     lean = trial.look.lean else continue
     if not trial.step.setup.has_tools_of(bench) or tried.additive != additive { continue }

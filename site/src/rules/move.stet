@@ -19,8 +19,6 @@ pub fn make_move(edit notebook: Notebook, move: Move) {
     :correct(at, look) => notebook.correct(at, look)
     :start_over => notebook.start_over()
   }
-
-  prove every at in 0..notebook.trials.size { notebook.trials[..at] == before[..at] }
 }
 
 // The notebook that a sitting leaves. It's here for its claims, which cover any moves at all.
@@ -40,6 +38,7 @@ pub fn after_moves(moves: [Move]) -> Notebook {
 
   var notebook = Notebook()
   for move in moves {
+    // A spill or a changed answer keeps the earlier steps as they were planned.
     invariant is_on_course(notebook.trials)
 
     make_move(edit notebook, move)

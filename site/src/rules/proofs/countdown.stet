@@ -1,3 +1,4 @@
+// The steps behind countdown.stet's lemmas.
 part of countdown
 
 pub proof fn finds_latest_clean(trials: [Trial]) {
@@ -14,29 +15,6 @@ pub proof fn finds_latest_clean(trials: [Trial]) {
   }
 
   if not trials.is_empty() { finds_latest_clean(trials[..trials.size - 1]) }
-}
-
-proof fn stays_in_range(trials: [Trial], trial: Trial) {
-  require is_in_range(trials) and is_progress(trial.step, trials)
-  claim is_in_range(trials + [trial])
-
-  finds_latest_clean(trials)
-}
-
-proof fn putting_back_counts_down(trials: [Trial], trial: Trial, good: Setup, respect: Respect) {
-  require latest_clean(trials) == good
-    and is_untested(respect, good, trials)
-    and trial.step.setup == good.with_own(respect)
-  claim trials_left(trials + [trial]) < trials_left(trials)
-
-  spec after = trials + [trial]
-  prove after[..after.size - 1] == trials
-  prove after[trials.size] == trial
-  prove every each: Respect {
-    if is_untested(each, good, after) { is_untested(each, good, trials) }
-  }
-
-  prove if trial.look != :clean { not is_untested(respect, good, after) }
 }
 
 proof fn search_narrows(
@@ -59,10 +37,6 @@ proof fn search_narrows(
       before > 0 and (trial.look == :clean or now < before)
     }
   }
-
-  spec after = trials + [trial]
-  prove after[..after.size - 1] == trials
-  prove after[trials.size] == trial
 }
 
 proof fn searching_counts_down(trials: [Trial], trial: Trial) {
@@ -70,10 +44,6 @@ proof fn searching_counts_down(trials: [Trial], trial: Trial) {
   require not trials.is_empty() and latest_clean(trials) is none
   claim trials_left(trials + [trial]) < trials_left(trials)
 
-  spec after = trials + [trial]
-  prove after[..after.size - 1] == trials
-  prove after[trials.size] == trial
-  prove if has_tried_alone(trials) or trial.step.setup == ink_alone { has_tried_alone(after) }
   search_narrows(trials, trial, :own, :own, :water)
   search_narrows(trials, trial, :own, :own, :stock)
   search_narrows(trials, trial, :own, :borrowed, :water)

@@ -31,9 +31,6 @@ proof fn has_a_close_mix(least: Int, additive: Additive) {
   require 1 <= least <= 6578
   claim any mix: Mix { mix.additive == additive and is_close(least, mix) }
 
-  prove stones[stones.size - 1].1 * 10_000 / (stones[stones.size - 1].0 + stones[stones.size - 1].1)
-    >= 6578
-
   if stones.find_where(stone => stone.1 * 10_000 / (stone.0 + stone.1) >= least) is some(at) {
     prove is_close(least, Mix { ink: stones[at].0, added: stones[at].1, additive }) by { cases at }
   }
