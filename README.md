@@ -6,7 +6,7 @@ Write a test stroke, and choose the drawn one that's most like it. The page has 
 
 - **My desk** is for real ink. You may need a dropper, a dish, water or thick stock ink, and the loan of a good pen and paper. Your trials are saved in the browser.
 - **Practice** hides a fault in a make-believe desk and writes the strokes for you, so you can try the page with no ink at all.
-- **Look again**, in the notebook, changes an earlier answer. **Mix it afresh** is for a sample that was spilled or miscounted.
+- **Look again**, in the notebook, changes an earlier answer. **Mix it afresh** is for a sample that was spilled or miscounted. A changed answer or **Start over** can leave a sample in the dish that the notebook no longer shows. If it shows none, the next trial begins by throwing away any that you mixed.
 
 It's written in Stet, whose pages are experimental. It has been tried only in Chromium.
 
@@ -14,6 +14,10 @@ It's written in Stet, whose pages are experimental. It has been tried only in Ch
     stet test           # runs the tests, some of them in Chromium
     stet prove          # proves the claims
     stet release        # writes the site to site/dist
+
+After a change to the plan, find its longest run again. That takes about a minute, and 1.4 GB.
+
+    stet build slow/longest_run.stet && tmp/longest_run
 
 ## When it gives up on an ink
 
@@ -29,23 +33,35 @@ Water and stock never share a dish. Going from one to the other starts a fresh s
 
 ## The rules, and what's proved
 
-1. **Each trial after the first differs from an earlier one in exactly one respect:** the ink's proportions, the pen or the paper. That's proved of every notebook, and of every step that the page plans. A saved notebook that breaks this rule or the next isn't loaded.
+1. **Each trial after the first differs from an earlier one in exactly one respect:** the ink's proportions, the pen or the paper. That's proved of every notebook, and of every step that the page plans. A saved notebook is checked as it's read, and isn't loaded if it breaks this rule or the next.
 2. **Drops are counted exactly.** It's proved that each sample is either fresh, or the one before it plus the drops that were poured, and that it gets thicker only by adding ink (from the inkwell or the bottle) or by starting afresh. Once a count is lost or an answer is changed, the old sample is never used again.
-3. **The inkwell isn't altered before a sample succeeds.** A trial can only pour into the dish, and it's proved that a recipe can only be made from a sample that's recorded as clean. That the page's sentences say the same is tested.
+3. **The inkwell isn't altered before a sample succeeds.** A trial's tasks are values of a type that can only pour into the dish, and it's proved that a recipe can only be made from a sample that's recorded as clean. That the page's sentences say the same is only tested.
 
 These are proved too:
 
+- **The trials end.** Whatever you answer, spill or change, the notebook never has more than 91. The real limit is 50, which isn't proved (see below).
 - Nothing is blamed without a bad stroke and a clean one that differ in that thing alone, and nothing is cleared unless a clean stroke was written with it.
 - The page gives up on an ink only if no stroke was clean, the last was with a borrowed pen and paper, and the ink has failed unmixed with those.
-- It never gives up while the samples on that pen and paper all point to water, or all to stock, and no sample with it has been tried there. That the search then goes on to its finest step is only tested.
+- It never gives up while the samples on that pen and paper all point to water, or all to stock, and no sample with it has been tried there.
+- **Each search that's called for goes down to its finest step** before the ink is given up. In it, every range of mixes that's as wide as that step has a sample on the borrowed things that speaks against it.
+- While no stroke has been clean, water and stock aren't both tried until the ink has been tried unmixed with a borrowed pen and paper. No sample has more than two parts of either to one of ink.
+- The drops in a trial's tasks, with any that are kept in the dish, make exactly its sample. After the first trial, the tasks end by wiping its pen, dipping it in its ink, and writing on its paper. They empty the dish before a fresh sample if the notebook shows an earlier one, and straight after a changed answer or a new start if it shows none.
 - A recipe has the sample's proportions, rounded down by less than a drop. If you say what the inkwell holds, it never overflows that, and pours off no more ink than it must.
 - Planning the next step never panics.
 
+Where those proofs stop:
+
+- The count of 91, the order of the searches and the limit of two parts are proved of any notebook that this version's moves have made (rules/move.stet), and not of one that was saved by an older version or edited by hand. The finest step is proved of any notebook whose samples keep to that limit. That the buttons make the right moves is only tested.
+- The claims about searches use the code's own table of which marks are too thick or too thin, and its sum for a mix's share of the dish. Those are tested against the list above and against exact fractions.
+- No claim covers a sentence, or anything that's drawn.
+
 ## What's only tested
 
-- **That the trials end, and find the fault.** On the make-believe desk they find exactly what was hidden, for every mark that a pen or a paper can leave, with 45 strengths of ink, and whatever mark bad ink leaves unmixed. **The worst case there takes 24 trials.** Ink that only needs mixing takes nine at most, or 18 if its mark is misleading, and sound ink is cleared in 11. They also end for generated sequences of answers. Answers that contradict each other can take longer, and the longest run that's known has 39.
-- **That the stroke from the inkwell comes before a second search,** and where each search runs out.
-- **All that's shown:** the instructions, the drawn drops, the chart, the notebook, the choice of remedy, and the reading and printing of milliliters. So are reloads, two tabs at once, and a narrow phone.
+- **That the longest run has 50 trials.** A page test plays one, whose answers contradict each other, with three spills. slow/longest_run.stet tries all 40 million states of a model of the plan, and finds none longer. That the model allows every step of the real plan, and how many trials can follow a clean stroke, are tested on generated sittings.
+- **That the trials find the fault.** On the make-believe desk they find exactly what was hidden, for every mark that a pen or a paper can leave, with 45 strengths of ink, and whatever mark bad ink leaves unmixed. **The worst case there takes 24 trials.** Ink that only needs mixing takes nine at most, or 18 if its mark is misleading, and sound ink is cleared in 11. That desk's clean range is 5% of the dish wide. One of 3.3% is found too: at every strength in nine trials if only the ink is bad, and at 27 strengths each way in 25 trials behind any pen, paper and misleading mark.
+- **That nothing new is mixed between the first search running out and the stroke from the inkwell.**
+- **The words,** in generated sittings with spills, changed answers and new starts. A make-believe apprentice who knows each task word for word has to end up with the planned drops, pen and paper, with no old sample in the dish and no wet pen in the inkwell. Each of the 18 headings and reasons has to be true of the drops and the notebook. Four sittings are also played on the page, where every mention of the inkwell outside a recipe has to be on a list of harmless ones.
+- **All else that's shown:** the drawn drops, the chart, the notebook, the verdict, the choice of remedy, and the reading and printing of milliliters. So are reloads, two tabs at once, and a narrow phone.
 
 ## What's neither
 
@@ -56,11 +72,11 @@ These are proved too:
 
 ## The code
 
-Everything is in site/src.
+The page is all in site/src.
 
 | | |
 |-|-|
-| rules/ | The rules and their claims, with no vars or views. Start with notebook.stet, and then plan.stet. |
+| rules/ | The rules and their claims, with no vars or views. Start with notebook.stet, and then plan.stet. countdown.stet shows why the trials end, and sketch.stet is the model for the longest run. |
 | words/ | Turns steps, findings and recipes into sentences. |
 | drawing/ | Sweeps a broad nib through the letter nun, and spoils it in eight ways. |
 | desk.stet | The state, and saving it. |
