@@ -58,9 +58,9 @@ Where those proofs stop:
 ## What's only tested
 
 - **That the longest run has 50 trials.** A page test plays one, whose answers contradict each other, with three spills. slow/longest_run.stet tries all 40 million states of a model of the plan, and finds none longer. That the model allows every step of the real plan, and how many trials can follow a clean stroke, are tested on generated sittings.
-- **That the trials find the fault.** On the make-believe desk they find exactly what was hidden, for every mark that a pen or a paper can leave, with 45 strengths of ink, and whatever mark bad ink leaves unmixed. **The worst case there takes 24 trials.** Ink that only needs mixing takes nine at most, or 18 if its mark is misleading, and sound ink is cleared in 11. That desk's clean range is 5% of the dish wide. One of 3.3% is found too: at every strength in nine trials if only the ink is bad, and at 27 strengths each way in 25 trials behind any pen, paper and misleading mark.
+- **That the trials find the fault.** On the make-believe desk they find exactly what was hidden, for every mark that a pen or a paper can leave, with 45 strengths of ink, and whatever mark bad ink leaves unmixed. **The worst case there takes 24 trials.** Ink that only needs mixing takes nine at most, or 18 if its mark is misleading, and sound ink is cleared in 11. That desk's clean range is 5% of the dish wide. One of 3.3% is found too: at every strength in nine trials if only the ink is bad, and at 28 strengths each way in 25 trials behind any pen, paper and misleading mark.
 - **That nothing new is mixed between the first search running out and the stroke from the inkwell.**
-- **The words,** in generated sittings with spills, changed answers and new starts. A make-believe apprentice who knows each task word for word has to end up with the planned drops, pen and paper, with no old sample in the dish and no wet pen in the inkwell. Each of the 18 headings and reasons has to be true of the drops and the notebook. Four sittings are also played on the page, where every mention of the inkwell outside a recipe has to be on a list of harmless ones.
+- **The words,** in generated sittings with spills, changed answers and new starts. A make-believe apprentice who knows each task word for word has to end up with the planned drops, pen and paper, and never mix into an old sample that should have gone or dip a wet pen in the inkwell. Each of the 18 headings and reasons has to be true of the drops and the notebook. Four sittings are also played on the page, where every mention of the inkwell, outside those tasks and a screen with a recipe, has to be on a list of harmless ones.
 - **All else that's shown:** the drawn drops, the chart, the notebook, the verdict, the choice of remedy, and the reading and printing of milliliters. So are reloads, two tabs at once, and a narrow phone.
 
 ## What's neither
