@@ -131,6 +131,16 @@ test "starting over empties the dish, and wipes the pen before it goes in the in
   ]
 }
 
+test "the first stroke is written with a wiped pen, even in a browser that has no notebook" {
+  // Her pen has been in a sample, which this other browser knows nothing of.
+  _ = open_after(["Clotted", "Dry"])
+  expect open_tab("/", browser: "phone").texts(css(".tasks li")) == [
+    "Take the ink, pen and paper that gave you trouble.",
+    "Wipe your own pen clean, and dip it in the inkwell.",
+    "Write the letter nun as on the cards, or any long curve and a dot, and let it dry.",
+  ]
+}
+
 test "a saved notebook whose drops don't add up isn't loaded" {
   tab = open_after(["Clotted", "Dry", "Dry"])
   saved = tab.stored(:local, "notebook") else panic("nothing was saved")
