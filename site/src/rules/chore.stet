@@ -44,13 +44,12 @@ pub fn chores(step: Step, notebook: Notebook) -> List<Chore> {
     }
   }
 
-  // She ends by dipping the step's pen in the step's ink, and writing on the step's paper.
-  claim if not notebook.trials.is_empty() {
-    vessel = if step.setup.sample is none { Vessel.inkwell } else { :dish }
-    result[result.size - 2] == :wipe_and_dip(step.setup.pen, vessel)
-      and result[result.size - 1] == :write_on(step.setup.paper)
-      and result.count(chore => chore is :wipe_and_dip(_, _) | :write_on(_)) == 2
-  }
+  // Every trial ends by wiping the step's pen, dipping it in the step's ink, and writing one stroke.
+  spec vessel = if step.setup.sample is none { Vessel.inkwell } else { :dish }
+  claim result.size >= 2 and result[result.size - 2] == :wipe_and_dip(step.setup.pen, vessel)
+  claim result[result.size - 1]
+    == if notebook.trials.is_empty() { :write_first_stroke } else { :write_on(step.setup.paper) }
+  claim result.count(chore => chore is :wipe_and_dip(_, _) | :write_on(_) | :write_first_stroke) == 2
 
   claim never panics
 

@@ -85,7 +85,8 @@ fn Apprentice.prepare(edit self, notebook: Notebook) {
 }
 
 test "following the words sets up each trial as planned, and never alters the inkwell" (seed: Int) {
-  var apprentice = Apprentice {}
+  // An empty notebook doesn't show where her pens have been.
+  var apprentice = Apprentice { wet_pens: Set.of(Source.all) }
   apprentice.prepare(Notebook())
   for (before, move) in sitting(seed) {
     var notebook = copy before
