@@ -45,7 +45,7 @@ These are proved too:
 - It never gives up while the samples on that pen and paper all point to water, or all to stock, and no sample with it has been tried there.
 - **Each search that's called for goes down to its finest step** before the ink is given up. In it, every range of mixes that's as wide as that step has a sample on the borrowed things that speaks against it.
 - While no stroke has been clean, water and stock aren't both tried until the ink has been tried unmixed with a borrowed pen and paper. No sample has more than two parts of either to one of ink.
-- The drops in a trial's tasks, with any that are kept in the dish, make exactly its sample. After the first trial, the tasks end by wiping its pen, dipping it in its ink, and writing on its paper. They empty the dish before a fresh sample if the notebook shows an earlier one, and straight after a changed answer or a new start if it shows none.
+- The drops in a trial's tasks, with any that are kept in the dish, make exactly its sample. The tasks end by wiping its pen, dipping it in its ink, and writing one stroke. After the first trial, that last task names its paper. The tasks empty the dish before a fresh sample if the notebook shows an earlier one, and straight after a changed answer or a new start if it shows none.
 - A recipe has the sample's proportions, rounded down by less than a drop. If you say what the inkwell holds, it never overflows that, and pours off no more ink than it must.
 - Planning the next step never panics.
 

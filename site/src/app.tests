@@ -120,7 +120,7 @@ test "starting over asks first" {
 
 test "starting over empties the dish, and wipes the pen before it goes in the inkwell" {
   tab = open_tab("/")
-  expect tab.count(css(".tasks li")) == 2
+  expect tab.count(css(".tasks li")) == 3
   answer(tab, ["Clotted", "Dry"])
   tab.click("Start over")
   tab.click("Clear my trials")

@@ -6,7 +6,8 @@ import ./setup { Source }
 pub type Vessel = inkwell | dish
 
 // Everything that a trial can ask of her. Drops only ever go into the dish, and a pen is wiped
-// before every dip, since a wet one would carry some of the sample into the inkwell.
+// before every dip, since a wet one would carry some of the sample into the inkwell, and a crusted
+// one would spoil a stroke that others are compared with.
 pub type Chore =
   | empty_dish
   | empty_dish_if_used
@@ -44,23 +45,20 @@ pub fn chores(step: Step, notebook: Notebook) -> List<Chore> {
     }
   }
 
-  // Every trial ends by wiping the step's pen, dipping it in the step's ink, and writing one stroke.
+  // Every trial ends by wiping the step's pen, dipping it in the step's ink, and writing one
+  // stroke.
   spec vessel = if step.setup.sample is none { Vessel.inkwell } else { :dish }
   claim result.size >= 2 and result[result.size - 2] == :wipe_and_dip(step.setup.pen, vessel)
   claim result[result.size - 1]
     == if notebook.trials.is_empty() { :write_first_stroke } else { :write_on(step.setup.paper) }
-  claim result.count(chore => chore is :wipe_and_dip(_, _) | :write_on(_) | :write_first_stroke) == 2
+  claim result.count(chore => chore is :wipe_and_dip(_, _) | :write_on(_) | :write_first_stroke)
+    == 2
 
   claim never panics
 
   var list = emptying(step, notebook) + pouring(step)
   dip = Chore.wipe_and_dip(step.setup.pen, if step.setup.sample is none { :inkwell } else { :dish })
-  last = notebook.trials.last() else {
-    list.push(:take_own_things)
-    if notebook.is_dish_in_doubt { list.push(dip) }
-    return list + [:write_first_stroke]
-  }
-
+  last = notebook.trials.last() else return list + [:take_own_things, dip, :write_first_stroke]
   if step.setup.pen == :borrowed and last.step.setup.pen == :own { list.push(:borrow_pen) }
   if step.setup.paper == :borrowed and last.step.setup.paper == :own { list.push(:borrow_paper) }
   list + [dip, :write_on(step.setup.paper)]
