@@ -1,5 +1,5 @@
 import test_tabs { css }
-import ../driving { answer, open_after, text_of }
+import ../driving { answer, correct, open_after, text_of }
 
 with test_tabs
 
@@ -56,4 +56,15 @@ test "there's no recipe until the ink has been shown to need one" {
   answer(tab, ["Split"])
   expect tab.count(css(".recipe")) == 1
   expect text_of(tab, ".aside").starts_with("It was tuned with something borrowed")
+}
+
+test "a recipe isn't checked with a dish that has moved on since its sample" {
+  // Trial 7 adds 3 drops of water to the 10 : 2 that trial 5 was written with.
+  tab = open_after(["Ragged", "Ragged", "Ragged", "Split", "Dry", "Dry", "Dry"])
+  correct(tab, 5, "Clean")
+  expect text_of(tab, "#heading, .proportions")
+    == "It's your ink and pen | The sample that wrote cleanly had 2 drops of water to 10 of ink."
+  expect text_of(tab, ".aside")
+    == "It was tuned with something borrowed, so mend your own first. Then throw the old sample away, mix these drops afresh, and try them with your own before you change the inkwell."
+  expect tab.attribute(css(".tally"), "aria-label") == "Drops in the sample"
 }
