@@ -1,4 +1,5 @@
 // Generated sittings, played on the page itself.
+import json
 import test_tabs { BrowserTab, css, open_tab }
 import ./driving { answer, bench, correct, text_of }
 import ./rules/finding { Finding }
@@ -148,5 +149,64 @@ test "no remedy puts anything in the inkwell" {
   look = each(Look.all)
   for remedy in [remedies.for_pen(look), remedies.for_paper(look), remedies.for_hopeless_ink] {
     expect_harmless(remedy.tasks.join("\n"), [])
+  }
+}
+
+// All that an ending may say of a sample or the dish. None of these relies on what's in the dish.
+const apart_from_the_dish = [
+  "The sample that wrote cleanly had",
+  "No sample wrote cleanly",
+  "These samples took",
+  "throw the old sample away, mix these drops afresh",
+]
+
+// The notebooks that come of changing one answer, at any point in a sitting.
+fn changed_notebooks(seed: Int) -> List<Notebook> {
+  var changed = List<Notebook>()
+  for (before, _) in sitting(seed) {
+    for at, trial in before.trials {
+      for look in [Look.clean, :dry].filter(other => other != trial.look) {
+        var notebook = copy before
+        make_move(edit notebook, :correct(at, look))
+        changed.push(notebook)
+      }
+    }
+  }
+
+  changed
+}
+
+// A notebook for each kind of ending, which a changed answer has led straight to.
+fn endings_after_a_change() -> List<Notebook> {
+  var by_faults = Map<List<Respect>?, Notebook>()
+  for seed in 0..20 {
+    for notebook in changed_notebooks(seed) {
+      match plan.next(notebook) {
+        :found(finding) => by_faults[finding.faults.map(fault => fault.respect)] = notebook
+        :beyond_mixing => by_faults[none] = notebook
+        :write(_) => {}
+      }
+    }
+  }
+
+  by_faults.values()
+}
+
+test "no ending sends her back to a sample whose count was lost" with test_tabs {
+  set_time_limit(120s)
+
+  // The three things can be blamed in eight ways, or the ink can be given up.
+  endings = endings_after_a_change()
+  expect endings.size == 9
+
+  for at, notebook in endings {
+    tab = open_tab("/", browser: "{at}")
+    tab.store(:local, "notebook", json.encode(notebook))
+    expect text_of(tab, ".eyebrow").starts_with("After ")
+    if tab.count(css(".recipe")) > 0 { tab.type("Ink in your inkwell, in ml", "10") }
+
+    var rest = tab.screen()
+    for phrase in apart_from_the_dish { rest = rest.replace(phrase, "") }
+    expect rest.lines().filter(line => line.contains("sample") or line.contains("dish")) == []
   }
 }
