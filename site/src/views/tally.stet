@@ -1,6 +1,6 @@
 import ../rules/mix { Mix, Pour }
 
-// Every drop in the dish after a pour, with the new ones marked.
+// Every drop in a sample after a pour, with the new ones marked.
 pub view Tally(mix: Mix, pour: Pour) {
   live poured = match pour {
     :nothing => (0, 0)
@@ -9,7 +9,7 @@ pub view Tally(mix: Mix, pour: Pour) {
     :fresh(_) => (mix.ink, mix.added)
   }
 
-  <dl class="tally" aria-label="Drops in the dish" key={(mix, pour)}>
+  <dl class="tally" aria-label="Drops in the sample" key={(mix, pour)}>
     <Drops liquid="ink" count={mix.ink} poured={@poured.0}/>
     <Drops liquid={mix.additive.name} count={mix.added} poured={@poured.1}/>
   </dl>

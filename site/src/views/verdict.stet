@@ -30,7 +30,7 @@ pub view Verdict(finding: Finding) {
             <InkRecipe key={proven} proven={proven}>
               if finding.faults.size > 1 {
                 <p class="aside">
-                  "It was tuned with something borrowed. Mend your own first, and try this sample with it before you change the inkwell."
+                  "It was tuned with something borrowed, so mend your own first. Then throw the old sample away, mix these drops afresh, and try them with your own before you change the inkwell."
                 </p>
               }
             </InkRecipe>
