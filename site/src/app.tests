@@ -161,6 +161,14 @@ test "a saved notebook with a trial that changes two things isn't loaded" {
   expect text_of(tab, ".alert").starts_with("Your saved trials couldn't be read")
 }
 
+test "the sample of a notebook that can't be read is thrown away" {
+  tab = open_after(["Clotted", "Dry"])
+  tab.store(:local, "notebook", "damaged")
+  tab.reload()
+  expect text_of(tab, ".tasks li:first-child")
+    == "Throw the old sample away, if you mixed one, and rinse the dish. Don't pour it back."
+}
+
 test "every screen fits a narrow phone, and each step starts in view" {
   set_time_limit(120s)
 
