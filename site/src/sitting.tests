@@ -3,7 +3,7 @@ import json
 import test_tabs { BrowserTab, css, open_tab }
 import ./driving { answer, bench, correct, text_of }
 import ./rules/finding { Finding }
-import ./rules/helpers { sitting }
+import ./rules/helpers { after, sitting }
 import ./rules/look { Look }
 import ./rules/move { Move, make_move }
 import ./rules/notebook { Notebook, Trial }
@@ -209,4 +209,29 @@ test "no ending sends her back to a sample whose count was lost" with test_tabs 
     for phrase in apart_from_the_dish { rest = rest.replace(phrase, "") }
     expect rest.lines().filter(line => line.contains("sample") or line.contains("dish")) == []
   }
+}
+
+test "unreadable trials leave her where starting over would, unless the tab still has them" (
+  cut: Size,
+  is_reloaded: Bool,
+  look: Look,
+) with test_tabs {
+  set_time_limit(120s)
+
+  var notebook = after([:clotted, :dry, :pale])
+  saved = json.encode(notebook)
+  tab = open_tab("/")
+  tab.store(:local, "notebook", saved)
+  tab.store(:local, "notebook", saved.first_bytes(cut % saved.size))
+  if is_reloaded {
+    tab.reload()
+    make_move(edit notebook, :start_over)
+  }
+
+  expect_shown(tab, notebook)
+  expect text_of(tab, ".alert").contains("the notebook starts again") == is_reloaded
+
+  play(tab, :answer(look))
+  make_move(edit notebook, :answer(look))
+  expect_shown(tab, notebook)
 }
