@@ -29,7 +29,7 @@ view Page() {
   <div class="ebru"></div>
   <main>
     <Masthead/>
-    if desk.is_unreadable {
+    if desk.has_lost_trials {
       <p class="alert warning" role="alert">
         "Your saved trials couldn't be read, so the notebook starts again."
       </p>

@@ -2,7 +2,7 @@
 // practice desk has another, which lasts until the page is reloaded.
 import storage
 import ./rules/look { Look }
-import ./rules/move { Move, make_move }
+import ./rules/move { Move, after_moves, make_move }
 import ./rules/notebook { Notebook }
 import ./rules/plan
 import ./rules/trouble { Trouble }
@@ -18,8 +18,13 @@ var practice_notebook = Notebook()
 pub var mode = Mode.own
 pub var practice_seed = new_seed()
 
-pub live notebook = if @mode == :own { @saved.value } else { @practice_notebook }
-pub live is_unreadable = @saved.is_unreadable
+// A tab that was open when the saved trials were damaged still has them.
+pub live has_lost_trials = @saved.is_unreadable and @saved.found is none
+
+// Lost trials may have left a sample in the dish, just as cleared ones may.
+live own_notebook = if @has_lost_trials { after_moves([:start_over]) } else { @saved.value }
+
+pub live notebook = if @mode == :own { @own_notebook } else { @practice_notebook }
 pub live next = plan.next(@notebook)
 
 // What's secretly wrong, if this is the practice desk.
@@ -29,7 +34,7 @@ fn new_seed() -> Int { Random.below(1_000_000) }
 
 fn change(move: Move) {
   // The change was meant for what's on screen, so it's dropped if another tab has got there first.
-  seen = @notebook
+  seen = @saved.value
   match @mode {
     :own => @saved.change(latest => if latest == seen { make_move(edit latest, move) })
     :practice => make_move(edit @practice_notebook, move)

@@ -21,7 +21,7 @@ pub fn make_move(edit notebook: Notebook, move: Move) {
   }
 }
 
-// The notebook that a sitting leaves. It's here for its claims, which cover any moves at all.
+// The notebook that a sitting leaves. Its claims cover any moves at all.
 pub fn after_moves(moves: [Move]) -> Notebook {
   // An answer adds a trial unless they're over, so this says that they end.
   claim result.trials.size <= 91
