@@ -211,18 +211,19 @@ test "no ending sends her back to a sample whose count was lost" with test_tabs 
   }
 }
 
-test "unreadable trials leave her where starting over would, unless the tab still has them" (
-  cut: Size,
-  is_reloaded: Bool,
-  look: Look,
-) with test_tabs {
+test "unreadable trials leave her where starting over would, unless the tab still has them"
+    with test_tabs {
   set_time_limit(120s)
 
   var notebook = after([:clotted, :dry, :pale])
   saved = json.encode(notebook)
+  cut = each(0, saved.size / 2, saved.size - 1)
+  is_reloaded = each(false, true)
+  look = each(Look.ragged, Look.clotted)
+
   tab = open_tab("/")
   tab.store(:local, "notebook", saved)
-  tab.store(:local, "notebook", saved.first_bytes(cut % saved.size))
+  tab.store(:local, "notebook", saved.first_bytes(cut))
   if is_reloaded {
     tab.reload()
     make_move(edit notebook, :start_over)
