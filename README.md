@@ -6,7 +6,7 @@ Write a test stroke, and choose the drawn one that's most like it. The page has 
 
 - **My desk** is for real ink. You may need a dropper, a dish, water or thick stock ink, and the loan of a good pen and paper. Your trials are saved in the browser.
 - **Practice** hides a fault in a make-believe desk and writes the strokes for you, so you can try the page with no ink at all.
-- **Look again**, in the notebook, changes an earlier answer. **Mix it afresh** is for a sample that was spilled or miscounted. A changed answer or **Start over** can leave a sample in the dish that the notebook no longer shows. If it shows none, the next trial begins by throwing away any that you mixed.
+- **Look again**, in the notebook, changes an earlier answer. **Mix it afresh** is for a sample that was spilled or miscounted. A changed answer, **Start over** or saved trials that can't be read can leave a sample in the dish that the notebook no longer shows. If it shows none, the next trial begins by throwing away any that you mixed.
 
 It's written in Stet, whose pages are experimental. It has been tried only in Chromium.
 
@@ -18,6 +18,15 @@ It's written in Stet, whose pages are experimental. It has been tried only in Ch
 After a change to the plan, find its longest run again. That takes about a minute, and 1.4 GB.
 
     stet build slow/longest_run.stet && tmp/longest_run
+
+## Open questions for the owner
+
+1. **Should a clean sample be mixed afresh and tried again before its recipe is given?** The ink that a stroke takes from the dish isn't counted, so drops that go in later count for more than the page thinks. If each stroke takes half a drop, the recipe misses the make-believe desk's clean range for 33 of 316 inks, and at a quarter of a drop for 13. The check would cost a trial that repeats another.
+2. **Should the page ask about the dish when you come back to it?** It shows the saved trial's tasks again, whether or not you've poured them. After a failed save, or a browser's crash, that can be an earlier trial. "Mix it afresh" puts it right, if you notice. A browser whose storage was cleared looks like a first visit, and says nothing of an old sample.
+3. **Should it point out answers that contradict each other?** Rarely, it asks for a mix, pen and paper that have already failed together. If you then say clean, you get the recipe with no warning.
+4. **Should "Try other ink" say where the mixing stopped?** Ink that has dried down so far that it needs three parts of water is told that its gum may have spoiled, though it was still too thick at two.
+5. **Should a recipe warn when rounding matters?** A sample of 31 : 1 scaled to 3 ml gets one drop where it needs 1.94. At 2 ml, rounding takes the recipe out of the clean range for 7 of 321 inks, and at 10 ml for one.
+6. **Should dropped trials be recoverable?** A changed answer drops all later ones for good, even if they'd be planned the same. Start over clears whatever is saved when you confirm, even if another tab has added to it since you were asked. The milliliters that you type aren't kept after a reload or a visit to Practice.
 
 ## When it gives up on an ink
 
@@ -34,7 +43,7 @@ Water and stock never share a dish. Going from one to the other starts a fresh s
 ## The rules, and what's proved
 
 1. **Each trial after the first differs from an earlier one in exactly one respect:** the ink's proportions, the pen or the paper. That's proved of every notebook, and of every step that the page plans. A saved notebook is checked as it's read, and isn't loaded if it breaks this rule or the next.
-2. **Drops are counted exactly.** It's proved that each sample is either fresh, or the one before it plus the drops that were poured, and that it gets thicker only by adding ink (from the inkwell or the bottle) or by starting afresh. Once a count is lost or an answer is changed, the old sample is never used again.
+2. **Drops are counted exactly.** It's proved that each sample is either fresh, or the one before it plus the drops that were poured, and that it gets thicker only by adding ink (from the inkwell or the bottle) or by starting afresh. Once you report a lost count or change an answer, no trial uses the old sample again.
 3. **The inkwell isn't altered before a sample succeeds.** A trial's tasks are values of a type that can only pour into the dish, and it's proved that a recipe can only be made from a sample that's recorded as clean. That the page's sentences say the same is only tested.
 
 These are proved too:
@@ -60,14 +69,14 @@ Where those proofs stop:
 - **That the longest run has 50 trials.** A page test plays one, whose answers contradict each other, with three spills. slow/longest_run.stet tries all 40 million states of a model of the plan, and finds none longer. That the model allows every step of the real plan, and how many trials can follow a clean stroke, are tested on generated sittings.
 - **That the trials find the fault.** On the make-believe desk they find exactly what was hidden, for every mark that a pen or a paper can leave, with 45 strengths of ink, and whatever mark bad ink leaves unmixed. **The worst case there takes 24 trials.** Ink that only needs mixing takes nine at most, or 18 if its mark is misleading, and sound ink is cleared in 11. That desk's clean range is 5% of the dish wide. One of 3.3% is found too: at every strength in nine trials if only the ink is bad, and at 28 strengths each way in 25 trials behind any pen, paper and misleading mark.
 - **That nothing new is mixed between the first search running out and the stroke from the inkwell.**
-- **The words,** in generated sittings with spills, changed answers and new starts. A make-believe apprentice who knows each task word for word has to end up with the planned drops, pen and paper, and never mix into an old sample that should have gone or dip a wet pen in the inkwell. Each of the 18 headings and reasons has to be true of the drops and the notebook. Four sittings are also played on the page, where every mention of the inkwell, outside those tasks and a screen with a recipe, has to be on a list of harmless ones.
-- **All else that's shown:** the drawn drops, the chart, the notebook, the verdict, the choice of remedy, and the reading and printing of milliliters. So are reloads, two tabs at once, and a narrow phone.
+- **The words,** in generated sittings with spills, changed answers and new starts. A make-believe apprentice who knows each task word for word has to end up with the planned drops, pen and paper, and never mix into an old sample that should have gone or dip a wet pen in the inkwell. Each of the 18 headings and reasons has to be true of the drops and the notebook. Four sittings are also played on the page, where every mention of the inkwell, outside those tasks and a screen with a recipe, has to be on a list of harmless ones. None of the nine endings, reached by a changed answer, sends you back to what's in the dish.
+- **All else that's shown:** the drawn drops, the chart, the notebook, the verdict, the choice of remedy, and the reading and printing of milliliters. So are reloads, saved trials that can't be read, two tabs at once, and a narrow phone.
 
 ## What's neither
 
 - Which marks point to which faults, and the remedies, are general craft lore that no calligrapher has reviewed. The make-believe desk rests on the same beliefs.
 - The page trusts that what you borrow is good, and that all drops are the same size, at 20 to the milliliter. It doesn't count the ink that a stroke takes from the dish.
-- Drawing a few drops from the inkwell doesn't count as altering it, since that leaves its mix as it was.
+- Drawing drops from the inkwell doesn't count as altering it, since that leaves its mix as it was. On the make-believe desk, ink that only needs mixing took up to 45, and several faults at once took as many as 103, which is about 5 ml.
 - It tries up to two parts of water or stock to one of ink, and scales recipes for 2 to 1,000 ml.
 
 ## The code
