@@ -1,4 +1,5 @@
 // Scales a sample up to the inkwell. This is the only place that says to put anything in it.
+import ./check { is_as_mixed }
 import ./mix { Additive, Mix, dish_size }
 import ./notebook { Notebook }
 
@@ -8,16 +9,19 @@ pub const drops_per_ml = 20
 // A volume in such drops, up to a liter. Less than a dishful might need only part of a drop added.
 pub type Volume = Int where dish_size <= it <= 1000 * drops_per_ml
 
-// A sample that wrote a clean stroke. Only `proven_mix` makes one, and only one makes a Recipe.
+// A sample that wrote a clean stroke, and was never topped up. Only `proven_mix` makes one, and
+// only one makes a Recipe.
 pub type ProvenMix { pub readonly mix: Mix }
 
 pub fn proven_mix(notebook: Notebook, at: Size) -> ProvenMix? {
   claim result?.mix
-    == if notebook.trials.get(at) is some(trial) and trial.look == :clean {
-      trial.step.setup.sample
-    } else {
-      none
-    }
+    == if notebook.trials.get(at) is some(trial)
+        and trial.look == :clean
+        and is_as_mixed(trial.step, notebook.trials[..at]) {
+          trial.step.setup.sample
+        } else {
+          none
+        }
 
   trial = try notebook.trials.get(at)
   if trial.look != :clean { return none }

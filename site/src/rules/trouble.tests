@@ -1,6 +1,8 @@
 import ./helpers { bad_looks }
+import ./mix { Pour }
 import ./notebook { Notebook }
 import ./plan { Next }
+import ./recipe
 
 // Follows the plan to its end, reading every stroke correctly. `unmixed` is the mark that bad ink
 // leaves straight from the inkwell, if that isn't the usual one.
@@ -115,4 +117,61 @@ test "ink that's past saving is given up" {
 
 test "every practice desk has something to find, and doesn't take long" (seed: Int) {
   expect 1 < expect_found(Trouble.from_seed(seed)) <= 14
+}
+
+// What's really in the dish, in drops.
+type Dish { ink: F64 = 0.0, added: F64 = 0.0 }
+
+fn Dish.pour(edit self, pour: Pour) {
+  match pour {
+    :nothing => {}
+    :more_ink(drops) => @ink += F64(drops)
+    :more_additive(drops) => @added += F64(drops)
+    :fresh(mix) => self = Dish { ink: F64(mix.ink), added: F64(mix.added) }
+  }
+}
+
+// Takes a stroke's worth, and returns its share of the additive.
+fn Dish.dip(edit self, drops: F64) -> Int {
+  part = @added / (@ink + @added)
+  @ink -= drops * (1.0 - part)
+  @added -= drops * part
+  (part * 10_000.0 + 0.001).to_int() else panic("the dish is empty")
+}
+
+// Follows the plan at a desk where each stroke takes `drops` from the dish.
+fn work_through_taking(trouble: Trouble, drops: F64) -> (Notebook, Next) {
+  var notebook = Notebook(), dish = Dish {}
+  loop {
+    next = plan.next(notebook)
+    :write(step) = next else return (notebook, next)
+    dish.pour(step.pour)
+    drift = if step.setup.sample is some(mix) {
+      (dish.dip(drops) - dilution.share(mix)) * if mix.additive == :water { 1 } else { -1 }
+    } else {
+      0
+    }
+
+    as_it_writes = Trouble { ..trouble, best_thinness: trouble.best_thinness - drift }
+    notebook.record(step, as_it_writes.look_of(step.setup))
+  }
+}
+
+test "a recipe's mix writes cleanly, however much ink each stroke takes from the dish" {
+  set_time_limit(120s)
+
+  drops = each(0.1, 0.25, 0.5, 1.0)
+  for pen in or_sound(pen_faults) {
+    for paper in or_sound(paper_faults) {
+      for best_thinness in -6600..=6600 by 50 {
+        trouble = Trouble { pen, paper, best_thinness }
+        (notebook, next) = work_through_taking(trouble, drops)
+        :found(finding) = next else continue
+        if not finding.faults.any(fault => fault.respect == :ink) { continue }
+        proven = recipe.proven_mix(notebook, finding.clean_at) else panic("there's no recipe")
+        mended = Setup { pen: :borrowed, paper: :borrowed, sample: proven.mix }
+        expect (trouble, trouble.look_of(mended)) == (trouble, Look.clean)
+      }
+    }
+  }
 }
