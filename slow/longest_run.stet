@@ -26,9 +26,11 @@ fn most_trials(from: Sketch, looks: [Look], edit mixes: Mixes, edit known: Map<u
 
 fn main() -> u8 {
   var mixes: Mixes = Map(), known = Map<u64, u8>()
-  most = most_trials(Sketch(), every_look, edit mixes, edit known)
+
+  // The model leaves out the one check.
+  most = 1 + most_trials(Sketch(), every_look, edit mixes, edit known)
   Console.print("The longest run has {most} trials. The model has {known.size} states.")
 
   // README.md gives this number, and giving_up.tests plays such a run on the page.
-  if most == 50 { 0 } else { 1 }
+  if most == 51 { 0 } else { 1 }
 }

@@ -174,7 +174,9 @@ test "every screen fits a narrow phone, and each step starts in view" {
 
   tab = open_tab("/")
   tab.resize(340, 640)
-  for look in ["Split", "Feathered", "Clotted", "Dry", "Pale", "Clean", "Split", "Beaded"] {
+  for look in [
+    "Split", "Feathered", "Clotted", "Dry", "Pale", "Clean", "Clean", "Split", "Beaded",
+  ] {
     answer(tab, [look])
     expect not tab.overflows_horizontally(css("html"))
     expect 0.0 <= tab.bounding_box(css("#heading")).y < 400.0

@@ -1,11 +1,92 @@
 // A topped-up sample that writes cleanly is mixed afresh and checked, worked through on the page.
-import test_tabs { css }
-import ./driving { open_after }
+import test_tabs { BrowserTab, css }
+import ./driving { answer, correct, open_after, text_of }
 
 with test_tabs
+
+const ink_field = "Ink in your inkwell, in ml"
+
+fn expect_fresh(tab: BrowserTab, number: Int, ink: Int, water: Int) {
+  expect text_of(tab, ".eyebrow").starts_with("Trial {number} ")
+  expect tab.count(css(".recipe")) == 0
+  expect tab.texts(css(".tasks li"))[..3] == [
+    "Throw the old sample away, and rinse the dish. Don't pour it back.",
+    "With a clean dropper, put {ink} drops of ink from the inkwell in a clean, dry dish.",
+    "Add {water} drops of water to the dish, and stir.",
+  ]
+}
 
 test "a topped-up sample gives no recipe, since the pen has taken ink that wasn't counted" {
   // At half a drop a stroke, this dish of 10 : 10 holds 51.3% water, and the recipe would give 50%.
   tab = open_after(["Clotted", "Dry", "Dry", "Clean"])
   expect tab.count(css(".recipe")) == 0
+}
+
+test "a check that passes gives the verdict and the recipe" {
+  tab = open_after(["Clotted", "Dry", "Clean"])
+  expect text_of(tab, ".eyebrow, #heading")
+    == "Trial 4 · like trial 2, but for the ink | Check it with a fresh sample"
+  expect text_of(tab, ".reason").starts_with("Trial 3 came out clean, but its sample was topped up")
+  expect_fresh(tab, 4, 10, 5)
+  expect tab.texts(css(".tasks li"))[3..]
+    == ["Wipe your own pen clean, and dip it in the dish.", "Write the stroke on your own paper."]
+
+  answer(tab, ["Clean"])
+  expect text_of(tab, "#heading, .reason")
+    == "It's your ink | Trial 4 came out clean with your own pen and paper."
+  expect text_of(tab, "figcaption b") == "Trial 1: Clotted | Trial 4: Clean"
+  expect text_of(tab, "tbody tr:last-child td").contains("Trial 2 | Fresh: 10 ink, 5 water")
+  expect tab.is_visible("These samples took 20 drops of ink from the inkwell.")
+  for (ink, drops) in [("10", 100), ("2.05", 20)] {
+    tab.type(ink_field, ink)
+    expect text_of(tab, ".recipe li:first-child").starts_with("Add {drops} drops of water ")
+  }
+}
+
+test "after a check that fails, every sample is mixed afresh, and there's no second check" {
+  tab = open_after(["Clotted", "Dry", "Dry", "Clean"])
+  expect_fresh(tab, 5, 10, 10)
+  answer(tab, ["Dry"])
+  expect_fresh(tab, 6, 10, 20)
+  answer(tab, ["Feathered"])
+  expect_fresh(tab, 7, 10, 13)
+  answer(tab, ["Feathered"])
+  expect_fresh(tab, 8, 10, 11)
+  answer(tab, ["Clean"])
+  expect text_of(tab, ".eyebrow, #heading") == "After 8 trials | It's your ink"
+  tab.type(ink_field, "10")
+  expect text_of(tab, ".dose") == "11 ml of water to 10 ml of ink"
+}
+
+test "a sample that was topped up for an earlier trial is checked, with the borrowed pen" {
+  tab = open_after(["Clotted", "Dry", "Split", "Clean"])
+  expect text_of(tab, ".eyebrow") == "Trial 5 · like trial 3, but for the pen"
+  expect text_of(tab, ".bench b") == "10 ink : 5 water | Borrowed | Your own"
+  expect_fresh(tab, 5, 10, 5)
+  answer(tab, ["Clean", "Clotted"])
+  expect text_of(tab, ".eyebrow, #heading") == "After 6 trials | It's your ink and pen"
+  expect text_of(tab, "figcaption b")
+    == "Trial 3: Split | Trial 5: Clean | Trial 6: Clotted | Trial 5: Clean"
+}
+
+test "a sample that was never topped up needs no check" {
+  expect text_of(open_after(["Clotted", "Clean"]), ".eyebrow, .proportions")
+    == "After 2 trials | The sample that wrote cleanly had 2 drops of water to 10 of ink."
+}
+
+test "a sample that was mixed afresh after a spill needs no check" {
+  tab = open_after(["Clotted", "Dry"])
+  tab.click("Spilled, dried or lost count? Mix it afresh")
+  answer(tab, ["Clean"])
+  expect text_of(tab, ".eyebrow, .proportions")
+    == "After 3 trials | The sample that wrote cleanly had 5 drops of water to 10 of ink."
+}
+
+test "changing a check's answer takes back the recipe" {
+  tab = open_after(["Clotted", "Dry", "Clean", "Clean"])
+  correct(tab, 4, "Feathered")
+  expect_fresh(tab, 5, 10, 3)
+  answer(tab, ["Clean"])
+  expect text_of(tab, ".eyebrow, .proportions")
+    == "After 5 trials | The sample that wrote cleanly had 3 drops of water to 10 of ink."
 }

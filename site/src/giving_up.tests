@@ -146,9 +146,9 @@ test "spoiled ink is tried unmixed with a good pen and paper, and no stock is wa
   expect not written.any(setup => setup.sample?.additive == :stock)
 }
 
-test "ink that only needs water goes straight to its recipe" {
-  tab = open_after(["Ragged", "Ragged", "Ragged", "Ragged", "Feathered", "Clean"])
-  expect text_of(tab, ".eyebrow, #heading") == "After 6 trials | It's your ink"
+test "ink that only needs water goes straight to its check and its recipe" {
+  tab = open_after(["Ragged", "Ragged", "Ragged", "Ragged", "Feathered", "Clean", "Clean"])
+  expect text_of(tab, ".eyebrow, #heading") == "After 7 trials | It's your ink"
   expect text_of(tab, ".proportions")
     == "The sample that wrote cleanly had 5 drops of water to 13 of ink."
   tab.type("Ink in your inkwell, in ml", "13")
@@ -172,24 +172,25 @@ test "a long run comes to an end, with every mix charted" {
   looks = """
     Feathered Ragged Feathered Pale Flooded Pale Split Split Split Flooded Pale Dry Clotted
     Clotted Pale Flooded Pale Flooded Feathered Pale Beaded Clotted Ragged Dry Clotted Split
-    Split Clotted Split Ragged Split Flooded Split Ragged Clean Feathered Clean Pale Feathered
+    Split Clotted Split Ragged Split Flooded Split Ragged Clean Clean Feathered Clean Pale
+    Feathered
     """
   tab = open_after(looks.words().list())
-  expect text_of(tab, ".eyebrow") == "After 39 trials"
-  expect tab.count(css("[data-additive=water] li")) == 7
+  expect text_of(tab, ".eyebrow") == "After 40 trials"
+  expect tab.count(css("[data-additive=water] li")) == 8
   expect tab.count(css("[data-additive=stock] li")) == 20
 }
 
 // The same, with three spills, which lead it back to mixes that it tried on another pen or paper.
-test "the longest run has 50 trials" {
+test "the longest run has 51 trials" {
   set_time_limit(120s)
 
   moves = """
     Clotted Ragged Ragged Dry Beaded Feathered Feathered Dry Dry Split Dry Dry Split Feathered
     Feathered (spill) Split Dry Dry Split Feathered Feathered (spill) Split Ragged Split Feathered
     Feathered Beaded Dry Split Feathered Split Split Split Ragged Feathered Feathered Feathered
-    Feathered Ragged Ragged (spill) Feathered Ragged Ragged Ragged Ragged Clean Feathered Clean
-    Pale Feathered
+    Feathered Ragged Ragged (spill) Feathered Ragged Ragged Ragged Ragged Clean Clean Feathered
+    Clean Pale Feathered
     """
   tab = open_tab("/")
   for move in moves.words() {
@@ -200,5 +201,5 @@ test "the longest run has 50 trials" {
     }
   }
 
-  expect text_of(tab, ".eyebrow") == "After 50 trials"
+  expect text_of(tab, ".eyebrow") == "After 51 trials"
 }

@@ -19,6 +19,7 @@ const harmless = [
   "From the inkwell",
   "Try water on a few drops of it, and leave the inkwell alone.",
   "of ink from the inkwell.",
+  "If you've already changed your inkwell, start over instead.",
   "Nothing goes into your inkwell until a sample has written cleanly.",
   "After each dip, touch it to the lika, the silk in the inkwell, to shed the excess.",
   "Leave the inkwell as it is, and show your teacher these trials.",
@@ -111,7 +112,7 @@ fn expect_ending(tab: BrowserTab, notebook: Notebook) {
 
   // A sample that was clean is no reason for a recipe, if the unmixed ink was clean after it.
   clean = notebook.trials.last_where(trial => trial.look == :clean)
-  if clean?.step.setup.sample is some(mix) {
+  if plan.next(notebook) is :found(_) and clean?.step.setup.sample is some(mix) {
     expect text_of(tab, ".proportions").ends_with(" of {mix.additive.name} to {mix.ink} of ink.")
     expect text_of(tab, ".proportions").contains(" had {mix.added} drop")
   } else {

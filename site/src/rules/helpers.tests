@@ -1,4 +1,5 @@
 import random { Rng }
+import ./check
 import ./look { Look }
 import ./mix { Drops, Mix }
 import ./move { Move, make_move }
@@ -41,6 +42,8 @@ fn random_move(edit rng: Rng, notebook: Notebook) -> Move {
   }
 
   if can_report_spill(notebook) and rng.chance(0.2) { return :spill }
+
+  if check.unchecked_at(notebook.trials) is not none and rng.chance(0.5) { return :answer(:clean) }
 
   // A search only runs to one of its ends if the same look keeps coming.
   :answer(if last.look != :clean and rng.chance(0.4) { last.look } else { random_look(edit rng) })

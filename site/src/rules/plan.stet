@@ -3,9 +3,11 @@
 // She borrows a good pen and good paper, one after the other. If the stroke is still bad, the ink
 // is at fault, and she tunes a sample of it, on her own paper if that made no difference. Once a
 // stroke is clean, her own things go back one at a time, to see which of the changes were needed.
+// A clean stroke from a topped-up sample has to pass a check first.
 //
 // If the mixes run out, her own pen or paper may have misled the search. So she writes straight
 // from the inkwell with the borrowed ones, and only if that fails does the search go on with them.
+import ./check { afresh, counts_as_clean, is_topped_up }
 import ./countdown { is_next_mix, is_progress }
 import ./dilution { cure_for, falls_short, has_run_out, is_in_range, is_tried }
 import ./finding { Finding, is_fair }
@@ -44,9 +46,8 @@ pub fn next(notebook: Notebook) -> Next {
   trials = notebook.trials
   proof countdown.finds_latest_clean(trials)
   if trials.is_empty() { return :write(first_step) }
-  if trials.find_last_where(trial => trial.look == :clean) is some(clean_at) {
-    return put_back(notebook, clean_at)
-  }
+  if check.counted_at(trials) is some(clean_at) { return put_back(notebook, clean_at) }
+  if check.unchecked_at(trials) is some(clean_at) { return :write(afresh(trials[clean_at].step)) }
 
   last_at = trials.size - 1
   tool = tool_to_borrow(trials[last_at])
@@ -78,13 +79,13 @@ pub fn answer(edit notebook: Notebook, look: Look) -> ignorable Bool {
   true
 }
 
-// She's never told to give up on her ink after a clean stroke, or while her pen or paper is in
-// play.
+// She's never told to give up on her ink after a clean stroke that counts, or while her pen or
+// paper is in play.
 spec fn is_ink_alone_to_blame(trials: [Trial]) -> Bool {
   last = trials.last() else return false
   last.step.setup.pen == :borrowed
     and last.step.setup.paper == :borrowed
-    and every trial in trials { trial.look != :clean }
+    and every at in 0..trials.size { not counts_as_clean(trials, at) }
 }
 
 // Nor before it has failed straight from the inkwell, with a good pen on good paper.
@@ -136,12 +137,13 @@ fn put_back(notebook: Notebook, clean_at: Size) -> Next {
 
 // A step that leaves the sample as it is, unless that has to be mixed again.
 fn step_to(notebook: Notebook, from: Size, setup: Setup) -> Step {
-  if setup.sample is some(mix) and notebook.dish() != mix {
-    Step { from, setup, pour: :fresh(mix) }
-  } else {
-    Step { from, setup, pour: :nothing }
-  }
+  kept = Step { from, setup, pour: :nothing }
+  is_barred = is_topped_up(kept, notebook.trials) and not may_top_up(notebook.trials)
+  if notebook.dish() != setup.sample or is_barred { afresh(kept) } else { kept }
 }
+
+// No topped-up sample is used after a clean stroke, so there's never a second check.
+fn may_top_up(trials: [Trial]) -> Bool { trials.all(trial => trial.look != :clean) }
 
 // The likelier culprit goes first.
 fn tool_to_borrow(trial: Trial) -> Respect? {
@@ -253,7 +255,8 @@ fn tune_with(notebook: Notebook, from: Size, additive: Additive) -> Step? {
   bench = notebook.trials[from].step.setup
   proof dilution.ends_are_off_half(notebook.trials, bench, additive)
   left = dilution.bracket(notebook.trials, bench, additive)
-  (pour, mix) = try left.next_pour(latest_sample(notebook))
+  (pour, mix) =
+    try left.next_pour(if may_top_up(notebook.trials) { latest_sample(notebook) } else { none })
   proof if bench.sample is some(before) { dilution.alike_mixes_have_one_share(mix, before) }
   setup = Setup { ..bench, sample: mix }
   Step { from, setup, pour: if notebook.dish() is none { :fresh(mix) } else { pour } }

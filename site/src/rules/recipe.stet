@@ -24,7 +24,7 @@ pub fn proven_mix(notebook: Notebook, at: Size) -> ProvenMix? {
         }
 
   trial = try notebook.trials.get(at)
-  if trial.look != :clean { return none }
+  if not check.counts_as_clean(notebook.trials, at) { return none }
   ProvenMix { mix: try trial.step.setup.sample }
 }
 

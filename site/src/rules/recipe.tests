@@ -5,11 +5,12 @@ fn amounts(mix: Mix, ink: Volume, capacity: Volume?) -> (Int, Int, Int) {
   (recipe.set_aside, recipe.kept, recipe.added)
 }
 
-test "only a sample that wrote cleanly can be scaled up" {
-  notebook = after([:clotted, :dry, :clean])
-  expect proven_mix(notebook, 2)?.mix == watered(10, 5)
+test "only a sample that wrote cleanly, and was never topped up, can be scaled up" {
+  notebook = after([:clotted, :dry, :clean, :clean])
+  expect proven_mix(notebook, 3)?.mix == watered(10, 5)
+  expect proven_mix(notebook, 2) is none
   expect proven_mix(notebook, 1) is none
-  expect proven_mix(notebook, 3) is none
+  expect proven_mix(notebook, 4) is none
   expect proven_mix(after([:ragged, :clean]), 1) is none
 }
 

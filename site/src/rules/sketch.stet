@@ -1,6 +1,8 @@
-// A model of the plan while no stroke has been clean, which the page doesn't use. It forgets enough
+// A model of the plan while no clean stroke counts, which the page doesn't use. It forgets enough
 // that slow/longest_run.stet can try every run, and where it has forgotten, it allows each choice.
-// So no real run is longer than its longest. sketch.tests checks that it allows what the plan does.
+// It takes a check and the stroke that it checks for one trial, with the check's answer, and a run
+// has one check at most. So no real run is more than one trial longer than its longest.
+// sketch.tests checks that it allows what the plan does.
 import ./dilution { Bracket, cure_for, share }
 import ./look { Lean, Look }
 import ./mix { Additive, Mix }

@@ -1,8 +1,9 @@
+import ./check
 import ./helpers { sitting }
 import ./notebook { Notebook }
 import ./plan
 
-fn has_clean(notebook: Notebook) -> Bool { notebook.trials.any(trial => trial.look == :clean) }
+fn has_clean(notebook: Notebook) -> Bool { check.counted_at(notebook.trials) is not none }
 
 test "the sketch allows each step that the plan takes" (seed: Int) {
   set_time_limit(120s)
@@ -12,7 +13,10 @@ test "the sketch allows each step that the plan takes" (seed: Int) {
     if has_clean(notebook) { continue }
     :write(step) = plan.next(notebook) else continue
     var sketch = Sketch()
-    for trial in notebook.trials { sketch.record(edit mixes, trial.step.setup, trial.look) }
+    for trial in notebook.trials.filter(trial => trial.look != :clean) {
+      sketch.record(edit mixes, trial.step.setup, trial.look)
+    }
+
     expect sketch.choices(edit mixes).has(step.setup)
   }
 }
@@ -33,6 +37,13 @@ test "four trials at most follow a clean stroke if the ink has failed alone, and
   for (notebook, _) in sitting(seed) {
     if has_clean(notebook) { continue }
     has_failed = notebook.trials.any(trial => trial.step.setup == ink_alone)
-    expect most_after(notebook, :clean) <= if has_failed { 4 } else { 5 }
+
+    // A topped-up sample has to be clean twice.
+    var before = copy notebook
+    if plan.next(before) is :write(step) and check.is_topped_up(step, before.trials) {
+      plan.answer(edit before, :clean)
+    }
+
+    expect most_after(before, :clean) <= if has_failed { 4 } else { 5 }
   }
 }

@@ -33,7 +33,7 @@ test "every mixture of faults is told apart" {
   for pen in or_sound(bad_looks) {
     for paper in or_sound(bad_looks) {
       for best_thinness in -6600..=6600 by 300 {
-        expect expect_found(Trouble { pen, paper, best_thinness }) <= 23
+        expect expect_found(Trouble { pen, paper, best_thinness }) <= 24
       }
     }
   }
@@ -46,15 +46,20 @@ test "a fault of the ink alone takes nine trials at most, wherever its best mix 
 }
 
 // The totals were recorded from the page, so a change to any of these searches will show here.
-test "ink that only needs mixing takes the same trials and drops as ever" {
-  var trials = 0, drops = 0
+test "ink that only needs mixing takes the same trials and drops as ever, and then its check" {
+  var trials = 0, drops = 0, checks = 0, drops_in_checks = 0
   for best_thinness in -6660..=6660 by 20 {
     (notebook, _) = work_through(Trouble { pen: none, paper: none, best_thinness })
     trials += notebook.trials.size
     drops += notebook.ink_used()
+    if notebook.trials.count(trial => trial.look == :clean) == 2 {
+      checks += 1
+      drops_in_checks += notebook.trials.last()?.step.setup.sample?.ink else 0
+    }
   }
 
-  expect (trials, drops) == (3487, 9882)
+  expect (trials - checks, drops - drops_in_checks) == (3487, 9882)
+  expect (trials, drops) == (4045, 17_928)
 }
 
 test "sound ink is cleared, whatever marks her pen and paper leave" {
@@ -71,7 +76,7 @@ test "ink that mixing would cure is cured, whatever mark it leaves unmixed" {
   unmixed = each(bad_looks)
   for pen in or_sound(bad_looks) {
     for paper in or_sound(bad_looks) {
-      limit = if pen is none and paper is none { 18 } else { 24 }
+      limit = if pen is none and paper is none { 19 } else { 24 }
       for strength in 300..=6600 by 300 {
         for best_thinness in [strength, -strength] {
           expect expect_found(Trouble { pen, paper, best_thinness }, unmixed: unmixed) <= limit
@@ -90,7 +95,8 @@ const strongest = 6666 - narrowest
 test "the narrowest clean range is found, wherever it lies" {
   for strength in weakest..=strongest {
     for best_thinness in [strength, -strength] {
-      expect expect_found(Trouble { pen: none, paper: none, best_thinness, leeway: narrowest }) <= 9
+      expect expect_found(Trouble { pen: none, paper: none, best_thinness, leeway: narrowest })
+        <= 10
     }
   }
 }
@@ -104,7 +110,7 @@ test "the narrowest clean range is found behind any pen, paper and misleading ma
       for strength in weakest..=strongest by 233 {
         for best_thinness in [strength, -strength] {
           trouble = Trouble { pen, paper, best_thinness, leeway: narrowest }
-          expect expect_found(trouble, unmixed: unmixed) <= 25
+          expect expect_found(trouble, unmixed: unmixed) <= 26
         }
       }
     }

@@ -7,7 +7,7 @@ const ink_field = "Ink in your inkwell, in ml"
 const capacity_field = "The most it holds, in ml (optional)"
 
 test "the recipe is the clean sample, scaled to the inkwell" {
-  tab = open_after(["Clotted", "Dry", "Pale", "Clean"])
+  tab = open_after(["Clotted", "Dry", "Pale", "Clean", "Clean"])
   expect text_of(tab, "#heading") == "It's your ink"
   expect text_of(tab, ".proportions")
     == "The sample that wrote cleanly had 5 drops of water to 13 of ink."
@@ -21,7 +21,7 @@ test "the recipe is the clean sample, scaled to the inkwell" {
 }
 
 test "an inkwell that would overflow has some ink poured off first" {
-  tab = open_after(["Pale", "Pale", "Clean"])
+  tab = open_after(["Pale", "Pale", "Clean", "Clean"])
   tab.type(ink_field, "10,5")
   tab.type(capacity_field, "12")
   expect tab.is_visible("Thicken your ink")
@@ -48,7 +48,7 @@ test "amounts that make no sense get a sentence, and no recipe" {
 
 test "there's no recipe until the ink has been shown to need one" {
   tab = open_after(["Split", "Dry", "Dry"])
-  for look in ["Dry", "Clean"] {
+  for look in ["Dry", "Clean", "Clean"] {
     answer(tab, [look])
     expect tab.count(css(".recipe")) == 0
   }

@@ -1,4 +1,5 @@
 // Puts a planned step into words.
+import ../rules/check
 import ../rules/chore { Chore, chores }
 import ../rules/dilution { cure_for, share }
 import ../rules/mix { Additive, Mix }
@@ -19,6 +20,13 @@ fn purpose(step: Step, trials: [Trial]) -> (Text, Text) {
       "Write one test stroke",
       "Is it the ink, the reed or the paper? Change one thing at a time, and the strokes will tell you.",
     )
+
+  if check.unchecked_at(trials) is some(at) and step == check.afresh(trials[at].step) {
+    return (
+      "Check it with a fresh sample",
+      "Trial {at + 1} came out clean, but its sample was topped up after a pen had taken some, so its proportions may be off. It only counts if the same drops, mixed afresh, are clean too. If you've already changed your inkwell, start over instead.",
+    )
+  }
 
   earlier = trials[from]
   changed = step.change_in(trials) else panic("a step has to change one thing")

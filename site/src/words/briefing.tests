@@ -137,7 +137,8 @@ fn statements(step: Step, trials: [Trial]) -> List<(Text, Text, Bool)> {
   is_thinned = is_going_on and was_thick and thinness(now) > thinness(before)
   is_thickened = is_going_on and was_thin and thinness(now) < thinness(before)
   has_ink_failed = trials.any(it => has_good_tools(it) and it.step.setup.sample is none)
-    and trials.all(it => it.look != :clean)
+    and trials.all(it => it.look != :clean or it.step.setup.sample is not none)
+  last = trials[trials.size - 1]
   (watered, stocked) = (leans_with(:water, trials), leans_with(:stock, trials))
 
   seems_thick =
@@ -149,6 +150,15 @@ fn statements(step: Step, trials: [Trial]) -> List<(Text, Text, Bool)> {
   can_turn = is_begun and has_ink_failed and has_good_tools(trials[from])
 
   [
+    (
+      "Check it with a fresh sample",
+      "Trial {trials.size} came out clean, but its sample was topped up after a pen had taken some, so its proportions may be off. It only counts if the same drops, mixed afresh, are clean too. If you've already changed your inkwell, start over instead.",
+      last.look == :clean
+        and trials.last_where(it => it.step.pour != :nothing)?.step.pour
+          is some(:more_ink(_) | :more_additive(_))
+        and now == last.step.setup
+        and step.pour is :fresh(_),
+    ),
     (
       "Borrow a good pen",
       "{outcome} If the stroke changes now, the pen had a hand in it.",
@@ -261,11 +271,11 @@ test "each heading and reason is true of the drops and the notebook" (seed: Int)
   check_statements(seed)
 }
 
-test "the sittings reach all 18 headings and reasons" {
+test "the sittings reach all 19 headings and reasons" {
   var made = Set<Int>()
   for seed in 0..200 {
     for at in check_statements(seed) { made.add(at) }
   }
 
-  expect made.size == 18
+  expect made.size == 19
 }
