@@ -90,3 +90,20 @@ test "changing a check's answer takes back the recipe" {
   expect text_of(tab, ".eyebrow, .proportions")
     == "After 5 trials | The sample that wrote cleanly had 3 drops of water to 10 of ink."
 }
+
+test "a clean stroke that failed its check doesn't stop the page giving up, and isn't denied" {
+  tab = open_after(["Clotted", "Dry", "Clean"] + List.filled(6, "Dry"[..]))
+  expect text_of(tab, ".eyebrow, #heading") == "After 9 trials | Mixing didn't cure this ink"
+  expect text_of(tab, ".reason").starts_with(
+    "One topped-up sample wrote cleanly, but failed its check. No other did, even with a good pen on good paper."
+  )
+}
+
+test "a search that turns round doesn't deny a clean stroke that failed its check" {
+  tab = open_after(
+    ["Ragged", "Split", "Dry", "Feathered", "Clean"] + List.filled(4, "Feathered"[..])
+  )
+  expect text_of(tab, ".reason").starts_with(
+    "With a good pen and paper, every sample with water came out too thin, but for one that then failed its check."
+  )
+}

@@ -108,7 +108,11 @@ fn expect_verdict(tab: BrowserTab, finding: Finding, trials: [Trial]) {
 
 fn expect_ending(tab: BrowserTab, notebook: Notebook) {
   expect bench(tab) is none
-  if plan.next(notebook) is :found(finding) { expect_verdict(tab, finding, notebook.trials) }
+  if plan.next(notebook) is :found(finding) {
+    expect_verdict(tab, finding, notebook.trials)
+  } else {
+    expect text_of(tab, ".reason").contains("No sample wrote cleanly") == notebook.trials.all(trial => trial.look != :clean)
+  }
 
   // A sample that was clean is no reason for a recipe, if the unmixed ink was clean after it.
   clean = notebook.trials.last_where(trial => trial.look == :clean)
@@ -157,6 +161,7 @@ test "no remedy puts anything in the inkwell" {
 const apart_from_the_dish = [
   "The sample that wrote cleanly had",
   "No sample wrote cleanly",
+  "One topped-up sample wrote cleanly, but failed its check.",
   "These samples took",
   "throw the old sample away, mix these drops afresh",
 ]

@@ -43,7 +43,7 @@ pub view Verdict(finding: Finding) {
 
 pub view BeyondMixing() {
   <Heading title="Mixing didn't cure this ink">
-    "No sample wrote cleanly, even with a good pen on good paper. Its gum may have spoiled, or its soot clumped. If a stroke was hard to judge, look at it again."
+    {verdict.reason_to_give_up(desk.notebook.trials)}
   </Heading>
   <Ending at={desk.notebook.trials.size - 1}><Advice remedy={remedies.for_hopeless_ink}/></Ending>
 }

@@ -98,12 +98,20 @@ fn turning_reason(additive: Additive, bench: Setup, trials: [Trial]) -> Text {
   fault = if additive == :water { "too thick" } else { "too thin" }
   evidence = if dilution.bracket(trials, bench, dropped).has_fallen_short() {
     "{dropped.name} didn't cure it, and a sample with {additive.name} still came out {fault}"
+  } else if trials.any(trial => was_clean_with(dropped, bench, trial)) {
+    "every sample with {dropped.name} came out {fault}, but for one that then failed its check"
   } else {
     "every sample with {dropped.name} came out {fault}"
   }
 
   liquid = if additive == :water { "water" } else { "stock, which is thick ink from the bottle" }
   "With a good pen and paper, {evidence}. The ink may be {fault} after all. Try a few drops of it with {liquid}."
+}
+
+fn was_clean_with(additive: Additive, bench: Setup, trial: Trial) -> Bool {
+  trial.look == :clean
+    and trial.step.setup.has_tools_of(bench)
+    and trial.step.setup.sample?.additive == additive
 }
 
 fn sentence(chore: Chore) -> Text {

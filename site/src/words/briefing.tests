@@ -124,6 +124,11 @@ fn leans_with(additive: Additive, trials: [Trial]) -> List<Lean?> {
     .map(trial => lean_of(trial.look))
 }
 
+// One was clean, and the next, which was its check, leaned as all the others did.
+fn is_all_but_one(leans: [Lean?], lean: Lean) -> Bool {
+  leans.has(none) and leans.last() == some(some(lean)) and leans.count(it => it != lean) == 1
+}
+
 // Every heading and reason that the page has, and whether it would be true of this step.
 fn statements(step: Step, trials: [Trial]) -> List<(Text, Text, Bool)> {
   from = step.from else panic("only the first step is compared with nothing")
@@ -208,20 +213,22 @@ fn statements(step: Step, trials: [Trial]) -> List<(Text, Text, Bool)> {
     (
       "Thin a small sample",
       "With a good pen and paper, every sample with stock came out too thick. {turn_to_water}",
-      can_turn
-        and has_water
-        and was_thin
-        and stocked.has(:too_thick)
-        and not stocked.has(:too_thin),
+      can_turn and has_water and was_thin and Set.of(stocked) == Set.of([some(Lean.too_thick)]),
+    ),
+    (
+      "Thin a small sample",
+      "With a good pen and paper, every sample with stock came out too thick, but for one that then failed its check. {turn_to_water}",
+      can_turn and has_water and was_thin and is_all_but_one(stocked, :too_thick),
     ),
     (
       "Thicken a small sample",
       "With a good pen and paper, every sample with water came out too thin. {turn_to_stock}",
-      can_turn
-        and has_stock
-        and was_thick
-        and watered.has(:too_thin)
-        and not watered.has(:too_thick),
+      can_turn and has_stock and was_thick and Set.of(watered) == Set.of([some(Lean.too_thin)]),
+    ),
+    (
+      "Thicken a small sample",
+      "With a good pen and paper, every sample with water came out too thin, but for one that then failed its check. {turn_to_stock}",
+      can_turn and has_stock and was_thick and is_all_but_one(watered, :too_thin),
     ),
     (
       "Thin a small sample",
@@ -271,11 +278,11 @@ test "each heading and reason is true of the drops and the notebook" (seed: Int)
   check_statements(seed)
 }
 
-test "the sittings reach all 19 headings and reasons" {
+test "the sittings reach all 21 headings and reasons" {
   var made = Set<Int>()
   for seed in 0..200 {
     for at in check_statements(seed) { made.add(at) }
   }
 
-  expect made.size == 19
+  expect made.size == 21
 }

@@ -1,5 +1,6 @@
-// Puts a finding into words.
+// Puts an ending into words.
 import ../rules/finding { Finding }
+import ../rules/notebook { Trial }
 import ../rules/setup { Respect }
 
 fn blamed(finding: Finding, is_blamed: Bool) -> List<Respect> {
@@ -23,4 +24,15 @@ pub fn acquittal(finding: Finding) -> Text {
   cleared = blamed(finding, false)
   if cleared.is_empty() { return "Each of the three spoiled a stroke by itself." }
   "Trial {finding.clean_at + 1} came out clean with your own {listed(cleared)}."
+}
+
+// Why the page gives up. A clean stroke can only be here if it failed its check.
+pub fn reason_to_give_up(trials: [Trial]) -> Text {
+  outcome = if trials.any(trial => trial.look == :clean) {
+    "One topped-up sample wrote cleanly, but failed its check. No other did"
+  } else {
+    "No sample wrote cleanly"
+  }
+
+  "{outcome}, even with a good pen on good paper. Its gum may have spoiled, or its soot clumped. If a stroke was hard to judge, look at it again."
 }
