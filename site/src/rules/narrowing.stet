@@ -1,4 +1,5 @@
 // The history of the search for a mix, for the page to draw.
+import ./check
 import ./dilution { Bracket }
 import ./look { Look }
 import ./mix { Additive, Mix }
@@ -6,7 +7,7 @@ import ./notebook { Step, Trial }
 
 // `left` is the range that was still open when this mix was chosen. It has no look until it's
 // written.
-pub data Attempt { number: Int, mix: Mix, left: Bracket, look: Look? }
+pub data Attempt { number: Int, mix: Mix, left: Bracket, look: Look?, is_topped_up: Bool }
 
 // The attempts that were made with one additive.
 pub data Search { key additive: Additive, attempts: List<Attempt> }
@@ -21,7 +22,7 @@ pub fn searches(trials: [Trial], planned: Step?) -> List<Search> {
   by_additive.map((additive, made) => Search { additive, attempts: made })
 }
 
-// The trials that tried a new mix, along with the planned step if that does too.
+// The trials that tried a new mix or checked one, along with the planned step if that does too.
 fn attempts(trials: [Trial], planned: Step?) -> List<Attempt> {
   var found = List<Attempt>()
   for at, trial in trials {
@@ -36,5 +37,5 @@ fn attempt(earlier: [Trial], step: Step, look: Look?) -> Attempt? {
   mix = try step.setup.sample
   if step.change_in(earlier) != :ink { return none }
   left = dilution.bracket(earlier, step.setup, mix.additive)
-  Attempt { number: earlier.size + 1, mix, left, look }
+  Attempt { number: earlier.size + 1, mix, left, look, is_topped_up: check.is_topped_up(step, earlier) }
 }

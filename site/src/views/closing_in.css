@@ -4,6 +4,7 @@ h4 { margin: 0; font: italic 1rem var(--font-heading) }
 
 ol { display: grid; gap: 0.55rem; margin: 0; padding: 0; list-style: none; print-color-adjust: exact }
 li { display: grid; grid-template-columns: var(--label) minmax(0, 1fr) var(--figures); align-items: center; margin: 0; font-size: 0.9rem }
+li small { grid-column: 1 / -1 }
 .mix { text-align: end; font-variant-numeric: tabular-nums }
 
 .track { position: relative; height: 1.1rem; background: linear-gradient(var(--rule), var(--rule)) center / 100% 2px no-repeat }

@@ -40,7 +40,10 @@ view Row(attempt: Attempt) {
   live low = attempt.left.low
   live high = attempt.left.high else largest_share
 
-  <li class.planned={attempt.look is none} class.clean={attempt.look == :clean}>
+  <li
+    class.planned={attempt.look is none}
+    class.clean={attempt.look == :clean and not attempt.is_topped_up}
+  >
     <b>"{attempt.number}. {if attempt.look is some(look) { look_title(look) } else { "Next" }}"</b>
     <div class="track" aria-hidden="true">
       <span
@@ -51,5 +54,8 @@ view Row(attempt: Attempt) {
       <span class="nokta" style.left="{percent(share(attempt.mix))}%"></span>
     </div>
     <span class="mix">{proportions(attempt.mix)}</span>
+    if attempt.look == :clean and attempt.is_topped_up {
+      <small class="muted">"Topped up, so this stroke doesn't count by itself."</small>
+    }
   </li>
 }

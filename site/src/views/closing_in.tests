@@ -41,3 +41,15 @@ test "stock and water are charted apart, each on its own scale" {
 test "a change of pen isn't drawn as a new mix" {
   expect text_of(open_after(["Clotted", "Split", "Clean"]), ".closing-in b") == "2. Split"
 }
+
+test "a check has a row of its own, and it's the check's answer that narrows the range" {
+  tab = open_after(["Clotted", "Dry", "Clean", "Feathered", "Clean"])
+  expect text_of(tab, ".closing-in b") == "2. Dry | 3. Clean | 4. Feathered | 5. Clean"
+  expect text_of(tab, ".closing-in .mix")
+    == "10 ink : 2 water | 10 ink : 5 water | 10 ink : 5 water | 10 ink : 3 water"
+  expect [2, 3, 4].map(row => style(tab, row, "open"))
+    == ["left: 25%; width: 75%;", "left: 25%; width: 75%;", "left: 25%; width: 25%;"]
+  expect text_of(tab, ".closing-in .clean b") == "5. Clean"
+  expect text_of(tab, ".closing-in li:has(small) :is(b, small)")
+    == "3. Clean | Topped up, so this stroke doesn't count by itself."
+}
