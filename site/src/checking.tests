@@ -1,10 +1,21 @@
 // A topped-up sample that writes cleanly is mixed afresh and checked, worked through on the page.
-import test_tabs { BrowserTab, css }
+import test_tabs { BrowserTab, css, open_tab }
 import ./driving { answer, correct, open_after, text_of }
 
 with test_tabs
 
 const ink_field = "Ink in your inkwell, in ml"
+
+// As the page saved them before there were checks. Both had ended with a recipe.
+const unchecked_recipe: Str = embed "unchecked_recipe.json"
+const unchecked_twice: Str = embed "unchecked_twice.json"
+
+fn open_saved(notebook: Str) -> BrowserTab {
+  tab = open_tab("/")
+  tab.store(:local, "notebook", notebook)
+  tab.reload()
+  tab
+}
 
 fn expect_fresh(tab: BrowserTab, number: Int, ink: Int, water: Int) {
   expect text_of(tab, ".eyebrow").starts_with("Trial {number} ")
@@ -106,4 +117,30 @@ test "a search that turns round doesn't deny a clean stroke that failed its chec
   expect text_of(tab, ".reason").starts_with(
     "With a good pen and paper, every sample with water came out too thin, but for one that then failed its check."
   )
+}
+
+test "a saved notebook whose recipe came from a topped-up sample goes on with the check" {
+  tab = open_saved(unchecked_recipe)
+  expect text_of(tab, ".outcome") == "1. Clotted | 2. Dry | 3. Clean"
+  expect text_of(tab, ".eyebrow") == "Trial 4 · like trial 2, but for the ink"
+  expect text_of(tab, ".reason")
+    .ends_with("If you've already changed your inkwell, start over instead.")
+  expect_fresh(tab, 4, 10, 5)
+}
+
+test "in a saved notebook with two clean strokes from one sample, it's the later that's checked" {
+  tab = open_saved(unchecked_twice)
+  expect text_of(tab, ".eyebrow") == "Trial 8 · like trial 5, but for the pen"
+  expect text_of(tab, ".reason").starts_with("Trial 6 came out clean")
+  expect text_of(tab, ".bench b") == "10 ink : 5 water | Your own | Borrowed"
+  expect_fresh(tab, 8, 10, 5)
+  answer(tab, ["Clean"])
+  expect text_of(tab, "#heading, .reason")
+    == "It's your ink and paper | Trial 8 came out clean with your own pen."
+
+  // If the check fails, trial 5 doesn't count either, and so her pen isn't blamed.
+  correct(tab, 8, "Dry")
+  expect text_of(tab, "#heading") == "Borrow a good pen"
+  answer(tab, ["Dry"])
+  expect_fresh(tab, 10, 10, 10)
 }

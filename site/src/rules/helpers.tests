@@ -3,8 +3,9 @@ import ./check
 import ./look { Look }
 import ./mix { Drops, Mix }
 import ./move { Move, make_move }
-import ./notebook { Notebook }
+import ./notebook { Notebook, Step }
 import ./plan
+import ./setup { Respect }
 
 pub fn watered(ink: Drops, added: Drops) -> Mix { Mix { ink, added, additive: :water } }
 
@@ -23,8 +24,39 @@ pub const bad_looks = Look.all.filter(look => look != :clean)
 
 // A long sitting with spills and changed answers, as each move and the notebook that it's made on.
 pub fn sitting(seed: Int) -> List<(Notebook, Move)> {
-  var rng = random.new(seed), notebook = Notebook(), moves = List<(Notebook, Move)>()
-  for _ in 0..150 {
+  var rng = random.new(seed)
+  sitting_from(Notebook(), 150, edit rng)
+}
+
+// A shorter one, which goes on from a notebook that was saved before there were checks.
+pub fn older_sitting(seed: Int) -> List<(Notebook, Move)> {
+  var rng = random.new(seed), notebook = Notebook()
+  while notebook.trials.last()?.look != :clean and plan.answer(edit notebook, random_look(edit rng)) {}
+
+  while older_step(notebook) is some(step) and rng.chance(0.9) {
+    if not notebook.allows(step) { panic("the older plan breaks the rules") }
+    notebook.record(step, if rng.chance(0.4) { :clean } else { random_look(edit rng) })
+    if rng.chance(0.1) { notebook.doubt_dish() }
+  }
+
+  sitting_from(notebook, 40, edit rng)
+}
+
+// That plan put her own things back after any clean stroke.
+fn older_step(notebook: Notebook) -> Step? {
+  from = try notebook.trials.find_last_where(trial => trial.look == :clean)
+  good = notebook.trials[from].step.setup
+  respect = try [Respect.pen, :paper, :ink].first_where(respect => {
+    not notebook.trials.any(trial => trial.step.setup.writes_like(good.with_own(respect)))
+  })
+
+  step = Step { from, setup: good.with_own(respect), pour: :nothing }
+  if notebook.allows(step) { step } else { check.afresh(step) }
+}
+
+fn sitting_from(take start: Notebook, length: Int, edit rng: Rng) -> List<(Notebook, Move)> {
+  var notebook = start, moves = List<(Notebook, Move)>()
+  for _ in 0..length {
     move = random_move(edit rng, notebook)
     moves.push((notebook, move))
     make_move(edit notebook, move)

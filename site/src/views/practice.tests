@@ -60,3 +60,13 @@ test "practice leaves her own notebook alone, and waits while she goes back to i
   tab.click("Practice")
   expect text_of(tab, ".outcome") == "1. Split"
 }
+
+test "a topped-up sample is checked at the practice desk too" {
+  tab = open_after([])
+  tab.click("Practice")
+  answer(tab, ["Clotted", "Dry", "Clean"])
+  expect text_of(tab, "#heading") == "Check it with a fresh sample"
+  expect tab.count(css(".tally i.new")) == 15 and written(tab) is not none
+  answer(tab, ["Clean"])
+  expect text_of(tab, ".dose") == "5 ml of water to 10 ml of ink"
+}

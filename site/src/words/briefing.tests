@@ -1,4 +1,4 @@
-import ../rules/helpers { sitting }
+import ../rules/helpers { older_sitting, sitting }
 import ../rules/look { Lean, Look }
 import ../rules/move { make_move }
 import ../rules/plan
@@ -143,7 +143,8 @@ fn statements(step: Step, trials: [Trial]) -> List<(Text, Text, Bool)> {
   is_thickened = is_going_on and was_thin and thinness(now) < thinness(before)
   has_ink_failed = trials.any(it => has_good_tools(it) and it.step.setup.sample is none)
     and trials.all(it => it.look != :clean or it.step.setup.sample is not none)
-  last = trials[trials.size - 1]
+  clean_at = trials.find_last_where(it => it.look == :clean) else 0
+  poured = trials[..clean_at + 1].last_where(it => it.step.pour != :nothing)?.step.pour
   (watered, stocked) = (leans_with(:water, trials), leans_with(:stock, trials))
 
   seems_thick =
@@ -157,11 +158,10 @@ fn statements(step: Step, trials: [Trial]) -> List<(Text, Text, Bool)> {
   [
     (
       "Check it with a fresh sample",
-      "Trial {trials.size} came out clean, but its sample was topped up after a pen had taken some, so its proportions may be off. It only counts if the same drops, mixed afresh, are clean too. If you've already changed your inkwell, start over instead.",
-      last.look == :clean
-        and trials.last_where(it => it.step.pour != :nothing)?.step.pour
-          is some(:more_ink(_) | :more_additive(_))
-        and now == last.step.setup
+      "Trial {clean_at + 1} came out clean, but its sample was topped up after a pen had taken some, so its proportions may be off. It only counts if the same drops, mixed afresh, are clean too. If you've already changed your inkwell, start over instead.",
+      trials[clean_at].look == :clean
+        and poured is some(:more_ink(_) | :more_additive(_))
+        and now == trials[clean_at].step.setup
         and step.pour is :fresh(_),
     ),
     (
@@ -254,7 +254,7 @@ fn statements(step: Step, trials: [Trial]) -> List<(Text, Text, Bool)> {
 // Returns which of the statements were made.
 fn check_statements(seed: Int) -> ignorable Set<Int> {
   var made = Set<Int>()
-  for (notebook, _) in sitting(seed) {
+  for (notebook, _) in sitting(seed) + older_sitting(seed) {
     :write(step) = plan.next(notebook) else continue
     words = brief(step, notebook)
     expect (words.title == "Write one test stroke") == notebook.trials.is_empty()

@@ -1,0 +1,5 @@
+{"trials":[
+{"step":{"setup":{"pen":"own","paper":"own"},"pour":"nothing"},"look":"clotted"},
+{"step":{"from":0,"setup":{"pen":"own","paper":"own","sample":{"ink":10,"added":2,"additive":"water"}},"pour":{"fresh":{"ink":10,"added":2,"additive":"water"}}},"look":"dry"},
+{"step":{"from":1,"setup":{"pen":"own","paper":"own","sample":{"ink":10,"added":5,"additive":"water"}},"pour":{"more_additive":3}},"look":"clean"}
+],"is_dish_in_doubt":false}
