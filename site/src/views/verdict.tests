@@ -35,3 +35,25 @@ test "ink that no mix cures is left as it is" {
   expect text_of(tab, "#heading") == "Mixing didn't cure this ink"
   expect text_of(tab, ".tasks li:first-child").starts_with("Leave the inkwell as it is")
 }
+
+test "ink that was still too thick with two parts of water is tried again in a watered jar" {
+  tab = open_after(["Clotted", "Clotted", "Clotted", "Dry", "Dry", "Dry", "Dry", "Clotted"])
+  expect text_of(tab, ".eyebrow, #heading") == "After 8 trials | Mixing didn't cure this ink"
+  expect text_of(tab, ".reason").contains(
+    "A sample with two parts of water to one of ink was still too thick with those, and this page mixes no further. The ink may only have dried down."
+  )
+  expect text_of(tab, ".spread h3") == "Thin some in a jar | Try other ink"
+  expect tab.texts(css(".tasks li"))[..2] == [
+    "With a clean spoon, put one spoonful of ink and two of water in a clean jar, and stir.",
+    "Start over here, with that jar as your inkwell.",
+  ]
+}
+
+test "ink that was still too thin with two parts of stock points to the bottle" {
+  tab = open_after(List.filled(8, "Pale"[..]))
+  expect text_of(tab, ".eyebrow, #heading") == "After 8 trials | Mixing didn't cure this ink"
+  expect text_of(tab, ".reason").contains(
+    "A sample with two parts of stock to one of ink was still too thin with those, and this page mixes no further. The bottle itself may be too thin."
+  )
+  expect text_of(tab, ".spread h3") == "Try other ink"
+}
