@@ -5,6 +5,7 @@ import ./driving { answer, bench, correct, text_of }
 import ./rules/finding { Finding }
 import ./rules/helpers { after, sitting }
 import ./rules/look { Look }
+import ./rules/mix { Additive }
 import ./rules/move { Move, make_move }
 import ./rules/notebook { Notebook, Trial }
 import ./rules/plan
@@ -106,12 +107,46 @@ fn expect_verdict(tab: BrowserTab, finding: Finding, trials: [Trial]) {
   })
 }
 
+// Whether two parts of an additive left one of these marks, with the borrowed pen and paper.
+fn has_two_parts(additive: Additive, looks: [Look], trials: [Trial]) -> Bool {
+  trials.any(trial => {
+    setup = trial.step.setup
+    mix = setup.sample else return false
+    (setup.pen, setup.paper) == (:borrowed, :borrowed)
+      and (mix.additive, mix.added) == (additive, 2 * mix.ink)
+      and looks.has(trial.look)
+  })
+}
+
+// Whether the strongest mix with water was still too thick, whether the strongest with stock was
+// still too thin, and whether a stroke was clean.
+fn facts_of(trials: [Trial]) -> (Bool, Bool, Bool) {
+  (
+    has_two_parts(:water, [:ragged, :split, :dry, :clotted], trials),
+    has_two_parts(:stock, [:feathered, :beaded, :flooded, :pale], trials),
+    trials.any(trial => trial.look == :clean),
+  )
+}
+
+fn expect_given_up(tab: BrowserTab, trials: [Trial]) {
+  (is_thick, is_thin, has_clean) = facts_of(trials)
+  reason = text_of(tab, ".reason")
+  expect reason.contains("two parts of water") == is_thick
+  expect reason.contains("may only have dried down") == is_thick
+  expect reason.contains("two parts of stock") == is_thin
+  expect reason.contains("bottle itself may be too thin") == is_thin
+  expect reason.contains("mixes no further") == (is_thick or is_thin)
+  expect reason.contains("No sample wrote cleanly") != has_clean
+  expect text_of(tab, ".spread h3")
+    == if is_thick { "Thin some in a jar | Try other ink" } else { "Try other ink" }
+}
+
 fn expect_ending(tab: BrowserTab, notebook: Notebook) {
   expect bench(tab) is none
   if plan.next(notebook) is :found(finding) {
     expect_verdict(tab, finding, notebook.trials)
   } else {
-    expect text_of(tab, ".reason").contains("No sample wrote cleanly") == notebook.trials.all(trial => trial.look != :clean)
+    expect_given_up(tab, notebook.trials)
   }
 
   // A sample that was clean is no reason for a recipe, if the unmixed ink was clean after it.
@@ -147,6 +182,34 @@ test "those sittings reach a recipe, a remedy, and ink that's given up" {
     expect endings.any(
       it => it is :found(found) and found.faults.map(fault => fault.respect) == [respect]
     )
+  }
+}
+
+// Some of the notebooks in which the ink was given up, for each set of facts that they can show.
+fn given_up_notebooks() -> Map<(Bool, Bool, Bool), List<Notebook>> {
+  var by_facts = Map<(Bool, Bool, Bool), List<Notebook>>()
+  for seed in 0..1500 {
+    for (notebook, _) in sitting(seed) {
+      if plan.next(notebook) != :beyond_mixing { continue }
+      edit alike = by_facts.get_or_insert(facts_of(notebook.trials), [])
+      if alike.size < 4 { alike.push(notebook) }
+    }
+  }
+
+  by_facts
+}
+
+test "the reason for giving up says just what the trials showed" with test_tabs {
+  set_time_limit(120s)
+
+  by_facts = given_up_notebooks()
+  expect by_facts.size == 8
+
+  tab = open_tab("/")
+  for notebook in by_facts.values().flatten() {
+    tab.store(:local, "notebook", json.encode(notebook))
+    expect text_of(tab, ".eyebrow") == "After {notebook.trials.size} trials"
+    expect_ending(tab, notebook)
   }
 }
 
