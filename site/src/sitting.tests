@@ -215,7 +215,12 @@ test "the reason for giving up says just what the trials showed" with test_tabs 
 
 test "no remedy puts anything in the inkwell" {
   look = each(Look.all)
-  for remedy in [remedies.for_pen(look), remedies.for_paper(look), remedies.for_hopeless_ink] {
+  for remedy in [
+    remedies.for_pen(look),
+    remedies.for_paper(look),
+    remedies.for_dried_ink,
+    remedies.for_hopeless_ink,
+  ] {
     expect_harmless(remedy.tasks.join("\n"), [])
   }
 }
@@ -225,6 +230,7 @@ const apart_from_the_dish = [
   "The sample that wrote cleanly had",
   "No sample wrote cleanly",
   "One topped-up sample wrote cleanly, but failed its check.",
+  "A sample with two parts of",
   "These samples took",
   "throw the old sample away, mix these drops afresh",
 ]

@@ -79,6 +79,19 @@ pub fn answer(edit notebook: Notebook, look: Look) -> ignorable Bool {
   true
 }
 
+// Whether the strongest mix still needed more of an additive, with a good pen on good paper.
+pub fn stops_short(trials: [Trial], additive: Additive) -> Bool {
+  claim if is_in_range(trials) {
+    result == any trial in trials {
+      falls_short(trial, ink_alone, additive) is not none
+        and trial.step.setup.sample is some(mix)
+        and mix.added == 2 * mix.ink
+    }
+  }
+
+  dilution.bracket(trials, ink_alone, additive).low >= dilution.largest_share
+}
+
 // She's never told to give up on her ink after a clean stroke that counts, or while her pen or
 // paper is in play.
 spec fn is_ink_alone_to_blame(trials: [Trial]) -> Bool {

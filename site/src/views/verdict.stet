@@ -1,6 +1,7 @@
 // How the trials end: what's at fault, the strokes that show it, and what to do.
 import ../desk
 import ../rules/finding { Fault, Finding }
+import ../rules/plan
 import ../rules/recipe
 import ../rules/setup { Respect }
 import ../words/names { choice_of, look_title }
@@ -45,7 +46,14 @@ pub view BeyondMixing() {
   <Heading title="Mixing didn't cure this ink">
     {verdict.reason_to_give_up(desk.notebook.trials)}
   </Heading>
-  <Ending at={desk.notebook.trials.size - 1}><Advice remedy={remedies.for_hopeless_ink}/></Ending>
+  <Ending at={desk.notebook.trials.size - 1}>
+    <div class="stack">
+      if plan.stops_short(desk.notebook.trials, :water) {
+        <Advice remedy={remedies.for_dried_ink}/>
+      }
+      <Advice remedy={remedies.for_hopeless_ink}/>
+    </div>
+  </Ending>
 }
 
 view Heading(title: Str, children: view()) {

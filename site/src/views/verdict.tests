@@ -33,7 +33,8 @@ test "a clean first stroke needs no remedy" {
 test "ink that no mix cures is left as it is" {
   tab = open_after(List.filled(8, "Clotted"[..]))
   expect text_of(tab, "#heading") == "Mixing didn't cure this ink"
-  expect text_of(tab, ".tasks li:first-child").starts_with("Leave the inkwell as it is")
+  expect text_of(tab, ".stack:last-child > .tasks li:first-child")
+    .starts_with("Leave the inkwell as it is")
 }
 
 test "ink that was still too thick with two parts of water is tried again in a watered jar" {

@@ -80,6 +80,14 @@ const recoat = Remedy {
   ],
 }
 
+pub const for_dried_ink = Remedy {
+  title: "Thin some in a jar",
+  tasks: [
+    "With a clean spoon, put one spoonful of ink and two of water in a clean jar, and stir.",
+    "Start over here, with that jar as your inkwell.",
+  ],
+}
+
 pub const for_hopeless_ink = Remedy {
   title: "Try other ink",
   tasks: [

@@ -1,6 +1,8 @@
 // Puts an ending into words.
 import ../rules/finding { Finding }
+import ../rules/mix { Additive }
 import ../rules/notebook { Trial }
+import ../rules/plan { stops_short }
 import ../rules/setup { Respect }
 
 fn blamed(finding: Finding, is_blamed: Bool) -> List<Respect> {
@@ -34,5 +36,17 @@ pub fn reason_to_give_up(trials: [Trial]) -> Text {
     "No sample wrote cleanly"
   }
 
-  "{outcome}, even with a good pen on good paper. Its gum may have spoiled, or its soot clumped. If a stroke was hard to judge, look at it again."
+  stops = Additive.all.filter(additive => stops_short(trials, additive))
+  cause = if stops.is_empty() {
+    "Its gum"
+  } else {
+    "{stops.map(additive => where_it_stopped(additive)).join(" ")} Failing that, the ink's gum"
+  }
+
+  "{outcome}, even with a good pen on good paper. {cause} may have spoiled, or its soot clumped. If a stroke was hard to judge, look at it again."
+}
+
+table where_it_stopped(additive: Additive) -> Text {
+  :water => "A sample with two parts of water to one of ink was still too thick with those, and this page mixes no further. The ink may only have dried down."
+  :stock => "A sample with two parts of stock to one of ink was still too thin with those, and this page mixes no further. The bottle itself may be too thin."
 }
