@@ -68,3 +68,21 @@ test "a recipe isn't checked with a dish that has moved on since its sample" {
     == "It was tuned with something borrowed, so mend your own first. Then throw the old sample away, mix these drops afresh, and try them with your own before you change the inkwell."
   expect tab.attribute(css(".tally"), "aria-label") == "Drops in the sample"
 }
+
+test "a small dose is rounded to the nearest drop" {
+  tab = open_after(["Clotted"] + List.filled(4, "Feathered"[..]) + ["Clean", "Clean"])
+  expect text_of(tab, ".proportions")
+    == "The sample that wrote cleanly had 1 drop of water to 31 of ink."
+
+  // These need 1.29 and 1.94 drops.
+  tab.type(ink_field, "2")
+  expect text_of(tab, ".recipe li:first-child").starts_with("Add 1 drop of water ")
+  tab.type(ink_field, "3")
+  expect text_of(tab, ".recipe li:first-child").starts_with("Add 2 drops of water ")
+
+  tab.type(capacity_field, "3")
+  expect tab.texts(css(".recipe li"))[..2] == [
+    "To make room, pour 0.1 ml of ink into a jar, which leaves 2.9 ml.",
+    "Add 2 drops of water to the inkwell, which makes 3 ml in all.",
+  ]
+}
