@@ -31,7 +31,8 @@ pub fn sitting(seed: Int) -> List<(Notebook, Move)> {
 // A shorter one, which goes on from a notebook that was saved before there were checks.
 pub fn older_sitting(seed: Int) -> List<(Notebook, Move)> {
   var rng = random.new(seed), notebook = Notebook()
-  while notebook.trials.last()?.look != :clean and plan.answer(edit notebook, random_look(edit rng)) {}
+  while notebook.trials.last()?.look != :clean
+    and plan.answer(edit notebook, random_look(edit rng)) {}
 
   while older_step(notebook) is some(step) and rng.chance(0.9) {
     if not notebook.allows(step) { panic("the older plan breaks the rules") }

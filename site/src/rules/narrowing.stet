@@ -37,5 +37,11 @@ fn attempt(earlier: [Trial], step: Step, look: Look?) -> Attempt? {
   mix = try step.setup.sample
   if step.change_in(earlier) != :ink { return none }
   left = dilution.bracket(earlier, step.setup, mix.additive)
-  Attempt { number: earlier.size + 1, mix, left, look, is_topped_up: check.is_topped_up(step, earlier) }
+  Attempt {
+    number: earlier.size + 1,
+    mix,
+    left,
+    look,
+    is_topped_up: check.is_topped_up(step, earlier),
+  }
 }

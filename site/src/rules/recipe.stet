@@ -41,8 +41,11 @@ pub fn ProvenMix.scaled(self, ink: Volume, capacity: Volume?) -> Recipe {
   claim result.additive == @mix.additive and result.added >= 1
   claim result.set_aside >= 0 and result.kept >= 0 and result.set_aside + result.kept == ink
 
-  // It's rounded down, by less than a drop, since a drop can be added later but not taken out.
-  claim result.added * @mix.ink <= result.kept * @mix.added < (result.added + 1) * @mix.ink
+  // It's within half a drop of the sample's proportions. An exact half goes down, since a drop can
+  // be added later but not taken out.
+  claim (2 * result.added - 1) * @mix.ink
+    < 2 * result.kept * @mix.added
+    <= (2 * result.added + 1) * @mix.ink
 
   // The inkwell never overflows, and no ink is poured off that there would have been room for.
   claim if capacity is some(brim) { result.kept + result.added <= brim }
