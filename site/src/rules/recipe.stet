@@ -54,6 +54,6 @@ pub fn ProvenMix.scaled(self, ink: Volume, capacity: Volume?) -> Recipe {
   }
 
   kept = if capacity is some(brim) { min(ink, brim * @mix.ink / @mix.total()) } else { ink }
-  added = kept * @mix.added / @mix.ink
+  added = (kept * @mix.added + (@mix.ink - 1) / 2) / @mix.ink
   Recipe { set_aside: ink - kept, kept, added, additive: @mix.additive }
 }

@@ -14,9 +14,11 @@ test "only a sample that wrote cleanly, and was never topped up, can be scaled u
   expect proven_mix(after([:ragged, :clean]), 1) is none
 }
 
-test "the proportions are the sample's, rounded down to a drop" {
+test "the proportions are the sample's, rounded to the nearest drop, with a half going down" {
   expect amounts(watered(10, 5), 200, none) == (0, 200, 100)
-  expect amounts(watered(13, 5), 200, none) == (0, 200, 76)
+  expect amounts(watered(13, 5), 200, none) == (0, 200, 77)
+  expect amounts(watered(13, 5), 201, none) == (0, 201, 77)
+  expect amounts(watered(10, 5), 43, none) == (0, 43, 21)
 }
 
 test "ink is set aside only when the mix wouldn't fit" {

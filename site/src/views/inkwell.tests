@@ -15,9 +15,9 @@ test "the recipe is the clean sample, scaled to the inkwell" {
 
   // 200 drops times 5/13 is 76.9.
   tab.type(ink_field, "10")
-  expect text_of(tab, ".dose") == "3.8 ml of water to 10 ml of ink"
+  expect text_of(tab, ".dose") == "3.85 ml of water to 10 ml of ink"
   expect text_of(tab, ".recipe li:first-child")
-    == "Add 76 drops of water to the inkwell, which makes 13.8 ml in all."
+    == "Add 77 drops of water to the inkwell, which makes 13.85 ml in all."
 }
 
 test "an inkwell that would overflow has some ink poured off first" {
