@@ -106,7 +106,7 @@ test "a clean stroke that failed its check doesn't stop the page giving up, and 
   tab = open_after(["Clotted", "Dry", "Clean"] + List.filled(6, "Dry"[..]))
   expect text_of(tab, ".eyebrow, #heading") == "After 9 trials | Mixing didn't cure this ink"
   expect text_of(tab, ".reason").starts_with(
-    "One topped-up sample wrote cleanly, but failed its check. No other did, even with a good pen on good paper."
+    "One topped-up sample wrote cleanly, but failed its check. No other wrote cleanly, even with a good pen on good paper."
   )
 }
 

@@ -31,7 +31,7 @@ pub fn acquittal(finding: Finding) -> Text {
 // Why the page gives up. A clean stroke can only be here if it failed its check.
 pub fn reason_to_give_up(trials: [Trial]) -> Text {
   outcome = if trials.any(trial => trial.look == :clean) {
-    "One topped-up sample wrote cleanly, but failed its check. No other did"
+    "One topped-up sample wrote cleanly, but failed its check. No other wrote cleanly"
   } else {
     "No sample wrote cleanly"
   }
