@@ -15,8 +15,13 @@ pub spec fn is_as_mixed(step: Step, earlier: [Trial]) -> Bool {
   step.pour is :fresh(_) or (step.pour == :nothing and is_kept_as_mixed)
 }
 
+// A clean stroke from the inkwell needs no check, and nor does one from such a sample.
+pub spec fn is_trusted(step: Step, earlier: [Trial]) -> Bool {
+  step.setup.sample is none or is_as_mixed(step, earlier)
+}
+
 pub fn is_topped_up(step: Step, earlier: [Trial]) -> Bool {
-  claim result == (step.setup.sample is not none and not is_as_mixed(step, earlier))
+  claim result != is_trusted(step, earlier)
 
   if step.setup.sample is none { return false }
   if step.pour != :nothing { return step.pour is not :fresh(_) }
@@ -31,6 +36,9 @@ pub fn counts_as_clean(trials: [Trial], at: Size) -> Bool {
 
 // The latest clean stroke that counts.
 pub fn counted_at(trials: [Trial]) -> Size? {
+  claim if result is some(at) { at < trials.size and counts_as_clean(trials, at) }
+  claim every later in (result else -1) + 1..trials.size { not counts_as_clean(trials, later) }
+
   for at in reverse 0..trials.size {
     if counts_as_clean(trials, at) { return at }
   }

@@ -1,6 +1,8 @@
 // Why the trials end. `trials_left` is the most that can still follow, and it drops with each one.
 // None of this runs.
+import ./check { afresh, is_trusted }
 import ./dilution { falls_short, is_in_range, overshoots, share }
+import ./look { Look }
 import ./mix { Additive }
 import ./notebook { Step, Trial }
 import ./setup { Respect, Setup, Source }
@@ -9,13 +11,23 @@ part proofs/countdown
 
 // The kinds of step that bring the end nearer. It's proved that the plan takes no other.
 pub spec fn is_progress(step: Step, trials: [Trial]) -> Bool {
-  last = trials.last() else return step.setup == setup.own_setup
+  if trials.is_empty() { return step.setup == setup.own_setup }
+  if not needs_no_second_check(step, trials) { return false }
   if latest_clean(trials) is some(good) {
     return any respect: Respect {
       is_untested(respect, good, trials) and step.setup == good.with_own(respect)
     }
   }
 
+  if check_due(trials) is some(due) { step == due } else { is_searching(step, trials) }
+}
+
+pub spec fn needs_no_second_check(step: Step, trials: [Trial]) -> Bool {
+  is_trusted(step, trials) or not has_clean(trials)
+}
+
+spec fn is_searching(step: Step, trials: [Trial]) -> Bool {
+  last = trials.last() else return false
   is_borrowing = step.setup.sample == last.step.setup.sample
     and own_tools(step.setup) < own_tools(last.step.setup)
   is_inkwell_tried = step.setup == ink_alone
@@ -117,9 +129,36 @@ pub spec fn high_end(trials: [Trial], pen: Source, paper: Source, additive: Addi
   )
 }
 
+spec fn has_clean(trials: [Trial]) -> Bool {
+  any trial in trials { trial.look == :clean }
+}
+
+// The latest clean stroke that counts.
 pub spec fn latest_clean(trials: [Trial]) -> Setup? {
   last = trials.last() else return none
-  if last.look == :clean { some(last.step.setup) } else { latest_clean(trials[..trials.size - 1]) }
+  before = trials[..trials.size - 1]
+  if last.look == :clean and is_trusted(last.step, before) {
+    some(last.step.setup)
+  } else {
+    latest_clean(before)
+  }
+}
+
+// The check that the latest clean stroke is waiting for.
+spec fn check_due(trials: [Trial]) -> Step? {
+  claim if result is some(due) {
+    due.pour is :fresh(_)
+      and due.setup.sample is not none
+      and any trial in trials { trial.look == :clean and trial.step.setup == due.setup }
+  }
+
+  last = trials.last() else return none
+  before = trials[..trials.size - 1]
+  if last.look == :clean {
+    if is_trusted(last.step, before) { none } else { some(afresh(last.step)) }
+  } else {
+    if check_due(before) == last.step { none } else { check_due(before) }
+  }
 }
 
 // Whether her own ink, pen or paper has yet to be tried in the place of a clean stroke's.
@@ -152,8 +191,24 @@ pub spec fn has_settled(trials: [Trial]) -> Bool {
 }
 
 pub spec fn trials_left(trials: [Trial]) -> Int {
-  last = trials.last() else return 91
+  if trials.is_empty() { return 92 }
   if latest_clean(trials) is some(good) { return left_after_clean(good, trials) }
+
+  // A check can come out too thick or too thin, and until a stroke is clean, it may be yet to come.
+  if check_due(trials) is some(step) {
+    return 1 + max(
+      left_in_search(trials + [Trial { step, look: :dry }]),
+      left_in_search(trials + [Trial { step, look: :pale }]),
+    )
+  }
+
+  left_in_search(trials) + one_if(not has_clean(trials))
+}
+
+spec fn left_in_search(trials: [Trial]) -> Int {
+  claim 6 <= result <= 90
+
+  last = trials.last() else return 90
 
   // There's a search with each additive, the stroke from the inkwell, and putting her things back.
   once_settled = search_left(trials, :borrowed, :borrowed, :water)
@@ -206,12 +261,21 @@ pub proof fn counts_down(trials: [Trial], trial: Trial) {
   claim is_in_range(trials + [trial])
   claim 0 <= trials_left(trials + [trial]) < trials_left(trials)
 
-  if not trials.is_empty() and latest_clean(trials) is none { searching_counts_down(trials, trial) }
+  if trials.is_empty() or latest_clean(trials) is not none { return }
+  if check_due(trials) is not none {
+    goes_by_lean(trials, trial, if trial.look.lean == :too_thick { :dry } else { :pale })
+  } else {
+    searching_counts_down(trials, trial)
+    if trial.look == :clean {
+      check_counts_down(trials, trial, :dry)
+      check_counts_down(trials, trial, :pale)
+    }
+  }
 }
 
 pub proof fn is_short(trials: [Trial]) {
   require is_on_course(trials)
-  claim is_in_range(trials) and trials.size + trials_left(trials) <= 91 and trials.size <= 91
+  claim is_in_range(trials) and trials.size + trials_left(trials) <= 92 and trials.size <= 92
 
   if trials.last() is some(last) {
     spec before = trials[..trials.size - 1]

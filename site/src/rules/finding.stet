@@ -1,4 +1,5 @@
 // What the trials show once a stroke has come out clean.
+import ./check { counts_as_clean, is_trusted }
 import ./countdown { is_untested }
 import ./notebook { Trial }
 import ./setup { Respect }
@@ -18,7 +19,7 @@ const order_of_return = [Respect.pen, :paper, :ink]
 // Looks for proof that each change behind a clean stroke was needed. If there's none yet for one of
 // them, it says which of her own things to try again.
 pub fn weigh(trials: [Trial], clean_at: Size) -> Evidence {
-  require clean_at < trials.size and trials[clean_at].look == :clean
+  require clean_at < trials.size and counts_as_clean(trials, clean_at)
   claim match result {
     :complete(finding) => finding.clean_at == clean_at and is_fair(finding, trials)
     :untested(respect) => is_untested(respect, trials[clean_at].step.setup, trials)
@@ -37,7 +38,8 @@ pub fn weigh(trials: [Trial], clean_at: Size) -> Evidence {
 }
 
 // Nothing is blamed without a bad stroke that differs from the clean one in that thing alone, and
-// nothing is cleared unless the clean stroke was written with it.
+// nothing is cleared unless the clean stroke was written with it. That stroke's sample, if it had
+// one, was never topped up.
 pub spec fn is_fair(finding: Finding, trials: [Trial]) -> Bool {
   clean = trials.get(finding.clean_at) else return false
   is_blame_earned = every fault in finding.faults {
@@ -51,5 +53,6 @@ pub spec fn is_fair(finding: Finding, trials: [Trial]) -> Bool {
     clean.step.setup.is_own(respect) or any fault in finding.faults { fault.respect == respect }
   }
 
-  clean.look == :clean and is_blame_earned and is_rest_cleared
+  is_sound = clean.look == :clean and is_trusted(clean.step, trials[..finding.clean_at])
+  is_sound and is_blame_earned and is_rest_cleared
 }

@@ -24,13 +24,13 @@ pub fn make_move(edit notebook: Notebook, move: Move) {
 // The notebook that a sitting leaves. Its claims cover any moves at all.
 pub fn after_moves(moves: [Move]) -> Notebook {
   // An answer adds a trial unless they're over, so this says that they end.
-  claim result.trials.size <= 91
+  claim result.trials.size <= 92
   claim is_in_range(result.trials)
 
   // No second search begins until the ink has been tried unmixed, with a good pen on good paper.
   spec has_water = any trial in result.trials { trial.step.setup.sample?.additive == :water }
   spec has_stock = any trial in result.trials { trial.step.setup.sample?.additive == :stock }
-  claim if has_water and has_stock and every trial in result.trials { trial.look != :clean } {
+  claim if has_water and has_stock and plan.has_none_that_count(result.trials) {
     any trial in result.trials {
       trial.step.setup == Setup { pen: :borrowed, paper: :borrowed, sample: none }
     }

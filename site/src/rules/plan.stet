@@ -7,8 +7,8 @@
 //
 // If the mixes run out, her own pen or paper may have misled the search. So she writes straight
 // from the inkwell with the borrowed ones, and only if that fails does the search go on with them.
-import ./check { afresh, counts_as_clean, is_topped_up }
-import ./countdown { is_next_mix, is_progress }
+import ./check { afresh, is_topped_up, is_trusted }
+import ./countdown { is_next_mix, is_progress, needs_no_second_check }
 import ./dilution { cure_for, falls_short, has_run_out, is_in_range, is_tried }
 import ./finding { Finding, is_fair }
 import ./look { Look }
@@ -41,10 +41,26 @@ pub fn next(notebook: Notebook) -> Next {
     is_progress(step, notebook.trials)
   }
 
+  // A clean stroke that doesn't count is checked next: the same counts mixed afresh, with the same
+  // pen and paper, and compared with the same trial.
+  claim if notebook.trials.last() is some(last)
+      and last.step.setup.sample is some(mix)
+      and last.look == :clean
+      and has_none_that_count(notebook.trials) {
+    result == :write(Step { from: last.step.from, setup: last.step.setup, pour: :fresh(mix) })
+  }
+
+  // No later sample is topped up, so there's no second check.
+  claim if result is :write(step) { needs_no_second_check(step, notebook.trials) }
+
+  // The ink isn't given up after a clean stroke, unless the latest one has failed its check.
+  claim if result == :beyond_mixing { is_clean_stroke_refuted(notebook.trials) }
+
   claim never panics
 
   trials = notebook.trials
   proof countdown.finds_latest_clean(trials)
+  proof countdown.finds_check_due(trials)
   if trials.is_empty() { return :write(first_step) }
   if check.counted_at(trials) is some(clean_at) { return put_back(notebook, clean_at) }
   if check.unchecked_at(trials) is some(clean_at) { return :write(afresh(trials[clean_at].step)) }
@@ -98,7 +114,20 @@ spec fn is_ink_alone_to_blame(trials: [Trial]) -> Bool {
   last = trials.last() else return false
   last.step.setup.pen == :borrowed
     and last.step.setup.paper == :borrowed
-    and every at in 0..trials.size { not counts_as_clean(trials, at) }
+    and has_none_that_count(trials)
+}
+
+pub spec fn has_none_that_count(trials: [Trial]) -> Bool {
+  every at in 0..trials.size {
+    trials[at].look != :clean or not is_trusted(trials[at].step, trials[..at])
+  }
+}
+
+spec fn is_clean_stroke_refuted(trials: [Trial]) -> Bool {
+  at = trials.find_last_where(trial => trial.look == :clean) else return true
+  any later in at + 1..trials.size {
+    trials[later].step.setup == trials[at].step.setup and trials[later].step.pour is :fresh(_)
+  }
 }
 
 // Nor before it has failed straight from the inkwell, with a good pen on good paper.
@@ -218,7 +247,10 @@ fn last_resort(notebook: Notebook, alone_at: Size) -> Step? {
   require notebook.trials.get(alone_at) is some(alone)
     and alone.step.setup == ink_alone
     and alone.look != :clean
-  claim if result is some(step) { notebook.allows(step) }
+  claim if result is some(step) {
+    notebook.allows(step) and needs_no_second_check(step, notebook.trials)
+  }
+
   claim if result is none {
     every additive: Additive { is_tried_or_doubted(additive, notebook.trials) }
   }
@@ -251,7 +283,10 @@ fn tune(notebook: Notebook, from: Size) -> Step? {
 
 fn tune_with(notebook: Notebook, from: Size, additive: Additive) -> Step? {
   require from < notebook.trials.size and notebook.trials[from].look != :clean
-  claim if result is some(step) { notebook.allows(step) }
+  claim if result is some(step) {
+    notebook.allows(step) and needs_no_second_check(step, notebook.trials)
+  }
+
   claim if result is none {
     is_tried(additive, notebook.trials[from].step.setup, notebook.trials)
   }

@@ -1,11 +1,14 @@
 // The steps behind countdown.stet's lemmas.
 part of countdown
 
+spec fn counts(trials: [Trial], at: Int) -> Bool {
+  trials.get(at) is some(trial) and trial.look == :clean and is_trusted(trial.step, trials[..at])
+}
+
 pub proof fn finds_latest_clean(trials: [Trial]) {
-  claim (latest_clean(trials) is none) == every trial in trials { trial.look != :clean }
+  claim (latest_clean(trials) is none) == every at in 0..trials.size { not counts(trials, at) }
   claim every at in 0..trials.size {
-    if trials[at].look == :clean
-        and every later in at + 1..trials.size { trials[later].look != :clean } {
+    if counts(trials, at) and every later in at + 1..trials.size { not counts(trials, later) } {
       latest_clean(trials) == trials[at].step.setup
     }
   }
@@ -15,6 +18,22 @@ pub proof fn finds_latest_clean(trials: [Trial]) {
   }
 
   if not trials.is_empty() { finds_latest_clean(trials[..trials.size - 1]) }
+}
+
+pub proof fn finds_check_due(trials: [Trial]) {
+  claim every at in 0..trials.size {
+    if trials[at].look == :clean
+        and every later in at + 1..trials.size { trials[later].look != :clean } {
+      is_checked = any later in at + 1..trials.size {
+        trials[later].step == afresh(trials[at].step)
+      }
+
+      check_due(trials)
+        == if counts(trials, at) or is_checked { none } else { some(afresh(trials[at].step)) }
+    }
+  }
+
+  if not trials.is_empty() { finds_check_due(trials[..trials.size - 1]) }
 }
 
 proof fn search_narrows(
@@ -40,9 +59,9 @@ proof fn search_narrows(
 }
 
 proof fn searching_counts_down(trials: [Trial], trial: Trial) {
-  require is_in_range(trials) and is_in_range(trials + [trial]) and is_progress(trial.step, trials)
-  require not trials.is_empty() and latest_clean(trials) is none
-  claim trials_left(trials + [trial]) < trials_left(trials)
+  require is_in_range(trials) and is_in_range(trials + [trial]) and is_searching(trial.step, trials)
+  claim left_in_search(trials) > 6
+  claim trial.look == :clean or left_in_search(trials + [trial]) < left_in_search(trials)
 
   search_narrows(trials, trial, :own, :own, :water)
   search_narrows(trials, trial, :own, :own, :stock)
@@ -52,4 +71,59 @@ proof fn searching_counts_down(trials: [Trial], trial: Trial) {
   search_narrows(trials, trial, :borrowed, :own, :stock)
   search_narrows(trials, trial, :borrowed, :borrowed, :water)
   search_narrows(trials, trial, :borrowed, :borrowed, :stock)
+}
+
+proof fn goes_by_lean(trials: [Trial], trial: Trial, look: Look) {
+  spec alike = Trial { ..trial, look }
+  claim if trial.look.lean == look.lean {
+    left_in_search(trials + [trial]) == left_in_search(trials + [alike])
+  }
+}
+
+// A failed check takes the search as far as the same answer to the stroke that it checks would
+// have.
+proof fn check_counts_down(trials: [Trial], clean: Trial, look: Look) {
+  require is_in_range(trials) and is_in_range(trials + [clean]) and is_searching(clean.step, trials)
+  require clean.look == :clean and look != :clean
+
+  spec failed = Trial { step: afresh(clean.step), look }
+  claim left_in_search(trials + [clean] + [failed]) < left_in_search(trials)
+
+  searching_counts_down(trials, failed)
+  skips_clean(trials, clean, failed)
+}
+
+proof fn skips_clean(trials: [Trial], clean: Trial, later: Trial) {
+  require clean.look == :clean and clean.step.setup == later.step.setup
+
+  spec (with_clean, without) = (trials + [clean] + [later], trials + [later])
+  claim left_in_search(with_clean) == left_in_search(without)
+
+  prove has_settled(with_clean) == has_settled(without)
+  prove has_tried_alone(with_clean) == has_tried_alone(without)
+  prove every pen: Source {
+    every paper: Source {
+      every additive: Additive {
+        search_left(with_clean, pen, paper, additive) == search_left(without, pen, paper, additive)
+      }
+    }
+  } by {
+    clean_rules_nothing_out(trials, clean, later, pen, paper, additive)
+  }
+}
+
+proof fn clean_rules_nothing_out(
+  trials: [Trial],
+  clean: Trial,
+  later: Trial,
+  pen: Source,
+  paper: Source,
+  additive: Additive,
+) {
+  require clean.look == :clean
+  claim search_left(trials + [clean] + [later], pen, paper, additive)
+    == search_left(trials + [later], pen, paper, additive)
+
+  prove low_end(trials + [clean], pen, paper, additive) == low_end(trials, pen, paper, additive)
+  prove high_end(trials + [clean], pen, paper, additive) == high_end(trials, pen, paper, additive)
 }
