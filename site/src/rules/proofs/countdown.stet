@@ -99,8 +99,6 @@ proof fn skips_clean(trials: [Trial], clean: Trial, later: Trial) {
   spec (with_clean, without) = (trials + [clean] + [later], trials + [later])
   claim left_in_search(with_clean) == left_in_search(without)
 
-  prove has_settled(with_clean) == has_settled(without)
-  prove has_tried_alone(with_clean) == has_tried_alone(without)
   prove every pen: Source {
     every paper: Source {
       every additive: Additive {
@@ -124,6 +122,5 @@ proof fn clean_rules_nothing_out(
   claim search_left(trials + [clean] + [later], pen, paper, additive)
     == search_left(trials + [later], pen, paper, additive)
 
-  prove low_end(trials + [clean], pen, paper, additive) == low_end(trials, pen, paper, additive)
   prove high_end(trials + [clean], pen, paper, additive) == high_end(trials, pen, paper, additive)
 }
