@@ -1,4 +1,4 @@
-import ./helpers { bad_looks }
+import ./helpers { bad_looks, watered }
 import ./mix { Pour }
 import ./notebook { Notebook }
 import ./plan { Next }
@@ -84,6 +84,32 @@ test "ink that mixing would cure is cured, whatever mark it leaves unmixed" {
       }
     }
   }
+}
+
+fn drops_taken(trouble: Trouble, unmixed: Look? = none) -> Int {
+  work_through(trouble, unmixed: unmixed).0.ink_used()
+}
+
+test "the samples take 50 drops at most for ink that only needs mixing, and 133 for several faults" {
+  set_time_limit(120s)
+
+  var most_for_ink = 0, most = 0
+  for best_thinness in -6660..=6660 by 20 {
+    most_for_ink = max(most_for_ink, drops_taken(Trouble { pen: none, paper: none, best_thinness }))
+  }
+
+  for unmixed in or_sound(bad_looks) {
+    for pen in or_sound(bad_looks) {
+      for paper in or_sound(bad_looks) {
+        for best_thinness in -6600..=6600 by 300 {
+          if best_thinness == 0 { continue }
+          most = max(most, drops_taken(Trouble { pen, paper, best_thinness }, unmixed: unmixed))
+        }
+      }
+    }
+  }
+
+  expect (most_for_ink, most) == (50, 133)
 }
 
 // A clean range that's 3.3% of the dish wide. The weakest of these ends 3.75% from unmixed ink, and
@@ -180,4 +206,25 @@ test "a recipe's mix writes cleanly, however much ink each stroke takes from the
       }
     }
   }
+}
+
+test "ink that only needs mixing still gets its recipe when strokes take ink from the dish" {
+  drops = each(0.1, 0.25, 0.5, 1.0)
+  for best_thinness in -6400..=6400 by 20 {
+    trouble = Trouble { pen: none, paper: none, best_thinness }
+    :found(finding) = work_through_taking(trouble, drops).1 else panic("{trouble} was given up")
+    blamed = finding.faults.map(fault => fault.respect)
+    expect blamed.has(:ink) == trouble.culprits().has(:ink)
+
+    // Bad strokes aren't checked. At a whole drop, one can get her paper blamed too (see
+    // README.md).
+    if drops <= 0.5 { expect blamed == trouble.culprits() }
+  }
+}
+
+test "ink that's clean from 51% to 56% of water fails its check at 10 : 10, and gets 10 : 11" {
+  (notebook, _) = work_through_taking(Trouble { pen: none, paper: none, best_thinness: 5350 }, 0.5)
+  expect notebook.trials[3..5].map(trial => (trial.step.setup.sample, trial.look))
+    == [(some(watered(10, 10)), Look.clean), (some(watered(10, 10)), Look.dry)]
+  expect recipe.proven_mix(notebook, notebook.trials.size - 1)?.mix == watered(10, 11)
 }
