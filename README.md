@@ -2,7 +2,7 @@
 
 A troubleshooter for an apprentice in a Turkish calligraphy studio, whose strokes have gone wrong and who can't tell whether it's the ink, the reed pen or the coated paper. It's one web page, with no server.
 
-Write a test stroke, and choose the drawn one that's most like it. The page has you change one thing and write again. If the ink is at fault, it closes in on the right mix in a small dish, drop by drop. It ends with the pair of strokes that shows each fault, and a remedy or a recipe that's scaled to your inkwell.
+Write a test stroke, and choose the drawn one that's most like it. The page has you change one thing and write again. If the ink is at fault, it closes in on the right mix in a small dish, drop by drop. A clean sample that was topped up is mixed afresh and checked. It ends with the pair of strokes that shows each fault, and a remedy or a recipe that's scaled to your inkwell.
 
 - **My desk** is for real ink. You may need a dropper, a dish, water or thick stock ink, and the loan of a good pen and paper. Your trials are saved in the browser.
 - **Practice** hides a fault in a make-believe desk and writes the strokes for you, so you can try the page with no ink at all.
@@ -19,18 +19,27 @@ After a change to the plan, find its longest run again. That takes about a minut
 
     stet build slow/longest_run.stet && tmp/longest_run
 
-## Open questions for the owner
+## The check
 
-1. **Should a clean sample be mixed afresh and tried again before its recipe is given?** The ink that a stroke takes from the dish isn't counted, so drops that go in later count for more than the page thinks. If each stroke takes half a drop, the recipe misses the make-believe desk's clean range for 33 of 316 inks, and at a quarter of a drop for 13. The check would cost a trial that repeats another.
-2. **Should the page ask about the dish when you come back to it?** It shows the saved trial's tasks again, whether or not you've poured them. After a failed save, or a browser's crash, that can be an earlier trial. "Mix it afresh" puts it right, if you notice. A browser whose storage was cleared looks like a first visit, and says nothing of an old sample.
-3. **Should it point out answers that contradict each other?** Rarely, it asks for a mix, pen and paper that have already failed together. If you then say clean, you get the recipe with no warning.
-4. **Should "Try other ink" say where the mixing stopped?** Ink that has dried down so far that it needs three parts of water is told that its gum may have spoiled, though it was still too thick at two.
-5. **Should a recipe warn when rounding matters?** A sample of 31 : 1 scaled to 3 ml gets one drop where it needs 1.94. At 2 ml, rounding takes the recipe out of the clean range for 7 of 321 inks, and at 10 ml for one.
-6. **Should dropped trials be recoverable?** A changed answer drops all later ones for good, even if they'd be planned the same. Start over clears whatever is saved when you confirm, even if another tab has added to it since you were asked. The milliliters that you type aren't kept after a reload or a visit to Practice.
+Each stroke takes some ink from the dish, and nobody can count how much. So a sample is **topped up** once anything has been poured into it after a pen was dipped in it, and its clean strokes don't count, whether for blaming, clearing or giving up.
+
+- When a topped-up sample writes cleanly, the next trial is a **check**: the same counts mixed afresh, with the same pen and paper, and compared with the same earlier trial. If it's clean, the verdict and the recipe rest on it.
+- If it isn't, the search goes on from the check's answer. Every later sample is mixed afresh, so there's no second check.
+- A clean stroke from the inkwell, or from a sample that was never topped up, needs no check.
+- A saved notebook whose recipe came from a topped-up sample goes on with the check of its latest clean stroke. So a check says to start over if you've already changed your inkwell.
+
+## Limits
+
+- **It doesn't ask about the dish when you come back.** It shows the saved trial's tasks again, whether or not you've poured them. After a failed save, or a browser's crash, that can be an earlier trial. "Mix it afresh" puts it right, if you notice. A browser whose storage was cleared looks like a first visit.
+- **Where answers contradict each other, a later clean stroke counts, with no warning,** even if its mix, pen and paper have already failed together.
+- **Dropped trials can't be recovered.** A changed answer drops all later ones, and Start over clears whatever is saved when you confirm.
+- **The milliliters that you type aren't kept** after a reload or a visit to Practice. They're read as whole drops, rounded down, so 2.04 ml counts as 2.
+- **A bad stroke from a topped-up sample isn't checked,** and counts for narrowing and for blame. On the make-believe desk, with only the ink at fault, that changes no verdict if a stroke takes up to half a drop. At a whole drop, about 3 inks in 1,000 get sound paper blamed as well.
+- **The trials can take a while, and some ink.** No run has more than 51. On the make-believe desk, ink that only needs mixing takes up to nine trials and 50 drops from the inkwell. Several faults at once took as many as 24 trials and 133 drops, which is nearly 7 ml.
 
 ## When it gives up on an ink
 
-"Too thick" here means ragged, split, dry or clotted, and "too thin" means feathered, beaded, flooded or pale. The page says "Try other ink" only when no stroke has been clean, and all of these have happened **with a borrowed pen on borrowed paper**:
+"Too thick" here means ragged, split, dry or clotted, and "too thin" means feathered, beaded, flooded or pale. The page says "Try other ink" only when no clean stroke counts, and all of these have happened **with a borrowed pen on borrowed paper**:
 
 1. The ink has failed straight from the inkwell. If you haven't written that stroke when the mixes first run out, you write it before anything new is mixed. If it's clean, your own things go back, and they get the blame.
 2. The search that this stroke calls for has run out: with water if it was too thick, and with stock if it was too thin.
@@ -38,45 +47,51 @@ After a change to the plan, find its longest run again. That takes about a minut
 
 A search runs out when the mixes that are left, up to two parts of water or stock to one of ink, span less than its finest step. That's 3.3% of the dish, or 3.75% next to unmixed ink. **A clean range that's narrower than this step can be missed.**
 
+If a sample with two parts of water was still too thick with the borrowed things, the ending says so, that the page mixes no further, and that the ink may only have dried down. Ahead of "Try other ink", it has you put one spoonful of ink and two of water in a jar, and start over with that. If two parts of stock was still too thin, it says that the bottle itself may be too thin. It says neither of a search that ran out within a step of two parts without trying them there.
+
 Water and stock never share a dish. Going from one to the other starts a fresh sample, and so does going on after a stroke from the inkwell. A saved notebook that was given up sooner than this goes on with the missing trials.
 
 ## The rules, and what's proved
 
 1. **Each trial after the first differs from an earlier one in exactly one respect:** the ink's proportions, the pen or the paper. That's proved of every notebook, and of every step that the page plans. A saved notebook is checked as it's read, and isn't loaded if it breaks this rule or the next.
 2. **Drops are counted exactly.** It's proved that each sample is either fresh, or the one before it plus the drops that were poured, and that it gets thicker only by adding ink (from the inkwell or the bottle) or by starting afresh. Once you report a lost count or change an answer, no trial uses the old sample again.
-3. **The inkwell isn't altered before a sample succeeds.** A trial's tasks are values of a type that can only pour into the dish, and it's proved that a recipe can only be made from a sample that's recorded as clean. That the page's sentences say the same is only tested.
+3. **The inkwell isn't altered before a sample succeeds.** A trial's tasks are values of a type that can only pour into the dish, and it's proved that a recipe can only be made from a sample that's recorded as clean and was never topped up. That the page's sentences say the same is only tested.
 
 These are proved too:
 
-- **The trials end.** Whatever you answer, spill or change, the notebook never has more than 91. The real limit is 50, which isn't proved (see below).
-- Nothing is blamed without a bad stroke and a clean one that differ in that thing alone, and nothing is cleared unless a clean stroke was written with it.
-- The page gives up on an ink only if no stroke was clean, the last was with a borrowed pen and paper, and the ink has failed unmixed with those.
+- **The trials end.** Whatever you answer, spill or change, the notebook never has more than 92. The real limit is 51, which isn't proved (see below).
+- Nothing is blamed without a bad stroke and a clean one that differ in that thing alone, and nothing is cleared unless that clean stroke was written with it. Its sample, if it had one, was never topped up.
+- If the last stroke was clean, and no clean stroke counts yet, the next trial is its check. Once any stroke has been clean, no trial uses a topped-up sample.
+- The page gives up on an ink only if no clean stroke counts, the latest one that doesn't has failed its check, the last stroke was with a borrowed pen and paper, and the ink has failed unmixed with those.
 - It never gives up while the samples on that pen and paper all point to water, or all to stock, and no sample with it has been tried there.
 - **Each search that's called for goes down to its finest step** before the ink is given up. In it, every range of mixes that's as wide as that step has a sample on the borrowed things that speaks against it.
-- While no stroke has been clean, water and stock aren't both tried until the ink has been tried unmixed with a borrowed pen and paper. No sample has more than two parts of either to one of ink.
+- While no clean stroke counts, water and stock aren't both tried until the ink has been tried unmixed with a borrowed pen and paper. No sample has more than two parts of either to one of ink.
 - The drops in a trial's tasks, with any that are kept in the dish, make exactly its sample. The tasks end by wiping its pen, dipping it in its ink, and writing one stroke. After the first trial, that last task names its paper. The tasks empty the dish before a fresh sample if the notebook shows an earlier one, and straight after a changed answer or a new start if it shows none.
-- A recipe has the sample's proportions, rounded down by less than a drop. If you say what the inkwell holds, it never overflows that, and pours off no more ink than it must.
+- A recipe is within half a drop of the sample's proportions, and an exact half goes down. If you say what the inkwell holds, it never overflows that, and pours off no more ink than the exact proportions call for.
 - Planning the next step never panics.
 
 Where those proofs stop:
 
-- The count of 91, the order of the searches and the limit of two parts are proved of any notebook that this version's moves have made (rules/move.stet), and not of one that was saved by an older version or edited by hand. The finest step is proved of any notebook whose samples keep to that limit. That the buttons make the right moves is only tested.
+- The count of 92, the order of the searches and the limit of two parts are proved of any notebook that this version's moves have made (rules/move.stet), and not of one that was saved by an older version or edited by hand. The finest step is proved of any notebook whose samples keep to that limit. That the buttons make the right moves is only tested.
 - The claims about searches use the code's own table of which marks are too thick or too thin, and its sum for a mix's share of the dish. Those are tested against the list above and against exact fractions.
 - No claim covers a sentence, or anything that's drawn.
 
 ## What's only tested
 
-- **That the longest run has 50 trials.** A page test plays one, whose answers contradict each other, with three spills. slow/longest_run.stet tries all 40 million states of a model of the plan, and finds none longer. That the model allows every step of the real plan, and how many trials can follow a clean stroke, are tested on generated sittings.
-- **That the trials find the fault.** On the make-believe desk they find exactly what was hidden, for every mark that a pen or a paper can leave, with 45 strengths of ink, and whatever mark bad ink leaves unmixed. **The worst case there takes 24 trials.** Ink that only needs mixing takes nine at most, or 18 if its mark is misleading, and sound ink is cleared in 11. That desk's clean range is 5% of the dish wide. One of 3.3% is found too: at every strength in nine trials if only the ink is bad, and at 28 strengths each way in 25 trials behind any pen, paper and misleading mark.
+- **That the longest run has 51 trials.** A page test plays one, whose answers contradict each other, with three spills and a check. slow/longest_run.stet tries all 40 million states of a model of the plan, adds one trial for the check, and finds none longer. That the model allows every step of the real plan, and how many trials can follow a clean stroke, are tested on generated sittings.
+- **That the trials find the fault.** On the make-believe desk they find exactly what was hidden, for every mark that a pen or a paper can leave, with 45 strengths of ink, and whatever mark bad ink leaves unmixed. **The worst case there takes 24 trials.** Ink that only needs mixing takes nine at most, or 19 if its mark is misleading, and sound ink is cleared in 11. That desk's clean range is 5% of the dish wide. One of 3.3% is found too: at every strength in ten trials if only the ink is bad, and at 28 strengths each way in 26 trials behind any pen, paper and misleading mark.
+- **That the recipe's mix writes cleanly** on that desk when each stroke takes from a tenth of a drop to a whole one. That's before its drops are rounded, which in a very small inkwell can still take it out of the clean range.
+- **That the search goes on from a failed check** as if that had been the first answer, and that notebooks from before there were checks go on with one.
+- **That the ending says where the mixing stopped,** and only when it did.
 - **That nothing new is mixed between the first search running out and the stroke from the inkwell.**
-- **The words,** in generated sittings with spills, changed answers and new starts. A make-believe apprentice who knows each task word for word has to end up with the planned drops, pen and paper, and never mix into an old sample that should have gone or dip a wet pen in the inkwell. Each of the 18 headings and reasons has to be true of the drops and the notebook. Four sittings are also played on the page, where every mention of the inkwell, outside those tasks and a screen with a recipe, has to be on a list of harmless ones. None of the nine endings, reached by a changed answer, sends you back to what's in the dish.
+- **The words,** in generated sittings with spills, changed answers and new starts. A make-believe apprentice who knows each task word for word has to end up with the planned drops, pen and paper, and never mix into an old sample that should have gone or dip a wet pen in the inkwell. Each of the 21 headings and reasons has to be true of the drops and the notebook. Four sittings are also played on the page, where every mention of the inkwell, outside those tasks and a screen with a recipe, has to be on a list of harmless ones. None of the nine endings, reached by a changed answer, sends you back to what's in the dish.
 - **All else that's shown:** the drawn drops, the chart, the notebook, the verdict, the choice of remedy, and the reading and printing of milliliters. So are reloads, saved trials that can't be read, two tabs at once, and a narrow phone.
 
 ## What's neither
 
 - Which marks point to which faults, and the remedies, are general craft lore that no calligrapher has reviewed. The make-believe desk rests on the same beliefs.
-- The page trusts that what you borrow is good, and that all drops are the same size, at 20 to the milliliter. It doesn't count the ink that a stroke takes from the dish.
-- Drawing drops from the inkwell doesn't count as altering it, since that leaves its mix as it was. On the make-believe desk, ink that only needs mixing took up to 45, and several faults at once took as many as 103, which is about 5 ml.
+- The page trusts that what you borrow is good, and that all drops are the same size, at 20 to the milliliter. It trusts too that a stroke leaves the proportions in the dish as they were.
+- Drawing drops from the inkwell doesn't count as altering it, since that leaves its mix as it was.
 - It tries up to two parts of water or stock to one of ink, and scales recipes for 2 to 1,000 ml.
 
 ## The code
@@ -85,7 +100,7 @@ The page is all in site/src.
 
 | | |
 |-|-|
-| rules/ | The rules and their claims, with no vars or views. Start with notebook.stet, and then plan.stet. countdown.stet shows why the trials end, and sketch.stet is the model for the longest run. |
+| rules/ | The rules and their claims, with no vars or views. Start with notebook.stet, and then plan.stet. check.stet says which clean strokes count, countdown.stet shows why the trials end, and sketch.stet is the model for the longest run. |
 | words/ | Turns steps, findings and recipes into sentences. |
 | drawing/ | Sweeps a broad nib through the letter nun, and spoils it in eight ways. |
 | desk.stet | The state, and saving it. |
