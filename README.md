@@ -34,7 +34,7 @@ Each stroke takes some ink from the dish, and nobody can count how much. So a sa
 - **Where answers contradict each other, a later clean stroke counts, with no warning,** even if its mix, pen and paper have already failed together.
 - **Dropped trials can't be recovered.** A changed answer drops all later ones, and Start over clears whatever is saved when you confirm.
 - **The milliliters that you type aren't kept** after a reload or a visit to Practice. They're read as whole drops, rounded down, so 2.04 ml counts as 2.
-- **A bad stroke from a topped-up sample isn't checked,** and counts for narrowing and for blame. On the make-believe desk, with only the ink at fault, that changes no verdict if a stroke takes up to half a drop. At a whole drop, about 3 inks in 1,000 get sound paper blamed as well.
+- **A bad stroke from a topped-up sample isn't checked,** and counts for narrowing and for blame. On the make-believe desk, with only the ink at fault, nothing else gets blamed if a stroke takes up to half a drop. At a whole drop, about 3 inks in 1,000 get sound paper blamed as well.
 - **The trials can take a while, and some ink.** No run has more than 51. On the make-believe desk, ink that only needs mixing takes up to nine trials and 50 drops from the inkwell. Several faults at once took as many as 24 trials and 133 drops, which is nearly 7 ml.
 
 ## When it gives up on an ink
@@ -47,7 +47,7 @@ Each stroke takes some ink from the dish, and nobody can count how much. So a sa
 
 A search runs out when the mixes that are left, up to two parts of water or stock to one of ink, span less than its finest step. That's 3.3% of the dish, or 3.75% next to unmixed ink. **A clean range that's narrower than this step can be missed.**
 
-If a sample with two parts of water was still too thick with the borrowed things, the ending says so, that the page mixes no further, and that the ink may only have dried down. Ahead of "Try other ink", it has you put one spoonful of ink and two of water in a jar, and start over with that. If two parts of stock was still too thin, it says that the bottle itself may be too thin. It says neither of a search that ran out within a step of two parts without trying them there.
+If a sample with two parts of water was still too thick with the borrowed things, the ending says so, that the page mixes no further, and that the ink may only have dried down. Ahead of "Try other ink", it has you put one spoonful of ink and two of water in a jar, and start over with that. If two parts of stock was still too thin, it says that the bottle itself may be too thin. A search can also run out less than a step short of two parts, and then the ending says neither.
 
 Water and stock never share a dish. Going from one to the other starts a fresh sample, and so does going on after a stroke from the inkwell. A saved notebook that was given up sooner than this goes on with the missing trials.
 
