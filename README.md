@@ -2,7 +2,7 @@
 
 A troubleshooter for an apprentice in a Turkish calligraphy studio, whose strokes have gone wrong and who can't tell whether it's the ink, the reed pen or the coated paper. It's one web page, with no server.
 
-Write a test stroke, and choose the drawn one that's most like it. The page has you change one thing and write again. If the ink is at fault, it closes in on the right mix in a small dish, drop by drop. A clean sample that was topped up is mixed afresh and checked. It ends with the pair of strokes that shows each fault, and a remedy or a recipe that's scaled to your inkwell.
+Write a test stroke, and choose the drawn one that's most like it. The page has you change one thing and write again. If the ink is at fault, it closes in on the right mix in a small dish, drop by drop. A clean sample that was topped up is mixed afresh and checked. The verdict has the pair of strokes that shows each fault, and a remedy or a recipe that's scaled to your inkwell. Then it takes you through curing each one, until a stroke from your inkwell is clean.
 
 - **My desk** is for real ink. You may need a dropper, a dish, water or thick stock ink, and the loan of a good pen and paper. Your trials are saved in the browser.
 - **Practice** hides a fault in a make-believe desk and writes the strokes for you, so you can try the page with no ink at all.
@@ -28,6 +28,22 @@ Each stroke takes some ink from the dish, and nobody can count how much. So a sa
 - A clean stroke from the inkwell, or from a sample that was never topped up, needs no check.
 - A saved notebook whose recipe came from a topped-up sample goes on with the check of its latest clean stroke. So a check says to start over if you've already changed your inkwell.
 
+## The cure
+
+After a verdict that blames something, the faults are cured in turn: pen, then paper, then ink. Each screen says what's cured and what's left.
+
+- **A pen or paper.** "I've mended it" and "I'll use another" each lead to a **try**: a trial like the latest clean one that counts, but for that thing, with any sample mixed afresh. Each try's pen or paper counts as different from all before it. Clean cures it, and any other answer brings the remedy for the new mark. One thing's third failed try ends with "Show your teacher", and no recipe.
+- **The ink.** The recipe gives its proportions but no amounts until its mix has written cleanly with the pen and paper that you're keeping. "I've mixed my inkwell" saves the ink poured off and the drops added, and the recipe isn't offered again. The next trial is from the mixed inkwell, which counts as a different ink from both the sample and the old inkwell. Any answer but Clean ends with "The inkwell isn't right yet".
+- **"Not done yet"** takes back any of those three buttons, until its trial is answered. Mending and pouring can't be undone, so trials from before the latest press that stands lose "Look again".
+- **In Practice,** either button removes that thing's hidden fault, and the mixed inkwell writes as its sample did.
+- **A notebook that was saved before there were cures** opens with nothing done yet. So a recipe that waits says to start over if you've already changed your inkwell.
+
+These must always hold:
+
+- The page says "Cured" only if your last stroke was clean, from your inkwell, with nothing borrowed.
+- One notebook doses your inkwell once at most, and only with a mix that wrote cleanly with the pen and paper that you're keeping.
+- Curing adds seven trials at most, and the three rules below hold of them too.
+
 ## Limits
 
 - **It doesn't ask about the dish when you come back.** It shows the saved trial's tasks again, whether or not you've poured them. After a failed save, or a browser's crash, that can be an earlier trial. "Mix it afresh" puts it right, if you notice. A browser whose storage was cleared looks like a first visit.
@@ -47,7 +63,7 @@ Each stroke takes some ink from the dish, and nobody can count how much. So a sa
 
 A search runs out when the mixes that are left, up to two parts of water or stock to one of ink, span less than its finest step. That's 3.3% of the dish, or 3.75% next to unmixed ink. **A clean range that's narrower than this step can be missed.**
 
-If a sample with two parts of water was still too thick with the borrowed things, the ending says so, that the page mixes no further, and that the ink may only have dried down. Ahead of "Try other ink", it has you put one spoonful of ink and two of water in a jar, and start over with that. If two parts of stock was still too thin, it says that the bottle itself may be too thin. A search can also run out less than a step short of two parts, and then the ending says neither.
+If a sample with two parts of water was still too thick with the borrowed things, the ending says so, that the page mixes no further, and that the ink may only have dried down. Ahead of "Try other ink", it has you put one spoonful of ink and two of water in a jar, and start over with that. It says that other ink is for when the jar fails. If two parts of stock was still too thin, it says that the bottle itself may be too thin. A search can also run out less than a step short of two parts, and then the ending says neither.
 
 Water and stock never share a dish. Going from one to the other starts a fresh sample, and so does going on after a stroke from the inkwell. A saved notebook that was given up sooner than this goes on with the missing trials.
 
