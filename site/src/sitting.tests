@@ -137,6 +137,7 @@ fn expect_given_up(tab: BrowserTab, trials: [Trial]) {
   expect reason.contains("bottle itself may be too thin") == is_thin
   expect reason.contains("mixes no further") == (is_thick or is_thin)
   expect reason.contains("No sample wrote cleanly") != has_clean
+  expect tab.screen().contains("is for when the jar fails") == is_thick
   expect text_of(tab, ".spread h3")
     == if is_thick { "Thin some in a jar | Try other ink" } else { "Try other ink" }
 }

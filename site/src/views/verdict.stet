@@ -50,6 +50,7 @@ pub view BeyondMixing() {
     <div class="stack">
       if plan.stops_short(desk.notebook.trials, :water) {
         <Advice remedy={remedies.for_dried_ink}/>
+        <p class="aside">"Try the jar first. “Try other ink” is for when the jar fails."</p>
       }
       <Advice remedy={remedies.for_hopeless_ink}/>
     </div>

@@ -44,6 +44,7 @@ test "ink that was still too thick with two parts of water is tried again in a w
     "A sample with two parts of water to one of ink was still too thick with those, and this page mixes no further. The ink may only have dried down."
   )
   expect text_of(tab, ".spread h3") == "Thin some in a jar | Try other ink"
+  expect text_of(tab, ".aside") == "Try the jar first. “Try other ink” is for when the jar fails."
   expect tab.texts(css(".tasks li"))[..2] == [
     "With a clean spoon, put one spoonful of ink and two of water in a clean jar, and stir.",
     "Start over here, with that jar as your inkwell.",
