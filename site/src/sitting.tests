@@ -39,6 +39,9 @@ fn play(tab: BrowserTab, move: Move) {
     :answer(look) => answer(tab, [look_title(look)])
     :spill => tab.click("Spilled, dried or lost count? Mix it afresh")
     :correct(at, look) => correct(tab, at + 1, look_title(look))
+    :press(:mend) => tab.click("I've mended it")
+    :press(:use_another) => tab.click("I'll use another")
+    :take_back => tab.click("Not done yet")
     :start_over => {
       tab.click("Start over")
       tab.click("Clear my trials")

@@ -1,12 +1,19 @@
 // Everything that she can do to her notebook. The page changes it in no other way.
 import ./countdown { is_on_course }
+import ./cure { Deed }
 import ./dilution { is_in_range }
 import ./look { Look }
 import ./notebook { Notebook }
 import ./plan
 import ./setup { Setup }
 
-pub type Move = answer(Look) | spill | correct(at: Size, look: Look) | start_over
+pub type Move =
+  | answer(Look)
+  | spill
+  | correct(at: Size, look: Look)
+  | press(Deed)
+  | take_back
+  | start_over
 
 pub fn make_move(edit notebook: Notebook, move: Move) {
   claim if is_on_course(old notebook.trials) { is_on_course(notebook.trials) }
@@ -17,6 +24,8 @@ pub fn make_move(edit notebook: Notebook, move: Move) {
     :answer(look) => plan.answer(edit notebook, look)
     :spill => notebook.doubt_dish()
     :correct(at, look) => notebook.correct(at, look)
+    :press(deed) => notebook.press(deed)
+    :take_back => notebook.take_back()
     :start_over => notebook.start_over()
   }
 }

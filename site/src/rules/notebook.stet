@@ -1,6 +1,7 @@
 // The record of the trials. Its claims are the studio's rules, so no code can write down a trial
 // that breaks them, and a saved notebook that breaks them isn't loaded.
 import json { Json }
+import ./cure { Deed, has_begun, is_in_turn }
 import ./look { Look }
 import ./mix { Mix, Pour }
 import ./setup { Respect, Setup, own_setup }
@@ -18,12 +19,20 @@ pub fn Step.change_in(self, trials: [Trial]) -> Respect? {
 
 pub const first_step = Step { from: none, setup: own_setup, pour: :nothing }
 
-// The dish is in doubt when it may not hold what the last trial left in it.
-pub type Notebook { pub readonly trials: List<Trial>, pub readonly is_dish_in_doubt: Bool }
+// The dish is in doubt when it may not hold what the last trial left in it. `pending` is the
+// trial that tests a remedy, from when she says that it's done until she answers.
+pub type Notebook {
+  pub readonly trials: List<Trial>,
+  pub readonly is_dish_in_doubt: Bool,
+  pub readonly pending: Step? = none,
+}
   // After the first, each trial differs from an earlier one in exactly one respect.
   claim every at in 0..@trials.size { changes_one_thing(@trials[at].step, @trials, at) }
   // Each sample is the one before it plus the drops that were poured, or else a fresh one.
   claim every at in 0..@trials.size { adds_up(@trials[at].step, sample_before(@trials, at)) }
+  // Each remedy is tried in its turn, after the verdict.
+  claim every at in 0..@trials.size { is_in_turn(@trials[at].step, @trials[..at]) }
+  claim if @pending is some(step) { step.setup.has_remedy() and is_in_turn(step, @trials) }
 
 pub Notebook is Json
 
@@ -56,8 +65,13 @@ pub fn Notebook.allows(self, step: Step) -> Bool {
   // A sample whose count was lost is never written with again.
   claim if result and @is_dish_in_doubt and step.setup.sample is not none { step.pour is :fresh(_) }
 
-  changes_one_thing(step, @trials, @trials.size) and adds_up(step, @dish())
+  changes_one_thing(step, @trials, @trials.size)
+    and adds_up(step, @dish())
+    and if @is_curing() { @pending == step } else { not step.setup.has_remedy() }
 }
+
+// Whether she has pressed one of the cure's buttons, and not taken that back.
+pub fn Notebook.is_curing(self) -> Bool { @pending is not none or has_begun(@trials) }
 
 pub fn Notebook.record(edit self, step: Step, look: Look) {
   proved require @allows(step)
@@ -65,6 +79,26 @@ pub fn Notebook.record(edit self, step: Step, look: Look) {
 
   @trials.push(Trial { step, look })
   @is_dish_in_doubt = false
+  @pending = none
+}
+
+// Writes down that a remedy is done, if it's the turn for that.
+pub fn Notebook.press(edit self, deed: Deed) {
+  if @pending is none { @pending = cure.step_after(deed, @trials) }
+}
+
+pub fn Notebook.take_back(edit self) { @pending = none }
+
+// How many trials came before the latest press that stands. What she did because of their answers
+// can't be undone, so neither can they.
+pub fn Notebook.settled(self) -> Size {
+  if @pending is not none {
+    @trials.size
+  } else if has_begun(@trials) {
+    @trials.size - 1
+  } else {
+    0
+  }
 }
 
 // For a sample that was spilled, miscounted or left to dry.
@@ -78,14 +112,14 @@ pub fn Notebook.doubt_dish(edit self) {
 // answer. Drops that were poured since can't be taken back, so the dish can no longer be trusted.
 pub fn Notebook.correct(edit self, at: Size, look: Look) {
   require at < @trials.size
-  claim if look == old @trials[at].look {
+  claim if look == old @trials[at].look or at < old @settled() {
     self == old self
   } else {
     @trials == (old @trials)[..at] + [Trial { step: old @trials[at].step, look }]
       and @dish() is none
   }
 
-  if look == @trials[at].look { return }
+  if look == @trials[at].look or at < @settled() { return }
   @trials.truncate(at + 1)
   @trials[at].look = look
   @is_dish_in_doubt = true
@@ -93,9 +127,10 @@ pub fn Notebook.correct(edit self, at: Size, look: Look) {
 
 // Clearing the notebook doesn't empty the dish.
 pub fn Notebook.start_over(edit self) {
-  claim @trials.is_empty() and @is_dish_in_doubt
+  claim @trials.is_empty() and @is_dish_in_doubt and @pending is none
 
   @trials.clear()
+  @pending = none
   @is_dish_in_doubt = true
 }
 

@@ -7,8 +7,11 @@
 //
 // If the mixes run out, her own pen or paper may have misled the search. So she writes straight
 // from the inkwell with the borrowed ones, and only if that fails does the search go on with them.
+//
+// After the verdict, she only writes to test a remedy, which cure.stet sees to.
 import ./check { afresh, is_topped_up, is_trusted }
 import ./countdown { is_next_mix, is_progress, needs_no_second_check }
+import ./cure
 import ./dilution { cure_for, falls_short, has_run_out, is_in_range, is_tried }
 import ./finding { Finding, is_fair }
 import ./look { Look }
@@ -59,6 +62,11 @@ pub fn next(notebook: Notebook) -> Next {
   claim never panics
 
   trials = notebook.trials
+  if notebook.pending is some(step) { return :write(step) }
+  if cure.has_begun(trials) {
+    return :found(cure.verdict(trials) else panic("a cure follows a verdict"))
+  }
+
   proof countdown.finds_latest_clean(trials)
   proof countdown.finds_check_due(trials)
   if trials.is_empty() { return :write(first_step) }
@@ -191,9 +199,9 @@ fn may_top_up(trials: [Trial]) -> Bool { trials.all(trial => trial.look != :clea
 fn tool_to_borrow(trial: Trial) -> Respect? {
   match (trial.step.setup.pen, trial.step.setup.paper) {
     (:own, :own) => if trial.look.suspect == :paper { :paper } else { :pen }
-    (:own, :borrowed) => :pen
-    (:borrowed, :own) => :paper
-    (:borrowed, :borrowed) => none
+    (:own, _) => :pen
+    (_, :own) => :paper
+    else => none
   }
 }
 

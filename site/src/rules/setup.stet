@@ -3,8 +3,20 @@ import ./mix { Mix }
 
 pub type Respect = ink | pen | paper
 
-// A borrowed pen or sheet is one that's known to be good.
-pub type Source = own | borrowed
+pub const most_tries = 3
+
+pub type TryNumber = Int where 1 <= it <= most_tries
+
+// A borrowed pen or sheet is one that's known to be good. One that she has mended, or taken in
+// place of her own, has the number of its try, which makes it different from all before it.
+pub type Source = own | borrowed | mended(TryNumber) | another(TryNumber)
+
+pub fn Source.tries(self) -> Int {
+  match self {
+    :own | :borrowed => 0
+    :mended(number) | :another(number) => number
+  }
+}
 
 // With no `sample`, the pen is dipped straight in the inkwell.
 pub data Setup { pen: Source, paper: Source, sample: Mix? }
@@ -56,8 +68,24 @@ pub fn Setup.writes_like(self, other: Setup) -> Bool {
   @has_tools_of(other) and not @differs_in(other, :ink)
 }
 
-pub fn Setup.with_borrowed(self, tool: Respect) -> Setup {
+pub fn Setup.source_of(self, tool: Respect) -> Source {
   require tool != :ink
 
-  if tool == :pen { Setup { ..self, pen: :borrowed } } else { Setup { ..self, paper: :borrowed } }
+  if tool == :pen { @pen } else { @paper }
 }
+
+pub fn Setup.with_source(self, tool: Respect, source: Source) -> Setup {
+  require tool != :ink
+
+  if tool == :pen { Setup { ..self, pen: source } } else { Setup { ..self, paper: source } }
+}
+
+pub fn Setup.with_borrowed(self, tool: Respect) -> Setup { @with_source(tool, :borrowed) }
+
+// Whether this is something that she can't keep: a sample, or a borrowed pen or sheet.
+pub fn Setup.has_stand_in(self, respect: Respect) -> Bool {
+  if respect == :ink { @sample is not none } else { @source_of(respect) == :borrowed }
+}
+
+// Whether this has anything that came of the cure.
+pub fn Setup.has_remedy(self) -> Bool { @pen.tries() > 0 or @paper.tries() > 0 }

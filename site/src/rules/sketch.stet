@@ -31,6 +31,7 @@ pub type Sketch {
 pub type Mixes = Map<(Int, Int, Additive, Mix?), Mix?>
 
 const open = (0, dilution.whole_share)
+const sources = [Source.own, :borrowed]
 const good_tools = 3
 const ink_alone = Setup { pen: :borrowed, paper: :borrowed, sample: none }
 
@@ -43,7 +44,9 @@ pub table kind_of(look: Look) -> Look {
   _                               => look
 }
 
-fn tools_of(setup: Setup) -> Int { Int(setup.pen) + 2 * Int(setup.paper) }
+fn tools_of(setup: Setup) -> Int {
+  Int(setup.pen == :borrowed) + 2 * Int(setup.paper == :borrowed)
+}
 
 fn slot(tools: Int, additive: Additive) -> Int { 2 * tools + Int(additive) }
 
@@ -117,7 +120,7 @@ fn Sketch.add_mixes(
 ) {
   for dish in [@sample, none] {
     mix = next_mix(edit mixes, @ranges[slot(tools, additive)], additive, dish) else return
-    setup = Setup { pen: Source.all[tools % 2], paper: Source.all[tools / 2], sample: mix }
+    setup = Setup { pen: sources[tools % 2], paper: sources[tools / 2], sample: mix }
     if not found.has(setup) { found.push(setup) }
   }
 }

@@ -135,6 +135,8 @@ fn sentence(chore: Chore) -> Text {
 }
 
 table whose(source: Source) -> Str {
-  :own      => "your own"
-  :borrowed => "the borrowed"
+  :own        => "your own"
+  :borrowed   => "the borrowed"
+  :mended(_)  => "the mended"
+  :another(_) => "your new"
 }

@@ -86,7 +86,7 @@ fn Apprentice.prepare(edit self, notebook: Notebook) {
 
 test "following the words sets up each trial as planned, and never alters the inkwell" (seed: Int) {
   // An empty notebook doesn't show where her pens have been.
-  var apprentice = Apprentice { wet_pens: Set.of(Source.all) }
+  var apprentice = Apprentice { wet_pens: Set.of([Source.own, :borrowed]) }
   apprentice.prepare(Notebook())
   for (before, move) in sitting(seed) {
     var notebook = copy before

@@ -1,0 +1,89 @@
+import json
+import ./helpers { after, watered }
+import ./look { Look }
+import ./move { Move, make_move }
+import ./notebook { Notebook }
+import ./plan
+
+const mend = Move.press(:mend)
+const use_another = Move.press(:use_another)
+
+const ink_and_pen = [Look.clotted, :dry, :split, :clean, :clean, :clotted]
+const all_three = [Look.clotted, :split, :beaded, :clean, :split, :clotted]
+
+fn going_on(looks: [Look], moves: [Move]) -> Notebook {
+  var notebook = after(looks)
+  for move in moves { make_move(edit notebook, move) }
+  notebook
+}
+
+fn stage(notebook: Notebook) -> Stage? { progress(notebook.trials)?.stage }
+
+test "there's no cure without a verdict that blames something" {
+  for looks in [
+    List<Look>(),
+    [:clean],
+    [:split],
+    [:ragged, :ragged, :clean],
+    List.filled(8, Look.pale),
+  ] {
+    expect stage(after(looks)) is none
+    expect going_on(looks, [mend, use_another]) == after(looks)
+  }
+}
+
+test "a try is like the latest clean stroke that counts, with its sample mixed afresh" {
+  mix = watered(10, 5)
+  expect plan.next(going_on(ink_and_pen, [mend, :answer(:ragged), use_another])) == :write(Step {
+    from: 4,
+    setup: Setup { pen: :another(2), paper: :own, sample: mix },
+    pour: :fresh(mix),
+  })
+}
+
+test "the pen is cured before the paper, and the paper before the ink" {
+  expect stage(after(all_three)) == :mending(:pen)
+  expect stage(going_on(all_three, [mend, :answer(:clean)])) == :mending(:paper)
+  expect stage(going_on(all_three, [mend, :answer(:clean), mend, :answer(:clean)])) == :mixing
+  expect stage(going_on([:split, :clean], [mend, :answer(:clean)])) == :cured
+}
+
+test "each thing has three tries of its own" {
+  twice: List<Move> = [mend, :answer(:dry), use_another, :answer(:dry), mend]
+  expect stage(going_on(all_three, twice + [:answer(:dry)])) == :past_mending(:pen)
+  expect stage(going_on(all_three, twice + [:answer(:clean)] + twice)) == :mending(:paper)
+
+  ended = twice + [:answer(:clean)] + twice + [:answer(:dry)]
+  expect stage(going_on(all_three, ended)) == :past_mending(:paper)
+  expect going_on(all_three, ended + [mend, :answer(:clean)]) == going_on(all_three, ended)
+}
+
+test "the verdict stays as it was" {
+  expect plan.next(going_on(all_three, [mend, :answer(:clean)])) == plan.next(after(all_three))
+}
+
+test "a press can be taken back, but not replaced, until its trial is answered" {
+  expect going_on(ink_and_pen, [mend, :take_back]) == after(ink_and_pen)
+  expect going_on(ink_and_pen, [mend, use_another]) == going_on(ink_and_pen, [mend])
+  expect going_on(ink_and_pen, [mend, :answer(:dry), :take_back])
+    == going_on(ink_and_pen, [mend, :answer(:dry)])
+}
+
+test "no answer from before the latest press can be changed" {
+  expect going_on(ink_and_pen, [mend, :correct(5, :clean)]) == going_on(ink_and_pen, [mend])
+  tried = [mend, :answer(:dry), mend, :answer(:dry)]
+  expect going_on(ink_and_pen, tried + [:correct(6, :clean)]) == going_on(ink_and_pen, tried)
+  expect stage(going_on(ink_and_pen, tried + [:correct(7, :clean)])) == :mixing
+}
+
+test "starting over forgets a press" {
+  expect going_on(ink_and_pen, [mend, :start_over]) == going_on([], [:start_over])
+}
+
+test "a saved cure reads back, unless it's out of turn" {
+  notebook = going_on(ink_and_pen, [mend, :answer(:dry), use_another])
+  saved = json.encode(notebook)
+  expect json.try_decode<Notebook>(saved) == notebook
+  expect json.try_decode<Notebook>(saved.replace(`"another":2`, `"another":1`)) is none
+  expect json.try_decode<Notebook>(saved.replace(`"look":"clotted"`, `"look":"clean"`)) is none
+}
