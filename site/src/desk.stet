@@ -1,6 +1,7 @@
 // The page's state. Her own notebook is saved in the browser, and is the same in every tab. The
 // practice desk has another, which lasts until the page is reloaded.
 import storage
+import ./rules/cure { Deed }
 import ./rules/look { Look }
 import ./rules/move { Move, after_moves, make_move }
 import ./rules/notebook { Notebook }
@@ -26,6 +27,7 @@ live own_notebook = if @has_lost_trials { after_moves([:start_over]) } else { @s
 
 pub live notebook = if @mode == :own { @own_notebook } else { @practice_notebook }
 pub live next = plan.next(@notebook)
+pub live progress = cure.progress(@notebook.trials)
 
 // What's secretly wrong, if this is the practice desk.
 pub live secret = if @mode == :practice { some(Trouble.from_seed(@practice_seed)) } else { none }
@@ -51,6 +53,10 @@ pub fn answer(look: Look) { change(:answer(look)) }
 pub fn doubt_dish() { change(:spill) }
 
 pub fn correct(at: Size, look: Look) { change(:correct(at, look)) }
+
+pub fn press(deed: Deed) { change(:press(deed)) }
+
+pub fn take_back() { change(:take_back) }
 
 pub fn start_over() {
   if @mode == :practice { @practice_seed = new_seed() }

@@ -16,6 +16,8 @@ pub type Chore =
   | add(Additive, Drops)
   | borrow_pen
   | borrow_paper
+  | take_another_pen
+  | take_another_paper
   | take_own_things
   | wipe_and_dip(pen: Source, Vessel)
   | write_on(paper: Source)
@@ -61,8 +63,12 @@ pub fn chores(step: Step, notebook: Notebook) -> List<Chore> {
   last = notebook.trials.last() else return list + [:take_own_things, dip, :write_first_stroke]
   if step.setup.pen == :borrowed and last.step.setup.pen == :own { list.push(:borrow_pen) }
   if step.setup.paper == :borrowed and last.step.setup.paper == :own { list.push(:borrow_paper) }
+  if is_new(step.setup.pen, last.step.setup.pen) { list.push(:take_another_pen) }
+  if is_new(step.setup.paper, last.step.setup.paper) { list.push(:take_another_paper) }
   list + [dip, :write_on(step.setup.paper)]
 }
+
+fn is_new(source: Source, before: Source) -> Bool { source is :another(_) and source != before }
 
 spec fn ink_poured(chore: Chore) -> Int {
   match chore {

@@ -69,3 +69,12 @@ pub fn is_in_turn(step: Step, earlier: [Trial]) -> Bool {
   if not step.setup.has_remedy() { return not has_begun(earlier) }
   step_after(:mend, earlier) == step or step_after(:use_another, earlier) == step
 }
+
+// The thing whose remedy a step tests, if it does.
+pub fn tried_in(step: Step, trials: [Trial]) -> Respect? {
+  if step.setup.has_remedy() { step.change_in(trials) } else { none }
+}
+
+pub fn failed_try_at(tool: Respect, trials: [Trial]) -> Size? {
+  trials.find_last_where(trial => trial.look != :clean and tried_in(trial.step, trials) == tool)
+}

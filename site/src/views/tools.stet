@@ -4,7 +4,7 @@ import ../rules/setup { Respect, Setup }
 
 // Whichever ink, pen or paper the setup uses. A borrowed pen or sheet has another color.
 pub view ToolPicture(setup: Setup, respect: Respect) {
-  <svg viewBox="0 0 120 72" aria-hidden="true" class.borrowed={not setup.is_own(respect)}>
+  <svg viewBox="0 0 120 72" aria-hidden="true" class.borrowed={setup.has_stand_in(respect)}>
     match respect {
       :ink => if setup.sample is some(mix) { <Dish mix={mix}/> } else { <Inkwell/> }
       :pen => <Reed/>

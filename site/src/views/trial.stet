@@ -5,6 +5,7 @@ import ../words/briefing
 import ./bench { Bench }
 import ./picker { Picker }
 import ./practice { WrittenStroke }
+import ./standing { Standing }
 import ./tally { Tally }
 import ./tasks { Tasks }
 
@@ -25,12 +26,16 @@ pub view NextTrial(step: Step) {
         <h2 id="heading" tabindex="-1">{@words.title}</h2>
         <p class="reason">{@words.reason}</p>
       </hgroup>
+      <Standing/>
       <Bench setup={step.setup} changed={@changed}/>
       if desk.secret is some(trouble) {
         if step.setup.sample is some(mix) { <Tally mix={mix} pour={step.pour}/> }
         <WrittenStroke trouble={trouble} setup={step.setup} at={@trials.size}/>
       } else {
         <Instructions step={step} tasks={@words.tasks}/>
+      }
+      if desk.notebook.pending is not none {
+        <button class="link" on.click={desk.take_back()}>"Not done yet"</button>
       }
     </div>
     <Picker

@@ -4,15 +4,18 @@ import ../rules/finding { Fault, Finding }
 import ../rules/plan
 import ../rules/recipe
 import ../rules/setup { Respect }
+import ../words/curing
 import ../words/names { choice_of, look_title }
 import ../words/remedies { Remedy }
 import ../words/verdict
 import ./inkwell { InkRecipe }
+import ./standing { Standing }
 import ./stroke { Stroke }
 import ./tasks { Tasks }
 
 pub view Verdict(finding: Finding) {
   <Heading title={verdict.headline(finding)}>{verdict.acquittal(finding)}</Heading>
+  if curing.last_try(desk.notebook.trials) is some(outcome) { <p class="last-try">{outcome}</p> }
   if finding.faults.is_empty() {
     <Ending at={finding.clean_at}>
       <p>
@@ -23,23 +26,38 @@ pub view Verdict(finding: Finding) {
   for fault in finding.faults key fault.respect {
     <section class="spread">
       <Evidence fault={fault} clean_at={finding.clean_at}/>
-      if desk.notebook.trials.get(fault.at) is some(trial) {
-        match fault.respect {
-          :pen => <Advice remedy={remedies.for_pen(trial.look)}/>
-          :paper => <Advice remedy={remedies.for_paper(trial.look)}/>
-          :ink => if recipe.proven_mix(desk.notebook, finding.clean_at) is some(proven) {
-            <InkRecipe key={proven} proven={proven}>
-              if finding.faults.size > 1 {
-                <p class="aside">
-                  "It was tuned with something borrowed, so mend your own first. Then throw the old sample away, mix these drops afresh, and try them with your own before you change the inkwell."
-                </p>
-              }
-            </InkRecipe>
+      if fault.respect != :ink {
+        <Mending fault={fault}/>
+      } else if recipe.proven_mix(desk.notebook, finding.clean_at) is some(proven) {
+        <InkRecipe key={proven} proven={proven}>
+          if finding.faults.size > 1 {
+            <p class="aside">
+              "It was tuned with something borrowed, so mend your own first. Then throw the old sample away, mix these drops afresh, and try them with your own before you change the inkwell."
+            </p>
           }
-        }
+        </InkRecipe>
       }
     </section>
   }
+}
+
+view Mending(fault: Fault) {
+  so_far = desk.progress else return
+  remedy = curing.remedy_for(fault, desk.notebook.trials)
+
+  <div class="stack">
+    <h3>{remedy.title}</h3>
+    if not so_far.left.has(fault.respect) {
+      <p class="alert success">"Your {fault.respect.name} is cured, so it needs nothing more."</p>
+    }
+    <Tasks tasks={remedy.tasks}/>
+    if so_far.stage == :mending(fault.respect) {
+      <div class="row">
+        <button class="primary" on.click={desk.press(:mend)}>"I've mended it"</button>
+        <button on.click={desk.press(:use_another)}>"I'll use another"</button>
+      </div>
+    }
+  </div>
 }
 
 pub view BeyondMixing() {
@@ -63,6 +81,7 @@ view Heading(title: Str, children: view()) {
     <h2 id="heading" tabindex="-1">{title}</h2>
     <p class="reason">children()</p>
   </hgroup>
+  <Standing/>
 }
 
 view Ending(at: Int, children: view()) {

@@ -4,8 +4,9 @@ import ../rules/chore { Chore, chores }
 import ../rules/dilution { cure_for, share }
 import ../rules/mix { Additive, Mix }
 import ../rules/notebook { Notebook, Step, Trial }
-import ../rules/setup { Setup, Source }
-import ./names { drops_of }
+import ../rules/setup { Setup }
+import ./curing
+import ./names { drops_of, whose }
 
 pub data Briefing { title: Text, reason: Text, tasks: List<Text> }
 
@@ -30,6 +31,8 @@ fn purpose(step: Step, trials: [Trial]) -> (Text, Text) {
 
   earlier = trials[from]
   changed = step.change_in(trials) else panic("a step has to change one thing")
+  if step.setup.has_remedy() { return curing.purpose(step, from, changed) }
+
   outcome = "Trial {from + 1} came out {earlier.look.name}."
   if step.setup.is_own(changed) and earlier.look != :clean {
     return (
@@ -126,17 +129,14 @@ fn sentence(chore: Chore) -> Text {
     :add(additive, drops) => "Add {drops_of(drops, additive.name)} to the dish, and stir."
     :borrow_pen => "Borrow a reed of about the same width that's known to write well."
     :borrow_paper => "Borrow a scrap of coated paper that's known to take ink well."
+    :take_another_pen =>
+      "Take another reed of about the same width, one that you can keep and haven't tried yet."
+    :take_another_paper =>
+      "Take another sheet of coated paper, one that you can keep and haven't tried yet."
     :take_own_things => "Take the ink, pen and paper that gave you trouble."
     :wipe_and_dip(pen, vessel) => "Wipe {whose(pen)} pen clean, and dip it in the {vessel.name}."
     :write_on(paper) => "Write the stroke on {whose(paper)} paper."
     :write_first_stroke =>
       "Write the letter nun as on the cards, or any long curve and a dot, and let it dry."
   }
-}
-
-table whose(source: Source) -> Str {
-  :own        => "your own"
-  :borrowed   => "the borrowed"
-  :mended(_)  => "the mended"
-  :another(_) => "your new"
 }

@@ -2,6 +2,7 @@ import ../rules/helpers { older_sitting, sitting }
 import ../rules/look { Lean, Look }
 import ../rules/move { make_move }
 import ../rules/plan
+import ../rules/setup { Source }
 
 data Dish { ink: Int = 0, water: Int = 0, stock: Int = 0 }
 

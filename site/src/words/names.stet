@@ -1,7 +1,7 @@
 // What the page calls things.
 import ../rules/look { Look }
 import ../rules/mix { Mix }
-import ../rules/setup { Respect, Setup }
+import ../rules/setup { Respect, Setup, Source }
 
 pub table look_title(look: Look) -> Str {
   :ragged    => "Ragged"
@@ -37,6 +37,20 @@ pub fn proportions(mix: Mix) -> Text { "{mix.ink} ink : {mix.added} {mix.additiv
 pub fn choice_of(setup: Setup, respect: Respect) -> Text {
   match respect {
     :ink => if setup.sample is some(mix) { proportions(mix) } else { "From the inkwell" }
-    :pen | :paper => if setup.is_own(respect) { "Your own" } else { "Borrowed" }
+    :pen | :paper => source_title(setup.source_of(respect))
   }
+}
+
+table source_title(source: Source) -> Str {
+  :own => "Your own"
+  :borrowed => "Borrowed"
+  :mended(_) => "Mended"
+  :another(_) => "Another"
+}
+
+pub table whose(source: Source) -> Str {
+  :own        => "your own"
+  :borrowed   => "the borrowed"
+  :mended(_)  => "the mended"
+  :another(_) => "your new"
 }

@@ -9,7 +9,7 @@ fn blamed(finding: Finding, is_blamed: Bool) -> List<Respect> {
   Respect.all.filter(respect => finding.faults.any(it => it.respect == respect) == is_blamed)
 }
 
-fn listed(respects: [Respect]) -> Text {
+pub fn listed(respects: [Respect]) -> Text {
   match respects.map(respect => respect.name) {
     [only] => only
     [first, second] => "{first} and {second}"
