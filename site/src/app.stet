@@ -6,6 +6,7 @@ import widgets/tabs
 import ./desk { Mode }
 import ./views/closing_in { ClosingIn }
 import ./views/history { History }
+import ./views/inkwell { Typed }
 import ./views/practice { Disclosure }
 import ./views/trial { NextTrial }
 import ./views/verdict { BeyondMixing, Verdict }
@@ -69,15 +70,22 @@ view Masthead() {
 
 view Desk() {
   <div class="desk">
-    match desk.next {
-      :write(step) => <NextTrial step={step}/>
-      :found(finding) => <Verdict finding={finding}/>
-      :beyond_mixing => <BeyondMixing/>
-    }
+    <Next key={desk.progress?.finding}/>
     if desk.next is not :write(_) and desk.secret is some(trouble) {
       <Disclosure trouble={trouble}/>
     }
     <ClosingIn/>
     if not desk.notebook.trials.is_empty() { <History/> }
   </div>
+}
+
+// The typed amounts last as long as their verdict, so that "Not done yet" brings them back.
+view Next() {
+  var typed = Typed { ink: if desk.mode == :practice { "10" } else { "" } }
+
+  match desk.next {
+    :write(step) => <NextTrial step={step}/>
+    :found(finding) => <Verdict finding={finding} typed={edit @typed}/>
+    :beyond_mixing => <BeyondMixing/>
+  }
 }

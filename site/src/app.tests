@@ -1,4 +1,4 @@
-import test_tabs { css, open_tab }
+import test_tabs { BrowserTab, css, open_tab }
 import ./driving { answer, open_after, text_of }
 
 with test_tabs
@@ -169,6 +169,12 @@ test "the sample of a notebook that can't be read is thrown away" {
     == "Throw the old sample away, if you mixed one, and rinse the dish. Don't pour it back."
 }
 
+fn expect_fits(tab: BrowserTab, go_on: fn()) {
+  go_on()
+  expect not tab.overflows_horizontally(css("html"))
+  expect 0.0 <= tab.bounding_box(css("#heading")).y < 400.0
+}
+
 test "every screen fits a narrow phone, and each step starts in view" {
   set_time_limit(120s)
 
@@ -177,12 +183,14 @@ test "every screen fits a narrow phone, and each step starts in view" {
   for look in [
     "Split", "Feathered", "Clotted", "Dry", "Pale", "Clean", "Clean", "Split", "Beaded",
   ] {
-    answer(tab, [look])
-    expect not tab.overflows_horizontally(css("html"))
-    expect 0.0 <= tab.bounding_box(css("#heading")).y < 400.0
+    expect_fits(tab, () => answer(tab, [look]))
   }
 
-  expect tab.count(css(".recipe")) == 1
+  for button in ["I've mended it", "I'll use another", "I've mixed my inkwell"] {
+    if tab.count(css(".recipe")) == 1 { tab.type("Ink in your inkwell, in ml", "10") }
+    expect_fits(tab, () => tab.click(button))
+    expect_fits(tab, () => answer(tab, ["Clean"]))
+  }
 }
 
 test "nothing breaks under random use" {

@@ -6,7 +6,10 @@ with test_tabs
 
 const mend = "I've mended it"
 const use_another = "I'll use another"
+const mix = "I've mixed my inkwell"
 const not_done = "Not done yet"
+
+const ink_field = "Ink in your inkwell, in ml"
 
 const ink_and_pen = ["Clotted", "Dry", "Split", "Clean", "Clean", "Clotted"]
 const all_three = ["Clotted", "Split", "Beaded", "Clean", "Split", "Clotted"]
@@ -119,4 +122,89 @@ test "a press that's taken back costs no try" {
   expect tab.screen() == verdict
   tab.click(mend)
   expect text_of(tab, ".reason").ends_with("This is try 1 of 3.")
+}
+
+fn expect_waiting(tab: BrowserTab, water: Int) {
+  expect text_of(tab, ".proportions")
+    == "The sample that wrote cleanly had {water} drops of water to 10 of ink."
+  expect tab.count(css(".recipe, input")) == 0 and not tab.is_visible(mix)
+  expect text_of(tab, ".spread .aside")
+    == "It was tuned with something borrowed, so the amounts wait until this mix has written cleanly with the pen and paper that you're keeping. If you've already changed your inkwell, start over instead."
+}
+
+// Presses a button for each of `looks`, and answers its try.
+fn try_out(tab: BrowserTab, button: Str, looks: [Str]) {
+  for look in looks {
+    tab.click(button)
+    answer(tab, [look])
+  }
+}
+
+test "the recipe waits until its mix has written cleanly with what she's keeping" {
+  tab = open_after(all_three)
+  expect_waiting(tab, 2)
+  try_out(tab, mend, ["Ragged"])
+  expect_waiting(tab, 2)
+  try_out(tab, mend, ["Clean"])
+  expect_waiting(tab, 2)
+  try_out(tab, use_another, ["Clean"])
+  expect turn(tab) == "Thin your ink"
+  tab.type(ink_field, "10")
+  expect text_of(tab, ".recipe li:first-child").starts_with("Add 40 drops of water ")
+
+  tab.click(mix)
+  expect text_of(tab, ".eyebrow") == "Trial 10 · like trial 9, but for the ink"
+  expect text_of(tab, ".bench b") == "From the mixed inkwell | Mended | Another"
+  expect text_of(tab, ".standing") == "Your pen and paper are cured. Left to cure: your ink."
+  expect text_of(tab, ".dosed") == "You added 40 drops of water to the inkwell."
+}
+
+// With only the ink at fault, and 10 ml in an inkwell that holds 11.
+fn open_mixed() -> BrowserTab {
+  tab = open_after(["Clotted", "Clean"])
+  expect tab.is_disabled(mix)
+  tab.type(ink_field, "10")
+  tab.type("The most it holds, in ml (optional)", "11")
+  expect tab.texts(css(".recipe li")) == [
+    "To make room, pour 0.85 ml of ink into a jar, which leaves 9.15 ml.",
+    "Add 37 drops of water to the inkwell, which makes 11 ml in all.",
+    "Turn the lika, the silk inside, until it's evenly soaked, and let it stand.",
+  ]
+
+  tab.click(mix)
+  tab
+}
+
+test "the dose is saved, and isn't asked for again" {
+  tab = open_mixed()
+  tab.reload()
+  done = "You poured off 0.85 ml of ink, and added 37 drops of water to the inkwell."
+  expect text_of(tab, ".eyebrow, #heading")
+    == "Trial 3 · like trial 2, but for the ink | Try the mixed inkwell"
+  expect text_of(tab, ".reason")
+    == "{done} Trial 2 came out clean with a sample of that mix. If this one is clean too, your ink is cured."
+  expect text_of(tab, ".dosed") == done
+  expect tab.count(css(".recipe")) == 0
+  expect tab.texts(css(".tasks li")) == [
+    "Wipe your own pen clean, and dip it in the inkwell.",
+    "Write the stroke on your own paper.",
+  ]
+}
+
+test "a dose that's taken back brings the recipe back" {
+  tab = open_mixed()
+  is_reloaded = each(false, true)
+  if is_reloaded { tab.reload() }
+  tab.click(not_done)
+  expect turn(tab) == "Thin your ink" and tab.count(css(".dosed")) == 0
+  expect text_of(tab, ".dose")
+    == if is_reloaded { "" } else { "1.85 ml of water to 9.15 ml of ink" }
+}
+
+test "the amounts that were typed for one inkwell aren't offered for the next" {
+  tab = open_mixed()
+  tab.click("Start over")
+  tab.click("Clear my trials")
+  answer(tab, ["Clotted", "Clean"])
+  expect tab.is_disabled(mix) and tab.count(css(".dosed")) == 0
 }

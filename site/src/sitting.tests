@@ -10,6 +10,7 @@ import ./rules/move { Move, make_move }
 import ./rules/notebook { Notebook, Trial }
 import ./rules/plan
 import ./rules/setup { Respect }
+import ./words/amounts { milliliters }
 import ./words/briefing
 import ./words/names { look_title, proportions }
 import ./words/remedies
@@ -41,6 +42,10 @@ fn play(tab: BrowserTab, move: Move) {
     :correct(at, look) => correct(tab, at + 1, look_title(look))
     :press(:mend) => tab.click("I've mended it")
     :press(:use_another) => tab.click("I'll use another")
+    :press(:mix_inkwell(dose)) => {
+      tab.type("Ink in your inkwell, in ml", milliliters(dose.kept).replace(" ml", ""))
+      tab.click("I've mixed my inkwell")
+    }
     :take_back => tab.click("Not done yet")
     :start_over => {
       tab.click("Start over")
@@ -236,7 +241,6 @@ const apart_from_the_dish = [
   "One topped-up sample wrote cleanly, but failed its check.",
   "A sample with two parts of",
   "These samples took",
-  "throw the old sample away, mix these drops afresh",
 ]
 
 // The notebooks that come of changing one answer, at any point in a sitting.

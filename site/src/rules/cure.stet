@@ -4,14 +4,15 @@
 // sheet, or a sample. The cure replaces those one at a time with what she's keeping.
 import ./check { afresh }
 import ./finding { Finding }
-import ./notebook { Step, Trial }
-import ./setup { Respect, Setup, Source, most_tries }
+import ./notebook { Notebook, Step, Trial }
+import ./recipe { ProvenMix, Recipe }
+import ./setup { Respect, Setup, most_tries }
 
 // What she says that she has done.
-pub type Deed = mend | use_another
+pub type Deed = mend | use_another | mix_inkwell(Recipe)
 
 // At the first two, it's her turn to do something. The others are endings.
-pub type Stage = mending(Respect) | mixing | cured | past_mending(Respect)
+pub type Stage = mending(Respect) | mixing | cured | past_mending(Respect) | mixed_wrong
 
 // `good_at` is the latest clean stroke that counts, and `left` has the faults still to be cured.
 pub data Cure { finding: Finding, good_at: Size, left: List<Respect>, stage: Stage }
@@ -51,22 +52,34 @@ fn stage_of(good: Setup, last: Setup) -> Stage {
     }
   }
 
-  if good.has_stand_in(:ink) { :mixing } else { :cured }
+  if not good.has_stand_in(:ink) {
+    :cured
+  } else if last.dose is none {
+    :mixing
+  } else {
+    :mixed_wrong
+  }
 }
 
 // The trial that tests a deed, or none if it isn't the turn for that.
 pub fn step_after(deed: Deed, trials: [Trial]) -> Step? {
   cure = try progress(trials)
-  :mending(tool) = cure.stage else return none
-  number = trials[trials.size - 1].step.setup.source_of(tool).tries() + 1
-  source: Source = if deed == :mend { :mended(number) } else { :another(number) }
-  setup = trials[cure.good_at].step.setup.with_source(tool, source)
+  (good, last) = (trials[cure.good_at].step.setup, trials[trials.size - 1].step.setup)
+  setup = match (cure.stage, deed) {
+    (:mending(tool), :mend) => good.with_source(tool, :mended(last.source_of(tool).tries() + 1))
+    (:mending(tool), :use_another) =>
+      good.with_source(tool, :another(last.source_of(tool).tries() + 1))
+    (:mixing, :mix_inkwell(dose)) if good.sample == dose.mix => Setup { ..good, sample: none, dose }
+    else => return none
+  }
+
   afresh(Step { from: cure.good_at, setup, pour: :nothing })
 }
 
 // A remedy is only tried in its turn, and nothing else is once the cure has begun.
 pub fn is_in_turn(step: Step, earlier: [Trial]) -> Bool {
   if not step.setup.has_remedy() { return not has_begun(earlier) }
+  if step.setup.dose is some(dose) { return step_after(:mix_inkwell(dose), earlier) == step }
   step_after(:mend, earlier) == step or step_after(:use_another, earlier) == step
 }
 
@@ -77,4 +90,11 @@ pub fn tried_in(step: Step, trials: [Trial]) -> Respect? {
 
 pub fn failed_try_at(tool: Respect, trials: [Trial]) -> Size? {
   trials.find_last_where(trial => trial.look != :clean and tried_in(trial.step, trials) == tool)
+}
+
+// The mix that she may scale to her inkwell now.
+pub fn mix_to_scale(notebook: Notebook) -> ProvenMix? {
+  cure = try progress(notebook.trials)
+  if cure.stage != :mixing or notebook.pending is not none { return none }
+  recipe.proven_mix(notebook, cure.good_at)
 }

@@ -2,7 +2,6 @@ import json
 import ./helpers { after, watered }
 import ./look { Look }
 import ./move { Move, make_move }
-import ./notebook { Notebook }
 import ./plan
 
 const mend = Move.press(:mend)
@@ -56,6 +55,23 @@ test "each thing has three tries of its own" {
   ended = twice + [:answer(:clean)] + twice + [:answer(:dry)]
   expect stage(going_on(all_three, ended)) == :past_mending(:paper)
   expect going_on(all_three, ended + [mend, :answer(:clean)]) == going_on(all_three, ended)
+}
+
+fn mixing(notebook: Notebook) -> Move {
+  proven = mix_to_scale(notebook) else panic("there's no recipe")
+  :press(:mix_inkwell(proven.scaled(200, none)))
+}
+
+test "the inkwell is dosed once, in its turn, and with the mix that wrote cleanly" {
+  mix = mixing(after([:clotted, :dry, :clean, :clean]))
+  expect going_on(ink_and_pen, [mix]) == after(ink_and_pen)
+  expect going_on([:clotted, :clean], [mix]) == after([:clotted, :clean])
+
+  dosed = [mend, :answer(:clean), mix, :answer(each(Look.clean, Look.dry))]
+  expect going_on(ink_and_pen, dosed).dose()?.added == 100
+  expect mix_to_scale(going_on(ink_and_pen, dosed[..3])) is none
+  expect mix_to_scale(going_on(ink_and_pen, dosed)) is none
+  expect going_on(ink_and_pen, dosed[..] + [mix, mend]) == going_on(ink_and_pen, dosed)
 }
 
 test "the verdict stays as it was" {

@@ -4,6 +4,7 @@ import json { Json }
 import ./cure { Deed, has_begun, is_in_turn }
 import ./look { Look }
 import ./mix { Mix, Pour }
+import ./recipe { Recipe }
 import ./setup { Respect, Setup, own_setup }
 
 // What to do for one trial. `from` is the place in the notebook of the trial that it's compared
@@ -133,6 +134,9 @@ pub fn Notebook.start_over(edit self) {
   @pending = none
   @is_dish_in_doubt = true
 }
+
+// The recipe that she has mixed her inkwell to. Its trial is the last that there can be.
+pub fn Notebook.dose(self) -> Recipe? { (@pending else (try @trials.last()).step).setup.dose }
 
 // The drops that the recorded samples have taken from the inkwell.
 pub fn Notebook.ink_used(self) -> Int {

@@ -14,6 +14,11 @@ test "only a sample that wrote cleanly, and was never topped up, can be scaled u
   expect proven_mix(after([:ragged, :clean]), 1) is none
 }
 
+test "nor can one that was written with something borrowed" {
+  expect proven_mix(after([:clotted, :split, :clean, :clotted]), 2) is none
+  expect proven_mix(after([:clotted, :beaded, :clean, :clotted]), 2) is none
+}
+
 test "the proportions are the sample's, rounded to the nearest drop, with a half going down" {
   expect amounts(watered(10, 5), 200, none) == (0, 200, 100)
   expect amounts(watered(13, 5), 200, none) == (0, 200, 77)

@@ -1,5 +1,6 @@
 // The three things that a stroke is written with.
 import ./mix { Mix }
+import ./recipe { Recipe }
 
 pub type Respect = ink | pen | paper
 
@@ -18,8 +19,9 @@ pub fn Source.tries(self) -> Int {
   }
 }
 
-// With no `sample`, the pen is dipped straight in the inkwell.
-pub data Setup { pen: Source, paper: Source, sample: Mix? }
+// With no `sample`, the pen is dipped straight in the inkwell. `dose` is the recipe that the
+// inkwell has been mixed to, which makes it another ink.
+pub data Setup { pen: Source, paper: Source, sample: Mix?, dose: Recipe? = none }
 
 pub const own_setup = Setup { pen: :own, paper: :own, sample: none }
 
@@ -29,7 +31,7 @@ pub fn Setup.differs_in(self, other: Setup, respect: Respect) -> Bool {
     :paper => @paper != other.paper
     :ink => match (@sample, other.sample) {
       (some(mine), some(theirs)) => not mine.writes_like(theirs)
-      (none, none) => false
+      (none, none) => @dose != other.dose
       else => true
     }
   }
@@ -54,7 +56,7 @@ pub fn Setup.is_own(self, respect: Respect) -> Bool { not @differs_in(own_setup,
 
 pub fn Setup.with_own(self, respect: Respect) -> Setup {
   match respect {
-    :ink => Setup { ..self, sample: none }
+    :ink => Setup { ..self, sample: none, dose: none }
     :pen => Setup { ..self, pen: :own }
     :paper => Setup { ..self, paper: :own }
   }
@@ -88,4 +90,6 @@ pub fn Setup.has_stand_in(self, respect: Respect) -> Bool {
 }
 
 // Whether this has anything that came of the cure.
-pub fn Setup.has_remedy(self) -> Bool { @pen.tries() > 0 or @paper.tries() > 0 }
+pub fn Setup.has_remedy(self) -> Bool {
+  @pen.tries() > 0 or @paper.tries() > 0 or @dose is not none
+}

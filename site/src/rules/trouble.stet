@@ -16,11 +16,12 @@ pub const paper_faults = [Look.ragged, :feathered, :beaded, :dry]
 const far_off = 2500
 
 fn thinness(setup: Setup) -> Int {
-  mix = setup.sample else return 0
+  mix = setup.sample else setup.dose?.mix else return 0
   if mix.additive == :water { dilution.share(mix) } else { -dilution.share(mix) }
 }
 
-// How a stroke comes out at this desk.
+// How a stroke comes out at this desk. A pen or paper that's mended or replaced has no fault, and
+// the mixed inkwell writes as its sample did.
 pub fn Trouble.look_of(self, setup: Setup) -> Look {
   excess_water = thinness(setup) - @best_thinness
   if excess_water > far_off { return :pale }

@@ -1,3 +1,4 @@
+import ./cure
 import ./helpers { bad_looks, watered }
 import ./mix { Pour }
 import ./notebook { Notebook }
@@ -189,6 +190,14 @@ fn work_through_taking(trouble: Trouble, drops: F64) -> (Notebook, Next) {
   }
 }
 
+fn with_tools_cured(take notebook: Notebook, trouble: Trouble) -> Notebook {
+  loop {
+    notebook.press(:mend)
+    step = notebook.pending else return notebook
+    notebook.record(step, trouble.look_of(step.setup))
+  }
+}
+
 test "a recipe's mix writes cleanly, however much ink each stroke takes from the dish" {
   set_time_limit(120s)
 
@@ -200,7 +209,10 @@ test "a recipe's mix writes cleanly, however much ink each stroke takes from the
         (notebook, next) = work_through_taking(trouble, drops)
         :found(finding) = next else continue
         if not finding.faults.any(fault => fault.respect == :ink) { continue }
-        proven = recipe.proven_mix(notebook, finding.clean_at) else panic("there's no recipe")
+        proven = cure.mix_to_scale(with_tools_cured(notebook, trouble)) else {
+          panic("there's no recipe for {trouble}")
+        }
+
         mended = Setup { pen: :borrowed, paper: :borrowed, sample: proven.mix }
         expect (trouble, trouble.look_of(mended)) == (trouble, Look.clean)
       }

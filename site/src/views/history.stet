@@ -3,6 +3,7 @@ import extra/data_table
 import widgets/dialog
 import ../desk
 import ../rules/look { Look }
+import ../words/amounts { dose_done }
 import ../words/entries { Entry }
 import ../words/names { drops_of, look_title }
 import ./picker { Picker }
@@ -47,6 +48,7 @@ pub view History() {
         </p>
       }
     </header>
+    if desk.notebook.dose() is some(dose) { <p class="dosed">{dose_done(dose)}</p> }
     <data_table.Table table={@table} label="Trials">
       view cell(entry, field) {
         match field {

@@ -38,10 +38,12 @@ test "amounts that make no sense get a sentence, and no recipe" {
     tab.type(ink_field, ink)
     tab.type(capacity_field, capacity)
     expect text_of(tab, ".recipe").starts_with("Give each amount as a number")
+    expect tab.is_disabled("I've mixed my inkwell")
   }
 
   tab.type(capacity_field, "9")
   expect text_of(tab, ".recipe") == "That's more ink than the inkwell holds."
+  expect tab.is_disabled("I've mixed my inkwell")
   tab.type(capacity_field, "10")
   expect text_of(tab, ".dose") == "1.65 ml of water to 8.3 ml of ink"
 }
@@ -54,8 +56,11 @@ test "there's no recipe until the ink has been shown to need one" {
   }
 
   answer(tab, ["Split"])
-  expect tab.count(css(".recipe")) == 1
+  expect tab.count(css(".recipe")) == 0
   expect text_of(tab, ".aside").starts_with("It was tuned with something borrowed")
+  tab.click("I've mended it")
+  answer(tab, ["Clean"])
+  expect tab.count(css(".recipe")) == 1
 }
 
 test "a recipe isn't checked with a dish that has moved on since its sample" {
@@ -64,9 +69,13 @@ test "a recipe isn't checked with a dish that has moved on since its sample" {
   correct(tab, 5, "Clean")
   expect text_of(tab, "#heading, .proportions")
     == "It's your ink and pen | The sample that wrote cleanly had 2 drops of water to 10 of ink."
-  expect text_of(tab, ".aside")
-    == "It was tuned with something borrowed, so mend your own first. Then throw the old sample away, mix these drops afresh, and try them with your own before you change the inkwell."
   expect tab.attribute(css(".tally"), "aria-label") == "Drops in the sample"
+  tab.click("I've mended it")
+  expect tab.texts(css(".tasks li"))[..3] == [
+    "Throw the old sample away, and rinse the dish. Don't pour it back.",
+    "With a clean dropper, put 10 drops of ink from the inkwell in a clean, dry dish.",
+    "Add 2 drops of water to the dish, and stir.",
+  ]
 }
 
 test "a small dose is rounded to the nearest drop" {

@@ -2,18 +2,17 @@
 import ../desk
 import ../rules/finding { Fault, Finding }
 import ../rules/plan
-import ../rules/recipe
 import ../rules/setup { Respect }
 import ../words/curing
 import ../words/names { choice_of, look_title }
 import ../words/remedies { Remedy }
 import ../words/verdict
-import ./inkwell { InkRecipe }
+import ./inkwell { InkRecipe, Typed }
 import ./standing { Standing }
 import ./stroke { Stroke }
 import ./tasks { Tasks }
 
-pub view Verdict(finding: Finding) {
+pub view Verdict(finding: Finding, edit typed: Typed) {
   <Heading title={verdict.headline(finding)}>{verdict.acquittal(finding)}</Heading>
   if curing.last_try(desk.notebook.trials) is some(outcome) { <p class="last-try">{outcome}</p> }
   if finding.faults.is_empty() {
@@ -28,14 +27,8 @@ pub view Verdict(finding: Finding) {
       <Evidence fault={fault} clean_at={finding.clean_at}/>
       if fault.respect != :ink {
         <Mending fault={fault}/>
-      } else if recipe.proven_mix(desk.notebook, finding.clean_at) is some(proven) {
-        <InkRecipe key={proven} proven={proven}>
-          if finding.faults.size > 1 {
-            <p class="aside">
-              "It was tuned with something borrowed, so mend your own first. Then throw the old sample away, mix these drops afresh, and try them with your own before you change the inkwell."
-            </p>
-          }
-        </InkRecipe>
+      } else if desk.notebook.trials.get(finding.clean_at)?.step.setup.sample is some(mix) {
+        <InkRecipe mix={mix} typed={edit @typed}/>
       }
     </section>
   }

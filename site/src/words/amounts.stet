@@ -27,9 +27,16 @@ pub fn recipe_tasks(recipe: Recipe) -> List<Text> {
   }
 
   tasks + [
-    "Add {drops_of(recipe.added, recipe.additive.name)} to the inkwell, which makes {milliliters(recipe.kept + recipe.added)} in all.",
-    "Turn the lika, the silk inside, until it's evenly soaked. Let it stand, and write one more stroke.",
+    "Add {drops_of(recipe.added, recipe.mix.additive.name)} to the inkwell, which makes {milliliters(recipe.kept + recipe.added)} in all.",
+    "Turn the lika, the silk inside, until it's evenly soaked, and let it stand.",
   ]
+}
+
+// A recipe that she has followed.
+pub fn dose_done(dose: Recipe) -> Text {
+  added = "added {drops_of(dose.added, dose.mix.additive.name)} to the inkwell."
+  if dose.set_aside == 0 { return "You {added}" }
+  "You poured off {milliliters(dose.set_aside)} of ink, and {added}"
 }
 
 expect ["10", " 7,5 ", "7.25", "1000"].map(text => read_volume(text)) == [200, 150, 145, 20_000]

@@ -3,6 +3,7 @@ import ../rules/cure { Cure }
 import ../rules/finding { Fault }
 import ../rules/notebook { Step, Trial }
 import ../rules/setup { Respect, Setup, most_tries }
+import ./amounts { dose_done }
 import ./names { whose }
 import ./remedies { Remedy }
 import ./verdict
@@ -12,6 +13,13 @@ pub fn tool_of(setup: Setup, tool: Respect) -> Text { "{whose(setup.source_of(to
 
 // The heading and the reason for a trial that tests a remedy.
 pub fn purpose(step: Step, from: Size, changed: Respect) -> (Text, Text) {
+  if step.setup.dose is some(dose) {
+    return (
+      "Try the mixed inkwell",
+      "{dose_done(dose)} Trial {from + 1} came out clean with a sample of that mix. If this one is clean too, your ink is cured.",
+    )
+  }
+
   source = step.setup.source_of(changed)
   (
     if source is :mended(_) {
@@ -46,6 +54,7 @@ pub fn standing(so_far: Cure) -> Text {
 pub fn last_try(trials: [Trial]) -> Text? {
   last = try trials.last()
   tool = try cure.tried_in(last.step, trials)
+  if tool == :ink { return none }
   outcome = "Trial {trials.size} came out {last.look.name} with {tool_of(last.step.setup, tool)}."
   left = most_tries - last.step.setup.source_of(tool).tries()
   if last.look == :clean or left == 0 { return outcome }

@@ -36,15 +36,21 @@ pub fn proportions(mix: Mix) -> Text { "{mix.ink} ink : {mix.added} {mix.additiv
 // Which ink, pen or paper a setup uses.
 pub fn choice_of(setup: Setup, respect: Respect) -> Text {
   match respect {
-    :ink => if setup.sample is some(mix) { proportions(mix) } else { "From the inkwell" }
+    :ink => if setup.sample is some(mix) {
+      proportions(mix)
+    } else if setup.dose is none {
+      "From the inkwell"
+    } else {
+      "From the mixed inkwell"
+    }
     :pen | :paper => source_title(setup.source_of(respect))
   }
 }
 
 table source_title(source: Source) -> Str {
-  :own => "Your own"
-  :borrowed => "Borrowed"
-  :mended(_) => "Mended"
+  :own        => "Your own"
+  :borrowed   => "Borrowed"
+  :mended(_)  => "Mended"
   :another(_) => "Another"
 }
 
