@@ -25,7 +25,12 @@ fn expect_fresh(tab: BrowserTab, ink: Int, water: Int) {
   ]
 }
 
-test "a mended pen is tried" {
+fn expect_over(tab: BrowserTab) {
+  expect tab.count(css(".recipe, .proportions, .picker")) == 0
+  for button in [mend, use_another, mix, not_done] { expect not tab.is_visible(button) }
+}
+
+test "a mended pen is tried, and a clean stroke cures it" {
   tab = open_after(["Split", "Clean"])
   expect (text_of(tab, "#heading"), turn(tab)) == ("It's your pen", "Close the slit")
   expect text_of(tab, ".standing") == "Nothing is cured yet. Left to cure: your pen."
@@ -44,9 +49,17 @@ test "a mended pen is tried" {
     "Wipe the mended pen clean, and dip it in the inkwell.",
     "Write the stroke on your own paper.",
   ]
+
+  answer(tab, ["Clean"])
+  expect text_of(tab, ".eyebrow, #heading") == "After 3 trials | Cured"
+  expect text_of(tab, ".standing") == "Your pen is cured. Nothing is left to do."
+  expect text_of(tab, "figcaption")
+    == "Trial 1: Split Your first stroke | Trial 3: Clean Your last stroke"
+  expect text_of(tab, ".tasks li") == "You mended the pen: close the slit. Trial 3 came out clean."
+  expect_over(tab)
 }
 
-test "a try that fails brings the remedy for its mark" {
+test "a try that fails brings the remedy for its mark, and the third ends it" {
   tab = open_after(["Feathered", "Clean"])
   expect (text_of(tab, "#heading"), turn(tab)) == ("It's your paper", "Coat the sheet again")
 
@@ -72,19 +85,48 @@ test "a try that fails brings the remedy for its mark" {
   expect text_of(tab, ".last-try")
     == "Trial 4 came out dry with the mended paper. You have 1 try left."
   expect text_of(tab, "tbody td:nth-child(4)") == "Your own | Borrowed | Another | Mended"
+
+  try_out(tab, mend, ["Dry"])
+  expect text_of(tab, ".eyebrow, #heading") == "After 5 trials | Show your teacher"
+  expect text_of(tab, ".reason").starts_with("Trial 5 came out dry with the mended paper.")
+  expect text_of(tab, ".standing") == "Nothing is cured yet. Left to cure: your paper."
+  expect text_of(tab, "tbody td:nth-child(5)") == "— | Trial 1 | Trial 2 | Trial 2 | Trial 2"
+  expect_over(tab)
 }
 
-test "every try mixes its sample afresh" {
+test "every try mixes its sample afresh, and the ink is cured last" {
   tab = open_after(ink_and_pen)
+  expect text_of(tab, "#heading") == "It's your ink and pen"
+  expect_waiting(tab, 5)
   tab.click(mend)
   expect text_of(tab, ".eyebrow") == "Trial 7 · like trial 5, but for the pen"
   expect_fresh(tab, 10, 5)
 
   answer(tab, ["Ragged"])
   expect turn(tab) == "Recut the tip"
+  expect_waiting(tab, 5)
   tab.click(mend)
   expect text_of(tab, ".eyebrow") == "Trial 8 · like trial 5, but for the pen"
   expect_fresh(tab, 10, 5)
+
+  answer(tab, ["Clean"])
+  tab.type(ink_field, "10")
+  expect text_of(tab, ".recipe li:first-child").starts_with("Add 100 drops of water ")
+  tab.click(mix)
+  expect text_of(tab, ".eyebrow") == "Trial 9 · like trial 8, but for the ink"
+  expect text_of(tab, ".bench b") == "From the mixed inkwell | Mended | Your own"
+
+  answer(tab, ["Clean"])
+  tab.reload()
+  expect text_of(tab, ".eyebrow, #heading") == "After 9 trials | Cured"
+  expect tab.texts(css(".tasks li")) == [
+    "You mended the pen: close the slit. Trial 7 came out ragged.",
+    "You mended the pen: recut the tip. Trial 8 came out clean.",
+    "You added 100 drops of water to the inkwell. Trial 9 came out clean.",
+  ]
+
+  expect tab.is_visible("These samples took 40 drops of ink from the inkwell.")
+  expect text_of(tab, ".closing-in b") == "2. Dry | 3. Split"
 }
 
 test "only the remedy whose turn it is has buttons" {
@@ -110,6 +152,14 @@ test "only the remedy whose turn it is has buttons" {
   expect text_of(tab, ".eyebrow") == "Trial 8 · like trial 7, but for the paper"
   expect text_of(tab, ".bench b") == "10 ink : 2 water | Mended | Another"
   expect_fresh(tab, 10, 2)
+
+  answer(tab, ["Clean"])
+  tab.type(ink_field, "10")
+  try_out(tab, mix, ["Clean"])
+  expect text_of(tab, ".eyebrow, #heading") == "After 9 trials | Cured"
+  expect text_of(tab, ".standing") == "Your ink, pen and paper are cured. Nothing is left to do."
+  expect text_of(tab, ".tasks li:nth-child(2)") == "You took another sheet. Trial 8 came out clean."
+  expect tab.is_visible("These samples took 30 drops of ink from the inkwell.")
 }
 
 test "a press that's taken back costs no try" {
@@ -189,6 +239,33 @@ test "the dose is saved, and isn't asked for again" {
     "Wipe your own pen clean, and dip it in the inkwell.",
     "Write the stroke on your own paper.",
   ]
+}
+
+test "a clean stroke from the mixed inkwell cures the ink" {
+  tab = open_mixed()
+  answer(tab, ["Clean"])
+  expect text_of(tab, ".eyebrow, #heading") == "After 3 trials | Cured"
+  expect_over(tab)
+}
+
+test "any other sends her back to the start, with the inkwell as it now is" {
+  tab = open_mixed()
+  answer(tab, ["Dry"])
+  expect text_of(tab, "#heading, .spread h3")
+    == "The inkwell isn't right yet | Add nothing by guess"
+  expect text_of(tab, ".reason")
+    == "Trial 3 came out dry from the mixed inkwell. Its sample wrote cleanly, so the amounts may have been off."
+  expect text_of(tab, ".tasks li:last-child")
+    .starts_with("Start over here, with the inkwell as it now is")
+  expect text_of(tab, ".standing") == "Nothing is cured yet. Left to cure: your ink."
+  expect_over(tab)
+}
+
+test "a pen that's past mending leaves no recipe" {
+  tab = open_after(ink_and_pen)
+  try_out(tab, use_another, ["Split", "Dry", "Pale"])
+  expect text_of(tab, "#heading") == "Show your teacher"
+  expect_over(tab)
 }
 
 test "a dose that's taken back brings the recipe back" {

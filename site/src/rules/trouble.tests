@@ -152,6 +152,30 @@ test "every practice desk has something to find, and doesn't take long" (seed: I
   expect 1 < expect_found(Trouble.from_seed(seed)) <= 14
 }
 
+test "every practice desk is cured, with one more trial for each fault" (
+  seed: Int,
+  is_mended: Bool,
+) {
+  trouble = Trouble.from_seed(seed)
+  var notebook = work_through(trouble).0
+  for _ in trouble.culprits() {
+    notebook.press(
+      if cure.mix_to_scale(notebook) is some(proven) {
+        :mix_inkwell(proven.scaled(200, none))
+      } else if is_mended {
+        :mend
+      } else {
+        :use_another
+      }
+    )
+
+    step = notebook.pending else panic("there's nothing to try")
+    notebook.record(step, trouble.look_of(step.setup))
+  }
+
+  expect cure.progress(notebook.trials)?.stage == :cured
+}
+
 // What's really in the dish, in drops.
 type Dish { ink: F64 = 0.0, added: F64 = 0.0 }
 

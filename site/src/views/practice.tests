@@ -14,13 +14,13 @@ fn read_every_stroke(tab: BrowserTab) {
   while written(tab) is some(look) { answer(tab, [look_title(look)]) }
 }
 
-test "reading each practice stroke correctly finds what was hidden" {
+test "reading each practice stroke correctly finds what was hidden, and cures it" {
   set_time_limit(120s)
 
   tab = open_after([])
   tab.click("No ink at hand? Find the hidden fault at a practice desk")
   var headings = Set<Text>()
-  for _ in 0..8 {
+  for desk in 0..8 {
     read_every_stroke(tab)
     heading = text_of(tab, "#heading")
     disclosure = text_of(tab, ".disclosure p")
@@ -31,6 +31,16 @@ test "reading each practice stroke correctly finds what was hidden" {
 
     expect tab.is_visible("Thin your ink") == disclosure.contains("too thick")
     headings.add(heading)
+
+    trials = tab.count(css(".outcome"))
+    faults = ["ink", "pen", "paper"].count(thing => disclosure.contains(thing))
+    for _ in 0..faults {
+      tab.click(css(".spread .row button:{if desk % 2 == 0 { "first" } else { "last" }}-child"))
+      read_every_stroke(tab)
+    }
+
+    expect text_of(tab, ".eyebrow, #heading") == "After {trials + faults} trials | Cured"
+    expect text_of(tab, ".disclosure p") == disclosure
     tab.click("Try another desk")
   }
 

@@ -12,9 +12,33 @@ import ./standing { Standing }
 import ./stroke { Stroke }
 import ./tasks { Tasks }
 
+// The verdict stays up between the cure's trials, until that ends.
 pub view Verdict(finding: Finding, edit typed: Typed) {
+  match desk.progress?.stage {
+    some(:cured) => <Cured finding={finding}/>
+    some(:past_mending(tool)) => <NotCured
+      title="Show your teacher"
+      respect={tool}
+      remedy={remedies.for_failed_tries}
+    >
+      "This needs a master's eye."
+    </NotCured>
+    some(:mixed_wrong) => <NotCured
+      title="The inkwell isn't right yet"
+      respect={:ink}
+      remedy={remedies.for_wrong_dose}
+    >
+      "Its sample wrote cleanly, so the amounts may have been off."
+    </NotCured>
+    some(:mending(_) | :mixing) | none => <Faults finding={finding} typed={edit @typed}/>
+  }
+}
+
+view Faults(finding: Finding, edit typed: Typed) {
   <Heading title={verdict.headline(finding)}>{verdict.acquittal(finding)}</Heading>
-  if curing.last_try(desk.notebook.trials) is some(outcome) { <p class="last-try">{outcome}</p> }
+  if curing.last_outcome(desk.notebook.trials) is some(outcome) {
+    <p class="last-try">{outcome}</p>
+  }
   if finding.faults.is_empty() {
     <Ending at={finding.clean_at}>
       <p>
@@ -53,6 +77,34 @@ view Mending(fault: Fault) {
   </div>
 }
 
+view Cured(finding: Finding) {
+  trials = desk.notebook.trials
+
+  <Heading title="Cured">
+    "Your last stroke was clean, from your inkwell, with nothing borrowed."
+  </Heading>
+  <section class="spread">
+    <div class="mount">
+      <Figure at={0} caption="Your first stroke"/>
+      <Figure at={trials.size - 1} caption="Your last stroke"/>
+    </div>
+    <div class="stack">
+      <h3>"What you did"</h3>
+      <Tasks tasks={curing.deeds(finding, trials)}/>
+    </div>
+  </section>
+}
+
+view NotCured(title: Str, respect: Respect, remedy: Remedy, children: view()) {
+  trials = desk.notebook.trials
+
+  <Heading title={title}>
+    if curing.last_outcome(trials) is some(outcome) { "{outcome} " }
+    children()
+  </Heading>
+  <Ending at={trials.size - 1} respect={respect}><Advice remedy={remedy}/></Ending>
+}
+
 pub view BeyondMixing() {
   <Heading title="Mixing didn't cure this ink">
     {verdict.reason_to_give_up(desk.notebook.trials)}
@@ -77,9 +129,9 @@ view Heading(title: Str, children: view()) {
   <Standing/>
 }
 
-view Ending(at: Int, children: view()) {
+view Ending(at: Int, respect: Respect = :ink, children: view()) {
   <section class="spread">
-    <div class="mount"><Exhibit at={at} respect={:ink}/></div>
+    <div class="mount"><Exhibit at={at} respect={respect}/></div>
     children()
   </section>
 }
@@ -95,12 +147,18 @@ view Evidence(fault: Fault, clean_at: Size) {
 view Exhibit(at: Int, respect: Respect) {
   trial = desk.notebook.trials.get(at) else return
 
+  <Figure at={at} caption={choice_of(trial.step.setup, respect)}/>
+}
+
+view Figure(at: Int, caption: Str) {
+  trial = desk.notebook.trials.get(at) else return
+
   <figure>
     <Stroke look={trial.look}/>
     <figcaption>
       <b>"Trial {at + 1}: {look_title(trial.look)}"</b>
       " "
-      <span>{choice_of(trial.step.setup, respect)}</span>
+      <span>{caption}</span>
     </figcaption>
   </figure>
 }

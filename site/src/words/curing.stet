@@ -1,6 +1,6 @@
 // Puts the cure into words.
 import ../rules/cure { Cure }
-import ../rules/finding { Fault }
+import ../rules/finding { Fault, Finding }
 import ../rules/notebook { Step, Trial }
 import ../rules/setup { Respect, Setup, most_tries }
 import ./amounts { dose_done }
@@ -8,8 +8,7 @@ import ./names { whose }
 import ./remedies { Remedy }
 import ./verdict
 
-// Such as "the mended pen".
-pub fn tool_of(setup: Setup, tool: Respect) -> Text { "{whose(setup.source_of(tool))} {tool.name}" }
+fn another(tool: Respect) -> Str { if tool == :pen { "another pen" } else { "another sheet" } }
 
 // The heading and the reason for a trial that tests a remedy.
 pub fn purpose(step: Step, from: Size, changed: Respect) -> (Text, Text) {
@@ -25,7 +24,7 @@ pub fn purpose(step: Step, from: Size, changed: Respect) -> (Text, Text) {
     if source is :mended(_) {
       "Try the mended {changed.name}"
     } else {
-      "Try another {if changed == :pen { "pen" } else { "sheet" }}"
+      "Try {another(changed)}"
     },
     "Trial {from + 1} came out clean with the borrowed {changed.name}. If this one is clean too, your {changed.name} is cured. This is try {source.tries()} of {most_tries}.",
   )
@@ -50,13 +49,34 @@ pub fn standing(so_far: Cure) -> Text {
   "{done} Left to cure: {so_far.left.map(it => "your {it.name}").join(", then ")}."
 }
 
-// How the last trial came out, if it was a try.
-pub fn last_try(trials: [Trial]) -> Text? {
+// How the last trial came out, if it tested a remedy.
+pub fn last_outcome(trials: [Trial]) -> Text? {
   last = try trials.last()
-  tool = try cure.tried_in(last.step, trials)
-  if tool == :ink { return none }
-  outcome = "Trial {trials.size} came out {last.look.name} with {tool_of(last.step.setup, tool)}."
-  left = most_tries - last.step.setup.source_of(tool).tries()
-  if last.look == :clean or left == 0 { return outcome }
-  "{outcome} You have {left.with_noun("try", "tries")} left."
+  tried = try cure.tried_in(last.step, trials)
+  outcome = "Trial {trials.size} came out {last.look.name}"
+  if tried == :ink { return "{outcome} from the mixed inkwell." }
+  source = last.step.setup.source_of(tried)
+  sentence = "{outcome} with {whose(source)} {tried.name}."
+  if last.look == :clean { return sentence }
+  left = most_tries - source.tries()
+  "{sentence} You have {if left == 0 { "no tries" } else { left.with_noun("try", "tries") }} left."
+}
+
+// All that she did, in order.
+pub fn deeds(finding: Finding, trials: [Trial]) -> List<Text> {
+  var done = List<Text>()
+  for fault in finding.faults {
+    for at, trial in trials {
+      if cure.tried_in(trial.step, trials) != fault.respect { continue }
+      done.push("{deed(fault, trial.step.setup, trials[..at])} Trial {at + 1} came out {trial.look.name}.")
+    }
+  }
+
+  done
+}
+
+fn deed(fault: Fault, setup: Setup, earlier: [Trial]) -> Text {
+  if setup.dose is some(dose) { return dose_done(dose) }
+  if setup.source_of(fault.respect) is :another(_) { return "You took {another(fault.respect)}." }
+  "You mended the {fault.respect.name}: {remedy_for(fault, earlier).title.lower_ascii()}."
 }

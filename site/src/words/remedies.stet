@@ -96,3 +96,19 @@ pub const for_hopeless_ink = Remedy {
     "Start over here, with that jar as your inkwell.",
   ],
 }
+
+pub const for_failed_tries = Remedy {
+  title: "Leave it for now",
+  tasks: [
+    "Leave the inkwell as it is, and show your teacher these trials.",
+    "Take along each pen and sheet that you tried.",
+  ],
+}
+
+pub const for_wrong_dose = Remedy {
+  title: "Add nothing by guess",
+  tasks: [
+    "Leave the inkwell as it is, and put nothing back that you poured off.",
+    "Start over here, with the inkwell as it now is, and the pen and paper that you're keeping.",
+  ],
+}
