@@ -1,6 +1,6 @@
 // A topped-up sample that writes cleanly is mixed afresh and checked, worked through on the page.
-import test_tabs { BrowserTab, css, open_tab }
-import ./driving { answer, correct, open_after, text_of }
+import test_tabs { BrowserTab, css }
+import ./driving { answer, correct, open_after, open_saved, text_of }
 
 with test_tabs
 
@@ -9,13 +9,6 @@ const ink_field = "Ink in your inkwell, in ml"
 // As the page saved them before there were checks. Both had ended with a recipe.
 const unchecked_recipe: Str = embed "unchecked_recipe.json"
 const unchecked_twice: Str = embed "unchecked_twice.json"
-
-fn open_saved(notebook: Str) -> BrowserTab {
-  tab = open_tab("/")
-  tab.store(:local, "notebook", notebook)
-  tab.reload()
-  tab
-}
 
 fn expect_fresh(tab: BrowserTab, number: Int, ink: Int, water: Int) {
   expect text_of(tab, ".eyebrow").starts_with("Trial {number} ")

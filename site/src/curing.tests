@@ -1,6 +1,6 @@
 // Each fault is seen through to a clean stroke, on the page.
-import test_tabs { BrowserTab, css }
-import ./driving { answer, open_after, text_of }
+import test_tabs { BrowserTab, css, open_tab }
+import ./driving { answer, correct, open_after, open_saved, text_of }
 
 with test_tabs
 
@@ -14,8 +14,14 @@ const ink_field = "Ink in your inkwell, in ml"
 const ink_and_pen = ["Clotted", "Dry", "Split", "Clean", "Clean", "Clotted"]
 const all_three = ["Clotted", "Split", "Beaded", "Clean", "Split", "Clotted"]
 
+// As the page saved ink_and_pen before there were cures.
+const uncured: Str = embed "uncured.json"
+
 // The remedies that have buttons.
 fn turn(tab: BrowserTab) -> Text { text_of(tab, ".stack:has(> .row > button) > h3") }
+
+// The trials that have "Look again".
+fn open_to_change(tab: BrowserTab) -> Text { text_of(tab, "tr:has(td button) .outcome") }
 
 fn expect_fresh(tab: BrowserTab, ink: Int, water: Int) {
   expect tab.texts(css(".tasks li"))[..3] == [
@@ -168,8 +174,9 @@ test "a press that's taken back costs no try" {
   answer(tab, ["Clean"])
   verdict = tab.screen()
   tab.click(each(mend, use_another))
+  expect open_to_change(tab) == ""
   tab.click(not_done)
-  expect tab.screen() == verdict
+  expect tab.screen() == verdict and open_to_change(tab) == "1. Split | 2. Clean"
   tab.click(mend)
   expect text_of(tab, ".reason").ends_with("This is try 1 of 3.")
 }
@@ -284,4 +291,63 @@ test "the amounts that were typed for one inkwell aren't offered for the next" {
   tab.click("Clear my trials")
   answer(tab, ["Clotted", "Clean"])
   expect tab.is_disabled(mix) and tab.count(css(".dosed")) == 0
+}
+
+test "only a trial since the latest press can be looked at again" {
+  tab = open_after(ink_and_pen)
+  expect tab.count(css(".settled")) == 0
+  try_out(tab, mend, ["Ragged", "Clean"])
+  expect open_to_change(tab) == "8. Clean" and tab.count(css(".recipe")) == 1
+  expect text_of(tab, ".settled")
+    == "Mending and pouring can't be undone, so the answers from before your latest remedy, up to trial 7, can't be changed."
+
+  correct(tab, 8, "Split")
+  expect_waiting(tab, 5)
+  expect turn(tab) == "Close the slit"
+  tab.click(mend)
+  expect text_of(tab, ".reason").ends_with("This is try 3 of 3.")
+  tab.click(not_done)
+  expect open_to_change(tab) == "8. Split"
+}
+
+test "changing the mixed inkwell's answer doesn't take back its dose" {
+  tab = open_after(ink_and_pen)
+  try_out(tab, mend, ["Ragged", "Clean"])
+  tab.type(ink_field, "10")
+  try_out(tab, mix, ["Clean"])
+  expect open_to_change(tab) == "9. Clean"
+  tab.click("Look again at trial 9")
+  expect text_of(tab, "dialog .aside").starts_with("A new answer changes only this trial.")
+  tab.click("Keep that")
+
+  correct(tab, 9, "Dry")
+  expect text_of(tab, "#heading") == "The inkwell isn't right yet"
+  expect text_of(tab, ".dosed") == "You added 100 drops of water to the inkwell."
+  expect_over(tab)
+}
+
+test "a notebook from before there were cures opens at its verdict, with nothing done" {
+  tab = open_saved(uncured)
+  expect text_of(tab, ".eyebrow, #heading") == "After 6 trials | It's your ink and pen"
+  expect turn(tab) == "Close the slit"
+  expect_waiting(tab, 5)
+}
+
+test "two tabs can't both dose the inkwell" {
+  (first, second) = (open_after(["Clotted", "Clean"]), open_after([]))
+  first.type(ink_field, "10")
+  second.type(ink_field, "20")
+  first.click(mix)
+  expect text_of(second, ".dosed") == "You added 40 drops of water to the inkwell."
+  expect not second.is_visible(mix)
+}
+
+test "a press is dropped if another tab pressed a moment before" {
+  ahead = open_mixed().stored(:local, "notebook") else panic("nothing was saved")
+  tab = open_tab("/", browser: "behind")
+  answer(tab, ["Clotted", "Clean"])
+  tab.type(ink_field, "20")
+  tab.store(:local, "notebook", ahead, is_heard: false)
+  tab.click(mix)
+  expect text_of(tab, ".dosed").ends_with("added 37 drops of water to the inkwell.")
 }

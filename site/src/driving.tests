@@ -22,6 +22,13 @@ pub fn open_after(looks: [Str]) -> BrowserTab {
   tab
 }
 
+pub fn open_saved(notebook: Str) -> BrowserTab {
+  tab = open_tab("/")
+  tab.store(:local, "notebook", notebook)
+  tab.reload()
+  tab
+}
+
 pub fn text_of(tab: BrowserTab, selector: Str) -> Text { tab.texts(css(selector)).join(" | ") }
 
 // What the page says to write with, or none if the trials are over.

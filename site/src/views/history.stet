@@ -25,6 +25,7 @@ pub view History() {
   var correcting: Size? = none
 
   live rows = entries.entries(desk.notebook.trials)
+  live settled = desk.notebook.settled()
   live table = data_table.table(@rows, entry => "{entry.number}", columns)
 
   // Another tab may have replaced the trial that's being corrected.
@@ -49,17 +50,24 @@ pub view History() {
       }
     </header>
     if desk.notebook.dose() is some(dose) { <p class="dosed">{dose_done(dose)}</p> }
+    if @settled > 0 {
+      <p class="settled muted">
+        "Mending and pouring can't be undone, so the answers from before your latest remedy, up to trial {@settled}, can't be changed."
+      </p>
+    }
     <data_table.Table table={@table} label="Trials">
       view cell(entry, field) {
         match field {
           "look" => <Outcome entry={entry}/>
-          "actions" => <button
-            class="ghost small"
-            aria-label="Look again at trial {entry.number}"
-            on.click={@correcting = entry.number - 1}
-          >
-            "Look again"
-          </button>
+          "actions" => if entry.number > @settled {
+            <button
+              class="ghost small"
+              aria-label="Look again at trial {entry.number}"
+              on.click={@correcting = entry.number - 1}
+            >
+              "Look again"
+            </button>
+          }
           else => if field == entry.changed {
             <mark>{@table.cell_text(entry, field)}</mark>
           } else {
@@ -92,6 +100,10 @@ view Correction(at: Size, on.pick: Look, on.close) {
     </header>
     if desk.secret is some(trouble) {
       <WrittenStroke trouble={trouble} setup={trial.step.setup} at={at}/>
+    } else if trial.step.setup.has_remedy() {
+      <p class="aside">
+        "A new answer changes only this trial. If you've mended something or changed your inkwell since you wrote it, start over instead."
+      </p>
     } else {
       <p class="aside">
         "A new answer drops any later trials, and the next sample is mixed afresh. If you've already mended something or changed your inkwell, start over instead."

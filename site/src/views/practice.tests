@@ -80,3 +80,17 @@ test "a topped-up sample is checked at the practice desk too" {
   answer(tab, ["Clean"])
   expect text_of(tab, ".dose") == "5 ml of water to 10 ml of ink"
 }
+
+test "each answer is marked by the desk as it then was" {
+  tab = open_after([])
+  tab.click("Practice")
+  read_every_stroke(tab)
+  trials = tab.count(css(".outcome"))
+  tab.click(css(".spread .row button:first-child"))
+  tab.click("Not done yet")
+  tab.click(css(".spread .row button:first-child"))
+  expect written(tab) == :clean
+  answer(tab, ["Dry"])
+  expect text_of(tab, ".disclosure p")
+    == "{text_of(tab, ".disclosure b")} Trial {trials + 1} was clean, and you called it dry."
+}
