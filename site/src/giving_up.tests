@@ -182,7 +182,7 @@ test "a long run comes to an end, with every mix charted" {
 }
 
 // The same, with three spills, which lead it back to mixes that it tried on another pen or paper.
-test "the longest run has 51 trials" {
+test "the longest run has 51 trials before its cure" {
   set_time_limit(120s)
 
   moves = """
@@ -202,4 +202,14 @@ test "the longest run has 51 trials" {
   }
 
   expect text_of(tab, ".eyebrow") == "After 51 trials"
+
+  for look in ["Dry", "Dry", "Clean"] {
+    tab.click("I've mended it")
+    answer(tab, [look])
+  }
+
+  tab.type("Ink in your inkwell, in ml", "1000")
+  tab.click("I've mixed my inkwell")
+  answer(tab, ["Clean"])
+  expect text_of(tab, ".eyebrow, #heading") == "After 55 trials | Cured"
 }

@@ -1,9 +1,10 @@
 // Generated sittings, played on the page itself.
 import json
 import test_tabs { BrowserTab, css, open_tab }
-import ./driving { answer, bench, correct, text_of }
+import ./driving { answer, bench, correct, open_saved, text_of }
+import ./rules/cure
 import ./rules/finding { Finding }
-import ./rules/helpers { after, sitting }
+import ./rules/helpers { after, cure_length, curing_sitting, sitting }
 import ./rules/look { Look }
 import ./rules/mix { Additive }
 import ./rules/move { Move, make_move }
@@ -161,6 +162,10 @@ fn expect_ending(tab: BrowserTab, notebook: Notebook) {
   // A sample that was clean is no reason for a recipe, if the unmixed ink was clean after it.
   clean = notebook.trials.last_where(trial => trial.look == :clean)
   if plan.next(notebook) is :found(_) and clean?.step.setup.sample is some(mix) {
+    if clean?.step.setup.pen == :borrowed or clean?.step.setup.paper == :borrowed {
+      expect_harmless(tab.screen(), [])
+    }
+
     expect text_of(tab, ".proportions").ends_with(" of {mix.additive.name} to {mix.ink} of ink.")
     expect text_of(tab, ".proportions").contains(" had {mix.added} drop")
   } else {
@@ -192,6 +197,63 @@ test "those sittings reach a recipe, a remedy, and ink that's given up" {
       it => it is :found(found) and found.faults.map(fault => fault.respect) == [respect]
     )
   }
+}
+
+const buttons = ["I've mended it", "I'll use another", "I've mixed my inkwell", "Not done yet"]
+
+// `settled` and `dose` come of the buttons that were pressed, and not of the notebook.
+fn expect_cure_shown(tab: BrowserTab, notebook: Notebook, settled: Int, dose: Int?) {
+  stage = if notebook.pending is none { cure.progress(notebook.trials)?.stage } else { none }
+  is_mending = stage is some(:mending(_))
+  expect buttons.map(button => tab.is_visible(button))
+    == [is_mending, is_mending, stage == :mixing, notebook.pending is not none]
+  expect tab.count(css(".recipe")) == Int(stage == :mixing)
+  expect tab.screen().contains("Cured") == (stage == :cured)
+  expect tab.count(css("tbody button")) == notebook.trials.size - settled
+  expect tab.count(css(".settled")) == Int(settled > 0)
+  dosed = text_of(tab, ".dosed").replace(",", "")
+  expect dosed.words().list().filter_map(word => word.to_int()).first() == dose
+  if plan.next(notebook) is :write(step) {
+    expect tab.texts(css(".tasks li")) == briefing.brief(step, notebook).tasks
+  }
+}
+
+const cure_seeds = [0, 1, 2, 3]
+
+fn cure_moves(seed: Int) -> List<(Notebook, Move)> {
+  moves = curing_sitting(seed)
+  moves[moves.size - cure_length..]
+}
+
+test "the page offers just the buttons whose turn it is, all through a cure" with test_tabs {
+  set_time_limit(120s)
+
+  moves = cure_moves(each(cure_seeds))
+  tab = open_saved(json.encode(moves[0].0))
+  var presses = List<(Int, Int?)>()
+  for (before, move) in moves {
+    var notebook = copy before
+    make_move(edit notebook, move)
+    play(tab, move)
+    match move {
+      :press(:mix_inkwell(dose)) => presses.push((before.trials.size, dose.added))
+      :press(_) => presses.push((before.trials.size, none))
+      :take_back => _ = presses.pop()
+      else => {}
+    }
+
+    (settled, dose) = presses.last() else (0, none)
+    expect_cure_shown(tab, notebook, settled, dose)
+  }
+}
+
+test "those cures reach every ending" {
+  stages = cure_seeds
+    .flat_map(seed => cure_moves(seed))
+    .filter_map(((it, _)) => cure.progress(it.trials)?.stage)
+  expect stages.has(:cured)
+    and stages.has(:mixed_wrong)
+    and stages.any(it => it is :past_mending(_))
 }
 
 // Some of the notebooks in which the ink was given up, for each set of facts that they can show.

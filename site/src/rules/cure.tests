@@ -1,5 +1,5 @@
 import json
-import ./helpers { after, watered }
+import ./helpers { after, curing_sitting, watered }
 import ./look { Look }
 import ./move { Move, make_move }
 import ./plan
@@ -102,4 +102,74 @@ test "a saved cure reads back, unless it's out of turn" {
   expect json.try_decode<Notebook>(saved) == notebook
   expect json.try_decode<Notebook>(saved.replace(`"another":2`, `"another":1`)) is none
   expect json.try_decode<Notebook>(saved.replace(`"look":"clotted"`, `"look":"clean"`)) is none
+}
+
+// The ticket's rules, from the verdict's faults and her answers since. It gives the stage, the
+// faults that are left, and the trial that the next one is to be like.
+fn by_the_ticket(found: Finding, answers: [Look], first_at: Int) -> (Stage, List<Respect>, Int) {
+  var left =
+    [Respect.pen, :paper, :ink].filter(it => found.faults.any(fault => fault.respect == it))
+  var like: Int = found.clean_at, failures = 0
+  for at, look in answers {
+    if look == :clean {
+      _ = left.remove(0)
+      (like, failures) = (first_at + at, 0)
+    } else {
+      failures += 1
+    }
+  }
+
+  reached: Stage = match left.first() {
+    none => :cured
+    some(:ink) => if failures == 0 { :mixing } else { :mixed_wrong }
+    some(tool) => if failures < 3 { :mending(tool) } else { :past_mending(tool) }
+  }
+
+  (reached, left, like)
+}
+
+// Returns the stages that it reached.
+fn check_cure(seed: Int) -> ignorable Set<Stage> {
+  var reached = Set<Stage>(), found: Finding? = none, first_at = 0
+  for (notebook, _) in curing_sitting(seed) {
+    trials = notebook.trials
+    if not notebook.is_curing() {
+      found = if plan.next(notebook) is :found(it) and not it.faults.is_empty() {
+        some(it)
+      } else {
+        none
+      }
+
+      first_at = trials.size
+    }
+
+    so_far = progress(trials) else {
+      expect found is none
+      continue
+    }
+
+    expect so_far.finding == found
+    answers = trials[first_at..].map(trial => trial.look)
+    expect (so_far.stage, so_far.left, Int(so_far.good_at))
+      == by_the_ticket(so_far.finding, answers, first_at)
+    reached.add(so_far.stage)
+
+    step = notebook.pending else continue
+    expect (step.from, step.change_in(trials)) == (some(so_far.good_at), some(so_far.left[0]))
+    expect trials.all(trial => step.setup.differs_in(trial.step.setup, so_far.left[0]))
+    expect json.try_decode<Notebook>(json.encode(notebook)) == notebook
+  }
+
+  reached
+}
+
+test "the cure goes as the ticket says" (seed: Int) { check_cure(seed) }
+
+test "the sittings reach every stage" {
+  var reached = Set<Stage>()
+  for seed in 0..100 {
+    for it in check_cure(seed) { reached.add(it) }
+  }
+
+  expect reached.size == 7
 }

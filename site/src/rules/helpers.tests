@@ -1,5 +1,6 @@
 import random { Rng }
 import ./check
+import ./cure
 import ./look { Look }
 import ./mix { Drops, Mix }
 import ./move { Move, make_move }
@@ -41,6 +42,44 @@ pub fn older_sitting(seed: Int) -> List<(Notebook, Move)> {
   }
 
   sitting_from(notebook, 40, edit rng)
+}
+
+pub const cure_length = 25
+
+// A sitting as far as its last verdict that blames something, and then `cure_length` more moves.
+pub fn curing_sitting(seed: Int) -> List<(Notebook, Move)> {
+  var rng = random.new(seed), moves = sitting(seed)
+  at = moves.find_last_where(((it, _)) => cure.progress(it.trials) is not none) else return []
+  var notebook = moves[at].0
+  moves.truncate(at)
+  for _ in 0..cure_length {
+    move = random_cure_move(edit rng, notebook)
+    moves.push((notebook, move))
+    make_move(edit notebook, move)
+  }
+
+  moves
+}
+
+// Only moves that the page offers.
+fn random_cure_move(edit rng: Rng, notebook: Notebook) -> Move {
+  so_far = cure.progress(notebook.trials) else return random_move(edit rng, notebook)
+  look = if rng.chance(0.4) { Look.clean } else { random_look(edit rng) }
+  if notebook.pending is not none {
+    return if rng.chance(0.2) { :take_back } else { :answer(look) }
+  }
+
+  if rng.chance(0.85) {
+    if so_far.stage is :mending(_) {
+      return :press(if rng.chance(0.5) { :mend } else { :use_another })
+    }
+
+    if cure.mix_to_scale(notebook) is some(proven) {
+      return :press(:mix_inkwell(proven.scaled(rng.between(40, 20_000), none)))
+    }
+  }
+
+  :correct(notebook.trials.size - 1, look)
 }
 
 // That plan put her own things back after any clean stroke.

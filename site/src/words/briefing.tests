@@ -1,8 +1,8 @@
-import ../rules/helpers { older_sitting, sitting }
+import ../rules/helpers { curing_sitting, older_sitting, sitting }
 import ../rules/look { Lean, Look }
 import ../rules/move { make_move }
 import ../rules/plan
-import ../rules/setup { Source }
+import ../rules/setup { Respect, Source }
 
 data Dish { ink: Int = 0, water: Int = 0, stock: Int = 0 }
 
@@ -12,6 +12,7 @@ type Apprentice {
   wet_pens: Set<Source> = Set(),
   has_borrowed_pen: Bool = false,
   has_borrowed_paper: Bool = false,
+  replaced: List<Respect> = [],
   pen: Source? = none,
   is_dipped_in_dish: Bool = false,
   paper: Source? = none,
@@ -43,6 +44,16 @@ fn Apprentice.follow(edit self, task: Str) {
       "Wipe your own pen clean, and dip it in the dish." => @wipe_and_dip(:own, true)
       "Wipe the borrowed pen clean, and dip it in the inkwell." => @wipe_and_dip(:borrowed, false)
       "Wipe the borrowed pen clean, and dip it in the dish." => @wipe_and_dip(:borrowed, true)
+      "Take another reed of about the same width, one that you can keep and haven't tried yet." =>
+        @replaced.push(:pen)
+      "Take another sheet of coated paper, one that you can keep and haven't tried yet." =>
+        @replaced.push(:paper)
+      "Wipe the mended pen clean, and dip it in the inkwell." => @wipe_and_dip(:mended(1), false)
+      "Wipe the mended pen clean, and dip it in the dish." => @wipe_and_dip(:mended(1), true)
+      "Wipe your new pen clean, and dip it in the inkwell." => @wipe_and_dip(:another(1), false)
+      "Wipe your new pen clean, and dip it in the dish." => @wipe_and_dip(:another(1), true)
+      "Write the stroke on the mended paper." => @paper = :mended(1)
+      "Write the stroke on your new paper." => @paper = :another(1)
       "Write the stroke on your own paper." => @paper = :own
       "Write the stroke on the borrowed paper." => @paper = :borrowed
       "Take the ink, pen and paper that gave you trouble." => {
@@ -64,16 +75,30 @@ fn Apprentice.wipe_and_dip(edit self, pen: Source, is_in_dish: Bool) {
   @is_dipped_in_dish = is_in_dish
 }
 
+// The sentences don't number her tries.
+fn unnumbered(source: Source) -> Source {
+  match source {
+    :mended(_) => :mended(1)
+    :another(_) => :another(1)
+    else => source
+  }
+}
+
 // Does what the page says for the next trial, which has to leave her with just what was planned.
 fn Apprentice.prepare(edit self, notebook: Notebook) {
   :write(step) = plan.next(notebook) else return
   @pen = none
   @paper = none
+  @replaced.clear()
   for task in brief(step, notebook).tasks { @follow(task) }
 
-  expect @pen == step.setup.pen and @paper == step.setup.paper
-  expect @pen == :own or @has_borrowed_pen
-  expect @paper == :own or @has_borrowed_paper
+  expect @pen == unnumbered(step.setup.pen) and @paper == unnumbered(step.setup.paper)
+  expect @pen != :borrowed or @has_borrowed_pen
+  expect @paper != :borrowed or @has_borrowed_paper
+  expect @replaced == [Respect.pen, :paper].filter(tool => {
+    step.change_in(notebook.trials) == tool and step.setup.source_of(tool) is :another(_)
+  })
+
   expect @is_dipped_in_dish == (step.setup.sample is not none)
   if step.setup.sample is some(mix) {
     expect @dish
@@ -89,7 +114,7 @@ test "following the words sets up each trial as planned, and never alters the in
   // An empty notebook doesn't show where her pens have been.
   var apprentice = Apprentice { wet_pens: Set.of([Source.own, :borrowed]) }
   apprentice.prepare(Notebook())
-  for (before, move) in sitting(seed) {
+  for (before, move) in if each(false, true) { curing_sitting(seed) } else { sitting(seed) } {
     var notebook = copy before
     make_move(edit notebook, move)
     if move == :spill { apprentice.dish.water += 1 }

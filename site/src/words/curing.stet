@@ -8,7 +8,9 @@ import ./names { whose }
 import ./remedies { Remedy }
 import ./verdict
 
-fn another(tool: Respect) -> Str { if tool == :pen { "another pen" } else { "another sheet" } }
+fn another(tool: Respect) -> Str {
+  if tool == :pen { "another pen" } else { "another sheet" }
+}
 
 // The heading and the reason for a trial that tests a remedy.
 pub fn purpose(step: Step, from: Size, changed: Respect) -> (Text, Text) {
@@ -21,11 +23,7 @@ pub fn purpose(step: Step, from: Size, changed: Respect) -> (Text, Text) {
 
   source = step.setup.source_of(changed)
   (
-    if source is :mended(_) {
-      "Try the mended {changed.name}"
-    } else {
-      "Try {another(changed)}"
-    },
+    if source is :mended(_) { "Try the mended {changed.name}" } else { "Try {another(changed)}" },
     "Trial {from + 1} came out clean with the borrowed {changed.name}. If this one is clean too, your {changed.name} is cured. This is try {source.tries()} of {most_tries}.",
   )
 }
@@ -68,7 +66,9 @@ pub fn deeds(finding: Finding, trials: [Trial]) -> List<Text> {
   for fault in finding.faults {
     for at, trial in trials {
       if cure.tried_in(trial.step, trials) != fault.respect { continue }
-      done.push("{deed(fault, trial.step.setup, trials[..at])} Trial {at + 1} came out {trial.look.name}.")
+      done.push(
+        "{deed(fault, trial.step.setup, trials[..at])} Trial {at + 1} came out {trial.look.name}."
+      )
     }
   }
 
