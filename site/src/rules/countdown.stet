@@ -1,6 +1,7 @@
-// Why the trials end. `trials_left` is the most that can still follow, and it drops with each one.
-// None of this runs.
+// Why the trials before the cure end. `trials_left` is the most that can still follow, and it drops
+// with each one. None of this runs.
 import ./check { afresh, is_trusted }
+import ./cure { has_begun }
 import ./dilution { falls_short, is_in_range, overshoots, share }
 import ./look { Look }
 import ./mix { Additive }
@@ -11,6 +12,7 @@ part proofs/countdown
 
 // The kinds of step that bring the end nearer. It's proved that the plan takes no other.
 pub spec fn is_progress(step: Step, trials: [Trial]) -> Bool {
+  if not is_before_cure(step, trials) { return false }
   if trials.is_empty() { return step.setup == setup.own_setup }
   if not needs_no_second_check(step, trials) { return false }
   if latest_clean(trials) is some(good) {
@@ -20,6 +22,10 @@ pub spec fn is_progress(step: Step, trials: [Trial]) -> Bool {
   }
 
   if check_due(trials) is some(due) { step == due } else { is_searching(step, trials) }
+}
+
+spec fn is_before_cure(step: Step, trials: [Trial]) -> Bool {
+  not step.setup.has_remedy() and not has_begun(trials)
 }
 
 pub spec fn needs_no_second_check(step: Step, trials: [Trial]) -> Bool {
@@ -46,7 +52,7 @@ spec fn is_searching(step: Step, trials: [Trial]) -> Bool {
   }
 
   is_mixing = may_mix and is_next_mix(step, trials, step.setup)
-  is_borrowing or is_inkwell_tried or is_mixing
+  is_before_cure(step, trials) and (is_borrowing or is_inkwell_tried or is_mixing)
 }
 
 const ink_alone = Setup { pen: :borrowed, paper: :borrowed, sample: none }
@@ -251,9 +257,12 @@ spec fn left_after_clean(good: Setup, trials: [Trial]) -> Int {
   untested + if changes == 3 { 3 } else if changes == 2 { 1 } else { 0 }
 }
 
-// Every trial so far was progress. That doesn't depend on how the last one came out.
+// Every trial so far was progress, or tested a remedy. That doesn't depend on how the last one came
+// out.
 pub spec fn is_on_course(trials: [Trial]) -> Bool {
-  every at in 0..trials.size { is_progress(trials[at].step, trials[..at]) }
+  every at in 0..trials.size {
+    trials[at].step.setup.has_remedy() or is_progress(trials[at].step, trials[..at])
+  }
 }
 
 pub proof fn counts_down(trials: [Trial], trial: Trial) {
@@ -274,7 +283,7 @@ pub proof fn counts_down(trials: [Trial], trial: Trial) {
 }
 
 pub proof fn is_short(trials: [Trial]) {
-  require is_on_course(trials)
+  require is_on_course(trials) and not has_begun(trials)
   claim is_in_range(trials) and trials.size + trials_left(trials) <= 92 and trials.size <= 92
 
   if trials.last() is some(last) {
@@ -286,7 +295,7 @@ pub proof fn is_short(trials: [Trial]) {
 
 // Until the inkwell has been tried on the borrowed things, there's only one search.
 pub proof fn has_one_additive(trials: [Trial]) {
-  require is_on_course(trials)
+  require is_on_course(trials) and not has_begun(trials)
   claim if not has_tried_alone(trials) and latest_clean(trials) is none {
     every trial in trials {
       trial.step.setup.sample is none

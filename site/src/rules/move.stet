@@ -1,6 +1,6 @@
 // Everything that she can do to her notebook. The page changes it in no other way.
 import ./countdown { is_on_course }
-import ./cure { Deed }
+import ./cure { Deed, before_cure, has_begun }
 import ./dilution { is_in_range }
 import ./look { Look }
 import ./notebook { Notebook }
@@ -18,8 +18,15 @@ pub type Move =
 pub fn make_move(edit notebook: Notebook, move: Move) {
   claim if is_on_course(old notebook.trials) { is_on_course(notebook.trials) }
 
+  // A dose stays in the notebook, unless she starts over or takes it back before its trial.
+  claim if old notebook.dose() is some(dose) and move != :start_over {
+    notebook.dose() == dose or (move == :take_back and old notebook.pending is not none)
+  }
+
   spec before = notebook.trials
-  proof if is_on_course(before) { countdown.is_short(before) }
+  proof if is_on_course(before) and not has_begun(before) { countdown.is_short(before) }
+  proof cure.doses_once(notebook)
+  proof cure.keeps_its_shape(before)
   match move {
     :answer(look) => plan.answer(edit notebook, look)
     :spill => notebook.doubt_dish()
@@ -33,7 +40,7 @@ pub fn make_move(edit notebook: Notebook, move: Move) {
 // The notebook that a sitting leaves. Its claims cover any moves at all.
 pub fn after_moves(moves: [Move]) -> Notebook {
   // An answer adds a trial unless they're over, so this says that they end.
-  claim result.trials.size <= 92
+  claim before_cure(result.trials).size <= 92 and result.trials.size <= 99
   claim is_in_range(result.trials)
 
   // No second search begins until the ink has been tried unmixed, with a good pen on good paper.
@@ -53,8 +60,10 @@ pub fn after_moves(moves: [Move]) -> Notebook {
     make_move(edit notebook, move)
   }
 
-  proof countdown.is_short(notebook.trials)
-  proof countdown.has_one_additive(notebook.trials)
+  proof cure.adds_seven_at_most(notebook)
+  proof cure.keeps_its_shape(notebook.trials)
+  proof countdown.is_short(before_cure(notebook.trials))
+  proof countdown.has_one_additive(before_cure(notebook.trials))
   proof countdown.finds_latest_clean(notebook.trials)
   notebook
 }

@@ -85,14 +85,26 @@ pub fn Notebook.record(edit self, step: Step, look: Look) {
 
 // Writes down that a remedy is done, if it's the turn for that.
 pub fn Notebook.press(edit self, deed: Deed) {
+  claim @trials == old @trials
+    and @pending == if old @pending is none { cure.step_after(deed, @trials) } else { old @pending }
+
   if @pending is none { @pending = cure.step_after(deed, @trials) }
 }
 
-pub fn Notebook.take_back(edit self) { @pending = none }
+pub fn Notebook.take_back(edit self) {
+  claim @trials == old @trials and @pending is none
+
+  @pending = none
+}
 
 // How many trials came before the latest press that stands. What she did because of their answers
 // can't be undone, so neither can they.
 pub fn Notebook.settled(self) -> Size {
+  claim every at in 0..@trials.size {
+    is_acted_on = any later in at + 1..@trials.size { @trials[later].step.setup.has_remedy() }
+    (at < result) == (is_acted_on or @pending is not none)
+  }
+
   if @pending is not none {
     @trials.size
   } else if has_begun(@trials) {

@@ -40,7 +40,7 @@ pub fn next(notebook: Notebook) -> Next {
     has_searched_to_the_end(notebook.trials)
   }
 
-  claim if result is :write(step) and is_in_range(notebook.trials) {
+  claim if result is :write(step) and is_in_range(notebook.trials) and not notebook.is_curing() {
     is_progress(step, notebook.trials)
   }
 
@@ -59,11 +59,19 @@ pub fn next(notebook: Notebook) -> Next {
   // The ink isn't given up after a clean stroke, unless the latest one has failed its check.
   claim if result == :beyond_mixing { is_clean_stroke_refuted(notebook.trials) }
 
+  // Once the cure has begun, she writes just when she has said that a remedy is done.
+  claim if notebook.pending is some(step) {
+    result == :write(step)
+  } else if notebook.is_curing() {
+    result is :found(_)
+  }
+
   claim never panics
 
   trials = notebook.trials
   if notebook.pending is some(step) { return :write(step) }
   if cure.has_begun(trials) {
+    proof cure.keeps_its_shape(trials)
     return :found(cure.verdict(trials) else panic("a cure follows a verdict"))
   }
 
@@ -252,6 +260,7 @@ fn trial_to_tune(trials: [Trial]) -> Size {
 // The stroke from the inkwell says which additive to search with. Its mark can mislead, so the
 // other is searched too, unless it's only the first that a sample has asked for more of.
 fn last_resort(notebook: Notebook, alone_at: Size) -> Step? {
+  require not notebook.is_curing()
   require notebook.trials.get(alone_at) is some(alone)
     and alone.step.setup == ink_alone
     and alone.look != :clean
@@ -290,6 +299,7 @@ fn tune(notebook: Notebook, from: Size) -> Step? {
 }
 
 fn tune_with(notebook: Notebook, from: Size, additive: Additive) -> Step? {
+  require not notebook.is_curing()
   require from < notebook.trials.size and notebook.trials[from].look != :clean
   claim if result is some(step) {
     notebook.allows(step) and needs_no_second_check(step, notebook.trials)
