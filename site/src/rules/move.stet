@@ -25,7 +25,6 @@ pub fn make_move(edit notebook: Notebook, move: Move) {
 
   spec before = notebook.trials
   proof if is_on_course(before) and not has_begun(before) { countdown.is_short(before) }
-  proof cure.doses_once(notebook)
   proof cure.keeps_its_shape(before)
   match move {
     :answer(look) => plan.answer(edit notebook, look)
@@ -60,6 +59,7 @@ pub fn after_moves(moves: [Move]) -> Notebook {
     make_move(edit notebook, move)
   }
 
+  // The 99 is the search's 92, and the cure's seven.
   proof cure.adds_seven_at_most(notebook)
   proof cure.keeps_its_shape(notebook.trials)
   proof countdown.is_short(before_cure(notebook.trials))

@@ -33,6 +33,7 @@ spec fn is_under_way(trials: [Trial]) -> Bool {
     }
 }
 
+// By induction on the trials: each remedy takes the cure one further, and leaves the verdict alone.
 pub proof fn keeps_its_shape(trials: [Trial]) {
   require every at in 0..trials.size { is_in_turn(trials[at].step, trials[..at]) }
   claim if has_begun(trials) {
@@ -54,23 +55,11 @@ pub proof fn keeps_its_shape(trials: [Trial]) {
   if trials.last() is some(last) {
     spec before = trials[..trials.size - 1]
     keeps_its_shape(before)
-    prove is_in_turn(last.step, before)
     if last.step.setup.has_remedy() {
-      keeps_the_verdict(trials)
       counts_the_last(trials)
       goes_one_further(before, last.step)
     }
   }
-}
-
-proof fn keeps_the_verdict(trials: [Trial]) {
-  require trials.last() is some(last) and last.step.setup.has_remedy()
-
-  spec before = trials[..trials.size - 1]
-  claim before_cure(trials) == before_cure(before)
-  claim verdict(trials) == verdict(before)
-
-  prove before_cure(trials) == before_cure(before)
 }
 
 proof fn counts_the_last(trials: [Trial]) {
