@@ -6,7 +6,7 @@ Write a test stroke, and choose the drawn one that's most like it. The page has 
 
 - **My desk** is for real ink. You may need a dropper, a dish, water or thick stock ink, and the loan of a good pen and paper. Your trials are saved in the browser.
 - **Practice** hides a fault in a make-believe desk and writes the strokes for you, so you can try the page with no ink at all.
-- **Look again**, in the notebook, changes an earlier answer. **Mix it afresh** is for a sample that was spilled or miscounted. A changed answer, **Start over** or saved trials that can't be read can leave a sample in the dish that the notebook no longer shows. If it shows none, the next trial begins by throwing away any that you mixed.
+- **Look again**, in the notebook, changes an earlier answer, unless a remedy has been done since. **Mix it afresh** is for a sample that was spilled or miscounted. A changed answer, **Start over** or saved trials that can't be read can leave a sample in the dish that the notebook no longer shows. If it shows none, the next trial begins by throwing away any that you mixed.
 
 It's written in Stet, whose pages are experimental. It has been tried only in Chromium.
 
@@ -38,20 +38,15 @@ After a verdict that blames something, the faults are cured in turn: pen, then p
 - **In Practice,** either button removes that thing's hidden fault, and the mixed inkwell writes as its sample did.
 - **A notebook that was saved before there were cures** opens with nothing done yet. So a recipe that waits says to start over if you've already changed your inkwell.
 
-These must always hold:
-
-- The page says "Cured" only if your last stroke was clean, from your inkwell, with nothing borrowed.
-- One notebook doses your inkwell once at most, and only with a mix that wrote cleanly with the pen and paper that you're keeping.
-- Curing adds seven trials at most, and the three rules below hold of them too.
-
 ## Limits
 
 - **It doesn't ask about the dish when you come back.** It shows the saved trial's tasks again, whether or not you've poured them. After a failed save, or a browser's crash, that can be an earlier trial. "Mix it afresh" puts it right, if you notice. A browser whose storage was cleared looks like a first visit.
 - **Where answers contradict each other, a later clean stroke counts, with no warning,** even if its mix, pen and paper have already failed together.
 - **Dropped trials can't be recovered.** A changed answer drops all later ones, and Start over clears whatever is saved when you confirm.
-- **The milliliters that you type aren't kept** after a reload or a visit to Practice. They're read as whole drops, rounded down, so 2.04 ml counts as 2.
+- **It only knows of a dose if you press the button.** If you pour and don't press it, or press "Not done yet" after pouring, the recipe is offered again. So is the recipe of an older notebook with only the ink at fault. The drops of a sample whose try you take back aren't counted in the ink that the samples took.
+- **The milliliters that you type aren't kept** after a reload or a visit to Practice, so after either, "Not done yet" brings the recipe back with empty fields. They're read as whole drops, rounded down, so 2.04 ml counts as 2.
 - **A bad stroke from a topped-up sample isn't checked,** and counts for narrowing and for blame. On the make-believe desk, with only the ink at fault, nothing else gets blamed if a stroke takes up to half a drop. At a whole drop, about 3 inks in 1,000 get sound paper blamed as well.
-- **The trials can take a while, and some ink.** No run has more than 51. On the make-believe desk, ink that only needs mixing takes up to nine trials and 50 drops from the inkwell. Several faults at once took as many as 24 trials and 133 drops, which is nearly 7 ml.
+- **The trials can take a while, and some ink.** No run has more than 51 before its cure, which adds seven at most, and up to six fresh samples. Before the cure, on the make-believe desk, ink that only needs mixing takes up to nine trials and 50 drops from the inkwell. Several faults at once took as many as 24 trials and 133 drops, which is nearly 7 ml.
 
 ## When it gives up on an ink
 
@@ -69,13 +64,18 @@ Water and stock never share a dish. Going from one to the other starts a fresh s
 
 ## The rules, and what's proved
 
-1. **Each trial after the first differs from an earlier one in exactly one respect:** the ink's proportions, the pen or the paper. That's proved of every notebook, and of every step that the page plans. A saved notebook is checked as it's read, and isn't loaded if it breaks this rule or the next.
+1. **Each trial after the first differs from an earlier one in exactly one respect:** the ink, the pen or the paper. That's proved of every notebook, and of every step that the page plans. A saved notebook is checked as it's read, and isn't loaded if it breaks this rule or the next, or has a remedy out of its turn.
 2. **Drops are counted exactly.** It's proved that each sample is either fresh, or the one before it plus the drops that were poured, and that it gets thicker only by adding ink (from the inkwell or the bottle) or by starting afresh. Once you report a lost count or change an answer, no trial uses the old sample again.
-3. **The inkwell isn't altered before a sample succeeds.** A trial's tasks are values of a type that can only pour into the dish, and it's proved that a recipe can only be made from a sample that's recorded as clean and was never topped up. That the page's sentences say the same is only tested.
+3. **The inkwell isn't altered before a sample succeeds.** A trial's tasks are values of a type that can only pour into the dish, and it's proved that a recipe can only be made from a sample that's recorded as clean, with nothing borrowed, and was never topped up. That the page's sentences say the same is only tested.
+4. **The page says "Cured" only if your last stroke was clean, from your inkwell, with nothing borrowed.** It's proved of every notebook that the cure reaches that ending just when this is so and that stroke tested a remedy. That the heading goes by it is only tested.
+5. **One notebook doses your inkwell once at most, and only with a mix that wrote cleanly with the pen and paper that you're keeping.** That's proved of every notebook. So is that a notebook with a dose gives no mix to scale, and that only Start over, or "Not done yet" before its trial, takes a dose out. A saved dose's amounts aren't checked against its mix as they're read.
+6. **Curing adds seven trials at most.** That's proved of every notebook.
 
 These are proved too:
 
-- **The trials end.** Whatever you answer, spill or change, the notebook never has more than 92. The real limit is 51, which isn't proved (see below).
+- **The trials end.** Whatever you answer, spill or change, the notebook never has more than 92 before the cure, or 99 in all. The real limit before the cure is 51, which isn't proved (see below).
+- A remedy's trial is compared with the latest clean stroke that counts, any sample for it is mixed afresh, and the thing that it changes is unlike any before it.
+- An answer can be changed just when no remedy has been done since it.
 - Nothing is blamed without a bad stroke and a clean one that differ in that thing alone, and nothing is cleared unless that clean stroke was written with it. Its sample, if it had one, was never topped up.
 - If the last stroke was clean, and no clean stroke counts yet, the next trial is its check. Once any stroke has been clean, no trial uses a topped-up sample.
 - The page gives up on an ink only if no clean stroke counts, the latest one that doesn't has failed its check, the last stroke was with a borrowed pen and paper, and the ink has failed unmixed with those.
@@ -88,25 +88,26 @@ These are proved too:
 
 Where those proofs stop:
 
-- The count of 92, the order of the searches and the limit of two parts are proved of any notebook that this version's moves have made (rules/move.stet), and not of one that was saved by an older version or edited by hand. The finest step is proved of any notebook whose samples keep to that limit. That the buttons make the right moves is only tested.
+- The counts of 92 and 99, the order of the searches and the limit of two parts are proved of any notebook that this version's moves have made (rules/move.stet), and not of one that was saved by an older version or edited by hand. The finest step is proved of any notebook whose samples keep to that limit. That the buttons make the right moves is only tested.
 - The claims about searches use the code's own table of which marks are too thick or too thin, and its sum for a mix's share of the dish. Those are tested against the list above and against exact fractions.
 - No claim covers a sentence, or anything that's drawn.
 
 ## What's only tested
 
-- **That the longest run has 51 trials.** A page test plays one, whose answers contradict each other, with three spills and a check. slow/longest_run.stet tries all 40 million states of a model of the plan, adds one trial for the check, and finds none longer. That the model allows every step of the real plan, and how many trials can follow a clean stroke, are tested on generated sittings.
+- **That the longest run has 51 trials before its cure.** A page test plays one, whose answers contradict each other, with three spills and a check. slow/longest_run.stet tries all 40 million states of a model of the plan, adds one trial for the check, and finds none longer. That the model allows every step of the real plan, and how many trials can follow a clean stroke, are tested on generated sittings.
 - **That the trials find the fault.** On the make-believe desk they find exactly what was hidden, for every mark that a pen or a paper can leave, with 45 strengths of ink, and whatever mark bad ink leaves unmixed. **The worst case there takes 24 trials.** Ink that only needs mixing takes nine at most, or 19 if its mark is misleading, and sound ink is cleared in 11. That desk's clean range is 5% of the dish wide. One of 3.3% is found too: at every strength in ten trials if only the ink is bad, and at 28 strengths each way in 26 trials behind any pen, paper and misleading mark.
 - **That the recipe's mix writes cleanly** on that desk when each stroke takes from a tenth of a drop to a whole one. That's before its drops are rounded, which in a very small inkwell can still take it out of the clean range.
 - **That the search goes on from a failed check** as if that had been the first answer, and that notebooks from before there were checks go on with one.
+- **The order of the cure, its three tries, and what's called cured or left.** Generated cures are compared with a plain model of the rules above, and four are played on the page, where just the buttons whose turn it is may show. A practice desk that's read correctly is cured in one more trial for each fault.
 - **That the ending says where the mixing stopped,** and only when it did.
 - **That nothing new is mixed between the first search running out and the stroke from the inkwell.**
-- **The words,** in generated sittings with spills, changed answers and new starts. A make-believe apprentice who knows each task word for word has to end up with the planned drops, pen and paper, and never mix into an old sample that should have gone or dip a wet pen in the inkwell. Each of the 21 headings and reasons has to be true of the drops and the notebook. Four sittings are also played on the page, where every mention of the inkwell, outside those tasks and a screen with a recipe, has to be on a list of harmless ones. None of the nine endings, reached by a changed answer, sends you back to what's in the dish.
+- **The words,** in generated sittings with spills, changed answers and new starts. A make-believe apprentice who knows each task word for word has to end up with the planned drops, pen and paper, and never mix into an old sample that should have gone or dip a wet pen in the inkwell. She follows generated cures too. Each of the 21 headings and reasons before the cure has to be true of the drops and the notebook. Four sittings are also played on the page, where every mention of the inkwell, outside those tasks and a screen with a recipe, has to be on a list of harmless ones. None of the nine verdicts and endings before the cure, reached by a changed answer, sends you back to what's in the dish.
 - **All else that's shown:** the drawn drops, the chart, the notebook, the verdict, the choice of remedy, and the reading and printing of milliliters. So are reloads, saved trials that can't be read, two tabs at once, and a narrow phone.
 
 ## What's neither
 
 - Which marks point to which faults, and the remedies, are general craft lore that no calligrapher has reviewed. The make-believe desk rests on the same beliefs.
-- The page trusts that what you borrow is good, and that all drops are the same size, at 20 to the milliliter. It trusts too that a stroke leaves the proportions in the dish as they were.
+- The page trusts that what you borrow is good, and that all drops are the same size, at 20 to the milliliter. It takes your word that you've mended or mixed. It trusts too that a stroke leaves the proportions in the dish as they were.
 - Drawing drops from the inkwell doesn't count as altering it, since that leaves its mix as it was.
 - It tries up to two parts of water or stock to one of ink, and scales recipes for 2 to 1,000 ml.
 
@@ -116,8 +117,8 @@ The page is all in site/src.
 
 | | |
 |-|-|
-| rules/ | The rules and their claims, with no vars or views. Start with notebook.stet, and then plan.stet. check.stet says which clean strokes count, countdown.stet shows why the trials end, and sketch.stet is the model for the longest run. |
-| words/ | Turns steps, findings and recipes into sentences. |
+| rules/ | The rules and their claims, with no vars or views. Start with notebook.stet, and then plan.stet. check.stet says which clean strokes count, cure.stet says whose turn it is after the verdict, countdown.stet shows why the trials end, and sketch.stet is the model for the longest run. |
+| words/ | Turns steps, findings, recipes and the cure into sentences. |
 | drawing/ | Sweeps a broad nib through the letter nun, and spoils it in eight ways. |
 | desk.stet | The state, and saving it. |
 | app.stet, views/ | The page. |
