@@ -32,19 +32,34 @@ Each stroke takes some ink from the dish, and nobody can count how much. So a sa
 
 After a verdict that blames something, the faults are cured in turn: pen, then paper, then ink. Each screen says what's cured and what's left.
 
-- **A pen or paper.** "I've mended it" and "I'll use another" each lead to a **try**: a trial like the latest clean one that counts, but for that thing, with any sample mixed afresh. Each try's pen or paper counts as different from all before it. Clean cures it, and any other answer brings the remedy for the new mark. One thing's third failed try ends with "Show your teacher", and no recipe.
-- **The ink.** The recipe gives its proportions but no amounts until its mix has written cleanly with the pen and paper that you're keeping. "I've mixed my inkwell" saves the ink poured off and the drops added, and the recipe isn't offered again. The next trial is from the mixed inkwell, which counts as a different ink from both the sample and the old inkwell. Any answer but Clean ends with "The inkwell isn't right yet".
+- **A pen or paper.** "I've mended it" and "I'll use another" each lead to a **try**: a trial like the latest clean one that counts, but for that thing, with any sample mixed afresh. Each try's pen or paper counts as different from all before it. Clean cures it, and the verdict then shows just its first pair of strokes and that it's cured. Any other answer brings the remedy for the new mark, beside that try and the trial that it was compared with. One thing's third failed try ends with "Show your teacher", and no recipe.
+- **The ink.** The recipe gives its proportions but no amounts until its mix has written cleanly with the pen and paper that you're keeping. With its amounts, it says not to pour it again if you already have. "I've mixed my inkwell" saves the ink poured off and the drops added, and the recipe isn't offered again. The next trial is from the mixed inkwell, which counts as a different ink from both the sample and the old inkwell. Any answer but Clean ends with "The inkwell isn't right yet".
 - **"Not done yet"** takes back any of those three buttons, until its trial is answered. Mending and pouring can't be undone, so trials from before the latest press that stands lose "Look again".
 - **In Practice,** either button removes that thing's hidden fault, and the mixed inkwell writes as its sample did.
 - **A notebook that was saved before there were cures** opens with nothing done yet. So a recipe that waits says to start over if you've already changed your inkwell.
+
+## The ink that you started with
+
+Ink is hard to measure again in the lika. So you can give the milliliters that you began with, and tick **I measured this before trial 1**. The page takes off the drops that samples have drawn from the inkwell since, shows the sum, and scales the recipe to the rest. Water and stock aren't taken off. The box changes no trial, verdict or proportion, and is remembered as long as the milliliters are.
+
+- What you type is checked first, as it is with the box unticked.
+- **The samples of trials that a changed answer dropped are taken off too,** since their ink is just as gone. So the sum can take off more than "These samples took", which is a total of the listed trials.
+- **Start over begins a new count,** from the new trial 1. The page says so under the box.
+
+In three cases it gives no amounts, says why, and asks you to untick the box and measure what's there now:
+
+1. Less than 2 ml is left.
+2. A trial that told you to draw ink was left unanswered, by a changed answer, "Mix it afresh" or "Not done yet". The page can't know whether you drew it. Leaving a trial that draws no ink does no harm.
+3. The notebook's trial 1 was answered on an older version of the page, which kept no record of dropped or unanswered trials.
 
 ## Limits
 
 - **It doesn't ask about the dish when you come back.** It shows the saved trial's tasks again, whether or not you've poured them. After a failed save, or a browser's crash, that can be an earlier trial. "Mix it afresh" puts it right, if you notice. A browser whose storage was cleared looks like a first visit.
 - **Where answers contradict each other, a later clean stroke counts, with no warning,** even if its mix, pen and paper have already failed together.
 - **Dropped trials can't be recovered.** A changed answer drops all later ones, and Start over clears whatever is saved when you confirm.
-- **It only knows of a dose if you press the button.** If you pour and don't press it, or press "Not done yet" after pouring, the recipe is offered again. So is the recipe of an older notebook with only the ink at fault. The drops of a sample whose try you take back aren't counted in the ink that the samples took.
-- **The milliliters that you type aren't kept** after a reload or a visit to Practice, so after either, "Not done yet" brings the recipe back with empty fields. They're read as whole drops, rounded down, so 2.04 ml counts as 2.
+- **It only knows of a dose if you press the button.** If you pour and don't press it, or press "Not done yet" after pouring, the recipe is offered again. So is the recipe of an older notebook with only the ink at fault. All that the page can do then is say not to pour it again.
+- **What a dipped pen takes isn't taken off** the ink that you started with. Nor is ink that dries or is spilled, or drops that you draw beyond what a trial asks for, as when you miscount or do its tasks twice.
+- **The milliliters that you type aren't kept** after a reload or a visit to Practice, so after either, "Not done yet" brings the recipe back with empty fields and the box unticked. They're read as whole drops, rounded down, so 2.04 ml counts as 2.
 - **A bad stroke from a topped-up sample isn't checked,** and counts for narrowing and for blame. On the make-believe desk, with only the ink at fault, nothing else gets blamed if a stroke takes up to half a drop. At a whole drop, about 3 inks in 1,000 get sound paper blamed as well.
 - **The trials can take a while, and some ink.** No run has more than 51 before its cure, which adds seven at most, and up to six fresh samples. Before the cure, on the make-believe desk, ink that only needs mixing takes up to nine trials and 50 drops from the inkwell. Several faults at once took as many as 24 trials and 133 drops, which is nearly 7 ml.
 
