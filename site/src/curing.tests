@@ -148,7 +148,7 @@ test "only the remedy whose turn it is has buttons" {
   expect_fresh(tab, 10, 2)
 
   answer(tab, ["Clean"])
-  expect text_of(tab, ".spread h3") == "Close the slit | Chalk the sheet | Thin your ink"
+  expect text_of(tab, ".spread h3") == "Chalk the sheet | Thin your ink"
   expect turn(tab) == "Chalk the sheet"
   expect text_of(tab, ".standing") == "Your pen is cured. Left to cure: your paper, then your ink."
   expect text_of(tab, ".spread .success") == "Your pen is cured, so it needs nothing more."
@@ -166,6 +166,44 @@ test "only the remedy whose turn it is has buttons" {
   expect text_of(tab, ".standing") == "Your ink, pen and paper are cured. Nothing is left to do."
   expect text_of(tab, ".tasks li:nth-child(2)") == "You took another sheet. Trial 8 came out clean."
   expect tab.is_visible("These samples took 30 drops of ink from the inkwell.")
+}
+
+// The strokes of one of the verdict's faults, and its remedy's title or that it's cured.
+fn shown_of(tab: BrowserTab, number: Int) -> Text {
+  text_of(tab, ".spread:nth-of-type({number}) :is(figcaption, h3, .success)")
+}
+
+test "a remedy stands beside the latest failed try, and a cured pen has just its first strokes" {
+  tab = open_after(ink_and_pen)
+  first_strokes = "Trial 3: Split Your own | Trial 5: Clean Borrowed"
+  ink = shown_of(tab, 2)
+  expect shown_of(tab, 1) == "{first_strokes} | Close the slit"
+
+  try_out(tab, mend, ["Ragged"])
+  expect shown_of(tab, 1) == "Trial 7: Ragged Mended | Trial 5: Clean Borrowed | Recut the tip"
+  expect tab.attribute(css(".spread:first-of-type figure:first-child svg"), "data-look") == "ragged"
+
+  if each(false, true) {
+    try_out(tab, use_another, ["Dry"])
+    expect shown_of(tab, 1) == "Trial 8: Dry Another | Trial 5: Clean Borrowed | Clear the slit"
+  }
+
+  try_out(tab, each(mend, use_another), ["Clean"])
+  expect shown_of(tab, 1) == "{first_strokes} | Your pen is cured, so it needs nothing more."
+  expect tab.count(css(".spread:first-of-type :is(li, button)")) == 0
+  expect shown_of(tab, 2) == ink
+}
+
+test "the paper's failed try stands beside the trial that cured the pen" {
+  tab = open_after(all_three)
+  first_strokes = text_of(tab, "figcaption")
+  try_out(tab, mend, ["Clean", "Dry"])
+  expect shown_of(tab, 2) == "Trial 8: Dry Mended | Trial 7: Clean Borrowed | Burnish the sheet"
+
+  try_out(tab, use_another, ["Clean"])
+  expect text_of(tab, "figcaption") == first_strokes
+  expect text_of(tab, ".spread :is(h3, .success)")
+    == "Your pen is cured, so it needs nothing more. | Your paper is cured, so it needs nothing more. | Thin your ink"
 }
 
 test "a press that's taken back costs no try" {

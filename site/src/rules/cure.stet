@@ -4,7 +4,7 @@
 // sheet, or a sample. The cure replaces those one at a time with what she's keeping.
 import ./check { afresh, is_as_mixed }
 import ./dilution { is_in_range }
-import ./finding { Finding }
+import ./finding { Fault, Finding }
 import ./notebook { Notebook, Step, Trial }
 import ./recipe { ProvenMix, Recipe }
 import ./setup { Respect, Setup, most_tries }
@@ -102,6 +102,16 @@ pub fn tried_in(step: Step, trials: [Trial]) -> Respect? {
 
 pub fn failed_try_at(tool: Respect, trials: [Trial]) -> Size? {
   trials.find_last_where(trial => trial.look != :clean and tried_in(trial.step, trials) == tool)
+}
+
+// The bad stroke and the clean one that show a fault. Until it's cured, those are its latest failed
+// try, if it has one, and the trial which that was compared with.
+pub fn Cure.strokes_for(self, fault: Fault, trials: [Trial]) -> (Size, Size) {
+  if @left.has(fault.respect) and failed_try_at(fault.respect, trials) is some(at) {
+    (at, trials[at].step.from else panic("a try is compared with an earlier trial"))
+  } else {
+    (fault.at, @finding.clean_at)
+  }
 }
 
 // The mix that she may scale to her inkwell now.

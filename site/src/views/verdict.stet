@@ -48,7 +48,7 @@ view Faults(finding: Finding, edit typed: Typed) {
   }
   for fault in finding.faults key fault.respect {
     <section class="spread">
-      <Evidence fault={fault} clean_at={finding.clean_at}/>
+      <Evidence fault={fault}/>
       if fault.respect != :ink {
         <Mending fault={fault}/>
       } else if desk.notebook.trials.get(finding.clean_at)?.step.setup.sample is some(mix) {
@@ -63,11 +63,12 @@ view Mending(fault: Fault) {
   remedy = curing.remedy_for(fault, desk.notebook.trials)
 
   <div class="stack">
-    <h3>{remedy.title}</h3>
-    if not so_far.left.has(fault.respect) {
+    if so_far.left.has(fault.respect) {
+      <h3>{remedy.title}</h3>
+      <Tasks tasks={remedy.tasks}/>
+    } else {
       <p class="alert success">"Your {fault.respect.name} is cured, so it needs nothing more."</p>
     }
-    <Tasks tasks={remedy.tasks}/>
     if so_far.stage == :mending(fault.respect) {
       <div class="row">
         <button class="primary" on.click={desk.press(:mend)}>"I've mended it"</button>
@@ -136,9 +137,12 @@ view Ending(at: Int, respect: Respect = :ink, children: view()) {
   </section>
 }
 
-view Evidence(fault: Fault, clean_at: Size) {
+view Evidence(fault: Fault) {
+  so_far = desk.progress else return
+  (bad_at, clean_at) = so_far.strokes_for(fault, desk.notebook.trials)
+
   <div class="mount">
-    <Exhibit at={fault.at} respect={fault.respect}/>
+    <Exhibit at={bad_at} respect={fault.respect}/>
     <Exhibit at={clean_at} respect={fault.respect}/>
     <p>"Only the {fault.respect.name} differs between these two."</p>
   </div>
