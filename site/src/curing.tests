@@ -323,6 +323,13 @@ test "a dose that's taken back brings the recipe back" {
     == if is_reloaded { "" } else { "1.85 ml of water to 9.15 ml of ink" }
 }
 
+test "a recipe that's offered again says not to pour it twice" {
+  tab = open_mixed()
+  tab.click(not_done)
+  expect text_of(tab, ".recipe .aside")
+    == "If you've already poured this recipe, don't pour it again."
+}
+
 test "the amounts that were typed for one inkwell aren't offered for the next" {
   tab = open_mixed()
   tab.click("Start over")

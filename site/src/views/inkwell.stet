@@ -79,6 +79,7 @@ view Scaled(recipe: Recipe) {
     <b>"{milliliters(recipe.added)} of {recipe.mix.additive.name}"</b>
     " to {milliliters(recipe.kept)} of ink"
   </p>
+  <p class="aside">"If you've already poured this recipe, don't pour it again."</p>
   <Tasks tasks={amounts.recipe_tasks(recipe)}/>
   <small class="muted">
     "That counts {drops_per_ml} drops to the milliliter. If your dropper differs, measure in milliliters."
