@@ -1,5 +1,5 @@
 import json
-import ./helpers { after, curing_sitting, watered }
+import ./helpers { after, curing_sitting, going_on, watered }
 import ./look { Look }
 import ./move { Move, make_move }
 import ./plan
@@ -9,12 +9,6 @@ const use_another = Move.press(:use_another)
 
 const ink_and_pen = [Look.clotted, :dry, :split, :clean, :clean, :clotted]
 const all_three = [Look.clotted, :split, :beaded, :clean, :split, :clotted]
-
-fn going_on(looks: [Look], moves: [Move]) -> Notebook {
-  var notebook = after(looks)
-  for move in moves { make_move(edit notebook, move) }
-  notebook
-}
 
 fn stage(notebook: Notebook) -> Stage? { progress(notebook.trials)?.stage }
 
@@ -79,7 +73,11 @@ test "the verdict stays as it was" {
 }
 
 test "a press can be taken back, but not replaced, until its trial is answered" {
-  expect going_on(ink_and_pen, [mend, :take_back]) == after(ink_and_pen)
+  // She may have mixed the try's sample.
+  var taken_back = after(ink_and_pen)
+  taken_back.doubt_ink_drawn()
+  expect going_on(ink_and_pen, [mend, :take_back]) == taken_back
+  expect going_on([:split, :clean], [mend, :take_back]) == after([:split, :clean])
   expect going_on(ink_and_pen, [mend, use_another]) == going_on(ink_and_pen, [mend])
   expect going_on(ink_and_pen, [mend, :answer(:dry), :take_back])
     == going_on(ink_and_pen, [mend, :answer(:dry)])

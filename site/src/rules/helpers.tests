@@ -21,6 +21,12 @@ pub fn after(looks: [Look]) -> Notebook {
   notebook
 }
 
+pub fn going_on(looks: [Look], moves: [Move]) -> Notebook {
+  var notebook = after(looks)
+  for move in moves { make_move(edit notebook, move) }
+  notebook
+}
+
 pub const bad_looks = Look.all.filter(look => look != :clean)
 
 // A long sitting with spills and changed answers, as each move and the notebook that it's made on.

@@ -34,6 +34,15 @@ pub spec fn is_thicker(mix: Mix, other: Mix) -> Bool {
 // Everything that can be done to the dish before a stroke. There's no way to take a drop out.
 pub type Pour = nothing | more_ink(Drops) | more_additive(Drops) | fresh(Mix)
 
+// The drops that a pour draws from the inkwell.
+pub fn Pour.ink(self) -> Size {
+  match self {
+    :fresh(mix) => mix.ink
+    :more_ink(drops) => drops
+    :nothing | :more_additive(_) => 0
+  }
+}
+
 // Returns what's in the dish after a pour. That's none if the dish would overflow, or if there was
 // no counted sample to add to.
 pub fn Pour.applied_to(self, dish: Mix?) -> Mix? {

@@ -26,6 +26,12 @@ pub fn make_move(edit notebook: Notebook, move: Move) {
   spec before = notebook.trials
   proof if is_on_course(before) and not has_begun(before) { countdown.is_short(before) }
   proof cure.keeps_its_shape(before)
+  if is_leaving_trial(notebook, move)
+      and plan.next(notebook) is :write(step)
+      and step.pour.ink() > 0 {
+    notebook.doubt_ink_drawn()
+  }
+
   match move {
     :answer(look) => plan.answer(edit notebook, look)
     :spill => notebook.doubt_dish()
@@ -33,6 +39,16 @@ pub fn make_move(edit notebook: Notebook, move: Move) {
     :press(deed) => notebook.press(deed)
     :take_back => notebook.take_back()
     :start_over => notebook.start_over()
+  }
+}
+
+// Whether a move goes on from the trial that's shown, if one is, without an answer to it.
+fn is_leaving_trial(notebook: Notebook, move: Move) -> Bool {
+  match move {
+    :spill => true
+    :correct(at, look) => notebook.would_correct(at, look)
+    :take_back => notebook.pending is not none
+    :answer(_) | :press(_) | :start_over => false
   }
 }
 

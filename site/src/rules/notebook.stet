@@ -20,12 +20,20 @@ pub fn Step.change_in(self, trials: [Trial]) -> Respect? {
 
 pub const first_step = Step { from: none, setup: own_setup, pour: :nothing }
 
+// Why there's no telling how much ink has left the inkwell: a trial that draws some was left
+// unanswered, or trial 1 is from before the page kept count.
+pub type Uncounted = left_unanswered | older_notebook
+
+// The ink that was drawn for trials which the notebook doesn't list.
+pub type Unlisted = drops(Size) | unknown(Uncounted)
+
 // The dish is in doubt when it may not hold what the last trial left in it. `pending` is the
 // trial that tests a remedy, from when she says that it's done until she answers.
 pub type Notebook {
   pub readonly trials: List<Trial>,
   pub readonly is_dish_in_doubt: Bool,
   pub readonly pending: Step? = none,
+  pub readonly unlisted: Unlisted = :unknown(:older_notebook),
 }
   // After the first, each trial differs from an earlier one in exactly one respect.
   claim every at in 0..@trials.size { changes_one_thing(@trials[at].step, @trials, at) }
@@ -37,7 +45,9 @@ pub type Notebook {
 
 pub Notebook is Json
 
-pub fn Notebook.new() -> Notebook { Notebook { trials: [], is_dish_in_doubt: false } }
+pub fn Notebook.new() -> Notebook {
+  Notebook { trials: [], is_dish_in_doubt: false, unlisted: :drops(0) }
+}
 
 fn changes_one_thing(step: Step, trials: [Trial], at: Size) -> Bool {
   require at <= trials.size
@@ -78,6 +88,8 @@ pub fn Notebook.record(edit self, step: Step, look: Look) {
   proved require @allows(step)
   claim @trials == old @trials + [Trial { step, look }]
 
+  // An older page may have saved the empty notebook.
+  if @trials.is_empty() { @unlisted = :drops(0) }
   @trials.push(Trial { step, look })
   @is_dish_in_doubt = false
   @pending = none
@@ -121,6 +133,15 @@ pub fn Notebook.doubt_dish(edit self) {
   @is_dish_in_doubt = true
 }
 
+// For a trial that's left unanswered, whose ink she may or may not have drawn.
+pub fn Notebook.doubt_ink_drawn(edit self) { @unlisted = :unknown(:left_unanswered) }
+
+pub fn Notebook.would_correct(self, at: Size, look: Look) -> Bool {
+  require at < @trials.size
+
+  look != @trials[at].look and at >= @settled()
+}
+
 // Changes the answer for a trial, and drops the later ones, which were planned from the wrong
 // answer. Drops that were poured since can't be taken back, so the dish can no longer be trusted.
 pub fn Notebook.correct(edit self, at: Size, look: Look) {
@@ -132,7 +153,8 @@ pub fn Notebook.correct(edit self, at: Size, look: Look) {
       and @dish() is none
   }
 
-  if look == @trials[at].look or at < @settled() { return }
+  if not @would_correct(at, look) { return }
+  if @unlisted is :drops(so_far) { @unlisted = :drops(so_far + ink_in(@trials[at + 1..])) }
   @trials.truncate(at + 1)
   @trials[at].look = look
   @is_dish_in_doubt = true
@@ -144,6 +166,7 @@ pub fn Notebook.start_over(edit self) {
 
   @trials.clear()
   @pending = none
+  @unlisted = :drops(0)
   @is_dish_in_doubt = true
 }
 
@@ -151,10 +174,14 @@ pub fn Notebook.start_over(edit self) {
 pub fn Notebook.dose(self) -> Recipe? { (@pending else (try @trials.last()).step).setup.dose }
 
 // The drops that the recorded samples have taken from the inkwell.
-pub fn Notebook.ink_used(self) -> Int {
-  @trials.sum(trial => match trial.step.pour {
-    :fresh(mix) => mix.ink
-    :more_ink(drops) => drops
-    :nothing | :more_additive(_) => 0
-  })
+pub fn Notebook.ink_used(self) -> Int { ink_in(@trials) }
+
+fn ink_in(trials: [Trial]) -> Int { trials.sum(trial => Int(trial.step.pour.ink())) }
+
+// All the drops that samples have taken from the inkwell since before trial 1, listed or not.
+pub fn Notebook.ink_drawn(self) -> Int {
+  match @unlisted {
+    :drops(dropped) => @ink_used() + dropped
+    :unknown(why) => fail why
+  }
 }
