@@ -2,13 +2,21 @@
 import json { Json }
 import ./check { is_as_mixed }
 import ./mix { Mix, dish_size }
-import ./notebook { Notebook }
+import ./notebook { Notebook, Uncounted }
 
 // That's for a standard dropper.
 pub const drops_per_ml = 20
 
 // A volume in such drops, up to a liter. Less than a dishful might need only part of a drop added.
 pub type Volume = Int where dish_size <= it <= 1000 * drops_per_ml
+
+// What the samples have left of the ink that she started with.
+pub type Remainder = left(Volume) | too_little | unknown(Uncounted)
+
+pub fn remainder(started_with: Volume, notebook: Notebook) -> Remainder {
+  drawn = notebook.ink_drawn() catch why { return :unknown(why) }
+  :left(Volume.of(started_with - drawn) else return :too_little)
+}
 
 // A sample that wrote a clean stroke with nothing borrowed, and was never topped up. Only
 // `proven_mix` makes one, and only one makes a Recipe.

@@ -7,8 +7,8 @@ import ../words/names { drops_of }
 import ./tally { Tally }
 import ./tasks { Tasks }
 
-// The milliliters that she has typed.
-pub data Typed { ink: Text, capacity: Text = "" }
+// The milliliters that she has typed, and whether the ink's are from before trial 1.
+pub data Typed { ink: Text, capacity: Text = "", is_from_start: Bool = false }
 
 // The sample that wrote cleanly, and the amounts for her inkwell once it's their turn.
 pub view InkRecipe(mix: Mix, edit typed: Typed) {
@@ -33,18 +33,27 @@ pub view InkRecipe(mix: Mix, edit typed: Typed) {
 view Amounts(proven: ProvenMix, edit typed: Typed) {
   live ink = read_volume(@typed.ink)
   live capacity = read_volume(@typed.capacity)
+  live remainder = if @typed.is_from_start and @ink is some(ink) {
+    some(recipe.remainder(ink, desk.notebook))
+  } else {
+    none
+  }
+
   live problem = if @typed.ink.is_blank() {
     "Say how much ink you have, and the recipe will be scaled to it."
   } else if @ink is none or (@capacity is none and not @typed.capacity.is_blank()) {
     "Give each amount as a number from 2 to 1000, such as 12 or 7.5."
   } else if @ink is some(ink) and @capacity is some(capacity) and ink > capacity {
     "That's more ink than the inkwell holds."
+  } else if @remainder is some(remainder) {
+    amounts.refusal(remainder)
   } else {
     none
   }
 
-  live scaled = if @problem is none and @ink is some(ink) {
-    some(proven.scaled(ink, @capacity))
+  live ink_now = if @remainder is some(:left(left)) { some(left) } else { @ink }
+  live scaled = if @problem is none and @ink_now is some(ink_now) {
+    some(proven.scaled(ink_now, @capacity))
   } else {
     none
   }
@@ -54,6 +63,19 @@ view Amounts(proven: ProvenMix, edit typed: Typed) {
       "Ink in your inkwell, in ml"
       <input inputmode="decimal" autocomplete="off" value={edit @typed.ink}/>
     </label>
+    <div class="from-start">
+      <label>
+        <input
+          type="checkbox"
+          aria-describedby="from-start-hint"
+          checked={edit @typed.is_from_start}
+        />
+        "I measured this before trial 1"
+      </label>
+      <small id="from-start-hint" class="muted">
+        "If you've started over, that's the new trial 1."
+      </small>
+    </div>
     <label>
       "The most it holds, in ml (optional)"
       <input inputmode="decimal" autocomplete="off" value={edit @typed.capacity}/>
@@ -61,6 +83,9 @@ view Amounts(proven: ProvenMix, edit typed: Typed) {
   </div>
   <div class="recipe stack" role="status">
     if @problem is some(problem) { <p class="muted">{problem}</p> }
+    if @problem is none and @ink is some(ink) and @remainder is some(:left(left)) {
+      <p class="subtraction">{amounts.subtraction(ink, left)}</p>
+    }
     if @scaled is some(scaled) { <Scaled recipe={scaled}/> }
   </div>
   <div class="row">

@@ -1,0 +1,227 @@
+// She gives the ink that she started with, and the page takes off what the samples drew.
+import test_tabs { BrowserTab, css }
+import ./driving { answer, correct, open_after, open_saved, text_of }
+
+with test_tabs
+
+const ink_field = "Ink in your inkwell, in ml"
+const capacity_field = "The most it holds, in ml (optional)"
+const box = "I measured this before trial 1"
+
+const mend = "I've mended it"
+const mix = "I've mixed my inkwell"
+const not_done = "Not done yet"
+
+// Both give 10 : 5, from two samples of 10 drops.
+const ink_alone = ["Clotted", "Dry", "Clean", "Clean"]
+const ink_and_pen = ["Clotted", "Dry", "Split", "Clean", "Clean", "Clotted"]
+
+// As an older page saved ink_and_pen.
+const uncured: Str = embed "uncured.json"
+
+const too_little =
+  "After the samples, less than 2 ml is left, which is too little to scale a recipe to."
+
+const left_unanswered = "You left a trial unanswered after it asked for ink from the inkwell, so the page can't tell how much the samples took."
+
+fn give_start(tab: BrowserTab, milliliters: Str) {
+  tab.type(ink_field, milliliters)
+  tab.click(box)
+}
+
+// The sum, if there is one, and the tasks that pour something.
+fn amounts(tab: BrowserTab) -> List<Text> {
+  tab.texts(css(".subtraction, .recipe li:not(:last-child)"))
+}
+
+fn expect_refused(tab: BrowserTab, reason: Str) {
+  expect text_of(tab, ".recipe") == "{reason} Untick the box, and measure what's there now."
+  expect tab.is_disabled(mix)
+}
+
+test "the recipe is scaled to what the samples have left" {
+  warning = "If you've already poured this recipe, don't pour it again."
+  tab = open_after(ink_alone)
+  tab.type(ink_field, "10")
+  expect not tab.is_checked(box) and tab.is_visible(warning)
+  expect amounts(tab) == ["Add 100 drops of water to the inkwell, which makes 15 ml in all."]
+
+  tab.click(box)
+  expect text_of(tab, ".dose") == "4.5 ml of water to 9 ml of ink" and tab.is_visible(warning)
+  expect amounts(tab) == [
+    "10 ml, less 20 drops for samples, leaves 9 ml.",
+    "Add 90 drops of water to the inkwell, which makes 13.5 ml in all.",
+  ]
+
+  tab.type(ink_field, "10,09")
+  expect text_of(tab, ".subtraction") == "10.05 ml, less 20 drops for samples, leaves 9.05 ml."
+}
+
+test "ticking the box changes no trial, verdict or proportion" {
+  tab = open_after(ink_alone)
+  rest = "hgroup, .standing, figcaption, .proportions, .closing-in, .history"
+  before = (text_of(tab, rest), tab.stored(:local, "notebook"))
+  give_start(tab, "10")
+  expect (text_of(tab, rest), tab.stored(:local, "notebook")) == before
+}
+
+test "room is made only for what's left" {
+  tab = open_after(["Clotted", "Clean"])
+  give_start(tab, "10")
+  tab.type(capacity_field, "11.4")
+  expect amounts(tab) == [
+    "10 ml, less 10 drops for samples, leaves 9.5 ml.",
+    "Add 38 drops of water to the inkwell, which makes 11.4 ml in all.",
+  ]
+
+  tab.type(capacity_field, "11")
+  expect amounts(tab)[1..] == [
+    "To make room, pour 0.35 ml of ink into a jar, which leaves 9.15 ml.",
+    "Add 37 drops of water to the inkwell, which makes 11 ml in all.",
+  ]
+
+  tab.click(mix)
+  expect text_of(tab, ".dosed")
+    == "You poured off 0.35 ml of ink, and added 37 drops of water to the inkwell."
+}
+
+test "stock isn't taken off" {
+  tab = open_after(["Pale", "Clean"])
+  give_start(tab, "5")
+  expect amounts(tab) == [
+    "5 ml, less 10 drops for samples, leaves 4.5 ml.",
+    "Add 18 drops of stock to the inkwell, which makes 5.4 ml in all.",
+  ]
+}
+
+test "ink that was added to the dish is" {
+  tab = open_after(["Clotted", "Feathered", "Clean", "Clean"])
+  give_start(tab, "10")
+  expect amounts(tab) == [
+    "10 ml, less 32 drops for samples, leaves 8.4 ml.",
+    "Add 21 drops of water to the inkwell, which makes 9.45 ml in all.",
+  ]
+}
+
+test "and so are the samples of her tries" {
+  tab = open_after(ink_and_pen)
+  for look in ["Ragged", "Clean"] {
+    tab.click(mend)
+    answer(tab, [look])
+  }
+
+  give_start(tab, "10")
+  expect amounts(tab) == [
+    "10 ml, less 40 drops for samples, leaves 8 ml.",
+    "Add 80 drops of water to the inkwell, which makes 12 ml in all.",
+  ]
+}
+
+test "less than 2 ml left gives no amounts" {
+  tab = open_after(ink_alone)
+  give_start(tab, "3")
+  expect amounts(tab) == [
+    "3 ml, less 20 drops for samples, leaves 2 ml.",
+    "Add 20 drops of water to the inkwell, which makes 3 ml in all.",
+  ]
+
+  tab.type(ink_field, "2.95")
+  expect_refused(tab, too_little)
+  tab.click(box)
+  expect amounts(tab) == ["Add 29 drops of water to the inkwell, which makes 4.4 ml in all."]
+}
+
+test "what she types is checked before anything is taken off" {
+  tab = open_after(ink_alone)
+  if each(false, true) { tab.click(box) }
+  for (ink, capacity, problem) in [
+    ("", "", "Say how much ink you have, and the recipe will be scaled to it."),
+    ("1.95", "", "Give each amount as a number from 2 to 1000, such as 12 or 7.5."),
+    ("1000.5", "", "Give each amount as a number from 2 to 1000, such as 12 or 7.5."),
+    ("10", "big", "Give each amount as a number from 2 to 1000, such as 12 or 7.5."),
+    ("12", "11.5", "That's more ink than the inkwell holds."),
+  ] {
+    tab.type(ink_field, ink)
+    tab.type(capacity_field, capacity)
+    expect text_of(tab, ".recipe") == problem and tab.is_disabled(mix)
+  }
+}
+
+test "the box is remembered as long as the milliliters" {
+  tab = open_after(ink_alone)
+  give_start(tab, "10")
+  tab.click(mix)
+  tab.click(not_done)
+  expect tab.value(ink_field) == "10" and tab.is_checked(box)
+  expect amounts(tab)[1].starts_with("Add 90 drops of water ")
+
+  match each("reload", "practice", "start over") {
+    "reload" => tab.reload()
+    "practice" => for title in ["Practice", "My desk"] { tab.click(title) }
+    else => {
+      for button in ["Start over", "Clear my trials"] { tab.click(button) }
+      answer(tab, ink_alone)
+    }
+  }
+
+  expect tab.value(ink_field) == "" and not tab.is_checked(box)
+}
+
+test "Practice has the box too" {
+  tab = open_after([])
+  tab.click("Practice")
+  answer(tab, ink_alone)
+  expect not tab.is_checked(box)
+  tab.click(box)
+  expect text_of(tab, ".subtraction") == "10 ml, less 20 drops for samples, leaves 9 ml."
+}
+
+test "the ink of trials that a changed answer dropped comes off, though it isn't listed" {
+  tab = open_after(["Clotted", "Feathered", "Clean", "Clean"])
+  correct(tab, 2, "Clean")
+  tab.reload()
+  give_start(tab, "10")
+  expect tab.is_visible("These samples took 10 drops of ink from the inkwell.")
+  expect amounts(tab) == [
+    "10 ml, less 32 drops for samples, leaves 8.4 ml.",
+    "Add 34 drops of water to the inkwell, which makes 10.1 ml in all.",
+  ]
+}
+
+test "a try that's taken back may have drawn its ink, so she's asked to measure" {
+  tab = open_after(ink_and_pen)
+  for button in [mend, not_done, mend] { tab.click(button) }
+  answer(tab, ["Clean"])
+  tab.reload()
+  give_start(tab, "10")
+  expect tab.is_visible("These samples took 30 drops of ink from the inkwell.")
+  expect_refused(tab, left_unanswered)
+  tab.click(box)
+  expect amounts(tab) == ["Add 100 drops of water to the inkwell, which makes 15 ml in all."]
+}
+
+test "so may a trial that she leaves by a spill or a changed answer" {
+  tab = open_after(["Clotted", "Feathered"])
+  if each(false, true) {
+    tab.click("Spilled, dried or lost count? Mix it afresh")
+    answer(tab, ["Clean"])
+  } else {
+    correct(tab, 2, "Clean")
+  }
+
+  give_start(tab, "10")
+  expect_refused(tab, left_unanswered)
+}
+
+test "an older page's notebook may have dropped trials, so she's asked to measure" {
+  tab = open_saved(uncured)
+  tab.click(mend)
+  answer(tab, ["Clean"])
+  give_start(tab, "10")
+  expect_refused(
+    tab,
+    "You began these trials before this page kept count of all the ink that's drawn, so it can't tell how much the samples took.",
+  )
+  tab.click(box)
+  expect amounts(tab) == ["Add 100 drops of water to the inkwell, which makes 15 ml in all."]
+}
