@@ -131,6 +131,19 @@ test "less than 2 ml left gives no amounts" {
   expect amounts(tab) == ["Add 29 drops of water to the inkwell, which makes 4.4 ml in all."]
 }
 
+test "a liter is scaled too, and samples that took more than she typed leave nothing" {
+  tab = open_after(["Clotted"] + List.filled(4, "Feathered"[..]) + ["Clean", "Clean"])
+  expect tab.is_visible("These samples took 87 drops of ink from the inkwell.")
+  give_start(tab, "1000")
+  expect amounts(tab) == [
+    "1000 ml, less 87 drops for samples, leaves 995.65 ml.",
+    "Add 642 drops of water to the inkwell, which makes 1027.75 ml in all.",
+  ]
+
+  tab.type(ink_field, "2")
+  expect_refused(tab, too_little)
+}
+
 test "what she types is checked before anything is taken off" {
   tab = open_after(ink_alone)
   if each(false, true) { tab.click(box) }

@@ -152,6 +152,18 @@ fn check_cure(seed: Int) -> ignorable Set<Stage> {
       == by_the_ticket(so_far.finding, answers, first_at)
     reached.add(so_far.stage)
 
+    for fault in so_far.finding.faults {
+      // The fault whose turn it is has a failed try just if the last answer was one.
+      has_failed =
+        so_far.left.first() == fault.respect and answers.last() is some(look) and look != :clean
+      expect so_far.strokes_for(fault, trials)
+        == if has_failed {
+          (trials.size - 1, so_far.good_at)
+        } else {
+          (fault.at, so_far.finding.clean_at)
+        }
+    }
+
     step = notebook.pending else continue
     expect (step.from, step.change_in(trials)) == (some(so_far.good_at), some(so_far.left[0]))
     expect trials.all(trial => step.setup.differs_in(trial.step.setup, so_far.left[0]))

@@ -1,6 +1,7 @@
 import ../rules/helpers { curing_sitting, older_sitting, sitting }
 import ../rules/look { Lean, Look }
-import ../rules/move { make_move }
+import ../rules/move { Move, make_move }
+import ../rules/notebook { Uncounted }
 import ../rules/plan
 import ../rules/setup { Respect, Source }
 
@@ -9,6 +10,7 @@ data Dish { ink: Int = 0, water: Int = 0, stock: Int = 0 }
 // Someone who has nothing to go by but the sentences. `wet_pens` have been in the dish.
 type Apprentice {
   dish: Dish = Dish {},
+  ink_drawn: Int = 0,
   wet_pens: Set<Source> = Set(),
   has_borrowed_pen: Bool = false,
   has_borrowed_paper: Bool = false,
@@ -26,9 +28,11 @@ fn Apprentice.follow(edit self, task: Str) {
   if task == "With a clean dropper, put {drops} of ink from the inkwell in a clean, dry dish." {
     if @dish != Dish {} { panic("she wasn't told what to do with the old sample") }
     @dish.ink = count
+    @ink_drawn += count
   } else if task
       == "With a clean dropper, add {drops} of ink from the inkwell to the dish, and stir." {
     @dish.ink += count
+    @ink_drawn += count
   } else if task == "Add {drops} of water to the dish, and stir." {
     @dish.water += count
   } else if task == "Add {drops} of stock to the dish, and stir." {
@@ -122,6 +126,47 @@ test "following the words sets up each trial as planned, and never alters the in
     // She does the tasks as soon as she sees them, even if she then changes an earlier answer.
     if notebook != before { apprentice.prepare(notebook) }
   }
+}
+
+// One apprentice does a trial's tasks as soon as she sees them, and another only if she goes on to
+// answer it. The page can't tell them apart, so it has to have a count just when they agree.
+// Returns the kinds of count that it had.
+fn check_ink_drawn(moves: [(Notebook, Move)]) -> ignorable Set<Text> {
+  var apprentice = Apprentice {}, eager = 0, tardy = 0, kinds = Set<Text>()
+  for (before, move) in moves {
+    var notebook = copy before
+    make_move(edit notebook, move)
+    if notebook == before { continue }
+
+    apprentice.ink_drawn = 0
+    apprentice.prepare(before)
+    eager += apprentice.ink_drawn
+    if move is :answer(_) { tardy += apprentice.ink_drawn }
+    if move == :start_over { (eager, tardy) = (0, 0) }
+
+    if eager == tardy {
+      expect notebook.ink_drawn() == eager
+      kinds.add(if eager == notebook.ink_used() { "listed" } else { "with dropped trials" })
+    } else {
+      expect notebook.ink_drawn() fails Uncounted.left_unanswered
+      kinds.add("none")
+    }
+  }
+
+  kinds
+}
+
+test "the ink that's taken off is what the words had her draw" (seed: Int) {
+  check_ink_drawn(if each(false, true) { curing_sitting(seed) } else { sitting(seed) })
+}
+
+test "the sittings reach every kind of count" {
+  var kinds = Set<Text>()
+  for seed in 0..20 {
+    for kind in check_ink_drawn(sitting(seed)) { kinds.add(kind) }
+  }
+
+  expect kinds.size == 3
 }
 
 // The part of the ink that's water, or that's stock if it's negative.
