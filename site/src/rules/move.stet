@@ -23,6 +23,26 @@ pub fn make_move(edit notebook: Notebook, move: Move) {
     notebook.dose() == dose or (move == :take_back and old notebook.pending is not none)
   }
 
+  // The count of the ink that's been drawn begins at nothing, and grows by just what each answered
+  // trial asks for. A changed answer puts none back. It's lost just when she goes on from a trial
+  // that asks for ink without answering it, and doesn't come back.
+  spec asked = if plan.next(old notebook) is :write(step) { Int(step.pour.ink()) } else { 0 }
+  claim if move == :start_over {
+    notebook.ink_count() == 0
+  } else if move is :answer(_) and (old notebook.trials).is_empty() {
+    notebook.ink_count() == 0
+  } else if (old notebook).ink_count() is some(drawn) {
+    if move is :answer(_) {
+      notebook.ink_count() == drawn + asked
+    } else if asked > 0 and (move == :spill or notebook != old notebook) {
+      notebook.ink_count() is none
+    } else {
+      notebook.ink_count() == drawn
+    }
+  } else {
+    notebook.ink_count() is none
+  }
+
   spec before = notebook.trials
   proof if is_on_course(before) and not has_begun(before) { countdown.is_short(before) }
   proof cure.keeps_its_shape(before)

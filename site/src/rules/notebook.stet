@@ -153,6 +153,9 @@ pub fn Notebook.correct(edit self, at: Size, look: Look) {
       and @dish() is none
   }
 
+  // The ink of the dropped trials doesn't go back in the inkwell.
+  claim @ink_count() == (old self).ink_count()
+
   if not @would_correct(at, look) { return }
   if @unlisted is :drops(so_far) { @unlisted = :drops(so_far + ink_in(@trials[at + 1..])) }
   @trials.truncate(at + 1)
@@ -180,8 +183,16 @@ fn ink_in(trials: [Trial]) -> Int { trials.sum(trial => Int(trial.step.pour.ink(
 
 // All the drops that samples have taken from the inkwell since before trial 1, listed or not.
 pub fn Notebook.ink_drawn(self) -> Int {
+  claim if succeeds { result == @ink_count() } else { @ink_count() is none }
+
   match @unlisted {
     :drops(dropped) => @ink_used() + dropped
     :unknown(why) => fail why
   }
+}
+
+// The same for claims, where none means that there's no telling.
+pub spec fn Notebook.ink_count(self) -> Int? {
+  :drops(dropped) = @unlisted else return none
+  @trials.sum(trial => Int(trial.step.pour.ink())) + dropped
 }

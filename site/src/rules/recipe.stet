@@ -14,6 +14,15 @@ pub type Volume = Int where dish_size <= it <= 1000 * drops_per_ml
 pub type Remainder = left(Volume) | too_little | unknown(Uncounted)
 
 pub fn remainder(started_with: Volume, notebook: Notebook) -> Remainder {
+  claim match result {
+    :left(left) => notebook.ink_count() == started_with - left
+    :too_little => notebook.ink_count() is some(drawn) and started_with - drawn < 2 * drops_per_ml
+    :unknown(_) => notebook.ink_count() is none
+  }
+
+  // The recipe is never for ink that a listed sample has taken.
+  claim if result is :left(left) { left + notebook.ink_used() <= started_with }
+
   drawn = notebook.ink_drawn() catch why { return :unknown(why) }
   :left(Volume.of(started_with - drawn) else return :too_little)
 }

@@ -27,11 +27,10 @@ pub fn subtraction(started_with: Volume, left: Volume) -> Text {
 pub fn refusal(remainder: Remainder) -> Text? {
   reason = match remainder {
     :left(_) => return none
-    :too_little => "After the samples, less than 2 ml is left, which is too little to scale a recipe to."
-    :unknown(:left_unanswered) =>
-      "You left a trial unanswered after it asked for ink from the inkwell, so the page can't tell how much the samples took."
-    :unknown(:older_notebook) =>
-      "You began these trials before this page kept count of all the ink that's drawn, so it can't tell how much the samples took."
+    :too_little =>
+      "After the samples, less than 2 ml is left, which is too little to scale a recipe to."
+    :unknown(:left_unanswered) => "You left a trial unanswered after it asked for ink from the inkwell, so the page can't tell how much the samples took."
+    :unknown(:older_notebook) => "You began these trials before this page kept count of all the ink that's drawn, so it can't tell how much the samples took."
   }
 
   "{reason} Untick the box, and measure what's there now."
