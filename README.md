@@ -99,12 +99,15 @@ These are proved too:
 - While no clean stroke counts, water and stock aren't both tried until the ink has been tried unmixed with a borrowed pen and paper. No sample has more than two parts of either to one of ink.
 - The drops in a trial's tasks, with any that are kept in the dish, make exactly its sample. The tasks end by wiping its pen, dipping it in its ink, and writing one stroke. After the first trial, that last task names its paper. The tasks empty the dish before a fresh sample if the notebook shows an earlier one, and straight after a changed answer or a new start if it shows none.
 - A recipe is within half a drop of the sample's proportions, and an exact half goes down. If you say what the inkwell holds, it never overflows that, and pours off no more ink than the exact proportions call for.
+- **The count of the ink drawn** starts at nothing, and grows by just the ink of each trial that you answer. A changed answer puts none back. It's lost just when you leave a trial that draws ink unanswered, and only a new trial 1 or Start over brings it back.
+- What's left of the ink that you started with is exactly that, less the count. It's refused just when there's no count, or less than 2 ml is left.
 - Planning the next step never panics.
 
 Where those proofs stop:
 
 - The counts of 92 and 99, the order of the searches and the limit of two parts are proved of any notebook that this version's moves have made (rules/move.stet), and not of one that was saved by an older version or edited by hand. The finest step is proved of any notebook whose samples keep to that limit. That the buttons make the right moves is only tested.
 - The claims about searches use the code's own table of which marks are too thick or too thin, and its sum for a mix's share of the dish. Those are tested against the list above and against exact fractions.
+- The claims about the ink drawn use the code's own table of how much ink each kind of pour takes. That's tested against the words of the tasks. A saved count is taken on trust as it's read.
 - No claim covers a sentence, or anything that's drawn.
 
 ## What's only tested
@@ -114,6 +117,8 @@ Where those proofs stop:
 - **That the recipe's mix writes cleanly** on that desk when each stroke takes from a tenth of a drop to a whole one. That's before its drops are rounded, which in a very small inkwell can still take it out of the clean range.
 - **That the search goes on from a failed check** as if that had been the first answer, and that notebooks from before there were checks go on with one.
 - **The order of the cure, its three tries, and what's called cured or left.** Generated cures are compared with a plain model of the rules above, and four are played on the page, where just the buttons whose turn it is may show. A practice desk that's read correctly is cured in one more trial for each fault.
+- **Which strokes stand beside each fault** during the cure, in those generated cures and on the page.
+- **That the box scales the recipe to what's left,** that it changes nothing else, and that the amounts are as they were without it. In generated sittings, the count is compared with what two make-believe apprentices drew. One does a trial's tasks as soon as she sees them, and the other only if she answers it. The page has to have their count when they agree, and none when they don't.
 - **That the ending says where the mixing stopped,** and only when it did.
 - **That nothing new is mixed between the first search running out and the stroke from the inkwell.**
 - **The words,** in generated sittings with spills, changed answers and new starts. A make-believe apprentice who knows each task word for word has to end up with the planned drops, pen and paper, and never mix into an old sample that should have gone or dip a wet pen in the inkwell. She follows generated cures too. Each of the 21 headings and reasons before the cure has to be true of the drops and the notebook. Four sittings are also played on the page, where every mention of the inkwell, outside those tasks and a screen with a recipe, has to be on a list of harmless ones. None of the nine verdicts and endings before the cure, reached by a changed answer, sends you back to what's in the dish.
