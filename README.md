@@ -79,36 +79,54 @@ Water and stock never share a dish. Going from one to the other starts a fresh s
 
 ## The rules, and what's proved
 
-1. **Each trial after the first differs from an earlier one in exactly one respect:** the ink, the pen or the paper. That's proved of every notebook, and of every step that the page plans. A saved notebook is checked as it's read, and isn't loaded if it breaks this rule or the next, or has a remedy out of its turn.
-2. **Drops are counted exactly.** It's proved that each sample is either fresh, or the one before it plus the drops that were poured, and that it gets thicker only by adding ink (from the inkwell or the bottle) or by starting afresh. Once you report a lost count or change an answer, no trial uses the old sample again.
-3. **The inkwell isn't altered before a sample succeeds.** A trial's tasks are values of a type that can only pour into the dish, and it's proved that a recipe can only be made from a sample that's recorded as clean, with nothing borrowed, and was never topped up. That the page's sentences say the same is only tested.
-4. **The page says "Cured" only if your last stroke was clean, from your inkwell, with nothing borrowed.** It's proved of every notebook that the cure reaches that ending just when this is so and that stroke tested a remedy. That the heading goes by it is only tested.
-5. **One notebook doses your inkwell once at most, and only with a mix that wrote cleanly with the pen and paper that you're keeping.** That's proved of every notebook. So is that a notebook with a dose gives no mix to scale, and that only Start over, or "Not done yet" before its trial, takes a dose out. A saved dose's amounts aren't checked against its mix as they're read.
-6. **Curing adds seven trials at most.** That's proved of every notebook.
+The proofs are about the notebook: the trials that the page plans, and the answers and presses that it records. They can't say what you really poured. **That the page shows what was planned, in the right words and amounts, and that each button does what it says, is only tested.**
 
-These are proved too:
+These six rules are proved:
 
-- **The trials end.** Whatever you answer, spill or change, the notebook never has more than 92 before the cure, or 99 in all. The real limit before the cure is 51, which isn't proved (see below).
-- A remedy's trial is compared with the latest clean stroke that counts, any sample for it is mixed afresh, and the thing that it changes is unlike any before it.
-- An answer can be changed just when no remedy has been done since it.
-- Nothing is blamed without a bad stroke and a clean one that differ in that thing alone, and nothing is cleared unless that clean stroke was written with it. Its sample, if it had one, was never topped up.
-- If the last stroke was clean, and no clean stroke counts yet, the next trial is its check. Once any stroke has been clean, no trial uses a topped-up sample.
-- The page gives up on an ink only if no clean stroke counts, the latest one that doesn't has failed its check, the last stroke was with a borrowed pen and paper, and the ink has failed unmixed with those.
-- It never gives up while the samples on that pen and paper all point to water, or all to stock, and no sample with it has been tried there.
-- **Each search that's called for goes down to its finest step** before the ink is given up. In it, every range of mixes that's as wide as that step has a sample on the borrowed things that speaks against it.
-- While no clean stroke counts, water and stock aren't both tried until the ink has been tried unmixed with a borrowed pen and paper. No sample has more than two parts of either to one of ink.
-- The drops in a trial's tasks, with any that are kept in the dish, make exactly its sample. The tasks end by wiping its pen, dipping it in its ink, and writing one stroke. After the first trial, that last task names its paper. The tasks empty the dish before a fresh sample if the notebook shows an earlier one, and straight after a changed answer or a new start if it shows none.
-- A recipe is within half a drop of the sample's proportions, and an exact half goes down. If you say what the inkwell holds, it never overflows that, and pours off no more ink than the exact proportions call for.
-- **The count of the ink drawn** starts at nothing, and grows by just the ink of each trial that you answer. A changed answer puts none back. It's lost just when you leave a trial that draws ink unanswered, and only a new trial 1 or Start over brings it back.
-- What's left of the ink that you started with is exactly that, less the count. It's refused just when there's no count, or less than 2 ml is left.
-- Planning the next step never panics.
+1. **Each trial after the first differs from an earlier one in exactly one respect:** the ink, the pen or the paper.
+2. **Drops are counted exactly.** Each sample is either fresh, or the one before it plus the drops that were poured. It gets thicker only by adding ink, from the inkwell or the bottle, or by starting afresh. Once you report a lost count or change an answer, no trial uses the old sample again.
+3. **The inkwell isn't altered before a sample succeeds.** A trial's tasks only ever pour into the dish. A recipe comes only from a sample that wrote cleanly, with nothing borrowed, and was never topped up.
+4. **"Cured" means that your last stroke tested a remedy and was clean, from your inkwell, with nothing borrowed.** Such a stroke always ends the cure that way.
+5. **A notebook records one dose of your inkwell at most,** of a mix that wrote cleanly with the pen and paper that you're keeping. While it has a dose, it offers no other. Only Start over, or "Not done yet" before the dose's trial, takes the dose out. The page knows of a dose only by the button, so this can't stop you pouring twice (see Limits).
+6. **Curing adds seven trials at most.**
+
+So are the rules below.
+
+**The trials**
+
+- They end. Whatever you answer, spill or change, the notebook never lists more than 92 before the cure, or 99 in all. The real limit before the cure is 51, which is only tested.
+- Planning the next trial never crashes.
+- The drops in a trial's tasks, with any that are kept in the dish, make exactly its sample.
+- The tasks end by wiping the trial's pen, dipping it in the trial's ink, and writing one stroke. After trial 1, they name its paper too.
+- If the notebook shows an earlier sample, you empty the dish before a fresh one. If it shows none, you empty the dish straight after a changed answer or a new start.
+- If your last stroke was clean, and no clean stroke counts yet, the next trial is its check. Once any stroke has been clean, no trial uses a topped-up sample.
+
+**The verdict and the cure**
+
+- Nothing is blamed without a bad stroke and a clean one that differ in that thing alone. Nothing is cleared unless that clean stroke was written with it. The clean stroke is never from a topped-up sample, though the bad one may be.
+- A remedy's trial is compared with the latest clean stroke that counts. Any sample for it is mixed afresh, and the pen, paper or ink that it tests counts as a new one.
+- You can change any answer until you say that you've done a later remedy, and not while that stands.
+
+**Giving up on an ink**
+
+- The page gives up only if no clean stroke counts, and the latest clean one, if there was any, has failed its check. Your last stroke was with a borrowed pen and paper, and the ink has failed unmixed with those.
+- It never gives up while the samples on that pen and paper all point to water, or all to stock, and you haven't tried that there.
+- Each search that's called for goes down to its finest step first. So, up to two parts of water or stock, a sample on the borrowed things has spoken against every range of mixes that's as wide as that step.
+- While no clean stroke counts, you don't try both water and stock until you've tried the ink unmixed with a borrowed pen and paper.
+- No sample has more than two parts of water or stock to one of ink.
+
+**The amounts**
+
+- A recipe is within half a drop of the sample's proportions, and an exact half goes down.
+- If you say what the inkwell holds, the recipe never overflows it. It pours off no more ink than the exact proportions call for, rounded up to a whole drop.
+- The count of the ink drawn starts at nothing, and grows by just the ink that each answered trial asks for. A changed answer puts none back.
+- If you leave a trial that asks for ink unanswered, the count is lost until the notebook starts again. Leaving a trial that asks for none keeps it. That it's kept when "Look again" changes nothing is only tested.
+- What's left of the ink that you started with is exactly that, less the count. It's refused just when there's no count, or less than 2 ml is left. That the ticked box scales the recipe to what's left is only tested.
 
 Where those proofs stop:
 
-- The counts of 92 and 99, the order of the searches and the limit of two parts are proved of any notebook that this version's moves have made (rules/move.stet), and not of one that was saved by an older version or edited by hand. The finest step is proved of any notebook whose samples keep to that limit. That the buttons make the right moves is only tested.
-- The claims about searches use the code's own table of which marks are too thick or too thin, and its sum for a mix's share of the dish. Those are tested against the list above and against exact fractions.
-- The claims about the ink drawn use the code's own table of how much ink each kind of pour takes. That's tested against the words of the tasks. A saved count is taken on trust as it's read.
-- No claim covers a sentence, or anything that's drawn.
+- **Saved notebooks.** One isn't loaded if a trial doesn't change exactly one thing, if its drops don't add up, or if a remedy is out of its turn. But a saved dose's amounts and the saved count of ink are taken on trust. If an older version saved it, or it was edited by hand, these aren't proved of it: the limits of 92 and 99, the unmixed stroke before a second search, and the limit of two parts. The finest step is, if its samples keep within two parts.
+- **Three things that the proofs take from the code** are only tested: which marks are too thick or too thin, a mix's share of the dish, and how much ink each kind of pour draws.
 
 ## What's only tested
 
