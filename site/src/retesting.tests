@@ -1,0 +1,61 @@
+// A search that runs out between two samples, where one was topped up, worked through on the page.
+import test_tabs { BrowserTab, css }
+import ./driving { answer, open_after, open_saved, text_of }
+
+with test_tabs
+
+// Her pen splits, her paper beads, and her ink is clean from 47.5% to 52.5% of water. Each stroke
+// takes 0.6 of a drop, so trial 6's 10 : 10 really holds 52.8%.
+const curable = [
+  "Clotted", "Clotted", "Split", "Beaded", "Dry", "Feathered", "Dry", "Clean", "Dry", "Dry",
+  "Clotted",
+]
+
+// As an older page saved those, when it had given up.
+const given_up: Str = embed "given_up_topped_up.json"
+
+// This runs out between 13 : 10 and 13 : 11, which were both topped up.
+const both_topped_up = [
+  "Clotted", "Split", "Beaded", "Dry", "Dry", "Feathered", "Dry", "Feathered", "Clotted",
+]
+
+fn expect_fresh(tab: BrowserTab, number: Int, ink: Int, water: Int) {
+  expect text_of(tab, ".eyebrow").starts_with("Trial {number} ")
+  expect tab.texts(css(".tasks li")) == [
+    "Throw the old sample away, and rinse the dish. Don't pour it back.",
+    "With a clean dropper, put {ink} drops of ink from the inkwell in a clean, dry dish.",
+    "Add {water} drops of water to the dish, and stir.",
+    "Wipe the borrowed pen clean, and dip it in the dish.",
+    "Write the stroke on the borrowed paper.",
+  ]
+}
+
+fn expect_given_up(tab: BrowserTab, trials: Int) {
+  expect text_of(tab, ".eyebrow, #heading") == "After {trials} trials | Mixing didn't cure this ink"
+}
+
+test "ink isn't given up on a topped-up sample, whose mix is clean when it's fresh" {
+  tab = if each(false, true) { open_saved(given_up) } else { open_after(curable) }
+  expect_fresh(tab, 12, 10, 10)
+  answer(tab, ["Clean", "Split", "Beaded"])
+  expect text_of(tab, ".eyebrow, #heading") == "After 14 trials | It's your ink, pen and paper"
+  expect text_of(tab, ".proportions")
+    == "The sample that wrote cleanly had 10 drops of water to 10 of ink."
+}
+
+test "a fresh answer that leans the same way ends the search" {
+  expect_given_up(open_after(curable + ["Feathered"]), 12)
+}
+
+test "one that leans the other way reopens it" {
+  expect_fresh(open_after(curable + ["Dry"]), 13, 10, 20)
+}
+
+test "if both were topped up, the one with less water goes first" {
+  tab = open_after(both_topped_up)
+  expect_fresh(tab, 10, 13, 10)
+  answer(tab, ["Dry"])
+  expect_fresh(tab, 11, 13, 11)
+  answer(tab, ["Feathered"])
+  expect_given_up(tab, 11)
+}
