@@ -1,23 +1,7 @@
-import ./helpers { bad_looks, older_sitting, sitting }
+import ./helpers { bad_looks, older_sitting, sitting, topped_up }
 import ./look { Look }
 import ./notebook { Notebook }
 import ./plan
-
-// Whether each step's sample has had anything poured into it after a pen was dipped in it.
-fn topped_up(steps: [Step]) -> List<Bool> {
-  var flags = List<Bool>(), is_dish_topped_up = false
-  for step in steps {
-    match step.pour {
-      :fresh(_) => is_dish_topped_up = false
-      :more_ink(_) | :more_additive(_) => is_dish_topped_up = true
-      :nothing => {}
-    }
-
-    flags.push(is_dish_topped_up and step.setup.sample is not none)
-  }
-
-  flags
-}
 
 fn is_check_of(step: Step, checked: Step) -> Bool {
   step.from == checked.from and step.setup == checked.setup and step.pour is :fresh(_)

@@ -27,6 +27,22 @@ pub fn going_on(looks: [Look], moves: [Move]) -> Notebook {
   notebook
 }
 
+// Whether each step's sample has had anything poured into it after a pen was dipped in it.
+pub fn topped_up(steps: [Step]) -> List<Bool> {
+  var flags = List<Bool>(), is_dish_topped_up = false
+  for step in steps {
+    match step.pour {
+      :fresh(_) => is_dish_topped_up = false
+      :more_ink(_) | :more_additive(_) => is_dish_topped_up = true
+      :nothing => {}
+    }
+
+    flags.push(is_dish_topped_up and step.setup.sample is not none)
+  }
+
+  flags
+}
+
 pub const bad_looks = Look.all.filter(look => look != :clean)
 
 // A long sitting with spills and changed answers, as each move and the notebook that it's made on.

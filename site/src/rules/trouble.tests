@@ -244,6 +244,20 @@ test "a recipe's mix writes cleanly, however much ink each stroke takes from the
   }
 }
 
+test "ink that mixing would cure isn't given up, whatever her pen and paper, and each stroke takes" {
+  set_time_limit(120s)
+
+  drops = each(0.5, 0.6, 0.75, 1.0)
+  for pen in or_sound(pen_faults) {
+    for paper in or_sound(paper_faults) {
+      for best_thinness in -6600..=6600 by 50 {
+        trouble = Trouble { pen, paper, best_thinness }
+        expect (trouble, work_through_taking(trouble, drops).1) != (trouble, Next.beyond_mixing)
+      }
+    }
+  }
+}
+
 test "ink that only needs mixing still gets its recipe when strokes take ink from the dish" {
   drops = each(0.1, 0.25, 0.5, 1.0)
   for best_thinness in -6400..=6400 by 20 {
