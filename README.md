@@ -28,6 +28,15 @@ Each stroke takes some ink from the dish, and nobody can count how much. So a sa
 - A clean stroke from the inkwell, or from a sample that was never topped up, needs no check.
 - A saved notebook whose recipe came from a topped-up sample goes on with the check of its latest clean stroke. So a check says to start over if you've already changed your inkwell.
 
+## The retest
+
+A search with the borrowed pen and paper can run out between a too thick sample and a too thin one. If either was topped up, it may have stepped over the right mix.
+
+- Just where the page would give up, each of the two that was topped up gets a **retest**: the same counts mixed afresh, with the borrowed pen and paper, and compared with the stroke from the inkwell on those. The one with less water or stock goes first, even if both searches have such a pair.
+- The retest's answer replaces those of that mix's topped-up samples on that pen and paper. A clean one counts, and needs no check. One that leans the other way reopens the search, which can end in further retests.
+- No later sample is topped up.
+- The two are the strongest sample that needed more and the weakest that had too much, even where answers contradict each other. A search that lacks either has no retest, and the stroke from the inkwell isn't a sample.
+
 ## The cure
 
 After a verdict that blames something, the faults are cured in turn: pen, then paper, then ink. Each screen says what's cured and what's left.
@@ -60,7 +69,7 @@ In three cases it gives no amounts, says why, and asks you to untick the box and
 - **It only knows of a dose if you press the button.** If you pour and don't press it, or press "Not done yet" after pouring, the recipe is offered again. So is the recipe of an older notebook with only the ink at fault. All that the page can do then is say not to pour it again.
 - **What a dipped pen takes isn't taken off** the ink that you started with. Nor is ink that dries or is spilled, or drops that you draw beyond what a trial asks for, as when you miscount or do its tasks twice.
 - **The milliliters that you type aren't kept** after a reload or a visit to Practice, so after either, "Not done yet" brings the recipe back with empty fields and the box unticked. They're read as whole drops, rounded down, so 2.04 ml counts as 2.
-- **A bad stroke from a topped-up sample isn't checked,** and counts for narrowing and for blame. On the make-believe desk, with only the ink at fault, nothing else gets blamed if a stroke takes up to half a drop. At a whole drop, about 3 inks in 1,000 get sound paper blamed as well.
+- **A bad stroke from a topped-up sample is only retested where the page would give up.** Elsewhere it counts for narrowing and for blame. On the make-believe desk, with only the ink at fault, nothing else gets blamed if a stroke takes up to half a drop. At a whole drop, about 3 inks in 1,000 get sound paper blamed as well.
 - **The trials can take a while, and some ink.** No run has more than 51 before its cure, which adds seven at most, and up to six fresh samples. Before the cure, on the make-believe desk, ink that only needs mixing takes up to nine trials and 50 drops from the inkwell. Several faults at once took as many as 24 trials and 133 drops, which is nearly 7 ml.
 
 ## When it gives up on an ink
@@ -70,6 +79,9 @@ In three cases it gives no amounts, says why, and asks you to untick the box and
 1. The ink has failed straight from the inkwell. If you haven't written that stroke when the mixes first run out, you write it before anything new is mixed. If it's clean, your own things go back, and they get the blame.
 2. The search that this stroke calls for has run out: with water if it was too thick, and with stock if it was too thin.
 3. The search with the other has run out too, if the samples point to it. They point to stock if every one with water was too thin, or if one with stock was still too thin. They point to water if every one with stock was too thick, or if one with water was still too thick.
+4. No search lies between a too thick sample and a too thin one while either was topped up.
+
+An answer that a retest has replaced counts for none of these, or for what the ending says.
 
 A search runs out when the mixes that are left, up to two parts of water or stock to one of ink, span less than its finest step. That's 3.3% of the dish, or 3.75% next to unmixed ink. **A clean range that's narrower than this step can be missed.**
 
@@ -139,7 +151,7 @@ Where those proofs stop:
 - **That the box scales the recipe to what's left,** that it changes nothing else, and that the amounts are as they were without it. In generated sittings, the count is compared with what two make-believe apprentices drew. One does a trial's tasks as soon as she sees them, and the other only if she answers it. The page has to have their count when they agree, and none when they don't.
 - **That the ending says where the mixing stopped,** and only when it did.
 - **That nothing new is mixed between the first search running out and the stroke from the inkwell.**
-- **The words,** in generated sittings with spills, changed answers and new starts. A make-believe apprentice who knows each task word for word has to end up with the planned drops, pen and paper, and never mix into an old sample that should have gone or dip a wet pen in the inkwell. She follows generated cures too. Each of the 21 headings and reasons before the cure has to be true of the drops and the notebook. Four sittings are also played on the page, where every mention of the inkwell, outside those tasks and a screen with a recipe, has to be on a list of harmless ones. None of the nine verdicts and endings before the cure, reached by a changed answer, sends you back to what's in the dish.
+- **The words,** in generated sittings with spills, changed answers and new starts. A make-believe apprentice who knows each task word for word has to end up with the planned drops, pen and paper, and never mix into an old sample that should have gone or dip a wet pen in the inkwell. She follows generated cures too. Each of the 24 headings and reasons before the cure has to be true of the drops and the notebook. Four sittings are also played on the page, where every mention of the inkwell, outside those tasks and a screen with a recipe, has to be on a list of harmless ones. None of the nine verdicts and endings before the cure, reached by a changed answer, sends you back to what's in the dish.
 - **All else that's shown:** the drawn drops, the chart, the notebook, the verdict, the choice of remedy, and the reading and printing of milliliters. So are reloads, saved trials that can't be read, two tabs at once, and a narrow phone.
 
 ## What's neither
@@ -155,7 +167,7 @@ The page is all in site/src.
 
 | | |
 |-|-|
-| rules/ | The rules and their claims, with no vars or views. Start with notebook.stet, and then plan.stet. check.stet says which clean strokes count, cure.stet says whose turn it is after the verdict, countdown.stet shows why the trials end, and sketch.stet is the model for the longest run. |
+| rules/ | The rules and their claims, with no vars or views. Start with notebook.stet, and then plan.stet. check.stet says which clean strokes count, retest.stet says which bad ones are written again, cure.stet says whose turn it is after the verdict, countdown.stet shows why the trials end, and sketch.stet is the model for the longest run. |
 | words/ | Turns steps, findings, recipes and the cure into sentences. |
 | drawing/ | Sweeps a broad nib through the letter nun, and spoils it in eight ways. |
 | desk.stet | The state, and saving it. |

@@ -17,6 +17,9 @@ const all_three = ["Clotted", "Split", "Beaded", "Clean", "Split", "Clotted"]
 // As the page saved ink_and_pen before there were cures.
 const uncured: Str = embed "uncured.json"
 
+// As it saved the same with a mended pen and a dose, before there were retests.
+const half_cured: Str = embed "half_cured.json"
+
 // The remedies that have buttons.
 fn turn(tab: BrowserTab) -> Text { text_of(tab, ".stack:has(> .row > button) > h3") }
 
@@ -376,6 +379,13 @@ test "a notebook from before there were cures opens at its verdict, with nothing
   expect text_of(tab, ".eyebrow, #heading") == "After 6 trials | It's your ink and pen"
   expect turn(tab) == "Close the slit"
   expect_waiting(tab, 5)
+}
+
+test "a notebook from before there were retests goes on with its cure" {
+  tab = open_saved(half_cured)
+  expect text_of(tab, ".dosed") == "You added 100 drops of water to the inkwell."
+  answer(tab, ["Clean"])
+  expect text_of(tab, ".eyebrow, #heading") == "After 8 trials | Cured"
 }
 
 test "two tabs can't both dose the inkwell" {

@@ -1,6 +1,6 @@
 // A search that runs out between two samples, where one was topped up, worked through on the page.
 import test_tabs { BrowserTab, css }
-import ./driving { answer, open_after, open_saved, text_of }
+import ./driving { answer, correct, open_after, open_saved, text_of }
 
 with test_tabs
 
@@ -41,6 +41,30 @@ test "ink isn't given up on a topped-up sample, whose mix is clean when it's fre
   expect text_of(tab, ".eyebrow, #heading") == "After 14 trials | It's your ink, pen and paper"
   expect text_of(tab, ".proportions")
     == "The sample that wrote cleanly had 10 drops of water to 10 of ink."
+}
+
+test "the retest says why, and the chart shows which answer it replaces" {
+  tab = open_after(curable)
+  expect text_of(tab, ".eyebrow, #heading")
+    == "Trial 12 · like trial 11, but for the ink | Retest it with a fresh sample"
+  expect text_of(tab, ".reason")
+    == "The search has run out between a mix that was too thick and one that was too thin. Trial 6 was one of them, and came out feathered. But its sample was topped up after a pen had taken some, so its proportions may be off. Mix the same drops afresh, and this answer will replace that one."
+
+  answer(tab, ["Dry"])
+  expect text_of(tab, ".reason") == "Trial 12 came out dry. The mix needs more water."
+  expect text_of(tab, ".closing-in li:nth-child(3) :is(b, small)")
+    == "6. Feathered | Topped up, so trial 12's answer replaces this one."
+
+  // The scale ends at two thirds water, so trial 10's 9/19 is at 71%, and a half at 75%.
+  expect [8, 9].map(row => tab.attribute(css(".closing-in li:nth-child({row}) .open"), "style"))
+    == [some("left: 71%; width: 29%;"), some("left: 75%; width: 25%;")]
+}
+
+test "changing a retest's answer goes on from the new one" {
+  tab = open_after(curable + ["Feathered"])
+  correct(tab, 12, "Dry")
+  tab.reload()
+  expect_fresh(tab, 13, 10, 20)
 }
 
 test "a fresh answer that leans the same way ends the search" {

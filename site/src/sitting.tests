@@ -4,7 +4,7 @@ import test_tabs { BrowserTab, css, open_tab }
 import ./driving { answer, bench, correct, open_saved, text_of }
 import ./rules/cure
 import ./rules/finding { Finding }
-import ./rules/helpers { after, cure_length, curing_sitting, sitting }
+import ./rules/helpers { after, cure_length, curing_sitting, sitting, still_counting }
 import ./rules/look { Look }
 import ./rules/mix { Additive }
 import ./rules/move { Move, make_move }
@@ -118,7 +118,7 @@ fn expect_verdict(tab: BrowserTab, finding: Finding, trials: [Trial]) {
 
 // Whether two parts of an additive left one of these marks, with the borrowed pen and paper.
 fn has_two_parts(additive: Additive, looks: [Look], trials: [Trial]) -> Bool {
-  trials.any(trial => {
+  still_counting(trials).any(trial => {
     setup = trial.step.setup
     mix = setup.sample else return false
     (setup.pen, setup.paper) == (:borrowed, :borrowed)
@@ -174,7 +174,7 @@ fn expect_ending(tab: BrowserTab, notebook: Notebook) {
 }
 
 // A sitting on the page takes seconds, so there are only a few.
-const seeds = [0, 3, 4, 7]
+const seeds = [0, 1, 7, 12]
 
 test "the page shows what was planned, and leaves the inkwell alone until a sample is clean"
     with test_tabs {
@@ -189,9 +189,9 @@ test "the page shows what was planned, and leaves the inkwell alone until a samp
   }
 }
 
-test "those sittings reach a recipe, a remedy, and ink that's given up" {
+test "those sittings reach a recipe, a remedy, a retest, and ink that's given up" {
   endings = seeds.flat_map(seed => sitting(seed)).map(((notebook, _)) => plan.next(notebook))
-  expect endings.has(:beyond_mixing)
+  expect endings.has(:beyond_mixing) and endings.any(it => it is :write(step) and step.is_retest)
   for respect in Respect.all {
     expect endings.any(
       it => it is :found(found) and found.faults.map(fault => fault.respect) == [respect]

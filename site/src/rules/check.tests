@@ -39,9 +39,15 @@ test "after a failed check, the search goes as if that had been the stroke's ans
   (notebook, _) =
     sitting(seed).first_where(((it, _)) => unchecked_at(it.trials) is not none) else return
   looks = [bad_looks[seed.floor_mod(bad_looks.size)]] + more
-  var checked = copy notebook, corrected = copy notebook
+  var checked = copy notebook, corrected = Notebook()
   plan.answer(edit checked, looks[0])
-  corrected.correct(notebook.trials.size - 1, looks[0])
+
+  // The check's sample is fresh, so it's never retested.
+  for trial in checked.trials.filter(trial => trial.look != :clean) {
+    step = trial.step
+    if not corrected.allows(step) { panic("the check doesn't follow on from {corrected}") }
+    corrected.record(step, trial.look)
+  }
 
   while plan.next(checked) is :write(step) {
     // Losing the count before each trial has every sample mixed afresh.

@@ -4,7 +4,7 @@ import ./cure
 import ./look { Look }
 import ./mix { Drops, Mix }
 import ./move { Move, make_move }
-import ./notebook { Notebook, Step }
+import ./notebook { Notebook, Step, Trial }
 import ./plan
 import ./setup { Respect }
 
@@ -41,6 +41,18 @@ pub fn topped_up(steps: [Step]) -> List<Bool> {
   }
 
   flags
+}
+
+// The trials whose answers no retest has replaced.
+pub fn still_counting(trials: [Trial]) -> List<Trial> {
+  var kept = List<Trial>()
+  for at, is_topped_up in topped_up(trials.map(trial => trial.step)) {
+    setup = trials[at].step.setup
+    is_retested = trials[at + 1..].any(it => it.step.is_retest and it.step.setup.writes_like(setup))
+    if not (is_topped_up and is_retested) { kept.push(trials[at]) }
+  }
+
+  kept
 }
 
 pub const bad_looks = Look.all.filter(look => look != :clean)

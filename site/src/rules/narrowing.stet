@@ -4,10 +4,18 @@ import ./dilution { Bracket }
 import ./look { Look }
 import ./mix { Additive, Mix }
 import ./notebook { Step, Trial }
+import ./retest
 
 // `left` is the range that was still open when this mix was chosen. It has no look until it's
 // written.
-pub data Attempt { number: Int, mix: Mix, left: Bracket, look: Look?, is_topped_up: Bool }
+pub data Attempt {
+  number: Int,
+  mix: Mix,
+  left: Bracket,
+  look: Look?,
+  is_topped_up: Bool,
+  replaced_by: Size? = none,
+}
 
 // The attempts that were made with one additive.
 pub data Search { key additive: Additive, attempts: List<Attempt> }
@@ -22,11 +30,14 @@ pub fn searches(trials: [Trial], planned: Step?) -> List<Search> {
   by_additive.map((additive, made) => Search { additive, attempts: made })
 }
 
-// The trials that tried a new mix or checked one, along with the planned step if that does too.
+// The trials that tried a new mix, or checked or retested one, along with the planned step if that
+// does too.
 fn attempts(trials: [Trial], planned: Step?) -> List<Attempt> {
   var found = List<Attempt>()
   for at, trial in trials {
-    if attempt(trials[..at], trial.step, trial.look) is some(made) { found.push(made) }
+    if attempt(trials[..at], trial.step, trial.look) is some(made) {
+      found.push(Attempt { ..made, replaced_by: retest.replaced_by(trials, at) })
+    }
   }
 
   if planned is some(step) and attempt(trials, step, none) is some(made) { found.push(made) }
@@ -36,7 +47,10 @@ fn attempts(trials: [Trial], planned: Step?) -> List<Attempt> {
 fn attempt(earlier: [Trial], step: Step, look: Look?) -> Attempt? {
   mix = try step.setup.sample
   if step.change_in(earlier) != :ink { return none }
-  left = dilution.bracket(earlier, step.setup, mix.additive)
+
+  // A retest opens its own mix again.
+  others = retest.standing(earlier).filter(trial => trial.step.setup != step.setup)
+  left = dilution.bracket(others, step.setup, mix.additive)
   Attempt {
     number: earlier.size + 1,
     mix,

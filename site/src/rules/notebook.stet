@@ -8,8 +8,9 @@ import ./recipe { Recipe }
 import ./setup { Respect, Setup, own_setup }
 
 // What to do for one trial. `from` is the place in the notebook of the trial that it's compared
-// with, which only the first one lacks.
-pub data Step { from: Size?, setup: Setup, pour: Pour }
+// with, which only the first one lacks. retest.stet says what a retest is.
+pub data Step { from: Size?, setup: Setup, pour: Pour, is_retest: Bool = false }
+  where not is_retest or pour is :fresh(_)
 
 pub data Trial { step: Step, look: Look }
 

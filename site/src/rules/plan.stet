@@ -7,6 +7,7 @@
 //
 // If the mixes run out, her own pen or paper may have misled the search. So she writes straight
 // from the inkwell with the borrowed ones, and only if that fails does the search go on with them.
+// The ink isn't given up while retest.stet has a sample to mix afresh.
 //
 // After the verdict, she only writes to test a remedy, which cure.stet sees to.
 import ./check { afresh, is_topped_up, is_trusted }
@@ -17,13 +18,11 @@ import ./finding { Finding, is_fair }
 import ./look { Look }
 import ./mix { Additive, Mix }
 import ./notebook { Notebook, Step, Trial, first_step }
-import ./setup { Respect, Setup }
+import ./retest { has_retest, standing }
+import ./setup { Respect, Setup, ink_alone }
 
 // `beyond_mixing` means that no mix that's worth trying is left, even with a good pen and paper.
 pub type Next = write(Step) | found(Finding) | beyond_mixing
-
-// The ink as it is, with nothing else that could spoil the stroke.
-const ink_alone = Setup { pen: :borrowed, paper: :borrowed, sample: none }
 
 pub fn next(notebook: Notebook) -> Next {
   claim match result {
@@ -95,7 +94,9 @@ pub fn next(notebook: Notebook) -> Next {
 
   if may_mix and tune(notebook, last_at) is some(step) { return :write(step) }
   at = alone_at else return :write(step_to(notebook, last_at, ink_alone))
-  if last_resort(notebook, at) is some(step) { :write(step) } else { :beyond_mixing }
+  if last_resort(notebook, at) is some(step) { return :write(step) }
+  doubted = trials[retest.due_at(trials) else return :beyond_mixing].step
+  :write(Step { ..afresh(doubted), from: at, is_retest: true })
 }
 
 // Writes down how the planned stroke came out. Returns false if the trials were already over.
@@ -114,14 +115,14 @@ pub fn answer(edit notebook: Notebook, look: Look) -> ignorable Bool {
 // Whether the strongest mix still needed more of an additive, with a good pen on good paper.
 pub fn stops_short(trials: [Trial], additive: Additive) -> Bool {
   claim if is_in_range(trials) {
-    result == any trial in trials {
+    result == any trial in standing(trials) {
       falls_short(trial, ink_alone, additive) is not none
         and trial.step.setup.sample is some(mix)
         and mix.added == 2 * mix.ink
     }
   }
 
-  dilution.bracket(trials, ink_alone, additive).low >= dilution.largest_share
+  dilution.bracket(standing(trials), ink_alone, additive).low >= dilution.largest_share
 }
 
 // She's never told to give up on her ink after a clean stroke that counts, or while her pen or
@@ -200,8 +201,11 @@ fn step_to(notebook: Notebook, from: Size, setup: Setup) -> Step {
   if notebook.dish() != setup.sample or is_barred { afresh(kept) } else { kept }
 }
 
-// No topped-up sample is used after a clean stroke, so there's never a second check.
-fn may_top_up(trials: [Trial]) -> Bool { trials.all(trial => trial.look != :clean) }
+// No topped-up sample is used after a clean stroke or a retest, so there's never a second check,
+// and the retests run out.
+fn may_top_up(trials: [Trial]) -> Bool {
+  trials.all(trial => trial.look != :clean) and not has_retest(trials)
+}
 
 // The likelier culprit goes first.
 fn tool_to_borrow(trial: Trial) -> Respect? {
@@ -284,8 +288,9 @@ fn last_resort(notebook: Notebook, alone_at: Size) -> Step? {
   if tune_with(notebook, alone_at, first) is some(step) { return step }
 
   second = first.opposite()
-  is_first_wanted = dilution.bracket(notebook.trials, ink_alone, first).has_fallen_short()
-  is_second_wanted = dilution.bracket(notebook.trials, ink_alone, second).has_fallen_short()
+  tried = standing(notebook.trials)
+  is_first_wanted = dilution.bracket(tried, ink_alone, first).has_fallen_short()
+  is_second_wanted = dilution.bracket(tried, ink_alone, second).has_fallen_short()
   if is_first_wanted and not is_second_wanted { return none }
   tune_with(notebook, alone_at, second)
 }
@@ -319,8 +324,9 @@ fn tune_with(notebook: Notebook, from: Size, additive: Additive) -> Step? {
   }
 
   bench = notebook.trials[from].step.setup
-  proof dilution.ends_are_off_half(notebook.trials, bench, additive)
-  left = dilution.bracket(notebook.trials, bench, additive)
+  tried = standing(notebook.trials)
+  proof dilution.ends_are_off_half(tried, bench, additive)
+  left = dilution.bracket(tried, bench, additive)
   (pour, mix) =
     try left.next_pour(if may_top_up(notebook.trials) { latest_sample(notebook) } else { none })
   proof if bench.sample is some(before) { dilution.alike_mixes_have_one_share(mix, before) }

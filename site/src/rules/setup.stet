@@ -25,6 +25,9 @@ pub data Setup { pen: Source, paper: Source, sample: Mix?, dose: Recipe? = none 
 
 pub const own_setup = Setup { pen: :own, paper: :own, sample: none }
 
+// The ink as it is, with nothing else that could spoil the stroke.
+pub const ink_alone = Setup { pen: :borrowed, paper: :borrowed, sample: none }
+
 pub fn Setup.differs_in(self, other: Setup, respect: Respect) -> Bool {
   match respect {
     :pen => @pen != other.pen

@@ -2,6 +2,7 @@ import ./check
 import ./helpers { sitting }
 import ./notebook { Notebook }
 import ./plan
+import ./retest
 
 fn has_clean(notebook: Notebook) -> Bool { check.counted_at(notebook.trials) is not none }
 
@@ -12,6 +13,7 @@ test "the sketch allows each step that the plan takes" (seed: Int) {
   for (notebook, _) in sitting(seed) {
     if has_clean(notebook) { continue }
     :write(step) = plan.next(notebook) else continue
+    if step.is_retest or retest.has_retest(notebook.trials) { continue }
     var sketch = Sketch()
     for trial in notebook.trials.filter(trial => trial.look != :clean) {
       sketch.record(edit mixes, trial.step.setup, trial.look)

@@ -38,7 +38,9 @@ view Chart(search: Search) {
 
 view Row(attempt: Attempt) {
   live low = attempt.left.low
-  live high = attempt.left.high else largest_share
+
+  // Answers that contradict each other can leave nothing open around a retest.
+  live high = max(@low, attempt.left.high else largest_share)
 
   <li
     class.planned={attempt.look is none}
@@ -56,6 +58,8 @@ view Row(attempt: Attempt) {
     <span class="mix">{proportions(attempt.mix)}</span>
     if attempt.look == :clean and attempt.is_topped_up {
       <small class="muted">"Topped up, so this stroke doesn't count by itself."</small>
+    } else if attempt.replaced_by is some(at) {
+      <small class="muted">"Topped up, so trial {at + 1}'s answer replaces this one."</small>
     }
   </li>
 }

@@ -4,6 +4,7 @@ import ../rules/chore { Chore, chores }
 import ../rules/dilution { cure_for, share }
 import ../rules/mix { Additive, Mix }
 import ../rules/notebook { Notebook, Step, Trial }
+import ../rules/retest
 import ../rules/setup { Setup }
 import ./curing
 import ./names { drops_of, whose }
@@ -26,6 +27,13 @@ fn purpose(step: Step, trials: [Trial]) -> (Text, Text) {
     return (
       "Check it with a fresh sample",
       "Trial {at + 1} came out clean, but its sample was topped up after a pen had taken some, so its proportions may be off. It only counts if the same drops, mixed afresh, are clean too. If you've already changed your inkwell, start over instead.",
+    )
+  }
+
+  if step.is_retest and retest.due_at(trials) is some(at) {
+    return (
+      "Retest it with a fresh sample",
+      "The search has run out between a mix that was too thick and one that was too thin. Trial {at + 1} was one of them, and came out {trials[at].look.name}. But its sample was topped up after a pen had taken some, so its proportions may be off. Mix the same drops afresh, and this answer will replace that one.",
     )
   }
 
@@ -99,8 +107,10 @@ fn mixing_reason(mix: Mix, earlier: Trial) -> Text {
 fn turning_reason(additive: Additive, bench: Setup, trials: [Trial]) -> Text {
   dropped = additive.opposite()
   fault = if additive == :water { "too thick" } else { "too thin" }
-  evidence = if dilution.bracket(trials, bench, dropped).has_fallen_short() {
+  evidence = if dilution.bracket(retest.standing(trials), bench, dropped).has_fallen_short() {
     "{dropped.name} didn't cure it, and a sample with {additive.name} still came out {fault}"
+  } else if retest.has_retest(trials) {
+    "every sample with {dropped.name} that still counts came out {fault}"
   } else if trials.any(trial => was_clean_with(dropped, bench, trial)) {
     "every sample with {dropped.name} came out {fault}, but for one that then failed its check"
   } else {

@@ -1,4 +1,4 @@
-import ../rules/helpers { curing_sitting, older_sitting, sitting }
+import ../rules/helpers { curing_sitting, older_sitting, sitting, still_counting, topped_up }
 import ../rules/look { Lean, Look }
 import ../rules/move { Move, make_move }
 import ../rules/notebook { Uncounted }
@@ -200,6 +200,11 @@ fn is_all_but_one(leans: [Lean?], lean: Lean) -> Bool {
   leans.has(none) and leans.last() == some(some(lean)) and leans.count(it => it != lean) == 1
 }
 
+// A clean stroke that failed its check doesn't count either.
+fn is_every_failure(additive: Additive, lean: Lean, trials: [Trial]) -> Bool {
+  Set.of(leans_with(additive, trials).filter(it => it is not none)) == Set.of([some(lean)])
+}
+
 // Every heading and reason that the page has, and whether it would be true of this step.
 fn statements(step: Step, trials: [Trial]) -> List<(Text, Text, Bool)> {
   from = step.from else panic("only the first step is compared with nothing")
@@ -217,6 +222,11 @@ fn statements(step: Step, trials: [Trial]) -> List<(Text, Text, Bool)> {
   clean_at = trials.find_last_where(it => it.look == :clean) else 0
   poured = trials[..clean_at + 1].last_where(it => it.step.pour != :nothing)?.step.pour
   (watered, stocked) = (leans_with(:water, trials), leans_with(:stock, trials))
+  counting = still_counting(trials)
+  flags = topped_up(trials.map(it => it.step))
+  old_at = List.filled_by(trials.size, at => flags[at] and trials[at].step.setup == now).find(true)
+  old_trial = trials[old_at else 0]
+  leans_so_far = leans_with(now.sample?.additive else :water, counting)
 
   seems_thick =
     "The ink seems too thick. Try water on a few drops of it, and leave the inkwell alone."
@@ -234,6 +244,15 @@ fn statements(step: Step, trials: [Trial]) -> List<(Text, Text, Bool)> {
         and poured is some(:more_ink(_) | :more_additive(_))
         and now == trials[clean_at].step.setup
         and step.pour is :fresh(_),
+    ),
+    (
+      "Retest it with a fresh sample",
+      "The search has run out between a mix that was too thick and one that was too thin. Trial {(old_at else 0) + 1} was one of them, and came out {old_trial.look.name}. But its sample was topped up after a pen had taken some, so its proportions may be off. Mix the same drops afresh, and this answer will replace that one.",
+      old_at is not none
+        and counting.has(old_trial)
+        and step.pour is :fresh(_)
+        and leans_so_far.has(:too_thick)
+        and leans_so_far.has(:too_thin),
     ),
     (
       "Borrow a good pen",
@@ -303,6 +322,16 @@ fn statements(step: Step, trials: [Trial]) -> List<(Text, Text, Bool)> {
     ),
     (
       "Thin a small sample",
+      "With a good pen and paper, every sample with stock that still counts came out too thick. {turn_to_water}",
+      can_turn and has_water and was_thin and is_every_failure(:stock, :too_thick, counting),
+    ),
+    (
+      "Thicken a small sample",
+      "With a good pen and paper, every sample with water that still counts came out too thin. {turn_to_stock}",
+      can_turn and has_stock and was_thick and is_every_failure(:water, :too_thin, counting),
+    ),
+    (
+      "Thin a small sample",
       "With a good pen and paper, stock didn't cure it, and a sample with water still came out too thick. {turn_to_water}",
       can_turn and has_water and was_thin and not stocked.is_empty() and watered.has(:too_thick),
     ),
@@ -349,11 +378,11 @@ test "each heading and reason is true of the drops and the notebook" (seed: Int)
   check_statements(seed)
 }
 
-test "the sittings reach all 21 headings and reasons" {
+test "the sittings reach all 24 headings and reasons" {
   var made = Set<Int>()
   for seed in 0..200 {
     for at in check_statements(seed) { made.add(at) }
   }
 
-  expect made.size == 21
+  expect made.size == 24
 }
