@@ -180,6 +180,28 @@ test "the box is remembered as long as the milliliters" {
   expect tab.value(ink_field) == "" and not tab.is_checked(box)
 }
 
+test "changing a try's answer clears the amounts, since more tries draw more ink" {
+  tab = open_after(ink_and_pen)
+  tab.click(mend)
+  answer(tab, ["Clean"])
+  tab.type(ink_field, "3")
+  tab.type(capacity_field, "20")
+  if each(false, true) { tab.click(box) }
+  correct(tab, 7, "Ragged")
+  for look in ["Ragged", "Clean"] {
+    tab.click(mend)
+    answer(tab, [look])
+  }
+
+  expect amounts(tab) == [] and tab.is_disabled(mix)
+  expect (tab.value(ink_field), tab.value(capacity_field), tab.is_checked(box)) == ("", "", false)
+
+  tab.type(ink_field, "2")
+  expect amounts(tab) == ["Add 20 drops of water to the inkwell, which makes 3 ml in all."]
+  for button in [mix, not_done] { tab.click(button) }
+  expect tab.value(ink_field) == "2"
+}
+
 test "Practice has the box too" {
   tab = open_after([])
   tab.click("Practice")
