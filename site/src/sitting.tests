@@ -256,6 +256,51 @@ test "those cures reach every ending" {
     and stages.any(it => it is :past_mending(_))
 }
 
+// The moves of a cure, each with the notebook that it leaves, and whether her milliliters still
+// hold. She types them whenever she's shown a recipe, and they hold until a trial asks for ink.
+fn measured_moves(seed: Int) -> List<(Notebook, Move, Bool)> {
+  var moves = List<(Notebook, Move, Bool)>(), is_measured = false
+  for (before, move) in cure_moves(seed) {
+    var notebook = copy before
+    make_move(edit notebook, move)
+    if cure.mix_to_scale(before) is not none { is_measured = true }
+    if plan.next(notebook) is :write(step) and step.pour.ink() > 0 { is_measured = false }
+    moves.push((notebook, move, is_measured))
+  }
+
+  moves
+}
+
+// The seeds of cures that come back to a recipe after she has measured, and then drawn more ink.
+fn remeasuring_seeds() -> List<Int> {
+  List.filled_by(300, seed => seed).filter(seed => {
+    if curing_sitting(seed).is_empty() { return false }
+    recipes = measured_moves(seed).filter(((it, _, _)) => cure.mix_to_scale(it) is not none)
+    recipes.size > 1 and recipes[1..].any(((_, _, is_measured)) => not is_measured)
+  })
+}
+
+test "milliliters get no recipe once a later trial has asked for ink, in her tab or another"
+    with test_tabs {
+  set_time_limit(120s)
+
+  chosen = remeasuring_seeds()
+  expect chosen.size >= 8
+  for seed in chosen[..8] {
+    hers = open_tab("/", browser: "{seed}")
+    hers.store(:local, "notebook", json.encode(cure_moves(seed)[0].0))
+    tabs = [hers, open_tab("/", browser: "{seed}")]
+    for (_, move, is_measured) in measured_moves(seed) {
+      for tab in tabs {
+        if tab.count(css(".recipe")) == 1 { tab.type("Ink in your inkwell, in ml", "10") }
+      }
+
+      play(hers, move)
+      for tab in tabs { expect is_measured or tab.count(css(".dose")) == 0 }
+    }
+  }
+}
+
 // Some of the notebooks in which the ink was given up, for each set of facts that they can show.
 fn given_up_notebooks() -> Map<(Bool, Bool, Bool), List<Notebook>> {
   var by_facts = Map<(Bool, Bool, Bool), List<Notebook>>()
