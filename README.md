@@ -52,6 +52,7 @@ After a verdict that blames something, the faults are cured in turn: pen, then p
 Ink is hard to measure again in the lika. So you can give the milliliters that you began with, and tick **I measured this before trial 1**. The page takes off the drops that samples have drawn from the inkwell since, shows the sum, and scales the recipe to the rest. Water and stock aren't taken off. The box changes no trial, verdict or proportion, and is remembered as long as the milliliters are.
 
 - What you type is checked first, as it is with the box unticked.
+- **A changed answer clears the typed amounts and the tick,** in every open tab, since the trials that follow may draw more ink. "Not done yet" brings them back after a dose.
 - **The samples of trials that a changed answer dropped are taken off too,** since their ink is just as gone. So the sum can take off more than "These samples took", which is a total of the listed trials.
 - **Start over begins a new count,** from the new trial 1. The page says so under the box.
 

@@ -70,7 +70,7 @@ view Masthead() {
 
 view Desk() {
   <div class="desk">
-    <Next key={desk.progress?.finding}/>
+    <Next key={(desk.notebook.trials, desk.notebook.unlisted)}/>
     if desk.next is not :write(_) and desk.secret is some(trouble) {
       <Disclosure trouble={trouble}/>
     }
@@ -79,7 +79,8 @@ view Desk() {
   </div>
 }
 
-// The typed amounts last as long as their verdict, so that "Not done yet" brings them back.
+// The typed amounts last until an answer is given or changed, in any tab, since more ink may be
+// drawn after that. So "Not done yet" brings them back.
 view Next() {
   var typed = Typed { ink: if desk.mode == :practice { "10" } else { "" } }
 

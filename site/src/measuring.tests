@@ -1,5 +1,5 @@
 // She gives the ink that she started with, and the page takes off what the samples drew.
-import test_tabs { BrowserTab, css }
+import test_tabs { BrowserTab, css, open_tab }
 import ./driving { answer, correct, open_after, open_saved, text_of }
 
 with test_tabs
@@ -200,6 +200,22 @@ test "changing a try's answer clears the amounts, since more tries draw more ink
   expect amounts(tab) == ["Add 20 drops of water to the inkwell, which makes 3 ml in all."]
   for button in [mix, not_done] { tab.click(button) }
   expect tab.value(ink_field) == "2"
+}
+
+test "a tab that missed a try being taken back forgets its amounts too" {
+  tab = open_after(ink_and_pen)
+  tab.click(mend)
+  answer(tab, ["Clean"])
+  tab.type(ink_field, "3")
+
+  // Elsewhere, she ends up with the same trials.
+  other = open_tab("/", browser: "other")
+  other.store(:local, "notebook", tab.stored(:local, "notebook") else panic("nothing was saved"))
+  correct(other, 7, "Ragged")
+  for button in [mend, not_done] { other.click(button) }
+  correct(other, 7, "Clean")
+  tab.store(:local, "notebook", other.stored(:local, "notebook") else panic("nothing was saved"))
+  expect tab.value(ink_field) == ""
 }
 
 test "Practice has the box too" {
