@@ -218,6 +218,29 @@ test "a tab that missed a try being taken back forgets its amounts too" {
   expect tab.value(ink_field) == ""
 }
 
+test "she's warned twice that a measurement from before Start over won't do" {
+  tab = open_after(["Clotted"] + List.filled(4, "Feathered"[..]) + ["Clean", "Clean"])
+  tab.click("Start over")
+  expect text_of(tab, "dialog").contains(
+    "An earlier measurement of your ink won't do for the new trials, since the page forgets what the samples took."
+  )
+
+  tab.click("Clear my trials")
+  answer(tab, ["Clotted", "Clean"])
+  give_start(tab, "10")
+  expect tab.texts(css(".recipe > p:not(.aside), .recipe li:first-child")) == [
+    "10 ml, less 10 drops for samples, leaves 9.5 ml.",
+    "Samples from before a Start over aren't taken off. If you measured before one, untick the box, and measure what's there now.",
+    "1.9 ml of water to 9.5 ml of ink",
+    "Add 38 drops of water to the inkwell, which makes 11.4 ml in all.",
+  ]
+
+  tab.click(box)
+  tab.type(ink_field, "5.15")
+  expect amounts(tab) == ["Add 21 drops of water to the inkwell, which makes 6.2 ml in all."]
+  expect not text_of(tab, ".recipe").contains("Start over")
+}
+
 test "Practice has the box too" {
   tab = open_after([])
   tab.click("Practice")
