@@ -301,6 +301,28 @@ test "milliliters get no recipe once a later trial has asked for ink, in her tab
   }
 }
 
+test "every ticked recipe warns of Start over between its sum and its amounts, and no other does"
+    with test_tabs {
+  set_time_limit(120s)
+
+  var sums = 0
+  for seed in 0..150 {
+    (notebook, _) =
+      sitting(seed).first_where(((it, _)) => cure.mix_to_scale(it) is not none) else continue
+    tab = open_tab("/", browser: "{seed}")
+    tab.store(:local, "notebook", json.encode(notebook))
+    tab.type("Ink in your inkwell, in ml", "100")
+    expect not text_of(tab, ".recipe").contains("Start over")
+
+    tab.click("I measured this before trial 1")
+    if tab.count(css(".dose")) == 0 { continue }
+    sums += 1
+    expect text_of(tab, ".subtraction + .warning:has(+ .dose)").contains("before a Start over")
+  }
+
+  expect sums >= 5
+}
+
 // Some of the notebooks in which the ink was given up, for each set of facts that they can show.
 fn given_up_notebooks() -> Map<(Bool, Bool, Bool), List<Notebook>> {
   var by_facts = Map<(Bool, Bool, Bool), List<Notebook>>()
