@@ -54,7 +54,7 @@ Ink is hard to measure again in the lika. So you can give the milliliters that y
 - What you type is checked first, as it is with the box unticked.
 - **A changed answer clears the typed amounts and the tick,** in every open tab, since the trials that follow may draw more ink. "Not done yet" brings them back after a dose.
 - **The samples of trials that a changed answer dropped are taken off too,** since their ink is just as gone. So the sum can take off more than "These samples took", which is a total of the listed trials.
-- **Start over begins a new count,** from the new trial 1. The page says so under the box.
+- **Start over begins a new count,** from the new trial 1. The page can't know when you measured, so it warns you. Start over's question says that an earlier measurement won't do for the new trials. Every ticked recipe says, between its sum and its amounts, that samples from before a Start over aren't taken off, and to untick and measure if you measured before one.
 
 In three cases it gives no amounts, says why, and asks you to untick the box and measure what's there now:
 

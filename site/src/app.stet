@@ -18,7 +18,7 @@ action ask_to_start_over() {
 
   is_sure = await dialog.confirm(
     "Start over?",
-    detail: "This clears your trials, and what they've shown.",
+    detail: "This clears your trials, and what they've shown. An earlier measurement of your ink won't do for the new trials, since the page forgets what the samples took.",
     accept: "Clear my trials",
     is_destructive: true,
   )

@@ -85,6 +85,9 @@ view Amounts(proven: ProvenMix, edit typed: Typed) {
     if @problem is some(problem) { <p class="muted">{problem}</p> }
     if @problem is none and @ink is some(ink) and @remainder is some(:left(left)) {
       <p class="subtraction">{amounts.subtraction(ink, left)}</p>
+      <p class="alert warning">
+        "Samples from before a Start over aren't taken off. If you measured before one, untick the box, and measure what's there now."
+      </p>
     }
     if @scaled is some(scaled) { <Scaled recipe={scaled}/> }
   </div>
