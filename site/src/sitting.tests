@@ -305,12 +305,13 @@ test "every ticked recipe warns of Start over between its sum and its amounts, a
     with test_tabs {
   set_time_limit(120s)
 
+  tab = open_tab("/")
   var sums = 0
   for seed in 0..150 {
     (notebook, _) =
       sitting(seed).first_where(((it, _)) => cure.mix_to_scale(it) is not none) else continue
-    tab = open_tab("/", browser: "{seed}")
     tab.store(:local, "notebook", json.encode(notebook))
+    tab.reload()
     tab.type("Ink in your inkwell, in ml", "100")
     expect not text_of(tab, ".recipe").contains("Start over")
 
