@@ -36,10 +36,12 @@ fn expect_harmless(text: Str, tasks: [Text]) {
   expect rest.lines().filter(line => line.contains("inkwell")) == []
 }
 
+const spill = "Spilled, dried or lost count? Mix it afresh"
+
 fn play(tab: BrowserTab, move: Move) {
   match move {
     :answer(look) => answer(tab, [look_title(look)])
-    :spill => tab.click("Spilled, dried or lost count? Mix it afresh")
+    :spill => tab.click(spill)
     :correct(at, look) => correct(tab, at + 1, look_title(look))
     :press(:mend) => tab.click("I've mended it")
     :press(:use_another) => tab.click("I'll use another")
@@ -62,6 +64,7 @@ fn expect_shown(tab: BrowserTab, notebook: Notebook) {
   expect text_of(tab, "#heading, .reason") == "{words.title} | {words.reason}"
   expect tab.texts(css(".tasks li")) == words.tasks
   expect bench(tab) == step.setup
+  expect tab.is_visible(spill) == (step.setup.sample is not none)
   expect tab.count(css(".tally i")) == (step.setup.sample?.total() else 0)
   expect_harmless(tab.screen(), words.tasks)
 }

@@ -100,6 +100,7 @@ fn random_cure_move(edit rng: Rng, notebook: Notebook) -> Move {
   so_far = cure.progress(notebook.trials) else return random_move(edit rng, notebook)
   look = if rng.chance(0.4) { Look.clean } else { random_look(edit rng) }
   if notebook.pending is not none {
+    if can_spill(notebook) and rng.chance(0.2) { return :spill }
     return if rng.chance(0.2) { :take_back } else { :answer(look) }
   }
 
@@ -147,7 +148,7 @@ fn random_move(edit rng: Rng, notebook: Notebook) -> Move {
     return :correct(rng.below(notebook.trials.size), random_look(edit rng))
   }
 
-  if can_report_spill(notebook) and rng.chance(0.2) { return :spill }
+  if can_spill(notebook) and rng.chance(0.2) { return :spill }
 
   if check.unchecked_at(notebook.trials) is not none and rng.chance(0.5) { return :answer(:clean) }
 
@@ -160,9 +161,7 @@ fn random_look(edit rng: Rng) -> Look {
   if rng.chance(0.06) { :clean } else { bad_looks[rng.below(bad_looks.size)] }
 }
 
-// The page only offers "Mix it afresh" while the next trial relies on what's in the dish.
-fn can_report_spill(notebook: Notebook) -> Bool {
-  plan.next(notebook) is :write(step)
-    and step.setup.sample is not none
-    and step.pour is not :fresh(_)
+// Any sample can be spilled.
+fn can_spill(notebook: Notebook) -> Bool {
+  plan.next(notebook) is :write(step) and step.setup.sample is not none
 }

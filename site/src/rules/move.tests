@@ -1,6 +1,6 @@
 // How each move bears on the count of the ink that's been drawn from the inkwell.
 import json
-import ./helpers { after, going_on }
+import ./helpers { after, curing_sitting, going_on }
 import ./notebook { Uncounted }
 
 // These samples take 10, 6 and 16 drops of ink.
@@ -38,6 +38,17 @@ test "it isn't lost with a trial that draws none, or by a move that changes noth
   expect going_on([:clotted, :dry], [:correct(1, :clean)]).ink_drawn() == 10
   expect going_on([:clotted], [:correct(0, :clotted), :take_back]).ink_drawn() == 0
   expect going_on(ink_and_pen, [:press(:mend), :correct(0, :dry)]).ink_drawn() == 20
+}
+
+test "a spilled fresh sample keeps its trial and loses the count, wherever it comes" (seed: Int) {
+  for (before, _) in curing_sitting(seed) {
+    :write(step) = plan.next(before) else continue
+    if step.pour is not :fresh(_) { continue }
+    var notebook = copy before
+    make_move(edit notebook, :spill)
+    expect plan.next(notebook) == :write(step)
+    expect notebook.ink_drawn() fails Uncounted.left_unanswered
+  }
 }
 
 test "starting over begins a new count" {

@@ -124,7 +124,7 @@ test "following the words sets up each trial as planned, and never alters the in
     if move == :spill { apprentice.dish.water += 1 }
 
     // She does the tasks as soon as she sees them, even if she then changes an earlier answer.
-    if notebook != before { apprentice.prepare(notebook) }
+    if notebook != before or move == :spill { apprentice.prepare(notebook) }
   }
 }
 
