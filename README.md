@@ -6,7 +6,7 @@ Write a test stroke, and choose the drawn one that's most like it. The page has 
 
 - **My desk** is for real ink. You may need a dropper, a dish, water or thick stock ink, and the loan of a good pen and paper. Your trials are saved in the browser.
 - **Practice** hides a fault in a make-believe desk and writes the strokes for you, so you can try the page with no ink at all.
-- **Look again**, in the notebook, changes an earlier answer, unless a remedy has been done since. **Mix it afresh** is for a sample that was spilled or miscounted. A changed answer, **Start over** or saved trials that can't be read can leave a sample in the dish that the notebook no longer shows. If it shows none, the next trial begins by throwing away any that you mixed.
+- **Look again**, in the notebook, changes an earlier answer, unless a remedy has been done since. **Mix it afresh** is for a sample that was spilled or miscounted, and My desk has it on every trial with a sample. If that was a fresh one, the trial stays as it is, the page says that the spill is noted, and the tasks begin by throwing the sample away. A changed answer, **Start over** or saved trials that can't be read can leave a sample in the dish that the notebook no longer shows. If it shows none, the next trial begins by throwing away any that you mixed.
 
 It's written in Stet, whose pages are experimental. It has been tried only in Chromium.
 
@@ -68,7 +68,7 @@ In three cases it gives no amounts, says why, and asks you to untick the box and
 - **Where answers contradict each other, a later clean stroke counts, with no warning,** even if its mix, pen and paper have already failed together.
 - **Dropped trials can't be recovered.** A changed answer drops all later ones, and Start over clears whatever is saved when you confirm.
 - **It only knows of a dose if you press the button.** If you pour and don't press it, or press "Not done yet" after pouring, the recipe is offered again. So is the recipe of an older notebook with only the ink at fault. All that the page can do then is say not to pour it again.
-- **What a dipped pen takes isn't taken off** the ink that you started with. Nor is ink that dries or is spilled, or drops that you draw beyond what a trial asks for, as when you miscount or do its tasks twice.
+- **What a dipped pen takes isn't taken off** the ink that you started with. Nor is ink that dries or is spilled, or drops that you draw beyond what a trial asks for, as when you miscount, or do its tasks twice without pressing "Mix it afresh".
 - **The milliliters that you type aren't kept** after a reload or a visit to Practice, so after either, "Not done yet" brings the recipe back with empty fields and the box unticked. They're read as whole drops, rounded down, so 2.04 ml counts as 2.
 - **A bad stroke from a topped-up sample is only retested where the page would give up.** Elsewhere it counts for narrowing and for blame. On the make-believe desk, with only the ink at fault, nothing else gets blamed if a stroke takes up to half a drop. At a whole drop, about 3 inks in 1,000 get sound paper blamed as well.
 - **The trials can take a while, and some ink.** No run has more than 51 before its cure, which adds seven at most, and up to six fresh samples. Before the cure, on the make-believe desk, ink that only needs mixing takes up to nine trials and 50 drops from the inkwell. Several faults at once took as many as 24 trials and 133 drops, which is nearly 7 ml.

@@ -50,7 +50,7 @@ pub fn switch_to(chosen: Mode) { @mode = chosen }
 
 pub fn answer(look: Look) { change(:answer(look)) }
 
-pub fn doubt_dish() { change(:spill) }
+pub fn report_spill() { change(:spill) }
 
 pub fn correct(at: Size, look: Look) { change(:correct(at, look)) }
 

@@ -177,7 +177,7 @@ fn expect_ending(tab: BrowserTab, notebook: Notebook) {
 }
 
 // A sitting on the page takes seconds, so there are only a few.
-const seeds = [0, 1, 7, 12]
+const seeds = [0, 1, 3, 8]
 
 test "the page shows what was planned, and leaves the inkwell alone until a sample is clean"
     with test_tabs {
@@ -221,7 +221,7 @@ fn expect_cure_shown(tab: BrowserTab, notebook: Notebook, settled: Int, dose: In
   }
 }
 
-const cure_seeds = [0, 1, 2, 3]
+const cure_seeds = [0, 4, 6, 8]
 
 fn cure_moves(seed: Int) -> List<(Notebook, Move)> {
   moves = curing_sitting(seed)

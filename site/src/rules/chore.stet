@@ -39,7 +39,10 @@ pub fn chores(step: Step, notebook: Notebook) -> List<Chore> {
   // The dish is emptied before a fresh sample if it may have been used, and at once if the notebook
   // is about to forget that. It's never emptied later than that, or of a sample that's needed.
   spec shows_sample = any trial in notebook.trials { trial.step.setup.sample is not none }
-  claim if shows_sample and step.pour is :fresh(_) { is_emptying(result[0]) }
+  claim if (shows_sample or notebook.is_spill_noted) and step.pour is :fresh(_) {
+    is_emptying(result[0])
+  }
+
   claim if notebook.is_dish_in_doubt and not shows_sample { is_emptying(result[0]) }
   claim every at, chore in result {
     if is_emptying(chore) and notebook.allows(step) {
@@ -86,7 +89,9 @@ spec fn is_emptying(chore: Chore) -> Bool { chore is :empty_dish | :empty_dish_i
 // A changed answer or a new start can leave a sample in the dish that the notebook doesn't show. It
 // has to go at once, since the next answer clears the doubt.
 fn emptying(step: Step, notebook: Notebook) -> List<Chore> {
-  if notebook.trials.any(trial => trial.step.setup.sample is not none) {
+  if notebook.is_spill_noted and step.pour is :fresh(_) {
+    [:empty_dish]
+  } else if notebook.trials.any(trial => trial.step.setup.sample is not none) {
     if step.pour is :fresh(_) { [:empty_dish] } else { [] }
   } else if notebook.is_dish_in_doubt {
     [:empty_dish_if_used]

@@ -54,12 +54,20 @@ pub fn make_move(edit notebook: Notebook, move: Move) {
 
   match move {
     :answer(look) => plan.answer(edit notebook, look)
-    :spill => notebook.doubt_dish()
+    :spill => if is_next_sample_fresh(notebook) {
+      notebook.note_spill()
+    } else {
+      notebook.doubt_dish()
+    }
     :correct(at, look) => notebook.correct(at, look)
     :press(deed) => notebook.press(deed)
     :take_back => notebook.take_back()
     :start_over => notebook.start_over()
   }
+}
+
+fn is_next_sample_fresh(notebook: Notebook) -> Bool {
+  plan.next(notebook) is :write(step) and step.pour is :fresh(_)
 }
 
 // Whether a move goes on from the trial that's shown, if one is, without an answer to it.

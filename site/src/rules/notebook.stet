@@ -30,11 +30,13 @@ pub type Unlisted = drops(Size) | unknown(Uncounted)
 
 // The dish is in doubt when it may not hold what the last trial left in it. `pending` is the
 // trial that tests a remedy, from when she says that it's done until she answers.
+// `is_spill_noted` says that the next trial's own fresh sample was spilled.
 pub type Notebook {
   pub readonly trials: List<Trial>,
   pub readonly is_dish_in_doubt: Bool,
   pub readonly pending: Step? = none,
   pub readonly unlisted: Unlisted = :unknown(:older_notebook),
+  pub readonly is_spill_noted: Bool = false,
 }
   // After the first, each trial differs from an earlier one in exactly one respect.
   claim every at in 0..@trials.size { changes_one_thing(@trials[at].step, @trials, at) }
@@ -93,6 +95,7 @@ pub fn Notebook.record(edit self, step: Step, look: Look) {
   if @trials.is_empty() { @unlisted = :drops(0) }
   @trials.push(Trial { step, look })
   @is_dish_in_doubt = false
+  @is_spill_noted = false
   @pending = none
 }
 
@@ -107,6 +110,7 @@ pub fn Notebook.press(edit self, deed: Deed) {
 pub fn Notebook.take_back(edit self) {
   claim @trials == old @trials and @pending is none
 
+  if @pending is not none { @is_spill_noted = false }
   @pending = none
 }
 
@@ -133,6 +137,9 @@ pub fn Notebook.doubt_dish(edit self) {
 
   @is_dish_in_doubt = true
 }
+
+// For a fresh sample, which is just mixed again. Doubting the dish could change its drops.
+pub fn Notebook.note_spill(edit self) { @is_spill_noted = true }
 
 // For a trial that's left unanswered, whose ink she may or may not have drawn.
 pub fn Notebook.doubt_ink_drawn(edit self) { @unlisted = :unknown(:left_unanswered) }
@@ -161,6 +168,7 @@ pub fn Notebook.correct(edit self, at: Size, look: Look) {
   if @unlisted is :drops(so_far) { @unlisted = :drops(so_far + ink_in(@trials[at + 1..])) }
   @trials.truncate(at + 1)
   @trials[at].look = look
+  @is_spill_noted = false
   @is_dish_in_doubt = true
 }
 
@@ -169,6 +177,7 @@ pub fn Notebook.start_over(edit self) {
   claim @trials.is_empty() and @is_dish_in_doubt and @pending is none
 
   @trials.clear()
+  @is_spill_noted = false
   @pending = none
   @unlisted = :drops(0)
   @is_dish_in_doubt = true

@@ -48,14 +48,17 @@ pub view NextTrial(step: Step) {
 }
 
 view Instructions(step: Step, tasks: [Text]) {
+  if desk.notebook.is_spill_noted {
+    <p class="alert" role="status">
+      "The spill is noted. This is still the same trial, so do its tasks again."
+    </p>
+  }
   <Tasks tasks={tasks}/>
   if step.setup.sample is some(mix) {
     <Tally mix={mix} pour={step.pour}/>
-    if step.pour is not :fresh(_) {
-      <button class="link" on.click={desk.doubt_dish()}>
-        "Spilled, dried or lost count? Mix it afresh"
-      </button>
-    }
+    <button class="link" on.click={desk.report_spill()}>
+      "Spilled, dried or lost count? Mix it afresh"
+    </button>
   } else if step.from is none {
     <p class="aside">
       "You may need a dropper, a small dish, water or your bottle of ink, and the loan of a good pen and a scrap of good paper. Nothing goes into your inkwell until a sample has written cleanly."
