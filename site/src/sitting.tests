@@ -355,6 +355,23 @@ test "the reason for giving up says just what the trials showed" with test_tabs 
   }
 }
 
+test "whatever jar an ending has her make, the next trials follow on from it" with test_tabs {
+  set_time_limit(120s)
+
+  others = endings_after_a_change() + [after([:clotted])]
+  tab = open_tab("/")
+  for notebook in given_up_notebooks().values().flatten() + others {
+    tab.store(:local, "notebook", json.encode(notebook))
+    tasks = text_of(tab, ".tasks")
+    play(tab, :start_over)
+    expect text_of(tab, ".tasks").contains("jar as your inkwell")
+      == tasks.contains("jar as your inkwell")
+    answer(tab, ["Clean"])
+    expect tab.screen().contains("still dried down")
+      == tasks.contains("two of water in a clean jar")
+  }
+}
+
 test "no remedy puts anything in the inkwell" {
   look = each(Look.all)
   for remedy in [
