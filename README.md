@@ -88,6 +88,8 @@ A search runs out when the mixes that are left, up to two parts of water or stoc
 
 If a sample with two parts of water was still too thick with the borrowed things, the ending says so, that the page mixes no further, and that the ink may only have dried down. Ahead of "Try other ink", it has you put one spoonful of ink and two of water in a jar, and start over with that. It says that other ink is for when the jar fails. If two parts of stock was still too thin, it says that the bottle itself may be too thin. A search can also run out less than a step short of two parts, and then the ending says neither.
 
+After Start over from any ending that gives up on the ink, trial 1 says to use your jar as the inkwell, if you made one. If that ending offered the thinned jar, "Nothing needs mending" and "Cured" add that, if you used it, your old ink is still dried down. They say how to make more: one part of it to two of water, and then any dose's proportions. This lasts until the next Start over. A new desk in Practice has new ink, and no jar.
+
 Water and stock never share a dish. Going from one to the other starts a fresh sample, and so does going on after a stroke from the inkwell. A saved notebook that was given up sooner than this goes on with the missing trials.
 
 ## The rules, and what's proved

@@ -59,6 +59,11 @@ pub fn press(deed: Deed) { change(:press(deed)) }
 pub fn take_back() { change(:take_back) }
 
 pub fn start_over() {
-  if @mode == :practice { @practice_seed = new_seed() }
+  // A new practice desk has its own ink, so no jar carries over.
+  if @mode == :practice {
+    @practice_seed = new_seed()
+    @practice_notebook = Notebook()
+  }
+
   change(:start_over)
 }

@@ -19,6 +19,7 @@ pub type Chore =
   | take_another_pen
   | take_another_paper
   | take_own_things
+  | take_jar_if_made
   | wipe_and_dip(pen: Source, Vessel)
   | write_on(paper: Source)
   | write_first_stroke
@@ -63,7 +64,11 @@ pub fn chores(step: Step, notebook: Notebook) -> List<Chore> {
 
   var list = emptying(step, notebook) + pouring(step)
   dip = Chore.wipe_and_dip(step.setup.pen, if step.setup.sample is none { :inkwell } else { :dish })
-  last = notebook.trials.last() else return list + [:take_own_things, dip, :write_first_stroke]
+  last = notebook.trials.last() else {
+    things = if notebook.jar is none { Chore.take_own_things } else { :take_jar_if_made }
+    return list + [things, dip, :write_first_stroke]
+  }
+
   if step.setup.pen == :borrowed and last.step.setup.pen == :own { list.push(:borrow_pen) }
   if step.setup.paper == :borrowed and last.step.setup.paper == :own { list.push(:borrow_paper) }
   if is_new(step.setup.pen, last.step.setup.pen) { list.push(:take_another_pen) }

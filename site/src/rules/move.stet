@@ -62,7 +62,7 @@ pub fn make_move(edit notebook: Notebook, move: Move) {
     :correct(at, look) => notebook.correct(at, look)
     :press(deed) => notebook.press(deed)
     :take_back => notebook.take_back()
-    :start_over => notebook.start_over()
+    :start_over => notebook.start_over(plan.jar_offered(notebook))
   }
 }
 

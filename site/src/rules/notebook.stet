@@ -28,15 +28,21 @@ pub type Uncounted = left_unanswered | older_notebook
 // The ink that was drawn for trials which the notebook doesn't list.
 pub type Unlisted = drops(Size) | unknown(Uncounted)
 
+// What an ending that gives up has her start over with. One that offers her own ink thinned offers
+// other ink as well, so the page never knows what's in the jar, or whether she made one.
+pub type Jar = thinned | other_ink
+
 // The dish is in doubt when it may not hold what the last trial left in it. `pending` is the
 // trial that tests a remedy, from when she says that it's done until she answers.
-// `is_spill_noted` says that the next trial's own fresh sample was spilled.
+// `is_spill_noted` says that the next trial's own fresh sample was spilled. `jar` is what she was
+// offered just before these trials.
 pub type Notebook {
   pub readonly trials: List<Trial>,
   pub readonly is_dish_in_doubt: Bool,
   pub readonly pending: Step? = none,
   pub readonly unlisted: Unlisted = :unknown(:older_notebook),
   pub readonly is_spill_noted: Bool = false,
+  pub readonly jar: Jar? = none,
 }
   // After the first, each trial differs from an earlier one in exactly one respect.
   claim every at in 0..@trials.size { changes_one_thing(@trials[at].step, @trials, at) }
@@ -173,9 +179,10 @@ pub fn Notebook.correct(edit self, at: Size, look: Look) {
 }
 
 // Clearing the notebook doesn't empty the dish.
-pub fn Notebook.start_over(edit self) {
+pub fn Notebook.start_over(edit self, jar: Jar?) {
   claim @trials.is_empty() and @is_dish_in_doubt and @pending is none
 
+  @jar = jar
   @trials.clear()
   @is_spill_noted = false
   @pending = none

@@ -17,7 +17,7 @@ import ./dilution { cure_for, falls_short, has_run_out, is_in_range, is_tried }
 import ./finding { Finding, is_fair }
 import ./look { Look }
 import ./mix { Additive, Mix }
-import ./notebook { Notebook, Step, Trial, first_step }
+import ./notebook { Jar, Notebook, Step, Trial, first_step }
 import ./retest { has_retest, standing }
 import ./setup { Respect, Setup, ink_alone }
 
@@ -123,6 +123,12 @@ pub fn stops_short(trials: [Trial], additive: Additive) -> Bool {
   }
 
   dilution.bracket(standing(trials), ink_alone, additive).low >= dilution.largest_share
+}
+
+// The jar that she's told to start over with, if the page has given up.
+pub fn jar_offered(notebook: Notebook) -> Jar? {
+  if next(notebook) != :beyond_mixing { return none }
+  if stops_short(notebook.trials, :water) { :thinned } else { :other_ink }
 }
 
 // She's never told to give up on her ink after a clean stroke that counts, or while her pen or

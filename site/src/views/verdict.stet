@@ -41,9 +41,12 @@ view Faults(finding: Finding, edit typed: Typed) {
   }
   if finding.faults.is_empty() {
     <Ending at={finding.clean_at}>
-      <p>
-        "If the trouble comes back, as it may when the ink has stood open or the weather turns, start over with the stroke that went wrong."
-      </p>
+      <div class="stack">
+        <OldInk/>
+        <p>
+          "If the trouble comes back, as it may when the ink has stood open or the weather turns, start over with the stroke that went wrong."
+        </p>
+      </div>
     </Ending>
   }
   for fault in finding.faults key fault.respect {
@@ -92,8 +95,15 @@ view Cured(finding: Finding) {
     <div class="stack">
       <h3>"What you did"</h3>
       <Tasks tasks={curing.deeds(finding, trials)}/>
+      <OldInk/>
     </div>
   </section>
+}
+
+view OldInk() {
+  if desk.notebook.jar == :thinned {
+    <p class="old-ink alert">{verdict.old_ink(desk.notebook.dose()?.mix)}</p>
+  }
 }
 
 view NotCured(title: Str, respect: Respect, remedy: Remedy, children: view()) {
@@ -112,7 +122,7 @@ pub view BeyondMixing() {
   </Heading>
   <Ending at={desk.notebook.trials.size - 1}>
     <div class="stack">
-      if plan.stops_short(desk.notebook.trials, :water) {
+      if plan.jar_offered(desk.notebook) == :thinned {
         <Advice remedy={remedies.for_dried_ink}/>
         <p class="aside">"Try the jar first. “Try other ink” is for when the jar fails."</p>
       }

@@ -144,6 +144,7 @@ fn sentence(chore: Chore) -> Text {
     :take_another_paper =>
       "Take another sheet of coated paper, one that you can keep and haven't tried yet."
     :take_own_things => "Take the ink, pen and paper that gave you trouble."
+    :take_jar_if_made => "Take the pen and paper that gave you trouble. If you made a jar of ink, use that jar as your inkwell from now on. If not, take the same ink as before."
     :wipe_and_dip(pen, vessel) => "Wipe {whose(pen)} pen clean, and dip it in the {vessel.name}."
     :write_on(paper) => "Write the stroke on {whose(paper)} paper."
     :write_first_stroke =>

@@ -60,7 +60,8 @@ fn Apprentice.follow(edit self, task: Str) {
       "Write the stroke on your new paper." => @paper = :another(1)
       "Write the stroke on your own paper." => @paper = :own
       "Write the stroke on the borrowed paper." => @paper = :borrowed
-      "Take the ink, pen and paper that gave you trouble." => {
+      "Take the ink, pen and paper that gave you trouble."
+          | "Take the pen and paper that gave you trouble. If you made a jar of ink, use that jar as your inkwell from now on. If not, take the same ink as before." => {
         @pen = :own
         @is_dipped_in_dish = false
       }

@@ -1,6 +1,6 @@
 // Puts an ending into words.
 import ../rules/finding { Finding }
-import ../rules/mix { Additive }
+import ../rules/mix { Additive, Mix }
 import ../rules/notebook { Trial }
 import ../rules/plan { stops_short }
 import ../rules/setup { Respect }
@@ -26,6 +26,14 @@ pub fn acquittal(finding: Finding) -> Text {
   cleared = blamed(finding, false)
   if cleared.is_empty() { return "Each of the three spoiled a stroke by itself." }
   "Trial {finding.clean_at + 1} came out clean with your own {listed(cleared)}."
+}
+
+// How to bring the rest of her ink to where the thinned jar has ended up.
+pub fn old_ink(dose: Mix?) -> Text {
+  thinning = "If you used the thinned jar, your old ink is still dried down. To make more, mix one part of your old ink with two of water."
+  mix = dose else return thinning
+  added = "{mix.added.with_noun("part", "parts")} of {mix.additive.name}"
+  "{thinning} Then add {added} to every {mix.ink} of the thinned ink."
 }
 
 // Why the page gives up. A clean stroke can only be here if it failed its check.
