@@ -1,11 +1,13 @@
-// Why the trials before the cure end. `trials_left` is the most that can still follow, and it drops
-// with each one. None of this runs.
+// Why the trials before the cure end. `trials_left` is the most that can still follow before a
+// retest, and `left_after_retest` the most after one. Each drops with each trial. None of this
+// runs.
 import ./check { afresh, is_trusted }
 import ./cure { has_begun }
 import ./dilution { falls_short, is_in_range, overshoots, share }
 import ./look { Look }
 import ./mix { Additive }
-import ./notebook { Step, Trial }
+import ./notebook { Step, Trial, first_step }
+import ./retest { has_retest, is_replaced, standing }
 import ./setup { Respect, Setup, Source }
 
 part proofs/countdown
@@ -13,15 +15,20 @@ part proofs/countdown
 // The kinds of step that bring the end nearer. It's proved that the plan takes no other.
 pub spec fn is_progress(step: Step, trials: [Trial]) -> Bool {
   if not is_before_cure(step, trials) { return false }
-  if trials.is_empty() { return step.setup == setup.own_setup }
+  if trials.is_empty() { return step == first_step }
   if not needs_no_second_check(step, trials) { return false }
   if latest_clean(trials) is some(good) {
-    return any respect: Respect {
+    return not step.is_retest and any respect: Respect {
       is_untested(respect, good, trials) and step.setup == good.with_own(respect)
     }
   }
 
-  if check_due(trials) is some(due) { step == due } else { is_searching(step, trials) }
+  if check_due(trials) is some(due) { return step == due }
+  if step.is_retest or has_retest(trials) {
+    is_retesting(step, trials)
+  } else {
+    is_searching(step, trials)
+  }
 }
 
 spec fn is_before_cure(step: Step, trials: [Trial]) -> Bool {
@@ -29,7 +36,7 @@ spec fn is_before_cure(step: Step, trials: [Trial]) -> Bool {
 }
 
 pub spec fn needs_no_second_check(step: Step, trials: [Trial]) -> Bool {
-  is_trusted(step, trials) or not has_clean(trials)
+  is_trusted(step, trials) or not (has_clean(trials) or has_retest(trials))
 }
 
 spec fn is_searching(step: Step, trials: [Trial]) -> Bool {
@@ -55,10 +62,71 @@ spec fn is_searching(step: Step, trials: [Trial]) -> Bool {
   is_before_cure(step, trials) and (is_borrowing or is_inkwell_tried or is_mixing)
 }
 
+// From the first retest on, each trial is a fresh sample on the borrowed things. It replaces an
+// answer, or narrows what the fresh samples have left.
+spec fn is_retesting(step: Step, trials: [Trial]) -> Bool {
+  mix = step.setup.sample else return false
+  replaces_an_answer = any at in 0..trials.size {
+    is_replaceable(trials, at) and trials[at].step.setup == step.setup
+  }
+
+  step.pour is :fresh(_)
+    and share(mix) <= 6666
+    and step.setup.has_tools_of(ink_alone)
+    and changes_ink(step, trials)
+    and has_tried_alone(trials)
+    and if step.is_retest { replaces_an_answer } else { is_narrowing(step, trials) }
+}
+
+// So the mixing stays there until a stroke is clean, and no check is needed.
+pub spec fn stays_settled(trials: [Trial]) -> Bool {
+  if has_retest(trials) and latest_clean(trials) is none {
+    has_settled(trials) and has_tried_alone(trials) and check_due(trials) is none
+  }
+}
+
+spec fn is_replaceable(trials: [Trial], at: Int) -> Bool {
+  trials.get(at) is some(trial)
+    and not is_trusted(trial.step, trials[..at])
+    and not is_replaced(trials, at)
+}
+
+// No retest replaces a fresh sample's answer, so what those rule out stays ruled out.
+spec fn fresh_ends(trials: [Trial], pen: Source, paper: Source, additive: Additive) -> (Int, Int) {
+  bench = Setup { pen, paper, sample: none }
+  last = trials.last() else return (0, 10_000)
+  (low, high) = fresh_ends(trials[..trials.size - 1], pen, paper, additive)
+  if last.step.pour is not :fresh(_) { return (low, high) }
+  (
+    max(low, falls_short(last, bench, additive) else 0),
+    min(high, overshoots(last, bench, additive) else 10_000),
+  )
+}
+
+spec fn is_narrowing(step: Step, trials: [Trial]) -> Bool {
+  mix = step.setup.sample else return false
+  (low, high) = fresh_ends(trials, step.setup.pen, step.setup.paper, mix.additive)
+  narrows(share(mix), low, high)
+}
+
+// A new mix is at least a third of the finest step from each end of its range.
+pub spec fn narrows(tried: Int, low: Int, high: Int) -> Bool {
+  low + 110 <= tried <= min(high - 110, 6666)
+}
+
 const ink_alone = Setup { pen: :borrowed, paper: :borrowed, sample: none }
 
+// A new mix for this pen and paper, which brings the end nearer before a retest or after one.
+pub spec fn goes_on_mixing(step: Step, trials: [Trial], bench: Setup) -> Bool {
+  if not has_retest(trials) { return is_next_mix(step, trials, bench) }
+  step.pour is :fresh(_)
+    and step.setup.has_tools_of(bench)
+    and changes_ink(step, trials)
+    and is_narrowing(step, trials)
+}
+
 // A mix that shortens the search on this pen and paper, however it comes out.
-pub spec fn is_next_mix(step: Step, trials: [Trial], bench: Setup) -> Bool {
+spec fn is_next_mix(step: Step, trials: [Trial], bench: Setup) -> Bool {
   mix = step.setup.sample else return false
   low = low_end(trials, bench.pen, bench.paper, mix.additive)
   high = high_end(trials, bench.pen, bench.paper, mix.additive)
@@ -151,7 +219,7 @@ pub spec fn latest_clean(trials: [Trial]) -> Setup? {
 }
 
 // The check that the latest clean stroke is waiting for.
-spec fn check_due(trials: [Trial]) -> Step? {
+pub spec fn check_due(trials: [Trial]) -> Step? {
   claim if result is some(due) {
     due.pour is :fresh(_)
       and due.setup.sample is not none
@@ -246,6 +314,33 @@ spec fn own_searches_left(trials: [Trial], additive: Additive) -> Int {
     + 2 * search_left(trials, :own, :borrowed, additive)
 }
 
+// That's a retest for each topped-up sample, the mixes that can narrow each search, and putting her
+// things back.
+spec fn left_after_retest(trials: [Trial]) -> Int {
+  if latest_clean(trials) is some(good) { return left_after_clean(good, trials) }
+  replaceable(trials, trials.size) + room_left(trials, :water) + room_left(trials, :stock) + 6
+}
+
+// How many of the first trials have an answer that a retest could yet replace.
+spec fn replaceable(trials: [Trial], count: Int) -> Int {
+  claim 0 <= result <= max(count, 0)
+
+  if count <= 0 {
+    0
+  } else {
+    replaceable(trials, count - 1) + one_if(is_replaceable(trials, count - 1))
+  }
+}
+
+spec fn room_left(trials: [Trial], additive: Additive) -> Int {
+  opaque
+
+  claim 0 <= result <= 60
+
+  (low, high) = fresh_ends(trials, :borrowed, :borrowed, additive)
+  max(min(high - 110, 6666) - max(low, 0), 0) / 110
+}
+
 // Each change is put back once, and a clean stroke starts that again with one change fewer.
 spec fn left_after_clean(good: Setup, trials: [Trial]) -> Int {
   claim 0 <= result <= 6
@@ -267,6 +362,7 @@ pub spec fn is_on_course(trials: [Trial]) -> Bool {
 
 pub proof fn counts_down(trials: [Trial], trial: Trial) {
   require is_in_range(trials) and is_progress(trial.step, trials)
+  require not has_retest(trials + [trial])
   claim is_in_range(trials + [trial])
   claim 0 <= trials_left(trials + [trial]) < trials_left(trials)
 
@@ -282,14 +378,35 @@ pub proof fn counts_down(trials: [Trial], trial: Trial) {
   }
 }
 
+proof fn retesting_counts_down(trials: [Trial], trial: Trial) {
+  require is_in_range(trials) and is_progress(trial.step, trials) and stays_settled(trials)
+  require has_retest(trials + [trial])
+  claim is_in_range(trials + [trial]) and stays_settled(trials + [trial])
+  claim 0 <= left_after_retest(trials + [trial]) < left_after_retest(trials)
+  claim has_retest(trials)
+    or (trials_left(trials) >= 6 and left_after_retest(trials) <= trials.size + 126)
+
+  if latest_clean(trials) is none {
+    replaces_for_good(trials, trial, trials.size)
+    room_shrinks(trials, trial, :water)
+    room_shrinks(trials, trial, :stock)
+    prove not is_replaceable(trials + [trial], trials.size)
+  }
+}
+
 pub proof fn is_short(trials: [Trial]) {
   require is_on_course(trials) and not has_begun(trials)
-  claim is_in_range(trials) and trials.size + trials_left(trials) <= 92 and trials.size <= 92
+  claim is_in_range(trials) and stays_settled(trials)
+  claim if has_retest(trials) {
+    trials.size + left_after_retest(trials) <= 298 and trials.size <= 298
+  } else {
+    trials.size + trials_left(trials) <= 92 and trials.size <= 92
+  }
 
   if trials.last() is some(last) {
     spec before = trials[..trials.size - 1]
     is_short(before)
-    counts_down(before, last)
+    if has_retest(trials) { retesting_counts_down(before, last) } else { counts_down(before, last) }
   }
 }
 

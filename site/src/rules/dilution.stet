@@ -1,5 +1,5 @@
 // Closes in on the right mix, by keeping the range of mixes that no stroke has ruled out.
-import ./countdown { high_end, low_end, shortens }
+import ./countdown { high_end, low_end, narrows, shortens }
 import ./look { Lean }
 import ./mix { Additive, Mix, Pour, dish_size }
 import ./notebook { Trial }
@@ -178,7 +178,7 @@ pub fn Bracket.next_pour(self, dish: Mix?) -> (Pour, Mix)? {
   }
 
   claim if result is some((_, mix)) and @low >= 0 and (@high else 0) <= 6666 {
-    shortens(share(mix), @low, @high else 10_000)
+    shortens(share(mix), @low, @high else 10_000) and narrows(share(mix), @low, @high else 10_000)
   }
 
   (least, greatest) = try @target()

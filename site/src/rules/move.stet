@@ -5,6 +5,7 @@ import ./dilution { is_in_range }
 import ./look { Look }
 import ./notebook { Notebook }
 import ./plan
+import ./retest { has_retest }
 import ./setup { Setup }
 
 pub type Move =
@@ -83,7 +84,11 @@ fn is_leaving_trial(notebook: Notebook, move: Move) -> Bool {
 // The notebook that a sitting leaves. Its claims cover any moves at all.
 pub fn after_moves(moves: [Move]) -> Notebook {
   // An answer adds a trial unless they're over, so this says that they end.
-  claim before_cure(result.trials).size <= 92 and result.trials.size <= 99
+  claim before_cure(result.trials).size <= 298 and result.trials.size <= 305
+  claim if not has_retest(result.trials) {
+    before_cure(result.trials).size <= 92 and result.trials.size <= 99
+  }
+
   claim is_in_range(result.trials)
 
   // No second search begins until the ink has been tried unmixed, with a good pen on good paper.
@@ -103,7 +108,7 @@ pub fn after_moves(moves: [Move]) -> Notebook {
     make_move(edit notebook, move)
   }
 
-  // The 99 is the search's 92, and the cure's seven.
+  // The cure adds seven trials to the search's.
   proof cure.adds_seven_at_most(notebook)
   proof cure.keeps_its_shape(notebook.trials)
   proof countdown.is_short(before_cure(notebook.trials))

@@ -11,14 +11,14 @@
 //
 // After the verdict, she only writes to test a remedy, which cure.stet sees to.
 import ./check { afresh, is_topped_up, is_trusted }
-import ./countdown { is_next_mix, is_progress, needs_no_second_check }
+import ./countdown { goes_on_mixing, is_progress, needs_no_second_check, stays_settled }
 import ./cure
 import ./dilution { cure_for, falls_short, has_run_out, is_in_range, is_tried }
 import ./finding { Finding, is_fair }
 import ./look { Look }
 import ./mix { Additive, Mix }
 import ./notebook { Jar, Notebook, Step, Trial, first_step }
-import ./retest { has_retest, standing }
+import ./retest { has_retest, is_due, is_topped_up_end, standing }
 import ./setup { Respect, Setup, ink_alone }
 
 // `beyond_mixing` means that no mix that's worth trying is left, even with a good pen and paper.
@@ -31,15 +31,36 @@ pub fn next(notebook: Notebook) -> Next {
     :beyond_mixing => is_ink_alone_to_blame(notebook.trials) and has_failed_unmixed(notebook.trials)
   }
 
+  // A retest only comes where the searches have run out, as they must before the ink is given up.
+  spec is_retest = result is :write(planned) and planned.is_retest
+  claim if is_retest {
+    is_ink_alone_to_blame(notebook.trials) and has_failed_unmixed(notebook.trials)
+  }
+
+  claim if result == :beyond_mixing or is_retest {
+    every additive: Additive { is_tried_or_doubted(additive, standing(notebook.trials)) }
+  }
+
+  claim if (result == :beyond_mixing or is_retest) and is_in_range(notebook.trials) {
+    has_searched_to_the_end(standing(notebook.trials))
+  }
+
+  // It's never given up between a too thick sample and a too thin one while either was topped up.
   claim if result == :beyond_mixing {
-    every additive: Additive { is_tried_or_doubted(additive, notebook.trials) }
+    every at in 0..notebook.trials.size { not is_topped_up_end(notebook.trials, at) }
   }
 
-  claim if result == :beyond_mixing and is_in_range(notebook.trials) {
-    has_searched_to_the_end(notebook.trials)
+  // The weakest such sample is mixed afresh, with the same pen and paper.
+  claim if result is :write(step) and step.is_retest {
+    any at in 0..notebook.trials.size {
+      is_due(notebook.trials, at) and step.setup == notebook.trials[at].step.setup
+    }
   }
 
-  claim if result is :write(step) and is_in_range(notebook.trials) and not notebook.is_curing() {
+  claim if result is :write(step)
+      and is_in_range(notebook.trials)
+      and stays_settled(notebook.trials)
+      and not notebook.is_curing() {
     is_progress(step, notebook.trials)
   }
 
@@ -52,7 +73,7 @@ pub fn next(notebook: Notebook) -> Next {
     result == :write(Step { from: last.step.from, setup: last.step.setup, pour: :fresh(mix) })
   }
 
-  // No later sample is topped up, so there's no second check.
+  // No sample is topped up after a clean stroke or a retest.
   claim if result is :write(step) { needs_no_second_check(step, notebook.trials) }
 
   // The ink isn't given up after a clean stroke, unless the latest one has failed its check.
@@ -80,6 +101,7 @@ pub fn next(notebook: Notebook) -> Next {
   if check.counted_at(trials) is some(clean_at) { return put_back(notebook, clean_at) }
   if check.unchecked_at(trials) is some(clean_at) { return :write(afresh(trials[clean_at].step)) }
 
+  prove countdown.check_due(trials) is none
   last_at = trials.size - 1
   tool = tool_to_borrow(trials[last_at])
   alone_at = trials.find_where(trial => trial.step.setup == ink_alone)
@@ -177,17 +199,29 @@ spec fn is_tried_or_doubted(additive: Additive, trials: [Trial]) -> Bool {
 // from the inkwell calls for one. The samples call for an additive if one of them needed more of
 // it, or if none needed more of the other.
 spec fn has_searched_to_the_end(trials: [Trial]) -> Bool {
-  is_inkwell_heeded = any trial in trials {
-    trial.step.setup == ink_alone
-      and trial.look.lean is some(lean)
-      and has_run_out(if lean == :too_thick { :water } else { :stock }, ink_alone, trials)
-  }
-
   wants_water = any trial in trials { falls_short(trial, ink_alone, :water) is not none }
   wants_stock = any trial in trials { falls_short(trial, ink_alone, :stock) is not none }
   is_water_done = if wants_water or not wants_stock { has_run_out(:water, ink_alone, trials) }
   is_stock_done = if wants_stock or not wants_water { has_run_out(:stock, ink_alone, trials) }
-  is_inkwell_heeded and is_water_done and is_stock_done
+  is_inkwell_heeded(trials) and is_water_done and is_stock_done
+}
+
+spec fn is_inkwell_heeded(trials: [Trial]) -> Bool {
+  any trial in trials {
+    trial.step.setup == ink_alone
+      and trial.look.lean is some(lean)
+      and has_run_out(if lean == :too_thick { :water } else { :stock }, ink_alone, trials)
+  }
+}
+
+proof fn heeds_inkwell(trials: [Trial], alone_at: Size) {
+  require trials.get(alone_at) is some(alone) and alone.step.setup == ink_alone
+  claim if trials[alone_at].look.lean is some(lean)
+      and has_run_out(cure_for(lean), ink_alone, standing(trials)) {
+    is_inkwell_heeded(standing(trials))
+  }
+
+  prove standing(trials).has(trials[alone_at])
 }
 
 fn put_back(notebook: Notebook, clean_at: Size) -> Next {
@@ -271,23 +305,24 @@ fn trial_to_tune(trials: [Trial]) -> Size {
 // other is searched too, unless it's only the first that a sample has asked for more of.
 fn last_resort(notebook: Notebook, alone_at: Size) -> Step? {
   require not notebook.is_curing()
+  proved require has_none_that_count(notebook.trials)
   require notebook.trials.get(alone_at) is some(alone)
     and alone.step.setup == ink_alone
     and alone.look != :clean
   claim if result is some(step) {
-    notebook.allows(step) and needs_no_second_check(step, notebook.trials)
+    notebook.allows(step) and needs_no_second_check(step, notebook.trials) and not step.is_retest
   }
 
   claim if result is none {
-    every additive: Additive { is_tried_or_doubted(additive, notebook.trials) }
+    every additive: Additive { is_tried_or_doubted(additive, standing(notebook.trials)) }
   }
 
   claim if result is none and is_in_range(notebook.trials) {
-    has_searched_to_the_end(notebook.trials)
+    has_searched_to_the_end(standing(notebook.trials))
   }
 
   claim if result is some(step) and is_in_range(notebook.trials) {
-    is_next_mix(step, notebook.trials, ink_alone)
+    goes_on_mixing(step, notebook.trials, ink_alone)
   }
 
   first = cure_for(try notebook.trials[alone_at].look.lean)
@@ -295,6 +330,11 @@ fn last_resort(notebook: Notebook, alone_at: Size) -> Step? {
 
   second = first.opposite()
   tried = standing(notebook.trials)
+  prove not retest.is_replaced(notebook.trials, alone_at)
+  prove if is_in_range(notebook.trials) { is_inkwell_heeded(tried) } by {
+    heeds_inkwell(notebook.trials, alone_at)
+  }
+
   is_first_wanted = dilution.bracket(tried, ink_alone, first).has_fallen_short()
   is_second_wanted = dilution.bracket(tried, ink_alone, second).has_fallen_short()
   if is_first_wanted and not is_second_wanted { return none }
@@ -304,6 +344,8 @@ fn last_resort(notebook: Notebook, alone_at: Size) -> Step? {
 // Changes the ink of a trial that came out badly, if there's a mix left to try on its pen and
 // paper.
 fn tune(notebook: Notebook, from: Size) -> Step? {
+  proved require has_none_that_count(notebook.trials)
+
   trial = notebook.trials[from]
   lean = try trial.look.lean
   tune_with(notebook, from, trial.step.setup.sample?.additive else cure_for(lean))
@@ -312,32 +354,55 @@ fn tune(notebook: Notebook, from: Size) -> Step? {
 fn tune_with(notebook: Notebook, from: Size, additive: Additive) -> Step? {
   require not notebook.is_curing()
   require from < notebook.trials.size and notebook.trials[from].look != :clean
+  proved require has_none_that_count(notebook.trials)
   claim if result is some(step) {
-    notebook.allows(step) and needs_no_second_check(step, notebook.trials)
+    notebook.allows(step) and needs_no_second_check(step, notebook.trials) and not step.is_retest
   }
 
   claim if result is none {
-    is_tried(additive, notebook.trials[from].step.setup, notebook.trials)
+    is_tried(additive, notebook.trials[from].step.setup, standing(notebook.trials))
   }
 
   claim if result is none and is_in_range(notebook.trials) {
-    has_run_out(additive, notebook.trials[from].step.setup, notebook.trials)
+    has_run_out(additive, notebook.trials[from].step.setup, standing(notebook.trials))
   }
 
   claim if result is some(step) and is_in_range(notebook.trials) {
-    is_next_mix(step, notebook.trials, notebook.trials[from].step.setup)
+    goes_on_mixing(step, notebook.trials, notebook.trials[from].step.setup)
       and step.setup.sample?.additive == additive
   }
 
   bench = notebook.trials[from].step.setup
   tried = standing(notebook.trials)
   proof dilution.ends_are_off_half(tried, bench, additive)
+  proof countdown.keeps_fresh_ends(notebook.trials, bench, additive)
+  proof rules_out_failed_mix(notebook.trials, from, additive)
   left = dilution.bracket(tried, bench, additive)
   (pour, mix) =
     try left.next_pour(if may_top_up(notebook.trials) { latest_sample(notebook) } else { none })
   proof if bench.sample is some(before) { dilution.alike_mixes_have_one_share(mix, before) }
   setup = Setup { ..bench, sample: mix }
   Step { from, setup, pour: if notebook.dish() is none { :fresh(mix) } else { pour } }
+}
+
+proof fn rules_out_failed_mix(trials: [Trial], from: Size, additive: Additive) {
+  require from < trials.size and trials[from].look != :clean and has_none_that_count(trials)
+
+  spec bench = trials[from].step.setup
+  claim if bench.sample is some(mix) {
+    not dilution.bracket(standing(trials), bench, additive).has(mix)
+  }
+
+  retest.keeps_each_mix(trials, from)
+  if bench.sample is some(mix) {
+    prove every trial in trials {
+      if trial.step.setup.sample is some(other) and other.writes_like(mix) {
+        dilution.share(other) == dilution.share(mix)
+      }
+    } by {
+      if trial.step.setup.sample is some(other) { dilution.alike_mixes_have_one_share(other, mix) }
+    }
+  }
 }
 
 // The sample after a stroke from the inkwell is always a fresh one. Its proportions still follow on

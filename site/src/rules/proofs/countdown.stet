@@ -124,3 +124,49 @@ proof fn clean_rules_nothing_out(
 
   prove high_end(trials + [clean], pen, paper, additive) == high_end(trials, pen, paper, additive)
 }
+
+proof fn replaces_for_good(trials: [Trial], trial: Trial, count: Int) {
+  require 0 <= count <= trials.size
+
+  spec is_hit = trial.step.is_retest and any at in 0..count {
+    is_replaceable(trials, at) and trials[at].step.setup == trial.step.setup
+  }
+
+  claim replaceable(trials + [trial], count) + one_if(is_hit) <= replaceable(trials, count)
+
+  if count > 0 { replaces_for_good(trials, trial, count - 1) }
+}
+
+proof fn fresh_ends_are_earned(trials: [Trial], bench: Setup, additive: Additive) {
+  spec low = fresh_ends(trials, bench.pen, bench.paper, additive).0
+  spec high = fresh_ends(trials, bench.pen, bench.paper, additive).1
+  claim low == 0 or any at in 0..trials.size {
+    trials[at].step.pour is :fresh(_) and falls_short(trials[at], bench, additive) == low
+  }
+
+  claim high == 10_000 or any at in 0..trials.size {
+    trials[at].step.pour is :fresh(_) and overshoots(trials[at], bench, additive) == high
+  }
+
+  if not trials.is_empty() {
+    fresh_ends_are_earned(trials[..trials.size - 1], bench, additive)
+  }
+}
+
+pub proof fn keeps_fresh_ends(trials: [Trial], bench: Setup, additive: Additive) {
+  spec ends = fresh_ends(trials, bench.pen, bench.paper, additive)
+  spec left = dilution.bracket(standing(trials), bench, additive)
+  claim ends.0 <= left.low and (left.high else 10_000) <= ends.1
+
+  fresh_ends_are_earned(trials, bench, additive)
+}
+
+proof fn room_shrinks(trials: [Trial], trial: Trial, additive: Additive) {
+  require is_retesting(trial.step, trials)
+
+  spec (before, now) = (room_left(trials, additive), room_left(trials + [trial], additive))
+  claim now <= before
+  claim if not trial.step.is_retest and trial.step.setup.sample?.additive == additive {
+    before > 0 and (trial.look == :clean or now < before)
+  }
+}
