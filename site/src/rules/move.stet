@@ -44,6 +44,23 @@ pub fn make_move(edit notebook: Notebook, move: Move) {
     notebook.ink_count() is none
   }
 
+  // A spilled fresh sample is mixed again for the same trial. After any other spill, the dish isn't
+  // trusted.
+  claim if move == :spill {
+    if plan.next(old notebook) is :write(step) and step.pour is :fresh(_) {
+      notebook.is_spill_noted and plan.next(notebook) == :write(step)
+    } else {
+      notebook.dish() is none
+    }
+  }
+
+  // A jar comes only of starting over where the page gave up, and lasts until the next new start.
+  claim if move == :start_over {
+    (notebook.jar is not none) == (plan.next(old notebook) == :beyond_mixing)
+  } else {
+    notebook.jar == old notebook.jar
+  }
+
   spec before = notebook.trials
   proof if is_on_course(before) and not has_begun(before) { countdown.is_short(before) }
   proof cure.keeps_its_shape(before)
