@@ -15,7 +15,7 @@ It's written in Stet, whose pages are experimental. It has been tried only in Ch
     stet prove          # proves the claims
     stet release        # writes the site to site/dist
 
-After a change to the plan, find its longest run again. That takes about a minute, and 1.4 GB.
+After a change to the plan, find its longest run again. That takes about five minutes, and 6 GB.
 
     stet build slow/longest_run.stet && tmp/longest_run
 
@@ -71,7 +71,7 @@ In three cases it gives no amounts, says why, and asks you to untick the box and
 - **What a dipped pen takes isn't taken off** the ink that you started with. Nor is ink that dries or is spilled, or drops that you draw beyond what a trial asks for, as when you miscount, or do its tasks twice without pressing "Mix it afresh".
 - **The milliliters that you type aren't kept** after a reload or a visit to Practice, so after either, "Not done yet" brings the recipe back with empty fields and the box unticked. They're read as whole drops, rounded down, so 2.04 ml counts as 2.
 - **A bad stroke from a topped-up sample is only retested where the page would give up.** Elsewhere it counts for narrowing and for blame. On the make-believe desk, with only the ink at fault, nothing else gets blamed if a stroke takes up to half a drop. At a whole drop, about 3 inks in 1,000 get sound paper blamed as well.
-- **The trials can take a while, and some ink.** No run has more than 51 before its cure, which adds seven at most, and up to six fresh samples. Before the cure, on the make-believe desk, ink that only needs mixing takes up to nine trials and 50 drops from the inkwell. Several faults at once took as many as 24 trials and 133 drops, which is nearly 7 ml.
+- **The trials can take a while, and some ink.** No run has more than 76 before its cure, or 51 without a retest. The cure adds seven at most, and up to six fresh samples. Before the cure, on the make-believe desk, ink that only needs mixing takes up to nine trials and 50 drops from the inkwell. Several faults at once took as many as 24 trials and 133 drops, which is nearly 7 ml.
 
 ## When it gives up on an ink
 
@@ -145,7 +145,7 @@ Where those proofs stop:
 
 ## What's only tested
 
-- **That the longest run has 51 trials before its cure.** A page test plays one, whose answers contradict each other, with three spills and a check. slow/longest_run.stet tries all 40 million states of a model of the plan, adds one trial for the check, and finds none longer. That the model allows every step of the real plan, and how many trials can follow a clean stroke, are tested on generated sittings.
+- **That no run has more than 76 trials before its cure.** slow/longest_run.stet tries all 170 million states of a model of the plan, adds one trial for the check, and finds none longer. The longest real run that's been found has 75, and the longest without a retest has 51. Page tests play both, whose answers contradict each other. That the model allows every step of the real plan up to a retest, that it counts all that can follow one, and how many trials can follow a clean stroke, are tested on generated sittings.
 - **That the trials find the fault.** On the make-believe desk they find exactly what was hidden, for every mark that a pen or a paper can leave, with 45 strengths of ink, and whatever mark bad ink leaves unmixed. **The worst case there takes 24 trials.** Ink that only needs mixing takes nine at most, or 19 if its mark is misleading, and sound ink is cleared in 11. That desk's clean range is 5% of the dish wide. One of 3.3% is found too: at every strength in ten trials if only the ink is bad, and at 28 strengths each way in 26 trials behind any pen, paper and misleading mark.
 - **That the recipe's mix writes cleanly** on that desk when each stroke takes from a tenth of a drop to a whole one. That's before its drops are rounded, which in a very small inkwell can still take it out of the clean range.
 - **That the search goes on from a failed check** as if that had been the first answer, and that notebooks from before there were checks go on with one.
@@ -170,7 +170,7 @@ The page is all in site/src.
 
 | | |
 |-|-|
-| rules/ | The rules and their claims, with no vars or views. Start with notebook.stet, and then plan.stet. check.stet says which clean strokes count, retest.stet says which bad ones are written again, cure.stet says whose turn it is after the verdict, countdown.stet shows why the trials end, and sketch.stet is the model for the longest run. |
+| rules/ | The rules and their claims, with no vars or views. Start with notebook.stet, and then plan.stet. check.stet says which clean strokes count, retest.stet says which bad ones are written again, cure.stet says whose turn it is after the verdict, countdown.stet shows why the trials end, and sketch.stet and sketch_retests.stet are the model for the longest run. |
 | words/ | Turns steps, findings, recipes and the cure into sentences. |
 | drawing/ | Sweeps a broad nib through the letter nun, and spoils it in eight ways. |
 | desk.stet | The state, and saving it. |

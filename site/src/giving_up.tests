@@ -1,5 +1,5 @@
 // Desks whose strokes mislead the search, worked through on the page.
-import test_tabs { css, open_tab }
+import test_tabs { BrowserTab, css, open_tab }
 import ./driving { answer, open_after, text_of, work_through }
 import ./rules/mix { Mix }
 import ./rules/setup { Setup }
@@ -181,17 +181,7 @@ test "a long run comes to an end, with every mix charted" {
   expect tab.count(css("[data-additive=stock] li")) == 20
 }
 
-// The same, with three spills, which lead it back to mixes that it tried on another pen or paper.
-test "the longest run has 51 trials before its cure" {
-  set_time_limit(120s)
-
-  moves = """
-    Clotted Ragged Ragged Dry Beaded Feathered Feathered Dry Dry Split Dry Dry Split Feathered
-    Feathered (spill) Split Dry Dry Split Feathered Feathered (spill) Split Ragged Split Feathered
-    Feathered Beaded Dry Split Feathered Split Split Split Ragged Feathered Feathered Feathered
-    Feathered Ragged Ragged (spill) Feathered Ragged Ragged Ragged Ragged Clean Clean Feathered
-    Clean Pale Feathered
-    """
+fn play(moves: Str) -> BrowserTab {
   tab = open_tab("/")
   for move in moves.words() {
     if move == "(spill)" {
@@ -201,6 +191,21 @@ test "the longest run has 51 trials before its cure" {
     }
   }
 
+  tab
+}
+
+// The same, with three spills, which lead it back to mixes that it tried on another pen or paper.
+test "the longest run without a retest has 51 trials before its cure" {
+  set_time_limit(120s)
+
+  moves = """
+    Clotted Ragged Ragged Dry Beaded Feathered Feathered Dry Dry Split Dry Dry Split Feathered
+    Feathered (spill) Split Dry Dry Split Feathered Feathered (spill) Split Ragged Split Feathered
+    Feathered Beaded Dry Split Feathered Split Split Split Ragged Feathered Feathered Feathered
+    Feathered Ragged Ragged (spill) Feathered Ragged Ragged Ragged Ragged Clean Clean Feathered
+    Clean Pale Feathered
+    """
+  tab = play(moves)
   expect text_of(tab, ".eyebrow") == "After 51 trials"
 
   for look in ["Dry", "Dry", "Clean"] {
@@ -212,4 +217,18 @@ test "the longest run has 51 trials before its cure" {
   tab.click("I've mixed my inkwell")
   answer(tab, ["Clean"])
   expect text_of(tab, ".eyebrow, #heading") == "After 55 trials | Cured"
+}
+
+// Its retests keep leaning the other way, and reopening the search.
+test "the longest run that's been found has 75 trials before its cure" {
+  set_time_limit(120s)
+
+  moves = """
+    Clotted Dry Dry Split Flooded Flooded (spill) Split Dry Flooded Beaded Flooded Flooded Flooded
+    Dry (spill) Flooded (spill) Split Dry Split Flooded Flooded Beaded Beaded (spill) Dry Split
+    Beaded Beaded Beaded Beaded Split Beaded Beaded Beaded Beaded Split Beaded Beaded Beaded Dry
+    Dry Dry Dry Dry Dry Dry Dry Dry Dry Dry Dry Dry Dry Dry Dry Dry Pale Dry Dry Dry Dry Dry Dry
+    Dry Dry Dry Dry Dry Dry Pale Dry Dry Clean Feathered Clean Pale Feathered
+    """
+  expect text_of(play(moves), ".eyebrow") == "After 75 trials"
 }

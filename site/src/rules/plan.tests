@@ -150,14 +150,17 @@ test "whatever she answers, the trials come to an end" (
 ) {
   looks = [first] + more
   var notebook = Notebook()
-  for count in 0..=51 {
-    if (spills >> count) & 1 == 1 { notebook.doubt_dish() }
+  for count in 0..=76 {
+    if (spills >> (count % 64)) & 1 == 1 { notebook.doubt_dish() }
     if not answer(edit notebook, looks[count % looks.size]) { return }
+    expect notebook.trials.size <= 51 or has_retest(notebook.trials)
   }
 
-  panic("51 trials weren't enough")
+  panic("76 trials weren't enough")
 }
 
 test "spills and changed answers don't take it past the longest run" (seed: Int) {
-  for (notebook, _) in sitting(seed) { expect notebook.trials.size <= 51 }
+  for (notebook, _) in sitting(seed) {
+    expect notebook.trials.size <= if has_retest(notebook.trials) { 76 } else { 51 }
+  }
 }

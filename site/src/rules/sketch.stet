@@ -2,18 +2,22 @@
 // that slow/longest_run.stet can try every run, and where it has forgotten, it allows each choice.
 // It takes a check and the stroke that it checks for one trial, with the check's answer, and a run
 // has one check at most. So no real run is more than one trial longer than its longest.
+// It steps as far as the first retest, and `most_from_retest` counts the rest.
 // sketch.tests checks that it allows what the plan does.
 import ./dilution { Bracket, cure_for, share }
 import ./look { Lean, Look }
 import ./mix { Additive, Mix }
 import ./setup { Setup, Source, own_setup }
+import ./sketch_retests { Failure, Tail, tail_of, with_failure }
 
 // A stroke with her own pen or paper. The same look on the same ink sends the mixing back there.
 data Stroke { ink: Int, tools: Int, look: Look }
 
 type Stage = blank | first | borrowing | mixing
 
-// `ranges` has the low and high share of each search, at the place that `slot` gives.
+// `ranges` has the low and high share of each search, at the place that `slot` gives. `failures`
+// has each additive's samples on the borrowed things, until there can be no more and `tails` has
+// what they come to.
 pub type Sketch {
   stage: Stage = :blank,
   last: Setup = own_setup,
@@ -25,12 +29,18 @@ pub type Sketch {
   can_ink_split: Bool = false,
   can_ink_bead: Bool = false,
   strokes: List<Stroke> = [],
+  is_topped_up: Bool = false,
+  failures: [List<Failure>; 2] = [[], []],
+  tails: [Tail?; 2] = [none, none],
 }
 
-// The next mix for each range and dish, since working it out is the slow part.
-pub type Mixes = Map<(Int, Int, Additive, Mix?), Mix?>
+// The next mix for each range and dish, and the tail of each search, which are the slow parts.
+pub data Memo {
+  mixes: Map<(Int, Int, Additive, Mix?), Mix?> = Map(),
+  tails: Map<List<Failure>, Tail> = Map(),
+}
 
-const open = (0, dilution.whole_share)
+pub const open = (0, dilution.whole_share)
 const sources = [Source.own, :borrowed]
 const good_tools = 3
 const ink_alone = Setup { pen: :borrowed, paper: :borrowed, sample: none }
@@ -55,17 +65,17 @@ fn ink_of(setup: Setup) -> Int {
   2 * share(mix) + Int(mix.additive)
 }
 
-fn next_mix(edit mixes: Mixes, range: (Int, Int), additive: Additive, dish: Mix?) -> Mix? {
+pub fn next_mix(edit memo: Memo, range: (Int, Int), additive: Additive, dish: Mix?) -> Mix? {
   key = (range.0, range.1, additive, dish)
-  if mixes.get(key) is some(known) { return known }
+  if memo.mixes.get(key) is some(known) { return known }
   high = if range.1 == open.1 { none } else { some(range.1) }
   mix = Bracket { additive, low: range.0, high }.next_pour(dish)?.1
-  mixes[key] = mix
+  memo.mixes[key] = mix
   mix
 }
 
 // What the next trial may be written with, whether or not the dish was spilled.
-pub fn Sketch.choices(self, edit mixes: Mixes) -> List<Setup> {
+pub fn Sketch.choices(self, edit memo: Memo) -> List<Setup> {
   if @stage == :blank { return [own_setup] }
   lean = @look.lean else panic("the sketch has no clean strokes")
   additive = @last.sample?.additive else cure_for(lean)
@@ -73,28 +83,43 @@ pub fn Sketch.choices(self, edit mixes: Mixes) -> List<Setup> {
   may_mix = @unmixed is not none or not @has_run_out
   var found = List<Setup>()
   if may_mix and (tools == good_tools or not @must_borrow()) {
-    @add_mixes(edit found, edit mixes, tools, additive)
+    @add_mixes(edit found, edit memo, tools, additive)
   }
 
   if found.is_empty() {
     if tools != good_tools { return @loans() }
     first = cure_for(@unmixed else return [ink_alone])
-    @add_mixes(edit found, edit mixes, tools, first)
-    is_turning = @ranges[slot(tools, first)].0 == 0 or @ranges[slot(tools, first.opposite())].0 > 0
-    if found.is_empty() and is_turning {
-      @add_mixes(edit found, edit mixes, tools, first.opposite())
+    @add_mixes(edit found, edit memo, tools, first)
+    if found.is_empty() and @is_turning(first) {
+      @add_mixes(edit found, edit memo, tools, first.opposite())
     }
   }
 
   if may_mix and tools == good_tools and @stage == :borrowing {
     for stroke in @strokes {
       if stroke.ink == ink_of(@last) and stroke.look == @look {
-        @add_mixes(edit found, edit mixes, stroke.tools, additive)
+        @add_mixes(edit found, edit memo, stroke.tools, additive)
       }
     }
   }
 
   found
+}
+
+fn Sketch.is_turning(self, first: Additive) -> Bool {
+  @ranges[slot(good_tools, first)].0 == 0 or @ranges[slot(good_tools, first.opposite())].0 > 0
+}
+
+// The most trials that retests can lead to with none of them clean, once there are no choices left.
+pub fn Sketch.most_from_retest(self, edit memo: Memo) -> Int {
+  first = cure_for(@unmixed else panic("the inkwell is tried before any retest"))
+  (its, other) = (@tail(first, edit memo), @tail(first.opposite(), edit memo))
+  if @is_turning(first) { return its.most + other.most }
+  max(its.most, if its.most_to_turn is some(count) { count + other.most } else { 0 })
+}
+
+fn Sketch.tail(self, additive: Additive, edit memo: Memo) -> Tail {
+  @tails[Int(additive)] else tail_of(@failures[Int(additive)], edit memo)
 }
 
 fn Sketch.must_borrow(self) -> Bool {
@@ -114,21 +139,22 @@ fn Sketch.loans(self) -> List<Setup> {
 fn Sketch.add_mixes(
   self,
   edit found: List<Setup>,
-  edit mixes: Mixes,
+  edit memo: Memo,
   tools: Int,
   additive: Additive,
 ) {
   for dish in [@sample, none] {
-    mix = next_mix(edit mixes, @ranges[slot(tools, additive)], additive, dish) else return
+    mix = next_mix(edit memo, @ranges[slot(tools, additive)], additive, dish) else return
     setup = Setup { pen: sources[tools % 2], paper: sources[tools / 2], sample: mix }
     if not found.has(setup) { found.push(setup) }
   }
 }
 
-pub fn Sketch.record(edit self, edit mixes: Mixes, setup: Setup, look: Look) {
+pub fn Sketch.record(edit self, edit memo: Memo, setup: Setup, look: Look) {
   tools = tools_of(setup)
   is_same_ink = ink_of(setup) == ink_of(@last)
   @stage = if @stage == :blank { :first } else if is_same_ink { :borrowing } else { :mixing }
+  if not is_same_ink { @is_topped_up = could_top_up(@last.sample, setup.sample) }
   @last = setup
   @look = if @stage == :first { look } else { kind_of(look) }
   if setup == ink_alone { @unmixed = look.lean }
@@ -142,6 +168,12 @@ pub fn Sketch.record(edit self, edit mixes: Mixes, setup: Setup, look: Look) {
 
   if setup.sample is some(mix) and look.lean is some(lean) {
     @sample = mix
+    if tools == good_tools {
+      needs_more = cure_for(lean) == mix.additive
+      failure = Failure { share: share(mix), needs_more, is_topped_up: @is_topped_up }
+      @failures[Int(mix.additive)] = with_failure(@failures[Int(mix.additive)], failure)
+    }
+
     edit range = @ranges[slot(tools, mix.additive)]
     if cure_for(lean) == mix.additive {
       range.0 = max(range.0, share(mix))
@@ -150,23 +182,37 @@ pub fn Sketch.record(edit self, edit mixes: Mixes, setup: Setup, look: Look) {
     }
 
     // Of a finished search, only whether it fell short with good tools matters.
-    if next_mix(edit mixes, range, mix.additive, none) is none {
+    if next_mix(edit memo, range, mix.additive, none) is none {
       range = (if tools == good_tools { min(range.0, 1) } else { 0 }, 0)
       @has_run_out = true
     }
   }
 
-  @forget()
+  @forget(edit memo)
+}
+
+// A sample that could have come of topping up is taken to, since a retest never shortens a run.
+fn could_top_up(dish: Mix?, sample: Mix?) -> Bool {
+  (some(before), some(mix)) = (dish, sample) else return false
+  before.additive == mix.additive
+    and mix.total() > before.total()
+    and (mix.ink == before.ink or mix.added == before.added)
 }
 
 // Drops what can no longer make a difference, so that more runs meet.
-fn Sketch.forget(edit self) {
+fn Sketch.forget(edit self, edit memo: Memo) {
   if @unmixed is not none { @has_run_out = false }
   if @stage == :mixing and tools_of(@last) == good_tools {
     for at in 0..6 { @ranges[at] = (0, 0) }
     @look = if @last.sample is none { @look } else { :dry }
     (@can_ink_split, @can_ink_bead) = (true, true)
     @strokes.clear()
+    @is_topped_up = false
+    for additive in Additive.all {
+      if @ranges[slot(good_tools, additive)].1 > 0 { continue }
+      @tails[Int(additive)] = @tail(additive, edit memo)
+      @failures[Int(additive)].clear()
+    }
   }
 
   (ranges, ink) = (@ranges, ink_of(@last))
@@ -195,6 +241,7 @@ pub fn Sketch.fingerprint(self) -> u64 {
     Int(@has_run_out),
     Int(@can_ink_split),
     Int(@can_ink_bead),
+    Int(@is_topped_up),
   ] {
     print = stirred(print, part)
   }
@@ -202,6 +249,13 @@ pub fn Sketch.fingerprint(self) -> u64 {
   for (low, high) in @ranges { print = stirred(print, low * 20_000 + high) }
   for stroke in @strokes {
     print = stirred(print, (stroke.ink * 4 + stroke.tools) * 16 + Int(stroke.look))
+  }
+
+  for at, tail in @tails {
+    print = stirred(print, (tail?.most else 999) * 1000 + (tail?.most_to_turn else 999))
+    for it in @failures[at] {
+      print = stirred(print, 4 * it.share + 2 * Int(it.needs_more) + Int(it.is_topped_up))
+    }
   }
 
   print

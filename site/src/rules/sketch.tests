@@ -6,21 +6,48 @@ import ./retest
 
 fn has_clean(notebook: Notebook) -> Bool { check.counted_at(notebook.trials) is not none }
 
-test "the sketch allows each step that the plan takes" (seed: Int) {
+fn sketch_of(notebook: Notebook, edit memo: Memo) -> Sketch {
+  var sketch = Sketch()
+  for trial in notebook.trials.filter(trial => trial.look != :clean) {
+    sketch.record(edit memo, trial.step.setup, trial.look)
+  }
+
+  sketch
+}
+
+test "the sketch allows each step that the plan takes before a retest" (seed: Int) {
   set_time_limit(120s)
 
-  var mixes: Mixes = Map()
+  var memo = Memo {}
   for (notebook, _) in sitting(seed) {
     if has_clean(notebook) { continue }
     :write(step) = plan.next(notebook) else continue
     if step.is_retest or retest.has_retest(notebook.trials) { continue }
-    var sketch = Sketch()
-    for trial in notebook.trials.filter(trial => trial.look != :clean) {
-      sketch.record(edit mixes, trial.step.setup, trial.look)
-    }
-
-    expect sketch.choices(edit mixes).has(step.setup)
+    expect sketch_of(notebook, edit memo).choices(edit memo).has(step.setup)
   }
+}
+
+// The most trials that can follow, if none of them is clean.
+fn most_failures(notebook: Notebook) -> Int {
+  var most = 0
+  for look in [Look.dry, :pale] {
+    var later = copy notebook
+    if plan.answer(edit later, look) { most = max(most, 1 + most_failures(later)) }
+  }
+
+  most
+}
+
+test "the sketch counts all the trials that can follow from a first retest" (seed: Int) {
+  set_time_limit(120s)
+
+  (notebook, _) = sitting(seed)
+      .first_where(((it, _)) => { plan.next(it) is :write(step) and step.is_retest })
+    else return
+  var memo = Memo {}
+  sketch = sketch_of(notebook, edit memo)
+  expect sketch.choices(edit memo) == []
+  expect most_failures(notebook) <= sketch.most_from_retest(edit memo)
 }
 
 // The most trials that can follow an answer, if each of them is either clean or not.
