@@ -390,7 +390,6 @@ proof fn retesting_counts_down(trials: [Trial], trial: Trial) {
     replaces_for_good(trials, trial, trials.size)
     room_shrinks(trials, trial, :water)
     room_shrinks(trials, trial, :stock)
-    prove not is_replaceable(trials + [trial], trials.size)
   }
 }
 

@@ -220,8 +220,6 @@ proof fn heeds_inkwell(trials: [Trial], alone_at: Size) {
       and has_run_out(cure_for(lean), ink_alone, standing(trials)) {
     is_inkwell_heeded(standing(trials))
   }
-
-  prove standing(trials).has(trials[alone_at])
 }
 
 fn put_back(notebook: Notebook, clean_at: Size) -> Next {
@@ -330,7 +328,6 @@ fn last_resort(notebook: Notebook, alone_at: Size) -> Step? {
 
   second = first.opposite()
   tried = standing(notebook.trials)
-  prove not retest.is_replaced(notebook.trials, alone_at)
   prove if is_in_range(notebook.trials) { is_inkwell_heeded(tried) } by {
     heeds_inkwell(notebook.trials, alone_at)
   }

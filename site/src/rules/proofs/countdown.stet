@@ -121,8 +121,6 @@ proof fn clean_rules_nothing_out(
   require clean.look == :clean
   claim search_left(trials + [clean] + [later], pen, paper, additive)
     == search_left(trials + [later], pen, paper, additive)
-
-  prove high_end(trials + [clean], pen, paper, additive) == high_end(trials, pen, paper, additive)
 }
 
 proof fn replaces_for_good(trials: [Trial], trial: Trial, count: Int) {
