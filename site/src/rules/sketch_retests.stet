@@ -23,9 +23,8 @@ pub fn with_failure(failures: [Failure], failure: Failure) -> List<Failure> {
     .sorted_by(it => (it.share, it.needs_more, it.is_topped_up))
 }
 
-pub fn tail_of(failures: [Failure], edit memo: Memo) -> Tail {
-  key: List<Failure> = failures
-  if memo.tails.get(key) is some(known) { return known }
+pub fn tail_of(failures: List<Failure>, edit memo: Memo) -> Tail {
+  if memo.tails.get(failures) is some(known) { return known }
 
   low = failures.filter(it => it.needs_more).map(it => it.share).max() else open.0
   high = failures.filter(it => not it.needs_more).map(it => it.share).min() else open.1
@@ -52,6 +51,6 @@ pub fn tail_of(failures: [Failure], edit memo: Memo) -> Tail {
     }
   }
 
-  memo.tails[key] = tail
+  memo.tails[failures] = tail
   tail
 }

@@ -231,7 +231,7 @@ test "a recipe's mix writes cleanly, however much ink each stroke takes from the
       for best_thinness in -6600..=6600 by 50 {
         trouble = Trouble { pen, paper, best_thinness }
         (notebook, next) = work_through_taking(trouble, drops)
-        :found(finding) = next else continue
+        :found(finding) = next else panic("{trouble} was given up")
         if not finding.faults.any(fault => fault.respect == :ink) { continue }
         proven = cure.mix_to_scale(with_tools_cured(notebook, trouble)) else {
           panic("there's no recipe for {trouble}")
