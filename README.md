@@ -1,6 +1,6 @@
 # Tuning Ink to Paper
 
-A troubleshooter for an apprentice in a Turkish calligraphy studio, whose strokes have gone wrong and who can't tell whether it's the ink, the reed pen or the coated paper. It's one web page, with no server.
+A troubleshooter for an apprentice in a Turkish calligraphy studio, whose strokes have gone wrong and who can't tell whether it's the ink, the reed pen or the coated paper. It's one web page, with no server of its own.
 
 Write a test stroke, and choose the drawn one that's most like it. The page has you change one thing and write again. If the ink is at fault, it closes in on the right mix in a small dish, drop by drop. A clean sample that was topped up is mixed afresh and checked. The verdict has the pair of strokes that shows each fault, and a remedy or a recipe that's scaled to your inkwell. Then it takes you through curing each one, until a stroke from your inkwell is clean.
 
@@ -14,6 +14,8 @@ It's written in Stet, whose pages are experimental. It has been tried only in Ch
     stet test           # runs the tests, some of them in Chromium
     stet prove          # proves the claims
     stet release        # writes the site to site/dist
+
+The built site needs a static host, and any will do. It doesn't run when it's opened as a file.
 
 After a change to the plan, find its longest run again. That takes about five minutes, and 6 GB.
 
@@ -70,6 +72,10 @@ In three cases it gives no amounts, says why, and asks you to untick the box and
 - **It only knows of a dose if you press the button.** If you pour and don't press it, or press "Not done yet" after pouring, the recipe is offered again. So is the recipe of an older notebook with only the ink at fault. All that the page can do then is say not to pour it again.
 - **What a dipped pen takes isn't taken off** the ink that you started with. Nor is ink that dries or is spilled, or drops that you draw beyond what a trial asks for, as when you miscount, or do its tasks twice without pressing "Mix it afresh".
 - **The milliliters that you type aren't kept** after a reload or a visit to Practice, so after either, "Not done yet" brings the recipe back with empty fields and the box unticked. They're read as whole drops, rounded down, so 2.04 ml counts as 2.
+- **A tab that was frozen can keep its milliliters,** if it wakes to exactly the trials and count of ink that it had, as when you started over in another tab and gave the same answers.
+- **Other droppers put a ticked recipe off.** The samples are taken off at 20 drops to the milliliter, whatever drew them, so measuring the dose in milliliters doesn't put it right. If your dropper differs, untick the box and measure what's there.
+- **The samples can empty a small inkwell,** and the page doesn't warn you. It first asks how much ink you have after the last sample.
+- **High contrast hides** the drawn drops, the bars of "Closing in", and the mark on the chosen card. The counts and your choice are still given in words.
 - **A bad stroke from a topped-up sample is only retested where the page would give up.** Elsewhere it counts for narrowing and for blame. On the make-believe desk, with only the ink at fault, nothing else gets blamed if a stroke takes up to half a drop. At a whole drop, about 3 inks in 1,000 get sound paper blamed as well.
 - **The trials can take a while, and some ink.** No run has more than 76 before its cure, or 51 without a retest. The cure adds seven at most, and up to six fresh samples. Before the cure, on the make-believe desk, ink that only needs mixing takes up to nine trials and 50 drops from the inkwell. Several faults at once took as many as 24 trials and 133 drops, which is nearly 7 ml.
 
@@ -109,12 +115,13 @@ So are the rules below.
 
 **The trials**
 
-- They end. Whatever you answer, spill or change, the notebook never lists more than 92 before the cure, or 99 in all. The real limit before the cure is 51, which is only tested.
+- They end. Whatever you answer, spill or change, the notebook never lists more than 298 before the cure, or 305 in all. Without a retest, those are 92 and 99. The real limit before the cure is 76 at most, which is only tested.
 - Planning the next trial never crashes.
 - The drops in a trial's tasks, with any that are kept in the dish, make exactly its sample.
 - The tasks end by wiping the trial's pen, dipping it in the trial's ink, and writing one stroke. After trial 1, they name its paper too.
 - If the notebook shows an earlier sample, you empty the dish before a fresh one. If it shows none, you empty the dish straight after a changed answer or a new start.
-- If your last stroke was clean, and no clean stroke counts yet, the next trial is its check. Once any stroke has been clean, no trial uses a topped-up sample.
+- If you report spilling a fresh sample, the trial stays the same, and its tasks begin by emptying the dish.
+- If your last stroke was clean, and no clean stroke counts yet, the next trial is its check. Once any stroke has been clean, or there has been a retest, no trial uses a topped-up sample.
 
 **The verdict and the cure**
 
@@ -125,10 +132,13 @@ So are the rules below.
 **Giving up on an ink**
 
 - The page gives up only if no clean stroke counts, and the latest clean one, if there was any, has failed its check. Your last stroke was with a borrowed pen and paper, and the ink has failed unmixed with those.
+- It never gives up between a too thick sample and a too thin one, of one search on that pen and paper, while either was topped up and hasn't been retested.
+- A retest is of such a sample, the one with the least water or stock, mixed afresh with the same pen and paper. It only comes when no clean stroke counts, the ink has failed unmixed with the borrowed things, and the searches have run out as the next two rules say. Both go by the answers that no retest has replaced.
 - It never gives up while the samples on that pen and paper all point to water, or all to stock, and you haven't tried that there.
 - Each search that's called for goes down to its finest step first. So, up to two parts of water or stock, a sample on the borrowed things has spoken against every range of mixes that's as wide as that step.
 - While no clean stroke counts, you don't try both water and stock until you've tried the ink unmixed with a borrowed pen and paper.
 - No sample has more than two parts of water or stock to one of ink.
+- The notebook notes a jar just when you start over where the page gave up, and keeps it until the next Start over. Which jar it was, and what the page says of it, are only tested.
 
 **The amounts**
 
@@ -140,7 +150,7 @@ So are the rules below.
 
 Where those proofs stop:
 
-- **Saved notebooks.** One isn't loaded if a trial doesn't change exactly one thing, if its drops don't add up, or if a remedy is out of its turn. But a saved dose's amounts and the saved count of ink are taken on trust. If an older version saved it, or it was edited by hand, these aren't proved of it: the limits of 92 and 99, the unmixed stroke before a second search, and the limit of two parts. The finest step is, if its samples keep within two parts.
+- **Saved notebooks.** One isn't loaded if a trial doesn't change exactly one thing, if its drops don't add up, or if a remedy is out of its turn. But a saved dose's amounts, the saved count of ink, the jar, and which fresh samples were retests are taken on trust. If an older version saved it, or it was edited by hand, these aren't proved of it: the limits on its trials, the unmixed stroke before a second search, and the limit of two parts. The finest step is, if its samples keep within two parts.
 - **Three things that the proofs take from the code** are only tested: which marks are too thick or too thin, a mix's share of the dish, and how much ink each kind of pour draws.
 
 ## What's only tested
@@ -148,8 +158,11 @@ Where those proofs stop:
 - **That no run has more than 76 trials before its cure.** slow/longest_run.stet tries all 170 million states of a model of the plan, adds one trial for the check, and finds none longer. The longest real run that's been found has 75, and the longest without a retest has 51. Page tests play both, whose answers contradict each other. That the model allows every step of the real plan up to a retest, that it counts all that can follow one, and how many trials can follow a clean stroke, are tested on generated sittings.
 - **That the trials find the fault.** On the make-believe desk they find exactly what was hidden, for every mark that a pen or a paper can leave, with 45 strengths of ink, and whatever mark bad ink leaves unmixed. **The worst case there takes 24 trials.** Ink that only needs mixing takes nine at most, or 19 if its mark is misleading, and sound ink is cleared in 11. That desk's clean range is 5% of the dish wide. One of 3.3% is found too: at every strength in ten trials if only the ink is bad, and at 28 strengths each way in 26 trials behind any pen, paper and misleading mark.
 - **That the recipe's mix writes cleanly** on that desk when each stroke takes from a tenth of a drop to a whole one. That's before its drops are rounded, which in a very small inkwell can still take it out of the clean range.
+- **That ink that mixing would cure isn't given up** on that desk when strokes take up to a whole drop, at 265 strengths, with any of its usual faults of pen and paper. Generated sittings are also compared with a plain model of the retest.
+- **That retests change no verdict that was reached without them.** 2,859 generated runs have the same totals of trials and drops as before there were any.
 - **That the search goes on from a failed check** as if that had been the first answer, and that notebooks from before there were checks go on with one.
 - **The order of the cure, its three tries, and what's called cured or left.** Generated cures are compared with a plain model of the rules above, and four are played on the page, where just the buttons whose turn it is may show. A practice desk that's read correctly is cured in one more trial for each fault.
+- **That typed milliliters get no recipe once a later trial has asked for ink,** in generated cures with two tabs open, and that each ticked recipe warns of Start over.
 - **Which strokes stand beside each fault** during the cure, in those generated cures and on the page.
 - **That the box scales the recipe to what's left,** that it changes nothing else, and that the amounts are as they were without it. In generated sittings, the count is compared with what two make-believe apprentices drew. One does a trial's tasks as soon as she sees them, and the other only if she answers it. The page has to have their count when they agree, and none when they don't.
 - **That the ending says where the mixing stopped,** and only when it did.
