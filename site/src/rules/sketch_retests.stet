@@ -6,8 +6,8 @@ import ./sketch { Memo, next_mix, open }
 // A sample that failed with the borrowed pen and paper.
 pub data Failure { share: Int, needs_more: Bool, is_topped_up: Bool }
 
-// The most trials that a search can yet take, and the most if it's to end with no sample that needed
-// more, which sends her to the other additive.
+// The most trials that a search can yet take, and the most if it's to end with no sample that
+// needed more, which sends her to the other additive.
 pub data Tail { most: Int = 0, most_to_turn: Int? = none }
 
 // Adds a failure, and drops those that can't come to be an end, since a fresh one is in their way.
