@@ -1,12 +1,13 @@
 import test_tabs { BrowserTab, css, open_tab }
 import ./driving { answer, open_after, text_of }
+import ./labels
 
 with test_tabs
 
 test "the page asks which of nine strokes is hers, and waits for a choice" {
   tab = open_tab("/")
   expect tab.count(css(".picker svg.stroke")) == 9
-  expect tab.is_disabled("That's my stroke")
+  expect tab.is_disabled(labels.confirm_stroke)
   tab.click("Split")
   expect text_of(tab, ".decision p") == "Split. A bare line down the middle."
   expect tab.attribute(css("label:has(:checked) svg"), "data-look") == "split"
@@ -71,7 +72,7 @@ test "what was borrowed goes back once a stroke is clean" {
 
 test "a sample whose count is lost is mixed afresh, even after a reload" {
   tab = open_after(["Clotted", "Dry"])
-  tab.click("Spilled, dried or lost count? Mix it afresh")
+  tab.click(labels.spill)
   tab.reload()
   expect tab.texts(css(".tasks li"))[..3] == [
     "Throw the old sample away, and rinse the dish. Don't pour it back.",
@@ -83,9 +84,9 @@ test "a sample whose count is lost is mixed afresh, even after a reload" {
 test "a double click answers only one trial" {
   tab = open_tab("/")
   tab.click("Ragged")
-  tab.double_click("That's my stroke")
+  tab.double_click(labels.confirm_stroke)
   expect text_of(tab, ".eyebrow").starts_with("Trial 2 ")
-  expect tab.is_disabled("That's my stroke")
+  expect tab.is_disabled(labels.confirm_stroke)
 }
 
 test "a choice made in one tab isn't carried over to a trial that another tab has moved on to" {
@@ -93,7 +94,7 @@ test "a choice made in one tab isn't carried over to a trial that another tab ha
   first.click("Pale")
   _ = open_after(["Ragged"])
   expect text_of(first, "#heading") == "Borrow a good pen"
-  expect first.is_disabled("That's my stroke")
+  expect first.is_disabled(labels.confirm_stroke)
 }
 
 test "an answer isn't put down for a trial that another tab reached a moment before" {
@@ -110,11 +111,11 @@ test "an answer isn't put down for a trial that another tab reached a moment bef
 
 test "starting over asks first" {
   tab = open_after(["Ragged"])
-  tab.click("Start over")
-  tab.click("Cancel")
+  tab.click(labels.start_over)
+  tab.click(labels.cancel)
   expect text_of(tab, "#heading") == "Borrow a good pen"
-  tab.click("Start over")
-  tab.click("Clear my trials")
+  tab.click(labels.start_over)
+  tab.click(labels.clear_trials)
   expect text_of(tab, "#heading") == "Write one test stroke"
 }
 
@@ -122,8 +123,8 @@ test "starting over empties the dish, and wipes the pen before it goes in the in
   tab = open_tab("/")
   expect tab.count(css(".tasks li")) == 3
   answer(tab, ["Clotted", "Dry"])
-  tab.click("Start over")
-  tab.click("Clear my trials")
+  tab.click(labels.start_over)
+  tab.click(labels.clear_trials)
   expect tab.texts(css(".tasks li"))[..3] == [
     "Throw the old sample away, if you mixed one, and rinse the dish. Don't pour it back.",
     "Take the ink, pen and paper that gave you trouble.",
@@ -186,8 +187,8 @@ test "every screen fits a narrow phone, and each step starts in view" {
     expect_fits(tab, () => answer(tab, [look]))
   }
 
-  for button in ["I've mended it", "I'll use another", "I've mixed my inkwell"] {
-    if tab.count(css(".recipe")) == 1 { tab.type("Ink in your inkwell, in ml", "10") }
+  for button in [labels.mend, labels.use_another, labels.mix_inkwell] {
+    if tab.count(css(".recipe")) == 1 { tab.type(labels.ink_field, "10") }
     expect_fits(tab, () => tab.click(button))
     expect_fits(tab, () => answer(tab, ["Clean"]))
   }

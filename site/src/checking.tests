@@ -1,10 +1,9 @@
 // A topped-up sample that writes cleanly is mixed afresh and checked, worked through on the page.
 import test_tabs { BrowserTab, css }
 import ./driving { answer, correct, open_after, open_saved, text_of }
+import ./labels
 
 with test_tabs
-
-const ink_field = "Ink in your inkwell, in ml"
 
 // As the page saved them before there were checks. Both had ended with a recipe.
 const unchecked_recipe: Str = embed "unchecked_recipe.json"
@@ -42,7 +41,7 @@ test "a check that passes gives the verdict and the recipe" {
   expect text_of(tab, "tbody tr:last-child td").contains("Trial 2 | Fresh: 10 ink, 5 water")
   expect tab.is_visible("These samples took 20 drops of ink from the inkwell.")
   for (ink, drops) in [("10", 100), ("2.05", 20)] {
-    tab.type(ink_field, ink)
+    tab.type(labels.ink_field, ink)
     expect text_of(tab, ".recipe li:first-child").starts_with("Add {drops} drops of water ")
   }
 }
@@ -58,7 +57,7 @@ test "after a check that fails, every sample is mixed afresh, and there's no sec
   expect_fresh(tab, 8, 10, 11)
   answer(tab, ["Clean"])
   expect text_of(tab, ".eyebrow, #heading") == "After 8 trials | It's your ink"
-  tab.type(ink_field, "10")
+  tab.type(labels.ink_field, "10")
   expect text_of(tab, ".dose") == "11 ml of water to 10 ml of ink"
 }
 
@@ -80,7 +79,7 @@ test "a sample that was never topped up needs no check" {
 
 test "a sample that was mixed afresh after a spill needs no check" {
   tab = open_after(["Clotted", "Dry"])
-  tab.click("Spilled, dried or lost count? Mix it afresh")
+  tab.click(labels.spill)
   answer(tab, ["Clean"])
   expect text_of(tab, ".eyebrow, .proportions")
     == "After 3 trials | The sample that wrote cleanly had 5 drops of water to 10 of ink."

@@ -1,19 +1,20 @@
 // Steps that the page tests share.
 import test_tabs { BrowserTab, css, open_tab }
+import ./labels
 import ./rules/mix { Additive, Mix }
 import ./rules/setup { Setup, Source }
 
 pub fn answer(tab: BrowserTab, looks: [Str]) {
   for look in looks {
     tab.click(look)
-    tab.click("That's my stroke")
+    tab.click(labels.confirm_stroke)
   }
 }
 
 pub fn correct(tab: BrowserTab, number: Int, look: Str) {
-  tab.click("Look again at trial {number}")
+  tab.click(labels.look_again(number))
   tab.click(css("dialog input[aria-label={look}]"))
-  tab.click("Change my answer")
+  tab.click(labels.change_answer)
 }
 
 pub fn open_after(looks: [Str]) -> BrowserTab {

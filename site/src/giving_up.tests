@@ -1,6 +1,7 @@
 // Desks whose strokes mislead the search, worked through on the page.
 import test_tabs { BrowserTab, css, open_tab }
 import ./driving { answer, open_after, text_of, work_through }
+import ./labels
 import ./rules/mix { Mix }
 import ./rules/setup { Setup }
 
@@ -151,7 +152,7 @@ test "ink that only needs water goes straight to its check and its recipe" {
   expect text_of(tab, ".eyebrow, #heading") == "After 7 trials | It's your ink"
   expect text_of(tab, ".proportions")
     == "The sample that wrote cleanly had 5 drops of water to 13 of ink."
-  tab.type("Ink in your inkwell, in ml", "13")
+  tab.type(labels.ink_field, "13")
   expect text_of(tab, ".dose") == "5 ml of water to 13 ml of ink"
 }
 
@@ -184,11 +185,7 @@ test "a long run comes to an end, with every mix charted" {
 fn play(moves: Str) -> BrowserTab {
   tab = open_tab("/")
   for move in moves.words() {
-    if move == "(spill)" {
-      tab.click("Spilled, dried or lost count? Mix it afresh")
-    } else {
-      answer(tab, [move])
-    }
+    if move == "(spill)" { tab.click(labels.spill) } else { answer(tab, [move]) }
   }
 
   tab
@@ -209,12 +206,12 @@ test "the longest run without a retest has 51 trials before its cure" {
   expect text_of(tab, ".eyebrow") == "After 51 trials"
 
   for look in ["Dry", "Dry", "Clean"] {
-    tab.click("I've mended it")
+    tab.click(labels.mend)
     answer(tab, [look])
   }
 
-  tab.type("Ink in your inkwell, in ml", "1000")
-  tab.click("I've mixed my inkwell")
+  tab.type(labels.ink_field, "1000")
+  tab.click(labels.mix_inkwell)
   answer(tab, ["Clean"])
   expect text_of(tab, ".eyebrow, #heading") == "After 55 trials | Cured"
 }

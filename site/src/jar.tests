@@ -1,6 +1,7 @@
 // She starts over with a jar, after the page has given up on her ink.
 import test_tabs { BrowserTab, css }
 import ./driving { answer, correct, open_after, text_of }
+import ./labels
 
 with test_tabs
 
@@ -12,7 +13,7 @@ const take_jar = "Take the pen and paper that gave you trouble. If you made a ja
 const make_more = "If you used the thinned jar, your old ink is still dried down. To make more, mix one part of your old ink with two of water."
 
 fn start_over(tab: BrowserTab) {
-  for button in ["Start over", "Clear my trials"] { tab.click(button) }
+  for button in [labels.start_over, labels.clear_trials] { tab.click(button) }
 }
 
 fn open_with_jar(looks: [Str]) -> BrowserTab {
@@ -22,8 +23,8 @@ fn open_with_jar(looks: [Str]) -> BrowserTab {
 }
 
 fn mix_inkwell(tab: BrowserTab) {
-  tab.type("Ink in your inkwell, in ml", "10")
-  tab.click("I've mixed my inkwell")
+  tab.type(labels.ink_field, "10")
+  tab.click(labels.mix_inkwell)
 }
 
 test "trial 1 uses the jar, and a clean stroke says how to thin the rest" {
@@ -49,7 +50,7 @@ test "a cure with no dose has only the jar's proportions, even after a changed a
   answer(tab, ["Clean"])
   correct(tab, 1, "Split")
   answer(tab, ["Clean"])
-  tab.click("I've mended it")
+  tab.click(labels.mend)
   answer(tab, ["Clean"])
   expect text_of(tab, "#heading, .old-ink") == "Cured | {make_more}"
 }
@@ -77,9 +78,9 @@ test "no jar is mentioned on a first visit, or after one more Start over" {
 
 test "a new practice desk has new ink, and no jar" {
   tab = open_after([])
-  tab.click("Practice")
+  tab.click(labels.practice)
   answer(tab, dried_down)
-  tab.click("Try another desk")
+  tab.click(labels.another_desk)
   answer(tab, ["Clean"])
   expect text_of(tab, "#heading") == "Nothing needs mending" and not tab.screen().contains("jar")
 }

@@ -1,16 +1,9 @@
 // She gives the ink that she started with, and the page takes off what the samples drew.
 import test_tabs { BrowserTab, css, open_tab }
 import ./driving { answer, correct, open_after, open_saved, text_of }
+import ./labels
 
 with test_tabs
-
-const ink_field = "Ink in your inkwell, in ml"
-const capacity_field = "The most it holds, in ml (optional)"
-const box = "I measured this before trial 1"
-
-const mend = "I've mended it"
-const mix = "I've mixed my inkwell"
-const not_done = "Not done yet"
 
 // Both give 10 : 5, from two samples of 10 drops.
 const ink_alone = ["Clotted", "Dry", "Clean", "Clean"]
@@ -25,8 +18,8 @@ const too_little =
 const left_unanswered = "You left a trial unanswered after it asked for ink from the inkwell, so the page can't tell how much the samples took."
 
 fn give_start(tab: BrowserTab, milliliters: Str) {
-  tab.type(ink_field, milliliters)
-  tab.click(box)
+  tab.type(labels.ink_field, milliliters)
+  tab.click(labels.from_start_box)
 }
 
 // The sum, if there is one, and the tasks that pour something.
@@ -36,24 +29,24 @@ fn amounts(tab: BrowserTab) -> List<Text> {
 
 fn expect_refused(tab: BrowserTab, reason: Str) {
   expect text_of(tab, ".recipe") == "{reason} Untick the box, and measure what's there now."
-  expect tab.is_disabled(mix)
+  expect tab.is_disabled(labels.mix_inkwell)
 }
 
 test "the recipe is scaled to what the samples have left" {
   warning = "If you've already poured this recipe, don't pour it again."
   tab = open_after(ink_alone)
-  tab.type(ink_field, "10")
-  expect not tab.is_checked(box) and tab.is_visible(warning)
+  tab.type(labels.ink_field, "10")
+  expect not tab.is_checked(labels.from_start_box) and tab.is_visible(warning)
   expect amounts(tab) == ["Add 100 drops of water to the inkwell, which makes 15 ml in all."]
 
-  tab.click(box)
+  tab.click(labels.from_start_box)
   expect text_of(tab, ".dose") == "4.5 ml of water to 9 ml of ink" and tab.is_visible(warning)
   expect amounts(tab) == [
     "10 ml, less 20 drops for samples, leaves 9 ml.",
     "Add 90 drops of water to the inkwell, which makes 13.5 ml in all.",
   ]
 
-  tab.type(ink_field, "10,09")
+  tab.type(labels.ink_field, "10,09")
   expect text_of(tab, ".subtraction") == "10.05 ml, less 20 drops for samples, leaves 9.05 ml."
 }
 
@@ -68,19 +61,19 @@ test "ticking the box changes no trial, verdict or proportion" {
 test "room is made only for what's left" {
   tab = open_after(["Clotted", "Clean"])
   give_start(tab, "10")
-  tab.type(capacity_field, "11.4")
+  tab.type(labels.capacity_field, "11.4")
   expect amounts(tab) == [
     "10 ml, less 10 drops for samples, leaves 9.5 ml.",
     "Add 38 drops of water to the inkwell, which makes 11.4 ml in all.",
   ]
 
-  tab.type(capacity_field, "11")
+  tab.type(labels.capacity_field, "11")
   expect amounts(tab)[1..] == [
     "To make room, pour 0.35 ml of ink into a jar, which leaves 9.15 ml.",
     "Add 37 drops of water to the inkwell, which makes 11 ml in all.",
   ]
 
-  tab.click(mix)
+  tab.click(labels.mix_inkwell)
   expect text_of(tab, ".dosed")
     == "You poured off 0.35 ml of ink, and added 37 drops of water to the inkwell."
 }
@@ -106,7 +99,7 @@ test "ink that was added to the dish is" {
 test "and so are the samples of her tries" {
   tab = open_after(ink_and_pen)
   for look in ["Ragged", "Clean"] {
-    tab.click(mend)
+    tab.click(labels.mend)
     answer(tab, [look])
   }
 
@@ -125,9 +118,9 @@ test "less than 2 ml left gives no amounts" {
     "Add 20 drops of water to the inkwell, which makes 3 ml in all.",
   ]
 
-  tab.type(ink_field, "2.95")
+  tab.type(labels.ink_field, "2.95")
   expect_refused(tab, too_little)
-  tab.click(box)
+  tab.click(labels.from_start_box)
   expect amounts(tab) == ["Add 29 drops of water to the inkwell, which makes 4.4 ml in all."]
 }
 
@@ -140,13 +133,13 @@ test "a liter is scaled too, and samples that took more than she typed leave not
     "Add 642 drops of water to the inkwell, which makes 1027.75 ml in all.",
   ]
 
-  tab.type(ink_field, "2")
+  tab.type(labels.ink_field, "2")
   expect_refused(tab, too_little)
 }
 
 test "what she types is checked before anything is taken off" {
   tab = open_after(ink_alone)
-  if each(false, true) { tab.click(box) }
+  if each(false, true) { tab.click(labels.from_start_box) }
   for (ink, capacity, problem) in [
     ("", "", "Say how much ink you have, and the recipe will be scaled to it."),
     ("1.95", "", "Give each amount as a number from 2 to 1000, such as 12 or 7.5."),
@@ -154,78 +147,82 @@ test "what she types is checked before anything is taken off" {
     ("10", "big", "Give each amount as a number from 2 to 1000, such as 12 or 7.5."),
     ("12", "11.5", "That's more ink than the inkwell holds."),
   ] {
-    tab.type(ink_field, ink)
-    tab.type(capacity_field, capacity)
-    expect text_of(tab, ".recipe") == problem and tab.is_disabled(mix)
+    tab.type(labels.ink_field, ink)
+    tab.type(labels.capacity_field, capacity)
+    expect text_of(tab, ".recipe") == problem and tab.is_disabled(labels.mix_inkwell)
   }
 }
 
 test "the box is remembered as long as the milliliters" {
   tab = open_after(ink_alone)
   give_start(tab, "10")
-  tab.click(mix)
-  tab.click(not_done)
-  expect tab.value(ink_field) == "10" and tab.is_checked(box)
+  tab.click(labels.mix_inkwell)
+  tab.click(labels.not_done)
+  expect tab.value(labels.ink_field) == "10" and tab.is_checked(labels.from_start_box)
   expect amounts(tab)[1].starts_with("Add 90 drops of water ")
 
   match each("reload", "practice", "start over") {
     "reload" => tab.reload()
-    "practice" => for title in ["Practice", "My desk"] { tab.click(title) }
+    "practice" => for title in [labels.practice, labels.own_desk] { tab.click(title) }
     else => {
-      for button in ["Start over", "Clear my trials"] { tab.click(button) }
+      for button in [labels.start_over, labels.clear_trials] { tab.click(button) }
       answer(tab, ink_alone)
     }
   }
 
-  expect tab.value(ink_field) == "" and not tab.is_checked(box)
+  expect tab.value(labels.ink_field) == "" and not tab.is_checked(labels.from_start_box)
 }
 
 test "changing a try's answer clears the amounts, since more tries draw more ink" {
   tab = open_after(ink_and_pen)
-  tab.click(mend)
+  tab.click(labels.mend)
   answer(tab, ["Clean"])
-  tab.type(ink_field, "3")
-  tab.type(capacity_field, "20")
-  if each(false, true) { tab.click(box) }
+  tab.type(labels.ink_field, "3")
+  tab.type(labels.capacity_field, "20")
+  if each(false, true) { tab.click(labels.from_start_box) }
   correct(tab, 7, "Ragged")
   for look in ["Ragged", "Clean"] {
-    tab.click(mend)
+    tab.click(labels.mend)
     answer(tab, [look])
   }
 
-  expect amounts(tab) == [] and tab.is_disabled(mix)
-  expect (tab.value(ink_field), tab.value(capacity_field), tab.is_checked(box)) == ("", "", false)
+  expect amounts(tab) == [] and tab.is_disabled(labels.mix_inkwell)
+  expect (
+    tab.value(labels.ink_field),
+    tab.value(labels.capacity_field),
+    tab.is_checked(labels.from_start_box),
+  ) == ("", "", false)
 
-  tab.type(ink_field, "2")
+  tab.type(labels.ink_field, "2")
   expect amounts(tab) == ["Add 20 drops of water to the inkwell, which makes 3 ml in all."]
-  for button in [mix, not_done] { tab.click(button) }
-  expect tab.value(ink_field) == "2"
+  for button in [labels.mix_inkwell, labels.not_done] { tab.click(button) }
+  expect tab.value(labels.ink_field) == "2"
 }
 
 test "a tab that missed a try being taken back forgets its amounts too" {
   tab = open_after(ink_and_pen)
-  tab.click(mend)
+  tab.click(labels.mend)
   answer(tab, ["Clean"])
-  tab.type(ink_field, "3")
+  tab.type(labels.ink_field, "3")
 
   // Elsewhere, she ends up with the same trials.
   other = open_tab("/", browser: "other")
   other.store(:local, "notebook", tab.stored(:local, "notebook") else panic("nothing was saved"))
   correct(other, 7, "Ragged")
-  for button in [mend, not_done] { other.click(button) }
+  for button in [labels.mend, labels.not_done] { other.click(button) }
   correct(other, 7, "Clean")
   tab.store(:local, "notebook", other.stored(:local, "notebook") else panic("nothing was saved"))
-  expect tab.value(ink_field) == ""
+  expect tab.value(labels.ink_field) == ""
 }
 
 test "she's warned twice that a measurement from before Start over won't do" {
   tab = open_after(["Clotted"] + List.filled(4, "Feathered"[..]) + ["Clean", "Clean"])
-  tab.click("Start over")
+  tab.click(labels.start_over)
   expect text_of(tab, "dialog").contains(
     "An earlier measurement of your ink won't do for the new trials, since the page forgets what the samples took."
   )
 
-  tab.click("Clear my trials")
+  tab.click(labels.clear_trials)
   answer(tab, ["Clotted", "Clean"])
   give_start(tab, "10")
   expect tab.texts(css(".recipe > p:not(.aside), .recipe li:first-child")) == [
@@ -235,18 +232,18 @@ test "she's warned twice that a measurement from before Start over won't do" {
     "Add 38 drops of water to the inkwell, which makes 11.4 ml in all.",
   ]
 
-  tab.click(box)
-  tab.type(ink_field, "5.15")
+  tab.click(labels.from_start_box)
+  tab.type(labels.ink_field, "5.15")
   expect amounts(tab) == ["Add 21 drops of water to the inkwell, which makes 6.2 ml in all."]
   expect not text_of(tab, ".recipe").contains("Start over")
 }
 
 test "Practice has the box too" {
   tab = open_after([])
-  tab.click("Practice")
+  tab.click(labels.practice)
   answer(tab, ink_alone)
-  expect not tab.is_checked(box)
-  tab.click(box)
+  expect not tab.is_checked(labels.from_start_box)
+  tab.click(labels.from_start_box)
   expect text_of(tab, ".subtraction") == "10 ml, less 20 drops for samples, leaves 9 ml."
 }
 
@@ -264,20 +261,20 @@ test "the ink of trials that a changed answer dropped comes off, though it isn't
 
 test "a try that's taken back may have drawn its ink, so she's asked to measure" {
   tab = open_after(ink_and_pen)
-  for button in [mend, not_done, mend] { tab.click(button) }
+  for button in [labels.mend, labels.not_done, labels.mend] { tab.click(button) }
   answer(tab, ["Clean"])
   tab.reload()
   give_start(tab, "10")
   expect tab.is_visible("These samples took 30 drops of ink from the inkwell.")
   expect_refused(tab, left_unanswered)
-  tab.click(box)
+  tab.click(labels.from_start_box)
   expect amounts(tab) == ["Add 100 drops of water to the inkwell, which makes 15 ml in all."]
 }
 
 test "so may a trial that she leaves by a spill or a changed answer" {
   tab = open_after(["Clotted", "Feathered"])
   if each(false, true) {
-    tab.click("Spilled, dried or lost count? Mix it afresh")
+    tab.click(labels.spill)
     answer(tab, ["Clean"])
   } else {
     correct(tab, 2, "Clean")
@@ -289,13 +286,13 @@ test "so may a trial that she leaves by a spill or a changed answer" {
 
 test "an older page's notebook may have dropped trials, so she's asked to measure" {
   tab = open_saved(uncured)
-  tab.click(mend)
+  tab.click(labels.mend)
   answer(tab, ["Clean"])
   give_start(tab, "10")
   expect_refused(
     tab,
     "You began these trials before this page kept count of all the ink that's drawn, so it can't tell how much the samples took.",
   )
-  tab.click(box)
+  tab.click(labels.from_start_box)
   expect amounts(tab) == ["Add 100 drops of water to the inkwell, which makes 15 ml in all."]
 }

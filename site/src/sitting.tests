@@ -2,6 +2,7 @@
 import json
 import test_tabs { BrowserTab, css, open_tab }
 import ./driving { answer, bench, correct, open_saved, text_of }
+import ./labels
 import ./rules/cure
 import ./rules/finding { Finding }
 import ./rules/helpers { after, cure_length, curing_sitting, sitting, still_counting }
@@ -36,23 +37,21 @@ fn expect_harmless(text: Str, tasks: [Text]) {
   expect rest.lines().filter(line => line.contains("inkwell")) == []
 }
 
-const spill = "Spilled, dried or lost count? Mix it afresh"
-
 fn play(tab: BrowserTab, move: Move) {
   match move {
     :answer(look) => answer(tab, [look_title(look)])
-    :spill => tab.click(spill)
+    :spill => tab.click(labels.spill)
     :correct(at, look) => correct(tab, at + 1, look_title(look))
-    :press(:mend) => tab.click("I've mended it")
-    :press(:use_another) => tab.click("I'll use another")
+    :press(:mend) => tab.click(labels.mend)
+    :press(:use_another) => tab.click(labels.use_another)
     :press(:mix_inkwell(dose)) => {
-      tab.type("Ink in your inkwell, in ml", milliliters(dose.kept).replace(" ml", ""))
-      tab.click("I've mixed my inkwell")
+      tab.type(labels.ink_field, milliliters(dose.kept).replace(" ml", ""))
+      tab.click(labels.mix_inkwell)
     }
-    :take_back => tab.click("Not done yet")
+    :take_back => tab.click(labels.not_done)
     :start_over => {
-      tab.click("Start over")
-      tab.click("Clear my trials")
+      tab.click(labels.start_over)
+      tab.click(labels.clear_trials)
     }
   }
 }
@@ -64,7 +63,7 @@ fn expect_shown(tab: BrowserTab, notebook: Notebook) {
   expect text_of(tab, "#heading, .reason") == "{words.title} | {words.reason}"
   expect tab.texts(css(".tasks li")) == words.tasks
   expect bench(tab) == step.setup
-  expect tab.is_visible(spill) == (step.setup.sample is not none)
+  expect tab.is_visible(labels.spill) == (step.setup.sample is not none)
   expect tab.count(css(".tally i")) == (step.setup.sample?.total() else 0)
   expect_harmless(tab.screen(), words.tasks)
 }
@@ -202,7 +201,7 @@ test "those sittings reach a recipe, a remedy, a retest, and ink that's given up
   }
 }
 
-const buttons = ["I've mended it", "I'll use another", "I've mixed my inkwell", "Not done yet"]
+const buttons = [labels.mend, labels.use_another, labels.mix_inkwell, labels.not_done]
 
 // `settled` and `dose` come of the buttons that were pressed, and not of the notebook.
 fn expect_cure_shown(tab: BrowserTab, notebook: Notebook, settled: Int, dose: Int?) {
@@ -295,7 +294,7 @@ test "milliliters get no recipe once a later trial has asked for ink, in her tab
     tabs = [hers, open_tab("/", browser: "{seed}")]
     for (_, move, is_measured) in measured_moves(seed) {
       for tab in tabs {
-        if tab.count(css(".recipe")) == 1 { tab.type("Ink in your inkwell, in ml", "10") }
+        if tab.count(css(".recipe")) == 1 { tab.type(labels.ink_field, "10") }
       }
 
       play(hers, move)
@@ -315,10 +314,10 @@ test "every ticked recipe warns of Start over between its sum and its amounts, a
       sitting(seed).first_where(((it, _)) => cure.mix_to_scale(it) is not none) else continue
     tab.store(:local, "notebook", json.encode(notebook))
     tab.reload()
-    tab.type("Ink in your inkwell, in ml", "100")
+    tab.type(labels.ink_field, "100")
     expect not text_of(tab, ".recipe").contains("Start over")
 
-    tab.click("I measured this before trial 1")
+    tab.click(labels.from_start_box)
     if tab.count(css(".dose")) == 0 { continue }
     sums += 1
     expect text_of(tab, ".subtraction + .warning:has(+ .dose)").contains("before a Start over")
@@ -436,7 +435,7 @@ test "no ending sends her back to a sample whose count was lost" with test_tabs 
     tab = open_tab("/", browser: "{at}")
     tab.store(:local, "notebook", json.encode(notebook))
     expect text_of(tab, ".eyebrow").starts_with("After ")
-    if tab.count(css(".recipe")) > 0 { tab.type("Ink in your inkwell, in ml", "10") }
+    if tab.count(css(".recipe")) > 0 { tab.type(labels.ink_field, "10") }
 
     var rest = tab.screen()
     for phrase in apart_from_the_dish { rest = rest.replace(phrase, "") }

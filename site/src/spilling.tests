@@ -1,19 +1,18 @@
 // She reports a spill on a trial whose sample was to be mixed afresh anyway.
 import test_tabs { BrowserTab, css }
 import ./driving { answer, correct, open_after, text_of }
+import ./labels
 
 with test_tabs
 
-const spill = "Spilled, dried or lost count? Mix it afresh"
 const noted = "The spill is noted. This is still the same trial, so do its tasks again."
-const ink_field = "Ink in your inkwell, in ml"
 
 // Reports a spill, which has to leave her at the same trial, with the same tasks.
 fn expect_kept(tab: BrowserTab, sample: Str) {
   trial = "hgroup, .standing, .bench, .tasks, .history"
   before = text_of(tab, trial)
   expect not tab.is_visible(noted)
-  tab.click(spill)
+  tab.click(labels.spill)
   expect tab.is_visible(noted) and text_of(tab, trial) == before
   expect tab.texts(css(".bench b"))[0] == sample
   expect text_of(tab, ".tasks li:first-child").starts_with("Throw the old sample away")
@@ -21,7 +20,7 @@ fn expect_kept(tab: BrowserTab, sample: Str) {
 
 test "after a spilled first sample, she's asked to measure" {
   tab = open_after(["Clotted"])
-  tab.click(spill)
+  tab.click(labels.spill)
   if each(false, true) { tab.reload() }
   expect text_of(tab, ".eyebrow").starts_with("Trial 2 ") and tab.is_visible(noted)
   expect tab.texts(css(".tasks li"))[..3] == [
@@ -32,14 +31,14 @@ test "after a spilled first sample, she's asked to measure" {
 
   answer(tab, ["Clean"])
   tab.reload()
-  tab.type(ink_field, "3")
-  tab.click("I measured this before trial 1")
+  tab.type(labels.ink_field, "3")
+  tab.click(labels.from_start_box)
   expect text_of(tab, ".recipe")
     == "You left a trial unanswered after it asked for ink from the inkwell, so the page can't tell how much the samples took. Untick the box, and measure what's there now."
-  expect tab.is_disabled("I've mixed my inkwell")
+  expect tab.is_disabled(labels.mix_inkwell)
 
-  tab.click("I measured this before trial 1")
-  tab.type(ink_field, "2")
+  tab.click(labels.from_start_box)
+  tab.type(labels.ink_field, "2")
   expect text_of(tab, ".recipe li:first-child").starts_with("Add 8 drops of water ")
 }
 
@@ -51,9 +50,9 @@ test "a spilled check is the same check" {
 
 test "a spilled try uses up no try, and can still be taken back" {
   tab = open_after(["Clotted", "Dry", "Split", "Clean", "Clean", "Clotted"])
-  tab.click("I've mended it")
+  tab.click(labels.mend)
   expect_kept(tab, "10 ink : 5 water")
-  for button in ["Not done yet", "I've mended it"] { tab.click(button) }
+  for button in [labels.not_done, labels.mend] { tab.click(button) }
   expect text_of(tab, ".reason").ends_with("This is try 1 of 3.") and not tab.is_visible(noted)
 }
 
@@ -66,7 +65,7 @@ test "a spilled sample that follows on from one before the inkwell's stroke keep
 
 test "the note goes with its trial, and the new sample can be added to" {
   tab = open_after(["Clotted"])
-  tab.click(spill)
+  tab.click(labels.spill)
   if each(false, true) {
     answer(tab, ["Dry"])
     expect text_of(tab, ".tasks li:first-child") == "Add 3 drops of water to the dish, and stir."
@@ -79,13 +78,13 @@ test "the note goes with its trial, and the new sample can be added to" {
 
 test "a trial from the inkwell has nothing to spill, and nor has Practice" {
   tab = open_after([])
-  expect not tab.is_visible(spill)
+  expect not tab.is_visible(labels.spill)
   answer(tab, ["Ragged"])
-  expect not tab.is_visible(spill)
+  expect not tab.is_visible(labels.spill)
 
-  tab.click("Practice")
+  tab.click(labels.practice)
   for look in ["Clotted", "Dry"] {
     answer(tab, [look])
-    expect tab.count(css(".tally")) == 1 and not tab.is_visible(spill)
+    expect tab.count(css(".tally")) == 1 and not tab.is_visible(labels.spill)
   }
 }

@@ -1,5 +1,6 @@
 import test_tabs { BrowserTab, css, open_tab }
 import ../driving { answer, correct, open_after, text_of }
+import ../labels
 
 with test_tabs
 
@@ -55,8 +56,8 @@ test "taking back a clean stroke takes back the recipe" {
 
 test "backing out, or giving the same answer, loses nothing" {
   tab = open_after(["Clotted", "Dry"])
-  tab.click("Look again at trial 1")
-  tab.click("Keep that")
+  tab.click(labels.look_again(1))
+  tab.click(labels.keep_answer)
   correct(tab, 1, "Clotted")
   expect tab.count(css("dialog")) == 0
   expect text_of(tab, ".outcome") == "1. Clotted | 2. Dry"
@@ -65,7 +66,7 @@ test "backing out, or giving the same answer, loses nothing" {
 
 test "a correction is called off if another tab changes the notebook" {
   first = open_after(["Clotted", "Dry"])
-  first.click("Look again at trial 2")
+  first.click(labels.look_again(2))
   expect first.count(css("dialog")) == 1
   correct(open_after([]), 1, "Pale")
   expect first.count(css("dialog")) == 0

@@ -1,10 +1,8 @@
 import test_tabs { css }
 import ../driving { answer, correct, open_after, text_of }
+import ../labels
 
 with test_tabs
-
-const ink_field = "Ink in your inkwell, in ml"
-const capacity_field = "The most it holds, in ml (optional)"
 
 test "the recipe is the clean sample, scaled to the inkwell" {
   tab = open_after(["Clotted", "Dry", "Pale", "Clean", "Clean"])
@@ -14,7 +12,7 @@ test "the recipe is the clean sample, scaled to the inkwell" {
   expect text_of(tab, ".recipe").starts_with("Say how much ink you have")
 
   // 200 drops times 5/13 is 76.9.
-  tab.type(ink_field, "10")
+  tab.type(labels.ink_field, "10")
   expect text_of(tab, ".dose") == "3.85 ml of water to 10 ml of ink"
   expect text_of(tab, ".recipe li:first-child")
     == "Add 77 drops of water to the inkwell, which makes 13.85 ml in all."
@@ -22,8 +20,8 @@ test "the recipe is the clean sample, scaled to the inkwell" {
 
 test "an inkwell that would overflow has some ink poured off first" {
   tab = open_after(["Pale", "Pale", "Clean", "Clean"])
-  tab.type(ink_field, "10,5")
-  tab.type(capacity_field, "12")
+  tab.type(labels.ink_field, "10,5")
+  tab.type(labels.capacity_field, "12")
   expect tab.is_visible("Thicken your ink")
   expect text_of(tab, ".dose") == "4 ml of stock to 8 ml of ink"
   expect tab.texts(css(".recipe li"))[..2] == [
@@ -35,16 +33,16 @@ test "an inkwell that would overflow has some ink poured off first" {
 test "amounts that make no sense get a sentence, and no recipe" {
   tab = open_after(["Clotted", "Clean"])
   for (ink, capacity) in [("a lot", ""), ("0", ""), ("10", "big")] {
-    tab.type(ink_field, ink)
-    tab.type(capacity_field, capacity)
+    tab.type(labels.ink_field, ink)
+    tab.type(labels.capacity_field, capacity)
     expect text_of(tab, ".recipe").starts_with("Give each amount as a number")
-    expect tab.is_disabled("I've mixed my inkwell")
+    expect tab.is_disabled(labels.mix_inkwell)
   }
 
-  tab.type(capacity_field, "9")
+  tab.type(labels.capacity_field, "9")
   expect text_of(tab, ".recipe") == "That's more ink than the inkwell holds."
-  expect tab.is_disabled("I've mixed my inkwell")
-  tab.type(capacity_field, "10")
+  expect tab.is_disabled(labels.mix_inkwell)
+  tab.type(labels.capacity_field, "10")
   expect text_of(tab, ".dose") == "1.65 ml of water to 8.3 ml of ink"
 }
 
@@ -58,7 +56,7 @@ test "there's no recipe until the ink has been shown to need one" {
   answer(tab, ["Split"])
   expect tab.count(css(".recipe")) == 0
   expect text_of(tab, ".aside").starts_with("It was tuned with something borrowed")
-  tab.click("I've mended it")
+  tab.click(labels.mend)
   answer(tab, ["Clean"])
   expect tab.count(css(".recipe")) == 1
 }
@@ -70,7 +68,7 @@ test "a recipe isn't checked with a dish that has moved on since its sample" {
   expect text_of(tab, "#heading, .proportions")
     == "It's your ink and pen | The sample that wrote cleanly had 2 drops of water to 10 of ink."
   expect tab.attribute(css(".tally"), "aria-label") == "Drops in the sample"
-  tab.click("I've mended it")
+  tab.click(labels.mend)
   expect tab.texts(css(".tasks li"))[..3] == [
     "Throw the old sample away, and rinse the dish. Don't pour it back.",
     "With a clean dropper, put 10 drops of ink from the inkwell in a clean, dry dish.",
@@ -84,12 +82,12 @@ test "a small dose is rounded to the nearest drop" {
     == "The sample that wrote cleanly had 1 drop of water to 31 of ink."
 
   // These need 1.29 and 1.94 drops.
-  tab.type(ink_field, "2")
+  tab.type(labels.ink_field, "2")
   expect text_of(tab, ".recipe li:first-child").starts_with("Add 1 drop of water ")
-  tab.type(ink_field, "3")
+  tab.type(labels.ink_field, "3")
   expect text_of(tab, ".recipe li:first-child").starts_with("Add 2 drops of water ")
 
-  tab.type(capacity_field, "3")
+  tab.type(labels.capacity_field, "3")
   expect tab.texts(css(".recipe li"))[..2] == [
     "To make room, pour 0.1 ml of ink into a jar, which leaves 2.9 ml.",
     "Add 2 drops of water to the inkwell, which makes 3 ml in all.",

@@ -1,5 +1,6 @@
 import test_tabs { BrowserTab, css }
 import ../driving { answer, open_after, text_of }
+import ../labels
 import ../rules/look { Look }
 import ../words/names { look_title }
 
@@ -18,7 +19,7 @@ test "reading each practice stroke correctly finds what was hidden, and cures it
   set_time_limit(120s)
 
   tab = open_after([])
-  tab.click("No ink at hand? Find the hidden fault at a practice desk")
+  tab.click(labels.go_to_practice)
   var headings = Set<Text>()
   for desk in 0..8 {
     read_every_stroke(tab)
@@ -41,7 +42,7 @@ test "reading each practice stroke correctly finds what was hidden, and cures it
 
     expect text_of(tab, ".eyebrow, #heading") == "After {trials + faults} trials | Cured"
     expect text_of(tab, ".disclosure p") == disclosure
-    tab.click("Try another desk")
+    tab.click(labels.another_desk)
   }
 
   expect headings.size > 1
@@ -49,31 +50,31 @@ test "reading each practice stroke correctly finds what was hidden, and cures it
 
 test "a misread stroke is pointed out, and can be looked at again" {
   tab = open_after([])
-  tab.click("Practice")
+  tab.click(labels.practice)
   actual = written(tab) else panic("no stroke was written")
   answer(tab, ["Clean"])
   expect text_of(tab, ".disclosure p")
     .ends_with("Trial 1 was {actual.name}, and you called it clean.")
-  tab.click("Look again at trial 1")
+  tab.click(labels.look_again(1))
   expect written(tab) == actual
 }
 
 test "practice leaves her own notebook alone, and waits while she goes back to it" {
   tab = open_after(["Clotted", "Dry"])
-  tab.click("Practice")
-  tab.click("New desk")
+  tab.click(labels.practice)
+  tab.click(labels.new_desk)
   answer(tab, ["Split"])
   tab.click("Pale")
-  tab.click("My desk")
+  tab.click(labels.own_desk)
   expect text_of(tab, ".outcome") == "1. Clotted | 2. Dry"
-  expect tab.is_disabled("That's my stroke")
-  tab.click("Practice")
+  expect tab.is_disabled(labels.confirm_stroke)
+  tab.click(labels.practice)
   expect text_of(tab, ".outcome") == "1. Split"
 }
 
 test "a topped-up sample is checked at the practice desk too" {
   tab = open_after([])
-  tab.click("Practice")
+  tab.click(labels.practice)
   answer(tab, ["Clotted", "Dry", "Clean"])
   expect text_of(tab, "#heading") == "Check it with a fresh sample"
   expect tab.count(css(".tally i.new")) == 15 and written(tab) is not none
@@ -83,11 +84,11 @@ test "a topped-up sample is checked at the practice desk too" {
 
 test "each answer is marked by the desk as it then was" {
   tab = open_after([])
-  tab.click("Practice")
+  tab.click(labels.practice)
   read_every_stroke(tab)
   trials = tab.count(css(".outcome"))
   tab.click(css(".spread .row button:first-child"))
-  tab.click("Not done yet")
+  tab.click(labels.not_done)
   tab.click(css(".spread .row button:first-child"))
   expect written(tab) == :clean
   answer(tab, ["Dry"])
