@@ -1,5 +1,5 @@
 import test_tabs { BrowserTab, css, open_tab }
-import ./driving { answer, open_after, text_of }
+import ./driving { answer, open_after, start_over, text_of }
 import ./labels
 
 with test_tabs
@@ -114,8 +114,7 @@ test "starting over asks first" {
   tab.click(labels.start_over)
   tab.click(labels.cancel)
   expect text_of(tab, "#heading") == "Borrow a good pen"
-  tab.click(labels.start_over)
-  tab.click(labels.clear_trials)
+  start_over(tab)
   expect text_of(tab, "#heading") == "Write one test stroke"
 }
 
@@ -123,8 +122,7 @@ test "starting over empties the dish, and wipes the pen before it goes in the in
   tab = open_tab("/")
   expect tab.count(css(".tasks li")) == 3
   answer(tab, ["Clotted", "Dry"])
-  tab.click(labels.start_over)
-  tab.click(labels.clear_trials)
+  start_over(tab)
   expect tab.texts(css(".tasks li"))[..3] == [
     "Throw the old sample away, if you mixed one, and rinse the dish. Don't pour it back.",
     "Take the ink, pen and paper that gave you trouble.",

@@ -1,6 +1,6 @@
 // Each fault is seen through to a clean stroke, on the page.
 import test_tabs { BrowserTab, css, open_tab }
-import ./driving { answer, correct, open_after, open_saved, text_of }
+import ./driving { answer, correct, open_after, open_saved, start_over, text_of, try_out }
 import ./labels
 
 with test_tabs
@@ -226,14 +226,6 @@ fn expect_waiting(tab: BrowserTab, water: Int) {
     == "It was tuned with something borrowed, so the amounts wait until this mix has written cleanly with the pen and paper that you're keeping. If you've already changed your inkwell, start over instead."
 }
 
-// Presses a button for each of `looks`, and answers its try.
-fn try_out(tab: BrowserTab, button: Str, looks: [Str]) {
-  for look in looks {
-    tab.click(button)
-    answer(tab, [look])
-  }
-}
-
 test "the recipe waits until its mix has written cleanly with what she's keeping" {
   tab = open_after(all_three)
   expect_waiting(tab, 2)
@@ -331,8 +323,7 @@ test "a recipe that's offered again says not to pour it twice" {
 
 test "the amounts that were typed for one inkwell aren't offered for the next" {
   tab = open_mixed()
-  tab.click(labels.start_over)
-  tab.click(labels.clear_trials)
+  start_over(tab)
   answer(tab, ["Clotted", "Clean"])
   expect tab.is_disabled(labels.mix_inkwell) and tab.count(css(".dosed")) == 0
 }

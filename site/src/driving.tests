@@ -2,6 +2,7 @@
 import test_tabs { BrowserTab, css, open_tab }
 import ./labels
 import ./rules/mix { Additive, Mix }
+import ./rules/move { Move }
 import ./rules/setup { Setup, Source }
 
 pub fn answer(tab: BrowserTab, looks: [Str]) {
@@ -15,6 +16,38 @@ pub fn correct(tab: BrowserTab, number: Int, look: Str) {
   tab.click(labels.look_again(number))
   tab.click(css("dialog input[aria-label={look}]"))
   tab.click(labels.change_answer)
+}
+
+// Presses one of the cure's buttons for each of `looks`, and answers its trial.
+pub fn try_out(tab: BrowserTab, button: Str, looks: [Str]) {
+  for look in looks {
+    tab.click(button)
+    answer(tab, [look])
+  }
+}
+
+pub fn start_over(tab: BrowserTab) {
+  tab.click(labels.start_over)
+  tab.click(labels.clear_trials)
+}
+
+pub fn mix_inkwell(tab: BrowserTab, milliliters: Str) {
+  tab.type(labels.ink_field, milliliters)
+  tab.click(labels.mix_inkwell)
+}
+
+// Makes one of the rules' moves on the page.
+pub fn play(tab: BrowserTab, move: Move) {
+  match move {
+    :answer(look) => answer(tab, [labels.card(look)])
+    :spill => tab.click(labels.spill)
+    :correct(at, look) => correct(tab, at + 1, labels.card(look))
+    :press(:mend) => tab.click(labels.mend)
+    :press(:use_another) => tab.click(labels.use_another)
+    :press(:mix_inkwell(dose)) => mix_inkwell(tab, (F64(dose.kept) / 20.0).to_fixed(2))
+    :take_back => tab.click(labels.not_done)
+    :start_over => start_over(tab)
+  }
 }
 
 pub fn open_after(looks: [Str]) -> BrowserTab {

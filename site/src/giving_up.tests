@@ -1,8 +1,12 @@
 // Desks whose strokes mislead the search, worked through on the page.
 import test_tabs { BrowserTab, css, open_tab }
-import ./driving { answer, open_after, text_of, work_through }
+import ./driving {
+  answer, mix_inkwell, open_after, open_saved, play, text_of, try_out, work_through,
+}
 import ./labels
+import ./rules/look { Look }
 import ./rules/mix { Mix }
+import ./rules/move { Move }
 import ./rules/setup { Setup }
 
 with test_tabs
@@ -157,41 +161,42 @@ test "ink that only needs water goes straight to its check and its recipe" {
 }
 
 test "a saved notebook that was given up too soon goes on" {
-  tab = open_tab("/")
-  tab.store(:local, "notebook", given_up_too_soon)
-  tab.reload()
+  tab = open_saved(given_up_too_soon)
   expect tab.count(css(".outcome")) == 14
   expect text_of(tab, ".eyebrow").starts_with("Trial 15 ")
   work_through(tab, sodden_reed)
   expect text_of(tab, "#heading") == "It's your pen"
 }
 
-// These answers contradict each other, and were found by searching for a long run.
+// A script has a card's label for each answer, and "(spill)" for each spill.
+fn open_played(script: Str) -> BrowserTab {
+  tab = open_tab("/")
+  for word in script.words() { play(tab, move_for(word)) }
+  tab
+}
+
+fn move_for(word: Str) -> Move {
+  if word == "(spill)" { return :spill }
+  :answer(Look.all.first_where(look => labels.card(look) == word) else panic("{word} isn't a card"))
+}
+
+// The answers of these three runs contradict each other, and were found by searching for long ones.
 test "a long run comes to an end, with every mix charted" {
   set_time_limit(120s)
 
-  looks = """
+  moves = """
     Feathered Ragged Feathered Pale Flooded Pale Split Split Split Flooded Pale Dry Clotted
     Clotted Pale Flooded Pale Flooded Feathered Pale Beaded Clotted Ragged Dry Clotted Split
     Split Clotted Split Ragged Split Flooded Split Ragged Clean Clean Feathered Clean Pale
     Feathered
     """
-  tab = open_after(looks.words().list())
+  tab = open_played(moves)
   expect text_of(tab, ".eyebrow") == "After 40 trials"
   expect tab.count(css("[data-additive=water] li")) == 8
   expect tab.count(css("[data-additive=stock] li")) == 20
 }
 
-fn play(moves: Str) -> BrowserTab {
-  tab = open_tab("/")
-  for move in moves.words() {
-    if move == "(spill)" { tab.click(labels.spill) } else { answer(tab, [move]) }
-  }
-
-  tab
-}
-
-// The same, with three spills, which lead it back to mixes that it tried on another pen or paper.
+// Its three spills lead it back to mixes that it tried on another pen or paper.
 test "the longest run without a retest has 51 trials before its cure" {
   set_time_limit(120s)
 
@@ -202,16 +207,11 @@ test "the longest run without a retest has 51 trials before its cure" {
     Feathered Ragged Ragged (spill) Feathered Ragged Ragged Ragged Ragged Clean Clean Feathered
     Clean Pale Feathered
     """
-  tab = play(moves)
+  tab = open_played(moves)
   expect text_of(tab, ".eyebrow") == "After 51 trials"
 
-  for look in ["Dry", "Dry", "Clean"] {
-    tab.click(labels.mend)
-    answer(tab, [look])
-  }
-
-  tab.type(labels.ink_field, "1000")
-  tab.click(labels.mix_inkwell)
+  try_out(tab, labels.mend, ["Dry", "Dry", "Clean"])
+  mix_inkwell(tab, "1000")
   answer(tab, ["Clean"])
   expect text_of(tab, ".eyebrow, #heading") == "After 55 trials | Cured"
 }
@@ -227,5 +227,5 @@ test "the longest run that's been found has 75 trials before its cure" {
     Dry Dry Dry Dry Dry Dry Dry Dry Dry Dry Dry Dry Dry Dry Dry Dry Pale Dry Dry Dry Dry Dry Dry
     Dry Dry Dry Dry Dry Dry Pale Dry Dry Clean Feathered Clean Pale Feathered
     """
-  expect text_of(play(moves), ".eyebrow") == "After 75 trials"
+  expect text_of(open_played(moves), ".eyebrow") == "After 75 trials"
 }

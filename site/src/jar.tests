@@ -1,6 +1,6 @@
 // She starts over with a jar, after the page has given up on her ink.
 import test_tabs { BrowserTab, css }
-import ./driving { answer, correct, open_after, text_of }
+import ./driving { answer, correct, mix_inkwell, open_after, start_over, text_of, try_out }
 import ./labels
 
 with test_tabs
@@ -12,19 +12,10 @@ const take_jar = "Take the pen and paper that gave you trouble. If you made a ja
 
 const make_more = "If you used the thinned jar, your old ink is still dried down. To make more, mix one part of your old ink with two of water."
 
-fn start_over(tab: BrowserTab) {
-  for button in [labels.start_over, labels.clear_trials] { tab.click(button) }
-}
-
 fn open_with_jar(looks: [Str]) -> BrowserTab {
   tab = open_after(looks)
   start_over(tab)
   tab
-}
-
-fn mix_inkwell(tab: BrowserTab) {
-  tab.type(labels.ink_field, "10")
-  tab.click(labels.mix_inkwell)
 }
 
 test "trial 1 uses the jar, and a clean stroke says how to thin the rest" {
@@ -39,7 +30,7 @@ test "a jar that's cured by a dose gives that dose's proportions too" {
   (look, additive) = each(("Clotted", "water"), ("Pale", "stock"))
   tab = open_with_jar(dried_down)
   answer(tab, [look, "Clean"])
-  mix_inkwell(tab)
+  mix_inkwell(tab, "10")
   answer(tab, ["Clean"])
   expect text_of(tab, "#heading, .old-ink")
     == "Cured | {make_more} Then add 2 parts of {additive} to every 10 of the thinned ink."
@@ -50,8 +41,7 @@ test "a cure with no dose has only the jar's proportions, even after a changed a
   answer(tab, ["Clean"])
   correct(tab, 1, "Split")
   answer(tab, ["Clean"])
-  tab.click(labels.mend)
-  answer(tab, ["Clean"])
+  try_out(tab, labels.mend, ["Clean"])
   expect text_of(tab, "#heading, .old-ink") == "Cured | {make_more}"
 }
 

@@ -1,11 +1,24 @@
 // The labels of the page's buttons and fields. They're spelled out here, and not imported from the
 // page, so that a slip in its words fails a test.
+import ./rules/look { Look }
 
 pub const own_desk = "My desk"
 pub const practice = "Practice"
 pub const go_to_practice = "No ink at hand? Find the hidden fault at a practice desk"
 pub const new_desk = "New desk"
 pub const another_desk = "Try another desk"
+
+pub table card(look: Look) -> Str {
+  :ragged    => "Ragged"
+  :split     => "Split"
+  :dry       => "Dry"
+  :clotted   => "Clotted"
+  :feathered => "Feathered"
+  :beaded    => "Beaded"
+  :flooded   => "Flooded"
+  :pale      => "Pale"
+  :clean     => "Clean"
+}
 
 pub const confirm_stroke = "That's my stroke"
 pub const spill = "Spilled, dried or lost count? Mix it afresh"

@@ -1,6 +1,6 @@
 // She gives the ink that she started with, and the page takes off what the samples drew.
 import test_tabs { BrowserTab, css, open_tab }
-import ./driving { answer, correct, open_after, open_saved, text_of }
+import ./driving { answer, correct, open_after, open_saved, start_over, text_of, try_out }
 import ./labels
 
 with test_tabs
@@ -98,11 +98,7 @@ test "ink that was added to the dish is" {
 
 test "and so are the samples of her tries" {
   tab = open_after(ink_and_pen)
-  for look in ["Ragged", "Clean"] {
-    tab.click(labels.mend)
-    answer(tab, [look])
-  }
-
+  try_out(tab, labels.mend, ["Ragged", "Clean"])
   give_start(tab, "10")
   expect amounts(tab) == [
     "10 ml, less 40 drops for samples, leaves 8 ml.",
@@ -165,7 +161,7 @@ test "the box is remembered as long as the milliliters" {
     "reload" => tab.reload()
     "practice" => for title in [labels.practice, labels.own_desk] { tab.click(title) }
     else => {
-      for button in [labels.start_over, labels.clear_trials] { tab.click(button) }
+      start_over(tab)
       answer(tab, ink_alone)
     }
   }
@@ -175,17 +171,12 @@ test "the box is remembered as long as the milliliters" {
 
 test "changing a try's answer clears the amounts, since more tries draw more ink" {
   tab = open_after(ink_and_pen)
-  tab.click(labels.mend)
-  answer(tab, ["Clean"])
+  try_out(tab, labels.mend, ["Clean"])
   tab.type(labels.ink_field, "3")
   tab.type(labels.capacity_field, "20")
   if each(false, true) { tab.click(labels.from_start_box) }
   correct(tab, 7, "Ragged")
-  for look in ["Ragged", "Clean"] {
-    tab.click(labels.mend)
-    answer(tab, [look])
-  }
-
+  try_out(tab, labels.mend, ["Ragged", "Clean"])
   expect amounts(tab) == [] and tab.is_disabled(labels.mix_inkwell)
   expect (
     tab.value(labels.ink_field),
@@ -201,8 +192,7 @@ test "changing a try's answer clears the amounts, since more tries draw more ink
 
 test "a tab that missed a try being taken back forgets its amounts too" {
   tab = open_after(ink_and_pen)
-  tab.click(labels.mend)
-  answer(tab, ["Clean"])
+  try_out(tab, labels.mend, ["Clean"])
   tab.type(labels.ink_field, "3")
 
   // Elsewhere, she ends up with the same trials.
@@ -286,8 +276,7 @@ test "so may a trial that she leaves by a spill or a changed answer" {
 
 test "an older page's notebook may have dropped trials, so she's asked to measure" {
   tab = open_saved(uncured)
-  tab.click(labels.mend)
-  answer(tab, ["Clean"])
+  try_out(tab, labels.mend, ["Clean"])
   give_start(tab, "10")
   expect_refused(
     tab,

@@ -1,7 +1,7 @@
 // Generated sittings, played on the page itself.
 import json
 import test_tabs { BrowserTab, css, open_tab }
-import ./driving { answer, bench, correct, open_saved, text_of }
+import ./driving { answer, bench, open_saved, play, text_of }
 import ./labels
 import ./rules/cure
 import ./rules/finding { Finding }
@@ -12,9 +12,8 @@ import ./rules/move { Move, make_move }
 import ./rules/notebook { Notebook, Trial }
 import ./rules/plan
 import ./rules/setup { Respect }
-import ./words/amounts { milliliters }
 import ./words/briefing
-import ./words/names { look_title, proportions }
+import ./words/names { proportions }
 import ./words/remedies
 
 // All that the page may say of the inkwell before a sample has written cleanly, apart from the
@@ -35,25 +34,6 @@ fn expect_harmless(text: Str, tasks: [Text]) {
   for phrase in tasks { rest = rest.replace(phrase, "") }
   for phrase in harmless { rest = rest.replace(phrase, "") }
   expect rest.lines().filter(line => line.contains("inkwell")) == []
-}
-
-fn play(tab: BrowserTab, move: Move) {
-  match move {
-    :answer(look) => answer(tab, [look_title(look)])
-    :spill => tab.click(labels.spill)
-    :correct(at, look) => correct(tab, at + 1, look_title(look))
-    :press(:mend) => tab.click(labels.mend)
-    :press(:use_another) => tab.click(labels.use_another)
-    :press(:mix_inkwell(dose)) => {
-      tab.type(labels.ink_field, milliliters(dose.kept).replace(" ml", ""))
-      tab.click(labels.mix_inkwell)
-    }
-    :take_back => tab.click(labels.not_done)
-    :start_over => {
-      tab.click(labels.start_over)
-      tab.click(labels.clear_trials)
-    }
-  }
 }
 
 fn expect_shown(tab: BrowserTab, notebook: Notebook) {
@@ -112,7 +92,7 @@ fn expect_verdict(tab: BrowserTab, finding: Finding, trials: [Trial]) {
     }
 
     [
-      "Trial {fault.at + 1}: {look_title(trials[fault.at].look)} {own}",
+      "Trial {fault.at + 1}: {labels.card(trials[fault.at].look)} {own}",
       "Trial {finding.clean_at + 1}: Clean {changed}",
     ]
   })

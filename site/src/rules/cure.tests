@@ -1,7 +1,7 @@
 import json
 import ./helpers { after, curing_sitting, going_on, watered }
 import ./look { Look }
-import ./move { Move, make_move }
+import ./move { Move }
 import ./plan
 
 const mend = Move.press(:mend)

@@ -1,5 +1,5 @@
 import test_tabs { css }
-import ../driving { answer, correct, open_after, text_of }
+import ../driving { answer, correct, open_after, text_of, try_out }
 import ../labels
 
 with test_tabs
@@ -56,8 +56,7 @@ test "there's no recipe until the ink has been shown to need one" {
   answer(tab, ["Split"])
   expect tab.count(css(".recipe")) == 0
   expect text_of(tab, ".aside").starts_with("It was tuned with something borrowed")
-  tab.click(labels.mend)
-  answer(tab, ["Clean"])
+  try_out(tab, labels.mend, ["Clean"])
   expect tab.count(css(".recipe")) == 1
 }
 

@@ -2,7 +2,6 @@ import test_tabs { BrowserTab, css }
 import ../driving { answer, open_after, text_of }
 import ../labels
 import ../rules/look { Look }
-import ../words/names { look_title }
 
 with test_tabs
 
@@ -12,7 +11,7 @@ fn written(tab: BrowserTab) -> Look? {
 }
 
 fn read_every_stroke(tab: BrowserTab) {
-  while written(tab) is some(look) { answer(tab, [look_title(look)]) }
+  while written(tab) is some(look) { answer(tab, [labels.card(look)]) }
 }
 
 test "reading each practice stroke correctly finds what was hidden, and cures it" {
