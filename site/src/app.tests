@@ -1,5 +1,7 @@
 import test_tabs { BrowserTab, css, open_tab }
-import ./driving { answer, open_after, start_over, text_of }
+import ./driving {
+  answer, expect_fresh, open_after, start_over, start_sample, text_of, throw_away_if_mixed,
+}
 import ./labels
 
 with test_tabs
@@ -34,7 +36,7 @@ test "each step says what changes, why, and what to do" {
   expect text_of(tab, ".reason")
     .starts_with("A good pen and paper didn't cure it. The ink seems too thick.")
   expect tab.texts(css(".tasks li")) == [
-    "With a clean dropper, put 10 drops of ink from the inkwell in a clean, dry dish.",
+    start_sample(10),
     "Add 2 drops of water to the dish, and stir.",
     "Wipe your own pen clean, and dip it in the dish.",
     "Write the stroke on your own paper.",
@@ -74,11 +76,7 @@ test "a sample whose count is lost is mixed afresh, even after a reload" {
   tab = open_after(["Clotted", "Dry"])
   tab.click(labels.spill)
   tab.reload()
-  expect tab.texts(css(".tasks li"))[..3] == [
-    "Throw the old sample away, and rinse the dish. Don't pour it back.",
-    "With a clean dropper, put 10 drops of ink from the inkwell in a clean, dry dish.",
-    "Add 5 drops of water to the dish, and stir.",
-  ]
+  expect_fresh(tab, 3, 10, 5)
 }
 
 test "a double click answers only one trial" {
@@ -124,7 +122,7 @@ test "starting over empties the dish, and wipes the pen before it goes in the in
   answer(tab, ["Clotted", "Dry"])
   start_over(tab)
   expect tab.texts(css(".tasks li"))[..3] == [
-    "Throw the old sample away, if you mixed one, and rinse the dish. Don't pour it back.",
+    throw_away_if_mixed,
     "Take the ink, pen and paper that gave you trouble.",
     "Wipe your own pen clean, and dip it in the inkwell.",
   ]
@@ -164,8 +162,7 @@ test "the sample of a notebook that can't be read is thrown away" {
   tab = open_after(["Clotted", "Dry"])
   tab.store(:local, "notebook", "damaged")
   tab.reload()
-  expect text_of(tab, ".tasks li:first-child")
-    == "Throw the old sample away, if you mixed one, and rinse the dish. Don't pour it back."
+  expect text_of(tab, ".tasks li:first-child") == throw_away_if_mixed
 }
 
 fn expect_fits(tab: BrowserTab, go_on: fn()) {

@@ -1,6 +1,6 @@
 // A topped-up sample that writes cleanly is mixed afresh and checked, worked through on the page.
-import test_tabs { BrowserTab, css }
-import ./driving { answer, correct, open_after, open_saved, text_of }
+import test_tabs { css }
+import ./driving { answer, correct, expect_fresh, open_after, open_saved, text_of }
 import ./labels
 
 with test_tabs
@@ -8,16 +8,6 @@ with test_tabs
 // As the page saved them before there were checks. Both had ended with a recipe.
 const unchecked_recipe: Str = embed "unchecked_recipe.json"
 const unchecked_twice: Str = embed "unchecked_twice.json"
-
-fn expect_fresh(tab: BrowserTab, number: Int, ink: Int, water: Int) {
-  expect text_of(tab, ".eyebrow").starts_with("Trial {number} ")
-  expect tab.count(css(".recipe")) == 0
-  expect tab.texts(css(".tasks li"))[..3] == [
-    "Throw the old sample away, and rinse the dish. Don't pour it back.",
-    "With a clean dropper, put {ink} drops of ink from the inkwell in a clean, dry dish.",
-    "Add {water} drops of water to the dish, and stir.",
-  ]
-}
 
 test "a topped-up sample gives no recipe, since the pen has taken ink that wasn't counted" {
   // At half a drop a stroke, this dish of 10 : 10 holds 51.3% water, and the recipe would give 50%.

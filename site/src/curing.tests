@@ -1,17 +1,14 @@
 // Each fault is seen through to a clean stroke, on the page.
 import test_tabs { BrowserTab, css, open_tab }
-import ./driving { answer, correct, open_after, open_saved, start_over, text_of, try_out }
+import ./driving {
+  all_three, answer, correct, expect_fresh, ink_and_pen, open_after, open_saved, start_over,
+  text_of, try_out, uncured,
+}
 import ./labels
 
 with test_tabs
 
-const ink_and_pen = ["Clotted", "Dry", "Split", "Clean", "Clean", "Clotted"]
-const all_three = ["Clotted", "Split", "Beaded", "Clean", "Split", "Clotted"]
-
-// As the page saved ink_and_pen before there were cures.
-const uncured: Str = embed "uncured.json"
-
-// As it saved the same with a mended pen and a dose, before there were retests.
+// As the page saved ink_and_pen with a mended pen and a dose, before there were retests.
 const half_cured: Str = embed "half_cured.json"
 
 // The remedies that have buttons.
@@ -19,14 +16,6 @@ fn turn(tab: BrowserTab) -> Text { text_of(tab, ".stack:has(> .row > button) > h
 
 // The trials that have "Look again".
 fn open_to_change(tab: BrowserTab) -> Text { text_of(tab, "tr:has(td button) .outcome") }
-
-fn expect_fresh(tab: BrowserTab, ink: Int, water: Int) {
-  expect tab.texts(css(".tasks li"))[..3] == [
-    "Throw the old sample away, and rinse the dish. Don't pour it back.",
-    "With a clean dropper, put {ink} drops of ink from the inkwell in a clean, dry dish.",
-    "Add {water} drops of water to the dish, and stir.",
-  ]
-}
 
 fn expect_over(tab: BrowserTab) {
   expect tab.count(css(".recipe, .proportions, .picker")) == 0
@@ -105,14 +94,14 @@ test "every try mixes its sample afresh, and the ink is cured last" {
   expect_waiting(tab, 5)
   tab.click(labels.mend)
   expect text_of(tab, ".eyebrow") == "Trial 7 · like trial 5, but for the pen"
-  expect_fresh(tab, 10, 5)
+  expect_fresh(tab, 7, 10, 5)
 
   answer(tab, ["Ragged"])
   expect turn(tab) == "Recut the tip"
   expect_waiting(tab, 5)
   tab.click(labels.mend)
   expect text_of(tab, ".eyebrow") == "Trial 8 · like trial 5, but for the pen"
-  expect_fresh(tab, 10, 5)
+  expect_fresh(tab, 8, 10, 5)
 
   answer(tab, ["Clean"])
   tab.type(labels.ink_field, "10")
@@ -144,7 +133,7 @@ test "only the remedy whose turn it is has buttons" {
   tab.click(labels.mend)
   expect text_of(tab, ".eyebrow") == "Trial 7 · like trial 4, but for the pen"
   expect text_of(tab, ".bench b") == "10 ink : 2 water | Mended | Borrowed"
-  expect_fresh(tab, 10, 2)
+  expect_fresh(tab, 7, 10, 2)
 
   answer(tab, ["Clean"])
   expect text_of(tab, ".spread h3") == "Chalk the sheet | Thin your ink"
@@ -156,7 +145,7 @@ test "only the remedy whose turn it is has buttons" {
   tab.reload()
   expect text_of(tab, ".eyebrow") == "Trial 8 · like trial 7, but for the paper"
   expect text_of(tab, ".bench b") == "10 ink : 2 water | Mended | Another"
-  expect_fresh(tab, 10, 2)
+  expect_fresh(tab, 8, 10, 2)
 
   answer(tab, ["Clean"])
   tab.type(labels.ink_field, "10")

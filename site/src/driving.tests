@@ -1,9 +1,16 @@
-// Steps that the page tests share.
+// The steps, answers and expectations that the page tests share.
 import test_tabs { BrowserTab, css, open_tab }
 import ./labels
+import ./rules/helpers
 import ./rules/mix { Additive, Mix }
 import ./rules/move { Move }
 import ./rules/setup { Setup, Source }
+
+pub const ink_and_pen = helpers.ink_and_pen.map(look => labels.card(look))
+pub const all_three = helpers.all_three.map(look => labels.card(look))
+
+// As the page saved ink_and_pen before there were cures, or a count of the ink drawn.
+pub const uncured: Str = embed "uncured.json"
 
 pub fn answer(tab: BrowserTab, looks: [Str]) {
   for look in looks {
@@ -64,6 +71,23 @@ pub fn open_saved(notebook: Str) -> BrowserTab {
 }
 
 pub fn text_of(tab: BrowserTab, selector: Str) -> Text { tab.texts(css(selector)).join(" | ") }
+
+pub const throw_away = "Throw the old sample away, and rinse the dish. Don't pour it back."
+
+pub const throw_away_if_mixed =
+  "Throw the old sample away, if you mixed one, and rinse the dish. Don't pour it back."
+
+pub fn start_sample(ink: Int) -> Text {
+  "With a clean dropper, put {ink} drops of ink from the inkwell in a clean, dry dish."
+}
+
+// The page is at this trial, which begins by emptying the dish and mixing these drops.
+pub fn expect_fresh(tab: BrowserTab, trial: Int, ink: Int, added: Int, additive: Str = "water") {
+  expect text_of(tab, ".eyebrow").starts_with("Trial {trial} ")
+  expect tab.count(css(".recipe")) == 0
+  expect tab.texts(css(".tasks li"))[..3]
+    == [throw_away, start_sample(ink), "Add {added} drops of {additive} to the dish, and stir."]
+}
 
 // What the page says to write with, or none if the trials are over.
 pub fn bench(tab: BrowserTab) -> Setup? {

@@ -1,7 +1,7 @@
 // Desks whose strokes mislead the search, worked through on the page.
 import test_tabs { BrowserTab, css, open_tab }
 import ./driving {
-  answer, mix_inkwell, open_after, open_saved, play, text_of, try_out, work_through,
+  answer, expect_fresh, mix_inkwell, open_after, open_saved, play, text_of, try_out, work_through,
 }
 import ./labels
 import ./rules/look { Look }
@@ -125,11 +125,7 @@ test "a search that turns round says why, and starts in a clean dish" {
     expect text_of(tab, ".eyebrow") == "Trial 11 · like trial 3, but for the ink"
     expect text_of(tab, "#heading") == heading
     expect text_of(tab, ".reason") == "With a good pen and paper, {reason}"
-    expect tab.texts(css(".tasks li"))[..3] == [
-      "Throw the old sample away, and rinse the dish. Don't pour it back.",
-      "With a clean dropper, put 10 drops of ink from the inkwell in a clean, dry dish.",
-      "Add 2 drops of {added} to the dish, and stir.",
-    ]
+    expect_fresh(tab, 11, 10, 2, additive: added)
   }
 }
 

@@ -1,16 +1,14 @@
 // She gives the ink that she started with, and the page takes off what the samples drew.
 import test_tabs { BrowserTab, css, open_tab }
-import ./driving { answer, correct, open_after, open_saved, start_over, text_of, try_out }
+import ./driving {
+  answer, correct, ink_and_pen, open_after, open_saved, start_over, text_of, try_out, uncured,
+}
 import ./labels
 
 with test_tabs
 
-// Both give 10 : 5, from two samples of 10 drops.
+// Like ink_and_pen, this gives 10 : 5, from two samples of 10 drops.
 const ink_alone = ["Clotted", "Dry", "Clean", "Clean"]
-const ink_and_pen = ["Clotted", "Dry", "Split", "Clean", "Clean", "Clotted"]
-
-// As an older page saved ink_and_pen.
-const uncured: Str = embed "uncured.json"
 
 const too_little =
   "After the samples, less than 2 ml is left, which is too little to scale a recipe to."

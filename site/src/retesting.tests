@@ -1,6 +1,6 @@
 // A search that runs out between two samples, where one was topped up, worked through on the page.
 import test_tabs { BrowserTab, css }
-import ./driving { answer, correct, open_after, open_saved, text_of }
+import ./driving { answer, correct, expect_fresh, open_after, open_saved, text_of }
 
 with test_tabs
 
@@ -19,12 +19,9 @@ const both_topped_up = [
   "Clotted", "Split", "Beaded", "Dry", "Dry", "Feathered", "Dry", "Feathered", "Clotted",
 ]
 
-fn expect_fresh(tab: BrowserTab, number: Int, ink: Int, water: Int) {
-  expect text_of(tab, ".eyebrow").starts_with("Trial {number} ")
-  expect tab.texts(css(".tasks li")) == [
-    "Throw the old sample away, and rinse the dish. Don't pour it back.",
-    "With a clean dropper, put {ink} drops of ink from the inkwell in a clean, dry dish.",
-    "Add {water} drops of water to the dish, and stir.",
+fn expect_fresh_on_borrowed(tab: BrowserTab, trial: Int, ink: Int, water: Int) {
+  expect_fresh(tab, trial, ink, water)
+  expect tab.texts(css(".tasks li"))[3..] == [
     "Wipe the borrowed pen clean, and dip it in the dish.",
     "Write the stroke on the borrowed paper.",
   ]
@@ -36,7 +33,7 @@ fn expect_given_up(tab: BrowserTab, trials: Int) {
 
 test "ink isn't given up on a topped-up sample, whose mix is clean when it's fresh" {
   tab = if each(false, true) { open_saved(given_up) } else { open_after(curable) }
-  expect_fresh(tab, 12, 10, 10)
+  expect_fresh_on_borrowed(tab, 12, 10, 10)
   answer(tab, ["Clean", "Split", "Beaded"])
   expect text_of(tab, ".eyebrow, #heading") == "After 14 trials | It's your ink, pen and paper"
   expect text_of(tab, ".proportions")
@@ -64,7 +61,7 @@ test "changing a retest's answer goes on from the new one" {
   tab = open_after(curable + ["Feathered"])
   correct(tab, 12, "Dry")
   tab.reload()
-  expect_fresh(tab, 13, 10, 20)
+  expect_fresh_on_borrowed(tab, 13, 10, 20)
 }
 
 test "a fresh answer that leans the same way ends the search" {
@@ -72,14 +69,14 @@ test "a fresh answer that leans the same way ends the search" {
 }
 
 test "one that leans the other way reopens it" {
-  expect_fresh(open_after(curable + ["Dry"]), 13, 10, 20)
+  expect_fresh_on_borrowed(open_after(curable + ["Dry"]), 13, 10, 20)
 }
 
 test "if both were topped up, the one with less water goes first" {
   tab = open_after(both_topped_up)
-  expect_fresh(tab, 10, 13, 10)
+  expect_fresh_on_borrowed(tab, 10, 13, 10)
   answer(tab, ["Dry"])
-  expect_fresh(tab, 11, 13, 11)
+  expect_fresh_on_borrowed(tab, 11, 13, 11)
   answer(tab, ["Feathered"])
   expect_given_up(tab, 11)
 }

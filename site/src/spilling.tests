@@ -1,6 +1,6 @@
 // She reports a spill on a trial whose sample was to be mixed afresh anyway.
 import test_tabs { BrowserTab, css }
-import ./driving { answer, correct, open_after, text_of }
+import ./driving { answer, correct, expect_fresh, ink_and_pen, open_after, text_of, throw_away }
 import ./labels
 
 with test_tabs
@@ -15,19 +15,15 @@ fn expect_kept(tab: BrowserTab, sample: Str) {
   tab.click(labels.spill)
   expect tab.is_visible(noted) and text_of(tab, trial) == before
   expect tab.texts(css(".bench b"))[0] == sample
-  expect text_of(tab, ".tasks li:first-child").starts_with("Throw the old sample away")
+  expect text_of(tab, ".tasks li:first-child") == throw_away
 }
 
 test "after a spilled first sample, she's asked to measure" {
   tab = open_after(["Clotted"])
   tab.click(labels.spill)
   if each(false, true) { tab.reload() }
-  expect text_of(tab, ".eyebrow").starts_with("Trial 2 ") and tab.is_visible(noted)
-  expect tab.texts(css(".tasks li"))[..3] == [
-    "Throw the old sample away, and rinse the dish. Don't pour it back.",
-    "With a clean dropper, put 10 drops of ink from the inkwell in a clean, dry dish.",
-    "Add 2 drops of water to the dish, and stir.",
-  ]
+  expect tab.is_visible(noted)
+  expect_fresh(tab, 2, 10, 2)
 
   answer(tab, ["Clean"])
   tab.reload()
@@ -49,7 +45,7 @@ test "a spilled check is the same check" {
 }
 
 test "a spilled try uses up no try, and can still be taken back" {
-  tab = open_after(["Clotted", "Dry", "Split", "Clean", "Clean", "Clotted"])
+  tab = open_after(ink_and_pen)
   tab.click(labels.mend)
   expect_kept(tab, "10 ink : 5 water")
   for button in [labels.not_done, labels.mend] { tab.click(button) }

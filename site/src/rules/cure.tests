@@ -1,14 +1,11 @@
 import json
-import ./helpers { after, curing_sitting, going_on, watered }
+import ./helpers { after, all_three, curing_sitting, going_on, ink_and_pen, watered }
 import ./look { Look }
 import ./move { Move }
 import ./plan
 
 const mend = Move.press(:mend)
 const use_another = Move.press(:use_another)
-
-const ink_and_pen = [Look.clotted, :dry, :split, :clean, :clean, :clotted]
-const all_three = [Look.clotted, :split, :beaded, :clean, :split, :clotted]
 
 fn stage(notebook: Notebook) -> Stage? { progress(notebook.trials)?.stage }
 

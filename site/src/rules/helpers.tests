@@ -12,6 +12,11 @@ pub fn watered(ink: Drops, added: Drops) -> Mix { Mix { ink, added, additive: :w
 
 pub fn stocked(ink: Drops, added: Drops) -> Mix { Mix { ink, added, additive: :stock } }
 
+// Answers that reach a verdict. The first blames her pen and ink, with a mix of 10 : 5, and the
+// second her paper too, with one of 10 : 2.
+pub const ink_and_pen = [Look.clotted, :dry, :split, :clean, :clean, :clotted]
+pub const all_three = [Look.clotted, :split, :beaded, :clean, :split, :clotted]
+
 pub fn after(looks: [Look]) -> Notebook {
   var notebook = Notebook()
   for look in looks {

@@ -1,12 +1,10 @@
 // How each move bears on the count of the ink that's been drawn from the inkwell.
 import json
-import ./helpers { after, curing_sitting, going_on }
+import ./helpers { after, curing_sitting, going_on, ink_and_pen }
 import ./notebook { Uncounted }
 
 // These samples take 10, 6 and 16 drops of ink.
 const topped_up = [Look.clotted, :feathered, :clean, :clean]
-
-const ink_and_pen = [Look.clotted, :dry, :split, :clean, :clean, :clotted]
 
 test "ink is counted, whether it starts a sample or is added, and water and stock aren't" {
   expect after(topped_up).ink_drawn() == 32

@@ -1,5 +1,7 @@
 import test_tabs { BrowserTab, css, open_tab }
-import ../driving { answer, correct, open_after, text_of }
+import ../driving {
+  answer, correct, expect_fresh, open_after, start_sample, text_of, throw_away_if_mixed,
+}
 import ../labels
 
 with test_tabs
@@ -24,26 +26,19 @@ test "a corrected answer drops the later trials, and never adds to the old sampl
   correct(tab, 2, "Dry")
   expect text_of(tab, ".outcome") == "1. Clotted | 2. Dry"
   expect tab.is_focused(css("#heading"))
-  expect tab.texts(css(".tasks li"))[..3] == [
-    "Throw the old sample away, and rinse the dish. Don't pour it back.",
-    "With a clean dropper, put 10 drops of ink from the inkwell in a clean, dry dish.",
-    "Add 5 drops of water to the dish, and stir.",
-  ]
+  expect_fresh(tab, 3, 10, 5)
 }
 
 test "a sample that's dropped from the notebook is still thrown away" {
   for (look, then) in [
-    ("Clotted", "With a clean dropper, put 10 drops of ink from the inkwell in a clean, dry dish."),
+    ("Clotted", start_sample(10)),
     ("Ragged", "Borrow a reed of about the same width that's known to write well."),
   ] {
     tab = open_tab("/", browser: look)
     answer(tab, ["Pale", "Dry"])
     correct(tab, 1, look)
     tab.reload()
-    expect tab.texts(css(".tasks li"))[..2] == [
-      "Throw the old sample away, if you mixed one, and rinse the dish. Don't pour it back.",
-      then,
-    ]
+    expect tab.texts(css(".tasks li"))[..2] == [throw_away_if_mixed, then]
   }
 }
 

@@ -1,5 +1,5 @@
 import test_tabs { css }
-import ../driving { answer, correct, open_after, text_of, try_out }
+import ../driving { answer, correct, expect_fresh, open_after, text_of, try_out }
 import ../labels
 
 with test_tabs
@@ -68,11 +68,7 @@ test "a recipe isn't checked with a dish that has moved on since its sample" {
     == "It's your ink and pen | The sample that wrote cleanly had 2 drops of water to 10 of ink."
   expect tab.attribute(css(".tally"), "aria-label") == "Drops in the sample"
   tab.click(labels.mend)
-  expect tab.texts(css(".tasks li"))[..3] == [
-    "Throw the old sample away, and rinse the dish. Don't pour it back.",
-    "With a clean dropper, put 10 drops of ink from the inkwell in a clean, dry dish.",
-    "Add 2 drops of water to the dish, and stir.",
-  ]
+  expect_fresh(tab, 6, 10, 2)
 }
 
 test "a small dose is rounded to the nearest drop" {
