@@ -138,6 +138,17 @@ test "the first stroke is written with a wiped pen, even in a browser that has n
   ]
 }
 
+test "an answer that couldn't be saved says so, and lasts until a reload" {
+  warning = "Your changes couldn't be saved on this device."
+  tab = open_after(["Clotted"])
+  expect not tab.screen().contains(warning)
+  tab.set_storage_full(true)
+  answer(tab, ["Dry"])
+  expect text_of(tab, ".eyebrow").starts_with("Trial 3 ") and tab.screen().contains(warning)
+  tab.reload()
+  expect text_of(tab, ".eyebrow").starts_with("Trial 2 ")
+}
+
 test "a saved notebook whose drops don't add up isn't loaded" {
   tab = open_after(["Clotted", "Dry", "Dry"])
   saved = tab.stored(:local, "notebook") else panic("nothing was saved")

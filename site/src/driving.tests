@@ -9,6 +9,13 @@ import ./rules/setup { Setup, Source }
 pub const ink_and_pen = helpers.ink_and_pen.map(look => labels.card(look))
 pub const all_three = helpers.all_three.map(look => labels.card(look))
 
+// Her pen splits, her paper beads, and her ink is clean from 47.5% to 52.5% of water. Each stroke
+// takes 0.6 of a drop, so trial 6's 10 : 10 really holds 52.8%.
+pub const due_a_retest = [
+  "Clotted", "Clotted", "Split", "Beaded", "Dry", "Feathered", "Dry", "Clean", "Dry", "Dry",
+  "Clotted",
+]
+
 // As the page saved ink_and_pen before there were cures, or a count of the ink drawn.
 pub const uncured: Str = embed "uncured.json"
 

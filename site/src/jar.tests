@@ -66,6 +66,16 @@ test "no jar is mentioned on a first visit, or after one more Start over" {
   expect not tab.screen().contains("jar")
 }
 
+test "no jar follows a pen that's past mending" {
+  tab = open_after(["Split", "Clean"])
+  try_out(tab, labels.mend, ["Split", "Split", "Split"])
+  expect text_of(tab, ".eyebrow, #heading") == "After 5 trials | Show your teacher"
+  start_over(tab)
+  expect text_of(tab, "#heading") == "Write one test stroke" and not tab.screen().contains("jar")
+  answer(tab, ["Clean"])
+  expect not tab.screen().contains("jar")
+}
+
 test "a new practice desk has new ink, and no jar" {
   tab = open_after([])
   tab.click(labels.practice)

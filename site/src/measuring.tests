@@ -247,6 +247,17 @@ test "the ink of trials that a changed answer dropped comes off, though it isn't
   ]
 }
 
+test "looking again keeps the count, if it changes nothing" {
+  tab = open_after(["Clotted"])
+  correct(tab, 1, "Clotted")
+  answer(tab, ["Clean"])
+  give_start(tab, "10")
+  expect amounts(tab) == [
+    "10 ml, less 10 drops for samples, leaves 9.5 ml.",
+    "Add 38 drops of water to the inkwell, which makes 11.4 ml in all.",
+  ]
+}
+
 test "a try that's taken back may have drawn its ink, so she's asked to measure" {
   tab = open_after(ink_and_pen)
   for button in [labels.mend, labels.not_done, labels.mend] { tab.click(button) }

@@ -1,17 +1,10 @@
 // A search that runs out between two samples, where one was topped up, worked through on the page.
 import test_tabs { BrowserTab, css }
-import ./driving { answer, correct, expect_fresh, open_after, open_saved, text_of }
+import ./driving { answer, correct, due_a_retest, expect_fresh, open_after, open_saved, text_of }
 
 with test_tabs
 
-// Her pen splits, her paper beads, and her ink is clean from 47.5% to 52.5% of water. Each stroke
-// takes 0.6 of a drop, so trial 6's 10 : 10 really holds 52.8%.
-const curable = [
-  "Clotted", "Clotted", "Split", "Beaded", "Dry", "Feathered", "Dry", "Clean", "Dry", "Dry",
-  "Clotted",
-]
-
-// As an older page saved those, when it had given up.
+// As an older page saved due_a_retest, when it had given up.
 const given_up: Str = embed "given_up_topped_up.json"
 
 // This runs out between 13 : 10 and 13 : 11, which were both topped up.
@@ -19,8 +12,14 @@ const both_topped_up = [
   "Clotted", "Split", "Beaded", "Dry", "Dry", "Feathered", "Dry", "Feathered", "Clotted",
 ]
 
-fn expect_fresh_on_borrowed(tab: BrowserTab, trial: Int, ink: Int, water: Int) {
-  expect_fresh(tab, trial, ink, water)
+fn expect_fresh_on_borrowed(
+  tab: BrowserTab,
+  trial: Int,
+  ink: Int,
+  added: Int,
+  additive: Str = "water",
+) {
+  expect_fresh(tab, trial, ink, added, additive: additive)
   expect tab.texts(css(".tasks li"))[3..] == [
     "Wipe the borrowed pen clean, and dip it in the dish.",
     "Write the stroke on the borrowed paper.",
@@ -32,7 +31,7 @@ fn expect_given_up(tab: BrowserTab, trials: Int) {
 }
 
 test "ink isn't given up on a topped-up sample, whose mix is clean when it's fresh" {
-  tab = if each(false, true) { open_saved(given_up) } else { open_after(curable) }
+  tab = if each(false, true) { open_saved(given_up) } else { open_after(due_a_retest) }
   expect_fresh_on_borrowed(tab, 12, 10, 10)
   answer(tab, ["Clean", "Split", "Beaded"])
   expect text_of(tab, ".eyebrow, #heading") == "After 14 trials | It's your ink, pen and paper"
@@ -41,7 +40,7 @@ test "ink isn't given up on a topped-up sample, whose mix is clean when it's fre
 }
 
 test "the retest says why, and the chart shows which answer it replaces" {
-  tab = open_after(curable)
+  tab = open_after(due_a_retest)
   expect text_of(tab, ".eyebrow, #heading")
     == "Trial 12 · like trial 11, but for the ink | Retest it with a fresh sample"
   expect text_of(tab, ".reason")
@@ -58,18 +57,18 @@ test "the retest says why, and the chart shows which answer it replaces" {
 }
 
 test "changing a retest's answer goes on from the new one" {
-  tab = open_after(curable + ["Feathered"])
+  tab = open_after(due_a_retest + ["Feathered"])
   correct(tab, 12, "Dry")
   tab.reload()
   expect_fresh_on_borrowed(tab, 13, 10, 20)
 }
 
 test "a fresh answer that leans the same way ends the search" {
-  expect_given_up(open_after(curable + ["Feathered"]), 12)
+  expect_given_up(open_after(due_a_retest + ["Feathered"]), 12)
 }
 
 test "one that leans the other way reopens it" {
-  expect_fresh_on_borrowed(open_after(curable + ["Dry"]), 13, 10, 20)
+  expect_fresh_on_borrowed(open_after(due_a_retest + ["Dry"]), 13, 10, 20)
 }
 
 test "if both were topped up, the one with less water goes first" {
@@ -79,4 +78,18 @@ test "if both were topped up, the one with less water goes first" {
   expect_fresh_on_borrowed(tab, 11, 13, 11)
   answer(tab, ["Feathered"])
   expect_given_up(tab, 11)
+}
+
+test "samples with stock are retested too" {
+  tab = open_after([
+    "Pale", "Beaded", "Split", "Feathered", "Feathered", "Dry", "Feathered", "Dry", "Pale",
+  ])
+  for (trial, stock, look) in [(10, 10, "Feathered"), (11, 11, "Dry")] {
+    expect text_of(tab, "#heading") == "Retest it with a fresh sample"
+    expect_fresh_on_borrowed(tab, trial, 13, stock, additive: "stock")
+    answer(tab, [look])
+  }
+
+  expect_given_up(tab, 11)
+  expect text_of(tab, ".spread h3") == "Try other ink"
 }

@@ -1,6 +1,8 @@
 // She reports a spill on a trial whose sample was to be mixed afresh anyway.
 import test_tabs { BrowserTab, css }
-import ./driving { answer, correct, expect_fresh, ink_and_pen, open_after, text_of, throw_away }
+import ./driving {
+  answer, correct, due_a_retest, expect_fresh, ink_and_pen, open_after, text_of, throw_away,
+}
 import ./labels
 
 with test_tabs
@@ -42,6 +44,17 @@ test "a spilled check is the same check" {
   tab = open_after(["Clotted", "Dry", "Clean"])
   expect_kept(tab, "10 ink : 5 water")
   expect text_of(tab, "#heading") == "Check it with a fresh sample"
+}
+
+test "a spilled retest is the same retest, even after a reload" {
+  tab = open_after(due_a_retest)
+  expect_kept(tab, "10 ink : 10 water")
+  tab.reload()
+  expect text_of(tab, "#heading") == "Retest it with a fresh sample" and tab.is_visible(noted)
+  expect text_of(tab, ".bench b") == "10 ink : 10 water | Borrowed | Borrowed"
+  expect_fresh(tab, 12, 10, 10)
+  answer(tab, ["Feathered"])
+  expect text_of(tab, ".eyebrow, #heading") == "After 12 trials | Mixing didn't cure this ink"
 }
 
 test "a spilled try uses up no try, and can still be taken back" {

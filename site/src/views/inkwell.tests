@@ -46,6 +46,16 @@ test "amounts that make no sense get a sentence, and no recipe" {
   expect text_of(tab, ".dose") == "1.65 ml of water to 8.3 ml of ink"
 }
 
+test "milliliters are typed with no unit, and are rounded down to whole drops" {
+  tab = open_after(["Clotted", "Clean"])
+  tab.type(labels.ink_field, "10 ml")
+  expect text_of(tab, ".recipe")
+    == "Give each amount as a number from 2 to 1000, such as 12 or 7.5."
+  expect tab.is_disabled(labels.mix_inkwell)
+  tab.type(labels.ink_field, "2.04")
+  expect text_of(tab, ".dose") == "0.4 ml of water to 2 ml of ink"
+}
+
 test "there's no recipe until the ink has been shown to need one" {
   tab = open_after(["Split", "Dry", "Dry"])
   for look in ["Dry", "Clean", "Clean"] {
