@@ -8,7 +8,7 @@ import ./labels
 with test_tabs
 
 // Like ink_and_pen, this gives 10 : 5, from two samples of 10 drops.
-const ink_alone = ["Clotted", "Dry", "Clean", "Clean"]
+const ink_at_fault = ["Clotted", "Dry", "Clean", "Clean"]
 
 const too_little =
   "After the samples, less than 2 ml is left, which is too little to scale a recipe to."
@@ -32,7 +32,7 @@ fn expect_refused(tab: BrowserTab, reason: Str) {
 
 test "the recipe is scaled to what the samples have left" {
   warning = "If you've already poured this recipe, don't pour it again."
-  tab = open_after(ink_alone)
+  tab = open_after(ink_at_fault)
   tab.type(labels.ink_field, "10")
   expect not tab.is_checked(labels.from_start_box) and tab.is_visible(warning)
   expect amounts(tab) == ["Add 100 drops of water to the inkwell, which makes 15 ml in all."]
@@ -49,7 +49,7 @@ test "the recipe is scaled to what the samples have left" {
 }
 
 test "ticking the box changes no trial, verdict or proportion" {
-  tab = open_after(ink_alone)
+  tab = open_after(ink_at_fault)
   rest = "hgroup, .standing, figcaption, .proportions, .closing-in, .history"
   before = (text_of(tab, rest), tab.stored(:local, "notebook"))
   give_start(tab, "10")
@@ -105,7 +105,7 @@ test "and so are the samples of her tries" {
 }
 
 test "less than 2 ml left gives no amounts" {
-  tab = open_after(ink_alone)
+  tab = open_after(ink_at_fault)
   give_start(tab, "3")
   expect amounts(tab) == [
     "3 ml, less 20 drops for samples, leaves 2 ml.",
@@ -132,7 +132,7 @@ test "a liter is scaled too, and samples that took more than she typed leave not
 }
 
 test "what she types is checked before anything is taken off" {
-  tab = open_after(ink_alone)
+  tab = open_after(ink_at_fault)
   if each(false, true) { tab.click(labels.from_start_box) }
   for (ink, capacity, problem) in [
     ("", "", "Say how much ink you have, and the recipe will be scaled to it."),
@@ -148,7 +148,7 @@ test "what she types is checked before anything is taken off" {
 }
 
 test "the box is remembered as long as the milliliters" {
-  tab = open_after(ink_alone)
+  tab = open_after(ink_at_fault)
   give_start(tab, "10")
   tab.click(labels.mix_inkwell)
   tab.click(labels.not_done)
@@ -160,7 +160,7 @@ test "the box is remembered as long as the milliliters" {
     "practice" => for title in [labels.practice, labels.own_desk] { tab.click(title) }
     else => {
       start_over(tab)
-      answer(tab, ink_alone)
+      answer(tab, ink_at_fault)
     }
   }
 
@@ -229,7 +229,7 @@ test "she's warned twice that a measurement from before Start over won't do" {
 test "Practice has the box too" {
   tab = open_after([])
   tab.click(labels.practice)
-  answer(tab, ink_alone)
+  answer(tab, ink_at_fault)
   expect not tab.is_checked(labels.from_start_box)
   tab.click(labels.from_start_box)
   expect text_of(tab, ".subtraction") == "10 ml, less 20 drops for samples, leaves 9 ml."

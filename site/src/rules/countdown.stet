@@ -7,7 +7,7 @@ import ./dilution { falls_short, is_in_range, overshoots, share }
 import ./look { Look }
 import ./mix { Additive }
 import ./notebook { Step, Trial, first_step }
-import ./retest { has_retest, is_replaced, standing }
+import ./retest { has_retest, is_replaced, unreplaced }
 import ./setup { Respect, Setup, Source }
 
 part proofs/countdown
@@ -49,13 +49,13 @@ spec fn is_searching(step: Step, trials: [Trial]) -> Bool {
     and own_tools(last.step.setup) == 0
 
   // Water and stock only change places on the borrowed things, once the inkwell has been tried
-  // there. And once she has settled on those, she doesn't mix for her own again.
+  // there. And once she's mixing on those, she doesn't mix for her own again.
   is_same_additive = last.step.setup.sample is none
     or last.step.setup.sample?.additive == step.setup.sample?.additive
   may_mix = if own_tools(step.setup) == 0 {
     is_same_additive or has_tried_alone(trials)
   } else {
-    is_same_additive and not has_settled(trials)
+    is_same_additive and not is_mixing_on_borrowed(trials)
   }
 
   is_mixing = may_mix and is_next_mix(step, trials, step.setup)
@@ -79,9 +79,9 @@ spec fn is_retesting(step: Step, trials: [Trial]) -> Bool {
 }
 
 // So the mixing stays there until a stroke is clean, and no check is needed.
-pub spec fn stays_settled(trials: [Trial]) -> Bool {
+pub spec fn stays_on_borrowed(trials: [Trial]) -> Bool {
   if has_retest(trials) and latest_clean(trials) is none {
-    has_settled(trials) and has_tried_alone(trials) and check_due(trials) is none
+    is_mixing_on_borrowed(trials) and has_tried_alone(trials) and check_due(trials) is none
   }
 }
 
@@ -259,7 +259,7 @@ spec fn has_tried_alone(trials: [Trial]) -> Bool {
 }
 
 // Once the ink has been changed on the borrowed pen and paper, the mixing stays there.
-pub spec fn has_settled(trials: [Trial]) -> Bool {
+pub spec fn is_mixing_on_borrowed(trials: [Trial]) -> Bool {
   last = trials.last() else return false
   own_tools(last.step.setup) == 0 and changes_ink(last.step, trials[..trials.size - 1])
 }
@@ -285,18 +285,18 @@ spec fn left_in_search(trials: [Trial]) -> Int {
   last = trials.last() else return 90
 
   // There's a search with each additive, the stroke from the inkwell, and putting her things back.
-  once_settled = search_left(trials, :borrowed, :borrowed, :water)
+  on_borrowed = search_left(trials, :borrowed, :borrowed, :water)
     + search_left(trials, :borrowed, :borrowed, :stock)
     + one_if(not has_tried_alone(trials))
     + 6
-  if has_settled(trials) { return once_settled }
+  if is_mixing_on_borrowed(trials) { return on_borrowed }
   own_searches = if last.step.setup.sample is some(mix) {
     own_searches_left(trials, mix.additive)
   } else {
     63
   }
 
-  own_tools(last.step.setup) + own_searches + once_settled
+  own_tools(last.step.setup) + own_searches + on_borrowed
 }
 
 spec fn search_left(trials: [Trial], pen: Source, paper: Source, additive: Additive) -> Int {
@@ -379,9 +379,9 @@ pub proof fn counts_down(trials: [Trial], trial: Trial) {
 }
 
 proof fn retesting_counts_down(trials: [Trial], trial: Trial) {
-  require is_in_range(trials) and is_progress(trial.step, trials) and stays_settled(trials)
+  require is_in_range(trials) and is_progress(trial.step, trials) and stays_on_borrowed(trials)
   require has_retest(trials + [trial])
-  claim is_in_range(trials + [trial]) and stays_settled(trials + [trial])
+  claim is_in_range(trials + [trial]) and stays_on_borrowed(trials + [trial])
   claim 0 <= left_after_retest(trials + [trial]) < left_after_retest(trials)
   claim has_retest(trials)
     or (trials_left(trials) >= 6 and left_after_retest(trials) <= trials.size + 126)
@@ -395,7 +395,7 @@ proof fn retesting_counts_down(trials: [Trial], trial: Trial) {
 
 pub proof fn is_short(trials: [Trial]) {
   require is_on_course(trials) and not has_begun(trials)
-  claim is_in_range(trials) and stays_settled(trials)
+  claim is_in_range(trials) and stays_on_borrowed(trials)
   claim if has_retest(trials) {
     trials.size + left_after_retest(trials) <= 298 and trials.size <= 298
   } else {

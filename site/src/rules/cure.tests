@@ -99,9 +99,9 @@ test "a saved cure reads back, unless it's out of turn" {
   expect json.try_decode<Notebook>(saved.replace(`"look":"clotted"`, `"look":"clean"`)) is none
 }
 
-// The ticket's rules, from the verdict's faults and her answers since. It gives the stage, the
-// faults that are left, and the trial that the next one is to be like.
-fn by_the_ticket(found: Finding, answers: [Look], first_at: Int) -> (Stage, List<Respect>, Int) {
+// README.md's rules for the cure, from the verdict's faults and her answers since. It gives the
+// stage, the faults that are left, and the trial that the next one is to be like.
+fn plain_model(found: Finding, answers: [Look], first_at: Int) -> (Stage, List<Respect>, Int) {
   var left =
     [Respect.pen, :paper, :ink].filter(it => found.faults.any(fault => fault.respect == it))
   var like: Int = found.clean_at, failures = 0
@@ -146,7 +146,7 @@ fn check_cure(seed: Int) -> ignorable Set<Stage> {
     expect so_far.finding == found
     answers = trials[first_at..].map(trial => trial.look)
     expect (so_far.stage, so_far.left, Int(so_far.good_at))
-      == by_the_ticket(so_far.finding, answers, first_at)
+      == plain_model(so_far.finding, answers, first_at)
     reached.add(so_far.stage)
 
     for fault in so_far.finding.faults {
@@ -170,7 +170,7 @@ fn check_cure(seed: Int) -> ignorable Set<Stage> {
   reached
 }
 
-test "the cure goes as the ticket says" (seed: Int) { check_cure(seed) }
+test "the cure goes as a plain model of its rules does" (seed: Int) { check_cure(seed) }
 
 test "the sittings reach every stage" {
   var reached = Set<Stage>()

@@ -39,7 +39,7 @@ const finest_gap = 330
 // With less ink than this, one drop would be too large a step.
 const least_fresh_ink = 10
 
-pub table cure_for(lean: Lean) -> Additive {
+pub table additive_for(lean: Lean) -> Additive {
   :too_thick => :water
   :too_thin  => :stock
 }
@@ -73,7 +73,7 @@ pub fn bracket(trials: [Trial], bench: Setup, additive: Additive) -> Bracket {
     tried = trial.step.setup.sample else continue
     lean = trial.look.lean else continue
     if not trial.step.setup.has_tools_of(bench) or tried.additive != additive { continue }
-    if cure_for(lean) == additive {
+    if additive_for(lean) == additive {
       left.low = max(left.low, share(tried))
     } else {
       left.high = min(left.high else whole_share, share(tried))
@@ -88,7 +88,7 @@ spec fn respects(left: Bracket, trial: Trial, bench: Setup) -> Bool {
   tried = trial.step.setup.sample else return true
   lean = trial.look.lean else return true
   if not trial.step.setup.has_tools_of(bench) or tried.additive != left.additive { return true }
-  if cure_for(lean) == left.additive {
+  if additive_for(lean) == left.additive {
     share(tried) <= left.low
   } else {
     (left.high else whole_share) <= share(tried)
@@ -100,7 +100,7 @@ spec fn is_earned(left: Bracket, trials: [Trial], bench: Setup) -> Bool {
   is_low_earned = left.low == 0 or any trial in trials {
     has_sample_of(left.additive, bench, trial)
       and trial.look.lean is some(lean)
-      and cure_for(lean) == left.additive
+      and additive_for(lean) == left.additive
   }
 
   is_low_earned and (left.high is none or is_tried(left.additive, bench, trials))

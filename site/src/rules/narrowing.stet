@@ -49,7 +49,7 @@ fn attempt(earlier: [Trial], step: Step, look: Look?) -> Attempt? {
   if step.change_in(earlier) != :ink { return none }
 
   // A retest opens its own mix again.
-  others = retest.standing(earlier).filter(trial => trial.step.setup != step.setup)
+  others = retest.unreplaced(earlier).filter(trial => trial.step.setup != step.setup)
   left = dilution.bracket(others, step.setup, mix.additive)
   Attempt {
     number: earlier.size + 1,

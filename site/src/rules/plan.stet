@@ -11,14 +11,14 @@
 //
 // After the verdict, she only writes to test a remedy, which cure.stet sees to.
 import ./check { afresh, is_topped_up, is_trusted }
-import ./countdown { goes_on_mixing, is_progress, needs_no_second_check, stays_settled }
+import ./countdown { goes_on_mixing, is_progress, needs_no_second_check, stays_on_borrowed }
 import ./cure
-import ./dilution { cure_for, falls_short, has_run_out, is_in_range, is_tried }
+import ./dilution { additive_for, falls_short, has_run_out, is_in_range, is_tried }
 import ./finding { Finding, is_fair }
 import ./look { Look }
 import ./mix { Additive, Mix }
 import ./notebook { Jar, Notebook, Step, Trial, first_step }
-import ./retest { has_retest, is_due, is_topped_up_end, standing }
+import ./retest { has_retest, is_due, is_topped_up_end, unreplaced }
 import ./setup { Respect, Setup, ink_alone }
 
 // `beyond_mixing` means that no mix that's worth trying is left, even with a good pen and paper.
@@ -38,11 +38,11 @@ pub fn next(notebook: Notebook) -> Next {
   }
 
   claim if result == :beyond_mixing or is_retest {
-    every additive: Additive { is_tried_or_doubted(additive, standing(notebook.trials)) }
+    every additive: Additive { is_tried_or_doubted(additive, unreplaced(notebook.trials)) }
   }
 
   claim if (result == :beyond_mixing or is_retest) and is_in_range(notebook.trials) {
-    has_searched_to_the_end(standing(notebook.trials))
+    has_searched_to_the_end(unreplaced(notebook.trials))
   }
 
   // It's never given up between a too thick sample and a too thin one while either was topped up.
@@ -59,7 +59,7 @@ pub fn next(notebook: Notebook) -> Next {
 
   claim if result is :write(step)
       and is_in_range(notebook.trials)
-      and stays_settled(notebook.trials)
+      and stays_on_borrowed(notebook.trials)
       and not notebook.is_curing() {
     is_progress(step, notebook.trials)
   }
@@ -137,14 +137,14 @@ pub fn answer(edit notebook: Notebook, look: Look) -> ignorable Bool {
 // Whether the strongest mix still needed more of an additive, with a good pen on good paper.
 pub fn stops_short(trials: [Trial], additive: Additive) -> Bool {
   claim if is_in_range(trials) {
-    result == any trial in standing(trials) {
+    result == any trial in unreplaced(trials) {
       falls_short(trial, ink_alone, additive) is not none
         and trial.step.setup.sample is some(mix)
         and mix.added == 2 * mix.ink
     }
   }
 
-  dilution.bracket(standing(trials), ink_alone, additive).low >= dilution.largest_share
+  dilution.bracket(unreplaced(trials), ink_alone, additive).low >= dilution.largest_share
 }
 
 // The jar that she's told to start over with, if the page has given up.
@@ -217,8 +217,8 @@ spec fn is_inkwell_heeded(trials: [Trial]) -> Bool {
 proof fn heeds_inkwell(trials: [Trial], alone_at: Size) {
   require trials.get(alone_at) is some(alone) and alone.step.setup == ink_alone
   claim if trials[alone_at].look.lean is some(lean)
-      and has_run_out(cure_for(lean), ink_alone, standing(trials)) {
-    is_inkwell_heeded(standing(trials))
+      and has_run_out(additive_for(lean), ink_alone, unreplaced(trials)) {
+    is_inkwell_heeded(unreplaced(trials))
   }
 }
 
@@ -289,7 +289,7 @@ fn have_mixes_run_out(trials: [Trial]) -> Bool {
 fn trial_to_tune(trials: [Trial]) -> Size {
   claim result < trials.size
   claim not trials[result].step.setup.differs_in(trials[trials.size - 1].step.setup, :ink)
-  claim if countdown.has_settled(trials) { result == trials.size - 1 }
+  claim if countdown.is_mixing_on_borrowed(trials) { result == trials.size - 1 }
 
   last_at = trials.size - 1
   last = trials[last_at]
@@ -312,22 +312,22 @@ fn last_resort(notebook: Notebook, alone_at: Size) -> Step? {
   }
 
   claim if result is none {
-    every additive: Additive { is_tried_or_doubted(additive, standing(notebook.trials)) }
+    every additive: Additive { is_tried_or_doubted(additive, unreplaced(notebook.trials)) }
   }
 
   claim if result is none and is_in_range(notebook.trials) {
-    has_searched_to_the_end(standing(notebook.trials))
+    has_searched_to_the_end(unreplaced(notebook.trials))
   }
 
   claim if result is some(step) and is_in_range(notebook.trials) {
     goes_on_mixing(step, notebook.trials, ink_alone)
   }
 
-  first = cure_for(try notebook.trials[alone_at].look.lean)
+  first = additive_for(try notebook.trials[alone_at].look.lean)
   if tune_with(notebook, alone_at, first) is some(step) { return step }
 
   second = first.opposite()
-  tried = standing(notebook.trials)
+  tried = unreplaced(notebook.trials)
   prove if is_in_range(notebook.trials) { is_inkwell_heeded(tried) } by {
     heeds_inkwell(notebook.trials, alone_at)
   }
@@ -345,7 +345,7 @@ fn tune(notebook: Notebook, from: Size) -> Step? {
 
   trial = notebook.trials[from]
   lean = try trial.look.lean
-  tune_with(notebook, from, trial.step.setup.sample?.additive else cure_for(lean))
+  tune_with(notebook, from, trial.step.setup.sample?.additive else additive_for(lean))
 }
 
 fn tune_with(notebook: Notebook, from: Size, additive: Additive) -> Step? {
@@ -357,11 +357,11 @@ fn tune_with(notebook: Notebook, from: Size, additive: Additive) -> Step? {
   }
 
   claim if result is none {
-    is_tried(additive, notebook.trials[from].step.setup, standing(notebook.trials))
+    is_tried(additive, notebook.trials[from].step.setup, unreplaced(notebook.trials))
   }
 
   claim if result is none and is_in_range(notebook.trials) {
-    has_run_out(additive, notebook.trials[from].step.setup, standing(notebook.trials))
+    has_run_out(additive, notebook.trials[from].step.setup, unreplaced(notebook.trials))
   }
 
   claim if result is some(step) and is_in_range(notebook.trials) {
@@ -370,7 +370,7 @@ fn tune_with(notebook: Notebook, from: Size, additive: Additive) -> Step? {
   }
 
   bench = notebook.trials[from].step.setup
-  tried = standing(notebook.trials)
+  tried = unreplaced(notebook.trials)
   proof dilution.ends_are_off_half(tried, bench, additive)
   proof countdown.keeps_fresh_ends(notebook.trials, bench, additive)
   proof rules_out_failed_mix(notebook.trials, from, additive)
@@ -387,7 +387,7 @@ proof fn rules_out_failed_mix(trials: [Trial], from: Size, additive: Additive) {
 
   spec bench = trials[from].step.setup
   claim if bench.sample is some(mix) {
-    not dilution.bracket(standing(trials), bench, additive).has(mix)
+    not dilution.bracket(unreplaced(trials), bench, additive).has(mix)
   }
 
   retest.keeps_each_mix(trials, from)

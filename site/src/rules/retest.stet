@@ -5,7 +5,7 @@
 // mix. Each of the two that was topped up is mixed afresh for a retest, whose answer replaces its
 // own.
 import ./check { is_topped_up, is_trusted }
-import ./dilution { cure_for, falls_short, overshoots, share }
+import ./dilution { additive_for, falls_short, overshoots, share }
 import ./notebook { Trial }
 import ./setup { ink_alone }
 
@@ -72,7 +72,7 @@ pub fn replaced_by(trials: [Trial], at: Size) -> Size? {
 }
 
 // The trials that a search goes by, which are those whose answers haven't been replaced.
-pub fn standing(trials: [Trial]) -> List<Trial> {
+pub fn unreplaced(trials: [Trial]) -> List<Trial> {
   claim every at in 0..trials.size { is_replaced(trials, at) or result.has(trials[at]) }
   claim every trial in result {
     any at in 0..trials.size { trials[at] == trial and not is_replaced(trials, at) }
@@ -140,8 +140,8 @@ fn topped_up_end(trials: [Trial], at: Size) -> Int? {
     return none
   }
 
-  left = dilution.bracket(standing(trials), ink_alone, mix.additive)
+  left = dilution.bracket(unreplaced(trials), ink_alone, mix.additive)
   high = try left.high
-  end = if cure_for(lean) == mix.additive { left.low } else { high }
+  end = if additive_for(lean) == mix.additive { left.low } else { high }
   if left.has_fallen_short() and share(mix) == end { end } else { none }
 }

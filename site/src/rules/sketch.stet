@@ -4,7 +4,7 @@
 // has one check at most. So no real run is more than one trial longer than its longest.
 // It steps as far as the first retest, and `most_from_retest` counts the rest.
 // sketch.tests checks that it allows what the plan does.
-import ./dilution { Bracket, cure_for, share }
+import ./dilution { Bracket, additive_for, share }
 import ./look { Lean, Look }
 import ./mix { Additive, Mix }
 import ./setup { Setup, Source, own_setup }
@@ -78,7 +78,7 @@ pub fn next_mix(edit memo: Memo, range: (Int, Int), additive: Additive, dish: Mi
 pub fn Sketch.choices(self, edit memo: Memo) -> List<Setup> {
   if @stage == :blank { return [own_setup] }
   lean = @look.lean else panic("the sketch has no clean strokes")
-  additive = @last.sample?.additive else cure_for(lean)
+  additive = @last.sample?.additive else additive_for(lean)
   tools = tools_of(@last)
   may_mix = @unmixed is not none or not @has_run_out
   var found = List<Setup>()
@@ -88,7 +88,7 @@ pub fn Sketch.choices(self, edit memo: Memo) -> List<Setup> {
 
   if found.is_empty() {
     if tools != good_tools { return @loans() }
-    first = cure_for(@unmixed else return [ink_alone])
+    first = additive_for(@unmixed else return [ink_alone])
     @add_mixes(edit found, edit memo, tools, first)
     if found.is_empty() and @is_turning(first) {
       @add_mixes(edit found, edit memo, tools, first.opposite())
@@ -112,7 +112,7 @@ fn Sketch.is_turning(self, first: Additive) -> Bool {
 
 // The most trials that retests can lead to with none of them clean, once there are no choices left.
 pub fn Sketch.most_from_retest(self, edit memo: Memo) -> Int {
-  first = cure_for(@unmixed else panic("the inkwell is tried before any retest"))
+  first = additive_for(@unmixed else panic("the inkwell is tried before any retest"))
   (its, other) = (@tail(first, edit memo), @tail(first.opposite(), edit memo))
   if @is_turning(first) { return its.most + other.most }
   max(its.most, if its.most_to_turn is some(count) { count + other.most } else { 0 })
@@ -169,13 +169,13 @@ pub fn Sketch.record(edit self, edit memo: Memo, setup: Setup, look: Look) {
   if setup.sample is some(mix) and look.lean is some(lean) {
     @sample = mix
     if tools == good_tools {
-      needs_more = cure_for(lean) == mix.additive
+      needs_more = additive_for(lean) == mix.additive
       failure = Failure { share: share(mix), needs_more, is_topped_up: @is_topped_up }
       @failures[Int(mix.additive)] = with_failure(@failures[Int(mix.additive)], failure)
     }
 
     edit range = @ranges[slot(tools, mix.additive)]
-    if cure_for(lean) == mix.additive {
+    if additive_for(lean) == mix.additive {
       range.0 = max(range.0, share(mix))
     } else {
       range.1 = min(range.1, share(mix))

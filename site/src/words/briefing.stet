@@ -1,7 +1,7 @@
 // Puts a planned step into words.
 import ../rules/check
 import ../rules/chore { Chore, chores }
-import ../rules/dilution { cure_for, share }
+import ../rules/dilution { additive_for, share }
 import ../rules/mix { Additive, Mix }
 import ../rules/notebook { Notebook, Step, Trial }
 import ../rules/retest
@@ -58,7 +58,7 @@ fn purpose(step: Step, trials: [Trial]) -> (Text, Text) {
 
   if changed == :ink and step.setup.sample is some(mix) {
     before = earlier.step.setup.sample
-    if before is none and earlier.look.lean is some(lean) and cure_for(lean) != mix.additive {
+    if before is none and earlier.look.lean is some(lean) and additive_for(lean) != mix.additive {
       return (mixing_title(mix, before), turning_reason(mix.additive, step.setup, trials))
     }
 
@@ -107,7 +107,7 @@ fn mixing_reason(mix: Mix, earlier: Trial) -> Text {
 fn turning_reason(additive: Additive, bench: Setup, trials: [Trial]) -> Text {
   dropped = additive.opposite()
   fault = if additive == :water { "too thick" } else { "too thin" }
-  evidence = if dilution.bracket(retest.standing(trials), bench, dropped).has_fallen_short() {
+  evidence = if dilution.bracket(retest.unreplaced(trials), bench, dropped).has_fallen_short() {
     "{dropped.name} didn't cure it, and a sample with {additive.name} still came out {fault}"
   } else if retest.has_retest(trials) {
     "every sample with {dropped.name} that still counts came out {fault}"

@@ -153,7 +153,7 @@ proof fn fresh_ends_are_earned(trials: [Trial], bench: Setup, additive: Additive
 
 pub proof fn keeps_fresh_ends(trials: [Trial], bench: Setup, additive: Additive) {
   spec ends = fresh_ends(trials, bench.pen, bench.paper, additive)
-  spec left = dilution.bracket(standing(trials), bench, additive)
+  spec left = dilution.bracket(unreplaced(trials), bench, additive)
   claim ends.0 <= left.low and (left.high else 10_000) <= ends.1
 
   fresh_ends_are_earned(trials, bench, additive)
