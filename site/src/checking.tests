@@ -9,12 +9,6 @@ with test_tabs
 const unchecked_recipe: Str = embed "unchecked_recipe.json"
 const unchecked_twice: Str = embed "unchecked_twice.json"
 
-test "a topped-up sample gives no recipe, since the pen has taken ink that wasn't counted" {
-  // At half a drop a stroke, this dish of 10 : 10 holds 51.3% water, and the recipe would give 50%.
-  tab = open_after(["Clotted", "Dry", "Dry", "Clean"])
-  expect tab.count(css(".recipe")) == 0
-}
-
 test "a check that passes gives the verdict and the recipe" {
   tab = open_after(["Clotted", "Dry", "Clean"])
   expect text_of(tab, ".eyebrow, #heading")
@@ -37,6 +31,7 @@ test "a check that passes gives the verdict and the recipe" {
 }
 
 test "after a check that fails, every sample is mixed afresh, and there's no second check" {
+  // At half a drop a stroke, this dish of 10 : 10 holds 51.3% water, and a recipe would give 50%.
   tab = open_after(["Clotted", "Dry", "Dry", "Clean"])
   expect_fresh(tab, 5, 10, 10)
   answer(tab, ["Dry"])

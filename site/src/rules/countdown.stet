@@ -183,6 +183,9 @@ pub spec fn mixes_left(low: Int, high: Int) -> Int {
 // The strongest sample that fell short.
 pub spec fn low_end(trials: [Trial], pen: Source, paper: Source, additive: Additive) -> Int {
   claim result >= 0
+  claim every trial in trials {
+    (falls_short(trial, Setup { pen, paper, sample: none }, additive) else 0) <= result
+  }
 
   last = trials.last() else return 0
   max(
@@ -194,6 +197,10 @@ pub spec fn low_end(trials: [Trial], pen: Source, paper: Source, additive: Addit
 // The weakest that overshot, or the whole dish if none has.
 pub spec fn high_end(trials: [Trial], pen: Source, paper: Source, additive: Additive) -> Int {
   claim result <= 10_000
+  claim every trial in trials {
+    (overshoots(trial, Setup { pen, paper, sample: none }, additive) else 10_000) >= result
+  }
+
   claim if is_in_range(trials) { result <= 6666 or result == 10_000 }
 
   last = trials.last() else return 10_000

@@ -58,12 +58,13 @@ pub fn Bracket.has_fallen_short(self) -> Bool { @low > 0 }
 pub fn bracket(trials: [Trial], bench: Setup, additive: Additive) -> Bracket {
   claim result.additive == additive
   claim 0 <= result.low <= whole_share and 0 <= (result.high else 0) <= whole_share
-  claim every trial in trials { respects(result, trial, bench) }
-  claim is_earned(result, trials, bench)
+
+  // Nothing is ruled out without a sample on this pen and paper.
   claim result.low == 0 or any trial in trials { falls_short(trial, bench, additive) == result.low }
   claim result.high is none
     or any trial in trials { overshoots(trial, bench, additive) == result.high }
 
+  // A sample that failed there rules out itself and everything beyond it.
   claim result.low == low_end(trials, bench.pen, bench.paper, additive)
   claim (result.high else 10_000) == high_end(trials, bench.pen, bench.paper, additive)
     and result.high != 10_000
@@ -81,29 +82,6 @@ pub fn bracket(trials: [Trial], bench: Setup, additive: Additive) -> Bracket {
   }
 
   left
-}
-
-// A sample that failed on this pen and paper rules out itself and everything beyond it.
-spec fn respects(left: Bracket, trial: Trial, bench: Setup) -> Bool {
-  tried = trial.step.setup.sample else return true
-  lean = trial.look.lean else return true
-  if not trial.step.setup.has_tools_of(bench) or tried.additive != left.additive { return true }
-  if additive_for(lean) == left.additive {
-    share(tried) <= left.low
-  } else {
-    (left.high else whole_share) <= share(tried)
-  }
-}
-
-// Nothing is ruled out without a sample on this pen and paper.
-spec fn is_earned(left: Bracket, trials: [Trial], bench: Setup) -> Bool {
-  is_low_earned = left.low == 0 or any trial in trials {
-    has_sample_of(left.additive, bench, trial)
-      and trial.look.lean is some(lean)
-      and additive_for(lean) == left.additive
-  }
-
-  is_low_earned and (left.high is none or is_tried(left.additive, bench, trials))
 }
 
 pub spec fn is_tried(additive: Additive, bench: Setup, trials: [Trial]) -> Bool {

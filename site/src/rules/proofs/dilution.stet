@@ -4,10 +4,6 @@ part of dilution
 // Drops are whole, so no mix is very near half and half without being just that.
 pub spec fn is_off_half(share: Int) -> Bool { share <= 4871 or share == 5000 or share >= 5128 }
 
-pub proof fn shares_are_spaced(mix: Mix) {
-  claim 250 <= share(mix) <= 9750 and is_off_half(share(mix))
-}
-
 // Enough of the fresh samples to cover the range, as drops of ink and of additive, weakest first.
 const stones = [
   (39, 1), (27, 1), (21, 1), (17, 1), (14, 1), (12, 1), (21, 2), (28, 3), (25, 3), (15, 2),
