@@ -20,6 +20,12 @@ pub spec fn is_trusted(step: Step, earlier: [Trial]) -> Bool {
   step.setup.sample is none or is_as_mixed(step, earlier)
 }
 
+pub spec fn has_none_that_count(trials: [Trial]) -> Bool {
+  every at in 0..trials.size {
+    trials[at].look != :clean or not is_trusted(trials[at].step, trials[..at])
+  }
+}
+
 pub fn is_topped_up(step: Step, earlier: [Trial]) -> Bool {
   claim result != is_trusted(step, earlier)
 

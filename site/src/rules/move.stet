@@ -1,7 +1,9 @@
 // Everything that she can do to her notebook. The page changes it in no other way.
+import ./check
 import ./countdown { is_on_course }
 import ./cure { Deed, before_cure, has_begun }
 import ./dilution { is_in_range }
+import ./giving_up
 import ./look { Look }
 import ./notebook { Notebook }
 import ./plan
@@ -80,7 +82,7 @@ pub fn make_move(edit notebook: Notebook, move: Move) {
     :correct(at, look) => notebook.correct(at, look)
     :press(deed) => notebook.press(deed)
     :take_back => notebook.take_back()
-    :start_over => notebook.start_over(plan.jar_offered(notebook))
+    :start_over => notebook.start_over(giving_up.jar_offered(notebook))
   }
 }
 
@@ -111,7 +113,7 @@ pub fn after_moves(moves: [Move]) -> Notebook {
   // No second search begins until the ink has been tried unmixed, with a good pen on good paper.
   spec has_water = any trial in result.trials { trial.step.setup.sample?.additive == :water }
   spec has_stock = any trial in result.trials { trial.step.setup.sample?.additive == :stock }
-  claim if has_water and has_stock and plan.has_none_that_count(result.trials) {
+  claim if has_water and has_stock and check.has_none_that_count(result.trials) {
     any trial in result.trials {
       trial.step.setup == Setup { pen: :borrowed, paper: :borrowed, sample: none }
     }

@@ -10,16 +10,22 @@
 // The ink isn't given up while retest.stet has a sample to mix afresh.
 //
 // After the verdict, she only writes to test a remedy, which cure.stet sees to.
-import ./check { afresh, is_topped_up, is_trusted }
+import ./check { afresh, has_none_that_count, is_topped_up }
 import ./countdown { goes_on_mixing, is_progress, needs_no_second_check, stays_on_borrowed }
 import ./cure
-import ./dilution { additive_for, falls_short, has_run_out, is_in_range, is_tried }
+import ./dilution { additive_for, has_run_out, is_in_range, is_tried }
 import ./finding { Finding, is_fair }
+import ./giving_up {
+  has_failed_unmixed, has_searched_to_the_end, is_clean_stroke_refuted, is_ink_alone_to_blame,
+  is_inkwell_heeded, is_tried_or_doubted,
+}
 import ./look { Look }
 import ./mix { Additive, Mix }
-import ./notebook { Jar, Notebook, Step, Trial, first_step }
+import ./notebook { Notebook, Step, Trial, first_step }
 import ./retest { has_retest, is_due, is_topped_up_end, unreplaced }
 import ./setup { Respect, Setup, ink_alone }
+
+part proofs/plan
 
 // `beyond_mixing` means that no mix that's worth trying is left, even with a good pen and paper.
 pub type Next = write(Step) | found(Finding) | beyond_mixing
@@ -132,94 +138,6 @@ pub fn answer(edit notebook: Notebook, look: Look) -> ignorable Bool {
   :write(step) = next(notebook) else return false
   notebook.record(step, look)
   true
-}
-
-// Whether the strongest mix still needed more of an additive, with a good pen on good paper.
-pub fn stops_short(trials: [Trial], additive: Additive) -> Bool {
-  claim if is_in_range(trials) {
-    result == any trial in unreplaced(trials) {
-      falls_short(trial, ink_alone, additive) is not none
-        and trial.step.setup.sample is some(mix)
-        and mix.added == 2 * mix.ink
-    }
-  }
-
-  dilution.bracket(unreplaced(trials), ink_alone, additive).low >= dilution.largest_share
-}
-
-// The jar that she's told to start over with, if the page has given up.
-pub fn jar_offered(notebook: Notebook) -> Jar? {
-  if next(notebook) != :beyond_mixing { return none }
-  if stops_short(notebook.trials, :water) { :thinned } else { :other_ink }
-}
-
-// She's never told to give up on her ink after a clean stroke that counts, or while her pen or
-// paper is in play.
-spec fn is_ink_alone_to_blame(trials: [Trial]) -> Bool {
-  last = trials.last() else return false
-  last.step.setup.pen == :borrowed
-    and last.step.setup.paper == :borrowed
-    and has_none_that_count(trials)
-}
-
-pub spec fn has_none_that_count(trials: [Trial]) -> Bool {
-  every at in 0..trials.size {
-    trials[at].look != :clean or not is_trusted(trials[at].step, trials[..at])
-  }
-}
-
-spec fn is_clean_stroke_refuted(trials: [Trial]) -> Bool {
-  at = trials.find_last_where(trial => trial.look == :clean) else return true
-  any later in at + 1..trials.size {
-    trials[later].step.setup == trials[at].step.setup and trials[later].step.pour is :fresh(_)
-  }
-}
-
-// Nor before it has failed straight from the inkwell, with a good pen on good paper.
-spec fn has_failed_unmixed(trials: [Trial]) -> Bool {
-  any trial in trials {
-    trial.step.setup == Setup { pen: :borrowed, paper: :borrowed, sample: none }
-      and trial.look != :clean
-  }
-}
-
-// Nor while the samples on that pen and paper all point to a kind of mix that she hasn't tried
-// there.
-spec fn is_tried_or_doubted(additive: Additive, trials: [Trial]) -> Bool {
-  any trial in trials {
-    trial.step.setup.pen == :borrowed
-      and trial.step.setup.paper == :borrowed
-      and trial.step.setup.sample is some(mix)
-      and (mix.additive == additive
-        or trial.look.lean == if additive == :water { :too_thin } else { :too_thick })
-  }
-}
-
-// Nor before each search that the strokes there call for is down to its finest step. The stroke
-// from the inkwell calls for one. The samples call for an additive if one of them needed more of
-// it, or if none needed more of the other.
-spec fn has_searched_to_the_end(trials: [Trial]) -> Bool {
-  wants_water = any trial in trials { falls_short(trial, ink_alone, :water) is not none }
-  wants_stock = any trial in trials { falls_short(trial, ink_alone, :stock) is not none }
-  is_water_done = if wants_water or not wants_stock { has_run_out(:water, ink_alone, trials) }
-  is_stock_done = if wants_stock or not wants_water { has_run_out(:stock, ink_alone, trials) }
-  is_inkwell_heeded(trials) and is_water_done and is_stock_done
-}
-
-spec fn is_inkwell_heeded(trials: [Trial]) -> Bool {
-  any trial in trials {
-    trial.step.setup == ink_alone
-      and trial.look.lean is some(lean)
-      and has_run_out(if lean == :too_thick { :water } else { :stock }, ink_alone, trials)
-  }
-}
-
-proof fn heeds_inkwell(trials: [Trial], alone_at: Size) {
-  require trials.get(alone_at) is some(alone) and alone.step.setup == ink_alone
-  claim if trials[alone_at].look.lean is some(lean)
-      and has_run_out(additive_for(lean), ink_alone, unreplaced(trials)) {
-    is_inkwell_heeded(unreplaced(trials))
-  }
 }
 
 fn put_back(notebook: Notebook, clean_at: Size) -> Next {
@@ -380,26 +298,6 @@ fn tune_with(notebook: Notebook, from: Size, additive: Additive) -> Step? {
   proof if bench.sample is some(before) { dilution.alike_mixes_have_one_share(mix, before) }
   setup = Setup { ..bench, sample: mix }
   Step { from, setup, pour: if notebook.dish() is none { :fresh(mix) } else { pour } }
-}
-
-proof fn rules_out_failed_mix(trials: [Trial], from: Size, additive: Additive) {
-  require from < trials.size and trials[from].look != :clean and has_none_that_count(trials)
-
-  spec bench = trials[from].step.setup
-  claim if bench.sample is some(mix) {
-    not dilution.bracket(unreplaced(trials), bench, additive).has(mix)
-  }
-
-  retest.keeps_each_mix(trials, from)
-  if bench.sample is some(mix) {
-    prove every trial in trials {
-      if trial.step.setup.sample is some(other) and other.writes_like(mix) {
-        dilution.share(other) == dilution.share(mix)
-      }
-    } by {
-      if trial.step.setup.sample is some(other) { dilution.alike_mixes_have_one_share(other, mix) }
-    }
-  }
 }
 
 // The sample after a stroke from the inkwell is always a fresh one. Its proportions still follow on

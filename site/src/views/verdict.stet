@@ -1,7 +1,7 @@
 // How the trials end: what's at fault, the strokes that show it, and what to do.
 import ../desk
 import ../rules/finding { Fault, Finding }
-import ../rules/plan
+import ../rules/giving_up
 import ../rules/setup { Respect }
 import ../words/curing
 import ../words/names { choice_of, look_title }
@@ -122,7 +122,7 @@ pub view BeyondMixing() {
   </Heading>
   <Ending at={desk.notebook.trials.size - 1}>
     <div class="stack">
-      if plan.jar_offered(desk.notebook) == :thinned {
+      if giving_up.jar_offered(desk.notebook) == :thinned {
         <Advice remedy={remedies.for_dried_ink}/>
         <p class="aside">"Try the jar first. “Try other ink” is for when the jar fails."</p>
       }

@@ -1,8 +1,8 @@
 // Puts an ending into words.
 import ../rules/finding { Finding }
+import ../rules/giving_up { stops_short }
 import ../rules/mix { Additive, Mix }
 import ../rules/notebook { Trial }
-import ../rules/plan { stops_short }
 import ../rules/setup { Respect }
 
 fn blamed(finding: Finding, is_blamed: Bool) -> List<Respect> {
