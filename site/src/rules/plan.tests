@@ -1,7 +1,8 @@
 import ./finding { Fault }
 import ./helpers { after, sitting, stocked, watered }
 import ./look { Lean }
-import ./setup { own_setup }
+import ./retest { has_retest }
+import ./setup { Respect, Setup, ink_alone, own_setup }
 
 fn step_after(looks: [Look]) -> Step {
   :write(step) = next(after(looks)) else panic("there's no next step")

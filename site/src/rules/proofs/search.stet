@@ -1,5 +1,5 @@
-// The steps behind plan.stet's claims.
-part of plan
+// The steps behind search.stet's claims.
+part of search
 
 proof fn heeds_inkwell(trials: [Trial], alone_at: Size) {
   require trials.get(alone_at) is some(alone) and alone.step.setup == ink_alone
