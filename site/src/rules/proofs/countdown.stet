@@ -1,6 +1,8 @@
 // The steps behind countdown.stet's lemmas.
 part of countdown
 
+// These tie the specs to what check.stet finds.
+
 spec fn counts(trials: [Trial], at: Int) -> Bool {
   trials.get(at) is some(trial) and trial.look == :clean and is_trusted(trial.step, trials[..at])
 }
@@ -35,6 +37,8 @@ pub proof fn finds_check_due(trials: [Trial]) {
 
   if not trials.is_empty() { finds_check_due(trials[..trials.size - 1]) }
 }
+
+// These are for the count before a retest.
 
 proof fn search_narrows(
   trials: [Trial],
@@ -122,6 +126,8 @@ proof fn clean_rules_nothing_out(
   claim search_left(trials + [clean] + [later], pen, paper, additive)
     == search_left(trials + [later], pen, paper, additive)
 }
+
+// These are for the count after one.
 
 proof fn replaces_for_good(trials: [Trial], trial: Trial, count: Int) {
   require 0 <= count <= trials.size
