@@ -4,10 +4,10 @@
 // has one check at most. So no real run is more than one trial longer than its longest.
 // It steps as far as the first retest, and `most_from_retest` counts the rest.
 // sketch.tests checks that it allows what the plan does.
-import ./dilution { Bracket, additive_for, share }
-import ./look { Lean, Look }
-import ./mix { Additive, Mix }
-import ./setup { Setup, Source, own_setup }
+import /site/src/rules/dilution { Bracket, additive_for, share }
+import /site/src/rules/look { Lean, Look }
+import /site/src/rules/mix { Additive, Mix }
+import /site/src/rules/setup { Setup, Source, own_setup }
 import ./sketch_retests { Failure, Tail, tail_of, with_failure }
 
 // A stroke with her own pen or paper. The same look on the same ink sends the mixing back there.

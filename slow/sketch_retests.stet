@@ -1,6 +1,6 @@
 // The part of sketch.stet's model that follows the first retest. Every sample is fresh by then, so
 // each search can be counted by itself.
-import ./dilution { share }
+import /site/src/rules/dilution { share }
 import ./sketch { Memo, next_mix, open }
 
 // A sample that failed with the borrowed pen and paper.

@@ -1,8 +1,8 @@
-import ./check
-import ./helpers { sitting }
-import ./notebook { Notebook }
-import ./plan
-import ./retest
+import /site/src/rules/check
+import /site/src/rules/helpers { sitting }
+import /site/src/rules/notebook { Notebook }
+import /site/src/rules/plan
+import /site/src/rules/retest
 
 fn has_clean(notebook: Notebook) -> Bool { check.counted_at(notebook.trials) is not none }
 
