@@ -6,10 +6,10 @@ import widgets/tabs
 import ./desk { Mode }
 import ./views/closing_in { ClosingIn }
 import ./views/history { History }
-import ./views/inkwell { Typed }
 import ./views/practice { Disclosure }
 import ./views/trial { NextTrial }
 import ./views/verdict { BeyondMixing, Verdict }
+import ./words/typed { Typed, basis_of }
 
 const config = site.Config { base: "./" }
 
@@ -70,7 +70,8 @@ view Masthead() {
 
 view Desk() {
   <div class="desk">
-    <Next key={(desk.notebook.trials, desk.notebook.unlisted)}/>
+    // A new key starts Next afresh, which clears the typed amounts.
+    <Next key={basis_of(desk.notebook)}/>
     if desk.next is not :write(_) and desk.secret is some(trouble) {
       <Disclosure trouble={trouble}/>
     }
@@ -79,8 +80,7 @@ view Desk() {
   </div>
 }
 
-// The typed amounts last until an answer is given or changed, in any tab, since more ink may be
-// drawn after that. So "Not done yet" brings them back.
+// The typed amounts are kept here, so that they outlast the verdict's view while a dose is tried.
 view Next() {
   var typed = Typed { ink: if desk.mode == :practice { "10" } else { "" } }
 

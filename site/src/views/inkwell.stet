@@ -1,14 +1,12 @@
 import ../desk
 import ../rules/cure
 import ../rules/mix { Mix }
-import ../rules/recipe { ProvenMix, Recipe, Volume, drops_per_ml }
-import ../words/amounts { milliliters, read_volume }
+import ../rules/recipe { ProvenMix, Recipe, drops_per_ml }
+import ../words/amounts { milliliters }
 import ../words/names { drops_of }
+import ../words/typed { Typed }
 import ./tally { Tally }
 import ./tasks { Tasks }
-
-// The milliliters that she has typed, and whether the ink's are from before trial 1.
-pub data Typed { ink: Text, capacity: Text = "", is_from_start: Bool = false }
 
 // The sample that wrote cleanly, and the amounts for her inkwell once it's their turn.
 pub view InkRecipe(mix: Mix, edit typed: Typed) {
@@ -31,33 +29,27 @@ pub view InkRecipe(mix: Mix, edit typed: Typed) {
 }
 
 view Amounts(proven: ProvenMix, edit typed: Typed) {
-  live ink = read_volume(@typed.ink)
-  live capacity = read_volume(@typed.capacity)
-  live remainder = if @typed.is_from_start and @ink is some(ink) {
-    some(recipe.remainder(ink, desk.notebook))
-  } else {
-    none
-  }
+  live outcome = @typed.outcome(proven, desk.notebook)
 
-  live problem = if @typed.ink.is_blank() {
-    "Say how much ink you have, and the recipe will be scaled to it."
-  } else if @ink is none or (@capacity is none and not @typed.capacity.is_blank()) {
-    "Give each amount as a number from 2 to 1000, such as 12 or 7.5."
-  } else if @ink is some(ink) and @capacity is some(capacity) and ink > capacity {
-    "That's more ink than the inkwell holds."
-  } else if @remainder is some(remainder) {
-    amounts.refusal(remainder)
-  } else {
-    none
-  }
+  <Fields typed={edit @typed}/>
+  <div class="recipe stack" role="status">
+    match @outcome {
+      :problem(problem) => <p class="muted">{problem}</p>
+      :scaled(recipe, sum) => <Scaled recipe={recipe} sum={sum}/>
+    }
+  </div>
+  <div class="row">
+    <button
+      class="primary"
+      disabled={@outcome is :problem(_)}
+      on.click={if @outcome is :scaled(dose, _) { desk.press(:mix_inkwell(dose)) }}
+    >
+      "I've mixed my inkwell"
+    </button>
+  </div>
+}
 
-  live ink_now = if @remainder is some(:left(left)) { some(left) } else { @ink }
-  live scaled = if @problem is none and @ink_now is some(ink_now) {
-    some(proven.scaled(ink_now, @capacity))
-  } else {
-    none
-  }
-
+view Fields(edit typed: Typed) {
   <div class="fields">
     <label>
       "Ink in your inkwell, in ml"
@@ -81,28 +73,15 @@ view Amounts(proven: ProvenMix, edit typed: Typed) {
       <input inputmode="decimal" autocomplete="off" value={edit @typed.capacity}/>
     </label>
   </div>
-  <div class="recipe stack" role="status">
-    if @problem is some(problem) { <p class="muted">{problem}</p> }
-    if @problem is none and @ink is some(ink) and @remainder is some(:left(left)) {
-      <p class="subtraction">{amounts.subtraction(ink, left)}</p>
-      <p class="alert warning">
-        "Samples from before a Start over aren't taken off. If you measured before one, untick the box, and measure what's there now."
-      </p>
-    }
-    if @scaled is some(scaled) { <Scaled recipe={scaled}/> }
-  </div>
-  <div class="row">
-    <button
-      class="primary"
-      disabled={@scaled is none}
-      on.click={if @scaled is some(dose) { desk.press(:mix_inkwell(dose)) }}
-    >
-      "I've mixed my inkwell"
-    </button>
-  </div>
 }
 
-view Scaled(recipe: Recipe) {
+view Scaled(recipe: Recipe, sum: Text?) {
+  if sum is some(subtraction) {
+    <p class="subtraction">{subtraction}</p>
+    <p class="alert warning">
+      "Samples from before a Start over aren't taken off. If you measured before one, untick the box, and measure what's there now."
+    </p>
+  }
   <p class="dose">
     <b>"{milliliters(recipe.added)} of {recipe.mix.additive.name}"</b>
     " to {milliliters(recipe.kept)} of ink"

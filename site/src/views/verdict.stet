@@ -6,8 +6,9 @@ import ../rules/setup { Respect }
 import ../words/curing
 import ../words/names { choice_of, look_title }
 import ../words/remedies { Remedy }
+import ../words/typed { Typed }
 import ../words/verdict
-import ./inkwell { InkRecipe, Typed }
+import ./inkwell { InkRecipe }
 import ./standing { Standing }
 import ./stroke { Stroke }
 import ./tasks { Tasks }

@@ -1,5 +1,5 @@
 // Reads volumes that are typed in milliliters, and puts a recipe into words.
-import ../rules/recipe { Recipe, Remainder, Volume, drops_per_ml }
+import ../rules/recipe { Recipe, Volume, drops_per_ml }
 import ./names { drops_of }
 
 type Milliliters = Decimal(2)
@@ -21,19 +21,6 @@ pub fn milliliters(drops: Int) -> Text {
 pub fn subtraction(started_with: Volume, left: Volume) -> Text {
   drawn = (started_with - left).with_noun("drop", "drops")
   "{milliliters(started_with)}, less {drawn} for samples, leaves {milliliters(left)}."
-}
-
-// Why the ink that she started with gives no recipe, if it doesn't.
-pub fn refusal(remainder: Remainder) -> Text? {
-  reason = match remainder {
-    :left(_) => return none
-    :too_little =>
-      "After the samples, less than 2 ml is left, which is too little to scale a recipe to."
-    :unknown(:left_unanswered) => "You left a trial unanswered after it asked for ink from the inkwell, so the page can't tell how much the samples took."
-    :unknown(:older_notebook) => "You began these trials before this page kept count of all the ink that's drawn, so it can't tell how much the samples took."
-  }
-
-  "{reason} Untick the box, and measure what's there now."
 }
 
 pub fn recipe_tasks(recipe: Recipe) -> List<Text> {
