@@ -1,6 +1,6 @@
 // Tries every run of the plan's model, and prints the most trials that one can take.
 import /site/src/rules/look { Look }
-import /slow/sketch { Memo, Sketch, kind_of }
+import ./sketch { Memo, Sketch, kind_of }
 
 const every_look = Look.all.filter(look => look != :clean)
 const kinds = every_look.filter(look => kind_of(look) == look)

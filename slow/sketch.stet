@@ -1,5 +1,5 @@
-// A model of the plan while no clean stroke counts, which the page doesn't use. It forgets enough
-// that slow/longest_run.stet can try every run, and where it has forgotten, it allows each choice.
+// A model of the plan while no clean stroke counts. It forgets enough that longest_run.stet can try
+// every run, and where it has forgotten, it allows each choice.
 // It takes a check and the stroke that it checks for one trial, with the check's answer, and a run
 // has one check at most. So no real run is more than one trial longer than its longest.
 // It steps as far as the first retest, and `most_from_retest` counts the rest.
@@ -10,20 +10,33 @@ import /site/src/rules/mix { Additive, Mix }
 import /site/src/rules/setup { Setup, Source, own_setup }
 import ./sketch_retests { Failure, Tail, tail_of, with_failure }
 
+// Whose pen and paper a stroke is written with.
+table Tools      | pen: Source | paper: Source {
+  both_own       | :own        | :own
+  borrowed_pen   | :borrowed   | :own
+  borrowed_paper | :own        | :borrowed
+  both_borrowed  | :borrowed   | :borrowed
+}
+
+// Mixes that write alike are the same Ink. Unmixed ink counts as a mix with no water.
+data Ink { share: Int, additive: Additive }
+
 // A stroke with her own pen or paper. The same look on the same ink sends the mixing back there.
-data Stroke { ink: Int, tools: Int, look: Look }
+data Stroke { ink: Ink, tools: Tools, look: Look }
+
+// The shares that a search has left lie between these.
+pub data Span { low: Int, high: Int }
 
 type Stage = blank | first | borrowing | mixing
 
-// `ranges` has the low and high share of each search, at the place that `slot` gives. `failures`
-// has each additive's samples on the borrowed things, until there can be no more and `tails` has
-// what they come to.
+// `spans` has a search for each Tools and Additive. `failures` has each additive's samples on the
+// borrowed things, until there can be no more and `tails` has what they come to.
 pub type Sketch {
   stage: Stage = :blank,
   last: Setup = own_setup,
   look: Look = :clean,
   sample: Mix? = none,
-  ranges: [(Int, Int); 8] = [open; 8],
+  spans: [[Span; 2]; 4] = [[open; 2]; 4],
   has_run_out: Bool = false,
   pub readonly unmixed: Lean? = none,
   can_ink_split: Bool = false,
@@ -34,15 +47,20 @@ pub type Sketch {
   tails: [Tail?; 2] = [none, none],
 }
 
-// The next mix for each range and dish, and the tail of each search, which are the slow parts.
+// The next mix for each span and dish, and the tail of each search, which are the slow parts.
 pub data Memo {
-  mixes: Map<(Int, Int, Additive, Mix?), Mix?> = Map(),
+  mixes: Map<(Span, Additive, Mix?), Mix?> = Map(),
   tails: Map<List<Failure>, Tail> = Map(),
 }
 
-pub const open = (0, dilution.whole_share)
-const sources = [Source.own, :borrowed]
-const good_tools = 3
+pub const open = Span { low: 0, high: dilution.whole_share }
+
+// A finished search forgets its shares. On the borrowed things, it keeps whether one fell short.
+const finished = Span { low: 0, high: 0 }
+const finished_short = Span { low: 1, high: 0 }
+
+// The tools that include a pen or paper of her own.
+const with_her_own = [Tools.both_own, :borrowed_pen, :borrowed_paper]
 const ink_alone = Setup { pen: :borrowed, paper: :borrowed, sample: none }
 
 pub fn Sketch.new() -> Sketch { Sketch {} }
@@ -54,22 +72,34 @@ pub table kind_of(look: Look) -> Look {
   _                               => look
 }
 
-fn tools_of(setup: Setup) -> Int {
-  Int(setup.pen == :borrowed) + 2 * Int(setup.paper == :borrowed)
+fn tools_of(setup: Setup) -> Tools {
+  if setup.pen == :borrowed {
+    if setup.paper == :borrowed { :both_borrowed } else { :borrowed_pen }
+  } else {
+    if setup.paper == :borrowed { :borrowed_paper } else { :both_own }
+  }
 }
 
-fn slot(tools: Int, additive: Additive) -> Int { 2 * tools + Int(additive) }
-
-fn ink_of(setup: Setup) -> Int {
-  mix = setup.sample else return 0
-  2 * share(mix) + Int(mix.additive)
+fn ink_of(setup: Setup) -> Ink {
+  mix = setup.sample else return Ink { share: 0, additive: :water }
+  Ink { share: share(mix), additive: mix.additive }
 }
 
-pub fn next_mix(edit memo: Memo, range: (Int, Int), additive: Additive, dish: Mix?) -> Mix? {
-  key = (range.0, range.1, additive, dish)
+fn Span.has(self, tried: Int) -> Bool { @low < tried < @high }
+
+fn Span.has_fallen_short(self) -> Bool { @low > 0 }
+
+fn Span.is_finished(self) -> Bool { @high == 0 }
+
+fn Sketch.span(self, tools: Tools, additive: Additive) -> edit Span {
+  @spans[Int(tools)][Int(additive)]
+}
+
+pub fn next_mix(edit memo: Memo, span: Span, additive: Additive, dish: Mix?) -> Mix? {
+  key = (span, additive, dish)
   if memo.mixes.get(key) is some(known) { return known }
-  high = if range.1 == open.1 { none } else { some(range.1) }
-  mix = Bracket { additive, low: range.0, high }.next_pour(dish)?.1
+  high = if span.high == open.high { none } else { some(span.high) }
+  mix = Bracket { additive, low: span.low, high }.next_pour(dish)?.1
   memo.mixes[key] = mix
   mix
 }
@@ -82,12 +112,12 @@ pub fn Sketch.choices(self, edit memo: Memo) -> List<Setup> {
   tools = tools_of(@last)
   may_mix = @unmixed is not none or not @has_run_out
   var found = List<Setup>()
-  if may_mix and (tools == good_tools or not @must_borrow()) {
+  if may_mix and (tools == :both_borrowed or not @must_borrow()) {
     @add_mixes(edit found, edit memo, tools, additive)
   }
 
   if found.is_empty() {
-    if tools != good_tools { return @loans() }
+    if tools != :both_borrowed { return @loans() }
     first = additive_for(@unmixed else return [ink_alone])
     @add_mixes(edit found, edit memo, tools, first)
     if found.is_empty() and @is_turning(first) {
@@ -95,7 +125,7 @@ pub fn Sketch.choices(self, edit memo: Memo) -> List<Setup> {
     }
   }
 
-  if may_mix and tools == good_tools and @stage == :borrowing {
+  if may_mix and tools == :both_borrowed and @stage == :borrowing {
     for stroke in @strokes {
       if stroke.ink == ink_of(@last) and stroke.look == @look {
         @add_mixes(edit found, edit memo, stroke.tools, additive)
@@ -106,8 +136,10 @@ pub fn Sketch.choices(self, edit memo: Memo) -> List<Setup> {
   found
 }
 
+// Whether the samples send her on to the other additive, once the first has run out.
 fn Sketch.is_turning(self, first: Additive) -> Bool {
-  @ranges[slot(good_tools, first)].0 == 0 or @ranges[slot(good_tools, first.opposite())].0 > 0
+  not @span(:both_borrowed, first).has_fallen_short()
+    or @span(:both_borrowed, first.opposite()).has_fallen_short()
 }
 
 // The most trials that retests can lead to with none of them clean, once there are no choices left.
@@ -140,12 +172,12 @@ fn Sketch.add_mixes(
   self,
   edit found: List<Setup>,
   edit memo: Memo,
-  tools: Int,
+  tools: Tools,
   additive: Additive,
 ) {
   for dish in [@sample, none] {
-    mix = next_mix(edit memo, @ranges[slot(tools, additive)], additive, dish) else return
-    setup = Setup { pen: sources[tools % 2], paper: sources[tools / 2], sample: mix }
+    mix = next_mix(edit memo, @span(tools, additive), additive, dish) else return
+    setup = Setup { pen: tools.pen, paper: tools.paper, sample: mix }
     if not found.has(setup) { found.push(setup) }
   }
 }
@@ -158,7 +190,7 @@ pub fn Sketch.record(edit self, edit memo: Memo, setup: Setup, look: Look) {
   @last = setup
   @look = if @stage == :first { look } else { kind_of(look) }
   if setup == ink_alone { @unmixed = look.lean }
-  if tools == good_tools {
+  if tools == :both_borrowed {
     if look == :split { @can_ink_split = true }
     if look == :beaded { @can_ink_bead = true }
   } else {
@@ -168,22 +200,26 @@ pub fn Sketch.record(edit self, edit memo: Memo, setup: Setup, look: Look) {
 
   if setup.sample is some(mix) and look.lean is some(lean) {
     @sample = mix
-    if tools == good_tools {
+    if tools == :both_borrowed {
       needs_more = additive_for(lean) == mix.additive
       failure = Failure { share: share(mix), needs_more, is_topped_up: @is_topped_up }
       @failures[Int(mix.additive)] = with_failure(@failures[Int(mix.additive)], failure)
     }
 
-    edit range = @ranges[slot(tools, mix.additive)]
+    edit span = @span(tools, mix.additive)
     if additive_for(lean) == mix.additive {
-      range.0 = max(range.0, share(mix))
+      span.low = max(span.low, share(mix))
     } else {
-      range.1 = min(range.1, share(mix))
+      span.high = min(span.high, share(mix))
     }
 
-    // Of a finished search, only whether it fell short with good tools matters.
-    if next_mix(edit memo, range, mix.additive, none) is none {
-      range = (if tools == good_tools { min(range.0, 1) } else { 0 }, 0)
+    if next_mix(edit memo, span, mix.additive, none) is none {
+      span = if tools == :both_borrowed and span.has_fallen_short() {
+        finished_short
+      } else {
+        finished
+      }
+
       @has_run_out = true
     }
   }
@@ -202,28 +238,42 @@ fn could_top_up(dish: Mix?, sample: Mix?) -> Bool {
 // Drops what can no longer make a difference, so that more runs meet.
 fn Sketch.forget(edit self, edit memo: Memo) {
   if @unmixed is not none { @has_run_out = false }
-  if @stage == :mixing and tools_of(@last) == good_tools {
-    for at in 0..6 { @ranges[at] = (0, 0) }
-    @look = if @last.sample is none { @look } else { :dry }
-    (@can_ink_split, @can_ink_bead) = (true, true)
-    @strokes.clear()
-    @is_topped_up = false
+  if @stage == :mixing and tools_of(@last) == :both_borrowed {
+    @forget_her_own_things()
     for additive in Additive.all {
-      if @ranges[slot(good_tools, additive)].1 > 0 { continue }
+      if not @span(:both_borrowed, additive).is_finished() { continue }
       @tails[Int(additive)] = @tail(additive, edit memo)
       @failures[Int(additive)].clear()
     }
   }
 
-  (ranges, ink) = (@ranges, ink_of(@last))
-  may_go_back = @unmixed is not none or not (@can_ink_split and @can_ink_bead)
-  @strokes.retain(stroke => {
-    (tried, side) = (stroke.ink / 2, stroke.ink % 2)
-    may_recur = [0, 2, 4].any(at => ranges[at + side].0 < tried < ranges[at + side].1)
-    ranges[2 * stroke.tools + side].1 > 0 and (stroke.ink == ink or (may_go_back and may_recur))
-  })
+  for at in reverse 0..@strokes.size {
+    if not @may_send_back(@strokes[at]) { _ = @strokes.remove(at) }
+  }
 
-  @strokes.sort_by(stroke => (stroke.ink, stroke.tools, Int(stroke.look)))
+  @strokes.sort_by(it => (it.ink.share, Int(it.ink.additive), Int(it.tools), Int(it.look)))
+}
+
+// Once the ink has been changed on the borrowed things, the mixing stays there.
+fn Sketch.forget_her_own_things(edit self) {
+  for tools in with_her_own {
+    for additive in Additive.all { @span(tools, additive) = finished }
+  }
+
+  @look = if @last.sample is none { @look } else { :dry }
+  (@can_ink_split, @can_ink_bead) = (true, true)
+  @strokes.clear()
+  @is_topped_up = false
+}
+
+// A stroke can send the mixing back to its tools while their search goes on, if its ink is the one
+// in use, or if a search with her own things may yet come to that.
+fn Sketch.may_send_back(self, stroke: Stroke) -> Bool {
+  ink = stroke.ink
+  if @span(stroke.tools, ink.additive).is_finished() { return false }
+  if ink == ink_of(@last) { return true }
+  may_go_back = @unmixed is not none or not (@can_ink_split and @can_ink_bead)
+  may_go_back and with_her_own.any(tools => @span(tools, ink.additive).has(ink.share))
 }
 
 // Tens of millions of sketches are too large to keep, so the search remembers this in their place.
@@ -231,8 +281,9 @@ pub fn Sketch.fingerprint(self) -> u64 {
   var print: u64 = 1
   for part in [
     Int(@stage),
-    tools_of(@last),
-    ink_of(@last),
+    Int(tools_of(@last)),
+    ink_of(@last).share,
+    Int(ink_of(@last).additive),
     Int(@look),
     @sample?.ink else 0,
     @sample?.added else 0,
@@ -246,9 +297,14 @@ pub fn Sketch.fingerprint(self) -> u64 {
     print = stirred(print, part)
   }
 
-  for (low, high) in @ranges { print = stirred(print, low * 20_000 + high) }
-  for stroke in @strokes {
-    print = stirred(print, (stroke.ink * 4 + stroke.tools) * 16 + Int(stroke.look))
+  for spans in @spans {
+    for span in spans { print = stirred(print, span.low * 20_000 + span.high) }
+  }
+
+  for it in @strokes {
+    for part in [it.ink.share, Int(it.ink.additive), Int(it.tools), Int(it.look)] {
+      print = stirred(print, part)
+    }
   }
 
   for at, tail in @tails {

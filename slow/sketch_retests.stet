@@ -1,7 +1,7 @@
 // The part of sketch.stet's model that follows the first retest. Every sample is fresh by then, so
 // each search can be counted by itself.
 import /site/src/rules/dilution { share }
-import ./sketch { Memo, next_mix, open }
+import ./sketch { Memo, Span, next_mix, open }
 
 // A sample that failed with the borrowed pen and paper.
 pub data Failure { share: Int, needs_more: Bool, is_topped_up: Bool }
@@ -26,18 +26,18 @@ pub fn with_failure(failures: [Failure], failure: Failure) -> List<Failure> {
 pub fn tail_of(failures: List<Failure>, edit memo: Memo) -> Tail {
   if memo.tails.get(failures) is some(known) { return known }
 
-  low = failures.filter(it => it.needs_more).map(it => it.share).max() else open.0
-  high = failures.filter(it => not it.needs_more).map(it => it.share).min() else open.1
+  low = failures.filter(it => it.needs_more).map(it => it.share).max() else open.low
+  high = failures.filter(it => not it.needs_more).map(it => it.share).min() else open.high
   doubted = failures.first_where(it => {
     it.is_topped_up and it.share == if it.needs_more { low } else { high }
   })
 
-  tried = if next_mix(edit memo, (low, high), :water, none) is some(mix) {
+  tried = if next_mix(edit memo, Span { low, high }, :water, none) is some(mix) {
     share(mix)
-  } else if doubted is some(end) and low != open.0 and high != open.1 {
+  } else if doubted is some(end) and low != open.low and high != open.high {
     end.share
   } else {
-    return Tail { most_to_turn: if low == open.0 { some(0) } else { none } }
+    return Tail { most_to_turn: if low == open.low { some(0) } else { none } }
   }
 
   var tail = Tail {}
