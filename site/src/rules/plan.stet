@@ -4,7 +4,7 @@
 // 2. Once a clean stroke counts, her own things go back one at a time, to see which of the changes
 //    were needed. That gives the verdict.
 // 3. A clean stroke from a topped-up sample has to pass a check before it counts.
-// 4. Until a stroke is clean, she borrows and mixes in the order that search.stet gives.
+// 4. Otherwise, she borrows and mixes in the order that search.stet gives.
 // 5. When that runs out, retest.stet may have a sample to mix afresh. If not, the ink is given up.
 import ./check { afresh, has_none_that_count }
 import ./countdown { is_progress, needs_no_second_check, stays_on_borrowed }

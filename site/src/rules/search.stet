@@ -1,4 +1,4 @@
-// What she tries while no stroke is clean.
+// What she tries while no clean stroke counts.
 //
 // She borrows a good pen and good paper, one after the other. If the stroke is still bad, the ink
 // is at fault, and she tunes a sample of it, on her own paper if that made no difference.
